@@ -1,0 +1,41 @@
+# Notes
+
+## Open questions about the spec
+1. **One note of an open conflict is overruled in another conflict. Does the first end by itself?**
+   We say no, since only its own decider may settle it. The other note stays on hold until they let
+   it stand or replace it. If both notes are gone, they may simply close it.
+2. **May artists read a note that's on hold?** They have to, or no note could be in two conflicts.
+   So held notes are kept out of an artist's working list, and are folded away under "On hold".
+3. **What if the lowest shared superior has left the film?** The conflict goes to the next person up
+   who hasn't. Otherwise its notes would be on hold for ever.
+4. **What if the reporting tree changes while a conflict is open?** The conflict follows the tree as
+   it is now. So a producer, who records the tree, can steer a conflict, even to themselves.
+
+## Rules that must always hold
+| | Artist | Assistant | Department head | Producer |
+|-|-|-|-|-|
+| See the scenes, the crew, the conflicts, and notes that stand or are on hold | yes | yes | yes | yes |
+| Read a note that was overruled or withdrawn | | yes | yes | yes |
+| Pair two notes as a conflict, or tick a note as built | yes | | | |
+| Post a note, or withdraw their own | | yes | yes | yes |
+| Add or edit a scene | | | yes | yes |
+| Invite people, see their email addresses, give roles, record who reports to whom | | | | yes |
+
+Someone who hasn't been invited, or who has left, sees nothing and can do nothing.
+
+- A conflict goes to the lowest person who is at or above both authors. That can be one of the two.
+- Only that person can settle it, whatever their role. Not even a producer can do it for them.
+- A conflict is settled once, and its ruling never changes.
+- Picking a note overrules the other. A replacement overrules both, and is in the decider's name.
+- A note is on hold while any of its conflicts is open, and only then.
+- A note is only ever overruled by the ruling on one of its own conflicts.
+- An overruled or withdrawn note never returns, and no artist is sent its words.
+- Nobody posts in another's name, and a note's words never change.
+- Only its author can withdraw a note, and not while it's on hold.
+- A conflict is between two different notes on one scene, neither of them overruled or withdrawn.
+- The crew is one tree. Nobody is above themselves, and one person who hasn't left is at the top. So
+  every conflict has someone to settle it.
+
+## Other rules
+- Two notes can't be paired again while their conflict is open.
+- There's no ruling that both notes stand. A decider who thinks so writes them as one replacement.
