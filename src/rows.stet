@@ -1,0 +1,26 @@
+// The rows that the server saves. A form shows the message that follows each `where`.
+import time
+import unicode
+import server/store
+
+pub type UserName = Text
+  where not it.is_blank() and it.char_count() <= 100, "Enter a name of up to 100 characters."
+
+// ## Scenes
+
+pub type SceneNumber = Text
+  where not it.is_blank() and it.char_count() <= 8,
+    "Enter a number such as 14A, in up to 8 characters."
+
+pub type SceneTitle = Text
+  where not it.is_blank() and it.char_count() <= 120, "Enter a title of up to 120 characters."
+
+pub data Scene { number: SceneNumber, title: SceneTitle, shoots_on: time.Date? }
+
+pub data SceneIndexes { number: store.Index<Text> }
+
+pub SceneIndexes is store.Indexes<Text, Scene> {
+  fn add_keys(edit self, _id: Text, scene: Scene) {
+    @number.add_unique(unicode.name_key(scene.number))
+  }
+}

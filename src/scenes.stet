@@ -1,0 +1,38 @@
+// The film's scenes, which the notes are posted on.
+import calls
+import time
+import unicode
+import server/backend { Tx, User }
+import ./access
+import ./rows { Scene, SceneNumber, SceneTitle }
+import ./state { State }
+
+// What's written on a scene's slate.
+pub data Slate { number: SceneNumber, title: SceneTitle, shoots_on: time.Date? }
+
+pub data ListedScene { key id: Text, slate: Slate }
+
+export query list(_user: User, db: State) -> List<ListedScene> {
+  db.scenes.all().map(row => ListedScene { id: row.key(), slate: slate_of(row.value()) })
+}
+
+export mutation add(edit db: State, edit tx: Tx, slate: Slate) -> Text {
+  access.permit(tx.role, :edit_scenes)
+  id = tx.new_id()
+  save(edit db, id, slate)
+  id
+}
+
+fn slate_of(scene: Scene) -> Slate {
+  Slate { number: scene.number, title: scene.title, shoots_on: scene.shoots_on }
+}
+
+fn save(edit db: State, id: Str, slate: Slate) {
+  Slate { number, title, shoots_on } = slate
+  if db.scenes.find(it => it.number, unicode.name_key(number)) is some((other_id, other))
+      and other_id != id {
+    fail calls.invalid("Scene {other.number} is already on the board.", field: "number")
+  }
+
+  db.scenes.put(id, Scene { number, title, shoots_on })
+}
