@@ -1,7 +1,7 @@
 import server/access_test { Customer }
 import server/scenarios { anonymous }
 import server/two_worlds
-import ./account { joined, signed_in }
+import ./account { signed_in }
 import ./main { play }
 import ./people { invited }
 
@@ -27,15 +27,14 @@ test "only a producer can tell what someone's email address is" with scenarios {
   })
 }
 
-const open_to_visitors =
-  "/_calls/account/sign_in /_calls/account/join /_calls/reset/* /_calls/session /_calls/sign_out"
+const open_to_visitors = "/_calls/account/sign_in /_calls/reset/* /_calls/session /_calls/sign_out"
 
 const open_to_crew = "{open_to_visitors} /_calls/account/* /_calls/scenes/list"
 
 // Each role is refused everything but what's listed, so a route that's added later is refused too.
 fn set_up_roles(name: Str) -> Customer {
   producer = signed_in("producer")
-  (head, artist) = (invited("head-{name}", :head).0, joined("artist-{name}"))
+  (head, artist) = (invited("head-{name}", :head).0, invited("artist-{name}").0)
   (leaver, leaver_id) = invited("left-{name}", :producer)
   producer.send(Server.people.set_disabled(leaver_id, true))
   Customer {
