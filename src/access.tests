@@ -3,7 +3,7 @@ import server/scenarios { anonymous }
 import server/two_worlds
 import ./account { signed_in }
 import ./main { play }
-import ./people { invited }
+import ./people { Invitation, invitation, invited }
 
 // The whole crew works on the same board, so this is a test of the roles. It finds each export by
 // itself, and fails if someone can use one that isn't listed for them.
@@ -18,29 +18,35 @@ test "only a producer can tell what someone's email address is" with scenarios {
   set_time_limit(5m)
   two_worlds.run(play, worlds => {
     (producer, (bo, _)) = (signed_in("producer"), invited("bo", :head))
+    ann = invitation(producer, "ann")
     _ = worlds.secretly_either(
       owner: producer,
       outsiders: [bo, anonymous()],
-      () => producer.post_call(Server.people.invite("Ann", "ann@example.com", :artist)),
-      () => producer.post_call(Server.people.invite("Ann", "amy@example.com", :artist)),
+      () => producer.post_call(Server.people.invite(ann)),
+      () => producer.post_call(Server.people.invite(Invitation {
+        ..ann,
+        email: "amy@example.com",
+      })),
     )
   })
 }
 
 const open_to_visitors = "/_calls/account/sign_in /_calls/reset/* /_calls/session /_calls/sign_out"
 
-const open_to_crew = "{open_to_visitors} /_calls/account/* /_calls/scenes/list"
+const open_to_crew = "{open_to_visitors} /_calls/account/* /_calls/crew/chart /_calls/scenes/list"
 
 // Each role is refused everything but what's listed, so a route that's added later is refused too.
 fn set_up_roles(name: Str) -> Customer {
   producer = signed_in("producer")
   (head, artist) = (invited("head-{name}", :head).0, invited("artist-{name}").0)
   (leaver, leaver_id) = invited("left-{name}", :producer)
-  producer.send(Server.people.set_disabled(leaver_id, true))
+  producer.send(Server.people.set_left(leaver_id, true))
   Customer {
     people: [head, copy artist],
     staff: [producer],
-    staff_only: ["/_calls/people/*"],
+    staff_only: [
+      "/_calls/people/*", "/_calls/crew/edit_card", "/_calls/crew/move", "/_calls/crew/put_at_top",
+    ],
     refused: [
       (leaver, "/_calls/* except {open_to_visitors}"),
       (artist, "/_calls/* except {open_to_crew}"),

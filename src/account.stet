@@ -2,18 +2,15 @@
 import server/backend { Password, Session, User }
 import ./access
 import ./access { Action }
-import ./rows
+import ./crew
 import ./state { database, State }
 
-pub type UserName = rows.UserName
-
-pub fn name_of(db: State, user_id: Str) -> Text { db.names.get(user_id) else "" }
-
 // The page offers only the actions in `may`.
-pub data Me { name: Text, may: List<Action> }
+pub data Me { id: Text, name: Text, may: List<Action> }
 
 export query me(user: User, db: State) -> Me {
-  Me { name: name_of(db, user.id), may: Action.all.filter(action => access.may(user.role, action)) }
+  may = Action.all.filter(action => access.may(user.role, action))
+  Me { id: user.id, name: crew.member(db, user.id).name, may }
 }
 
 export mutation sign_in(edit session: Session, email: Text, password: Password) by anyone {

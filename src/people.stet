@@ -1,91 +1,98 @@
-// What producers do to other people's accounts. They can demote or disable each other, but nobody
+// What producers do to other people's accounts. They can demote or remove each other, but nobody
 // can change their own account, so a producer is always left.
 //
 // Nothing here sets a password or an address, since whoever can do that can sign in as anyone, and
-// read what's private to them. People choose their own passwords, by a link that's mailed to them.
+// settle their conflicts. People choose their own passwords, by a link that's mailed to them.
+import calls
 import server/backend { After, Staff, Tx }
 import server/members
 import server/password_reset
-import ./account
-import ./account { UserName }
-import ./account_mail
-import ../share/roles
 import ../share/roles { Role }
+import ./account_mail
+import ./crew
+import ./reporting
+import ./rows { Job, Member, UserName }
 import ./state { database, State }
 
-// If the role went to whoever joined first, a stranger could take over a new server. If no producer
-// can sign in, a new ADMIN_EMAIL adds another, who can then disable the old ones.
+// If the role went to whoever came first, a stranger could take over a new server. If no producer
+// can sign in, a new ADMIN_EMAIL adds another, who reports to whoever is at the top.
 pub fn add_first_producer() {
   members.add_admin_from_env_with(
     "ADMIN_EMAIL",
     "ADMIN_PASSWORD",
     database,
     Role.producer.rank,
-    (draft, admin) => { draft.state.names.insert(admin.id, "Producer") },
+    (draft, producer) => {
+      boss = reporting.top(draft.state.crew)
+      draft.state.crew.insert(producer.id, Member { name: "Producer", job: "", boss })
+    },
   )
 }
 
-pub data Person {
-  key id: Text,
-  name: Text,
-  email: Text,
-  role: Role,
-  is_invited: Bool,
-  is_disabled: Bool,
-  may_change: Bool,
-}
+pub data Account { key id: Text, email: Text, is_invited: Bool }
 
-export query list(staff: Staff) -> List<Person> {
-  database.members().list().items.map(member => Person {
-    id: member.id,
-    name: account.name_of(database.state(), member.id),
-    email: member.name,
-    role: roles.with_rank(member.role),
-    is_invited: member.invited,
-    is_disabled: member.disabled,
-    may_change: member.id != staff.id,
+export query list(_: Staff) -> List<Account> {
+  database.members().list().items.map(member => {
+    Account { id: member.id, email: member.name, is_invited: member.invited }
   })
 }
 
-// Adds a member, and mails them a link. Until they've used it, inviting them again sends a new one.
-// Checking the mail settings needs a port, which a transaction can't use. So this returns `After`,
-// and Invitation's `save` is the transaction.
-export mutation invite(_: Staff, name: UserName, email: Text, role: Role) -> After<Invitation, ()> {
-  account_mail.check_can_send()
-  After(Invitation { name, email, role })
-}
+pub data Invitation { name: UserName, job: Job, email: Text, role: Role, boss_id: Text }
 
-data Invitation { name: UserName, email: Text, role: Role }
+// Adds someone to the crew, and mails them a link. Until they've used it, inviting them again sends
+// a new one, and leaves them where they are in the tree. Checking the mail settings needs a port,
+// which a transaction can't use. So this returns `After`, and `save` is the transaction.
+export mutation invite(_: Staff, invitation: Invitation) -> After<Invitation, ()> {
+  account_mail.check_can_send()
+  After(invitation)
+}
 
 Invitation is backend.Change {
   fn save(self, staff: Staff, edit db: State, edit tx: Tx) {
-    member = password_reset.invite(edit tx, @email, members.as_staff(staff), database)
-    members.set_role(edit tx, member.id, @role.rank, members.as_staff(staff), database)
-    db.names.put(member.id, @name)
+    _ = crew.member(db, @boss_id)
+    account = password_reset.invite(edit tx, @email, members.as_staff(staff), database)
+    if db.crew.has(account.id) { return }
+    members.set_role(edit tx, account.id, @role.rank, members.as_staff(staff), database)
+    db.crew.insert(account.id, Member { name: @name, job: @job, boss: @boss_id })
   }
 }
 
 // Removes someone who hasn't accepted, which ends their link and frees their address.
 export mutation withdraw(staff: Staff, edit db: State, edit tx: Tx, id: Text) {
+  name = crew.member(db, id).name
+  if reporting.has_reports(db.crew, id) {
+    fail calls.invalid("First move the people who report to {name}.")
+  }
+
   members.withdraw_invitation(edit tx, id, members.as_staff(staff), database)
-  db.names.remove(id)
+  db.crew.remove(id)
 }
 
 export mutation set_role(staff: Staff, edit _db: State, edit tx: Tx, id: Text, role: Role) {
+  if id == staff.id {
+    fail calls.forbidden("Only another producer can change your role.")
+  }
+
   members.set_role(edit tx, id, role.rank, members.as_staff(staff), database)
 }
 
-// For someone who has left. They're signed out and can't sign in, and their rows stay.
-export mutation set_disabled(
-  staff: Staff,
-  edit _db: State,
-  edit tx: Tx,
-  id: Text,
-  is_disabled: Bool,
-) {
-  if is_disabled {
+// Someone who has left is signed out and can't sign in. They keep their place in the tree, since
+// their notes still stand.
+export mutation set_left(staff: Staff, edit db: State, edit tx: Tx, id: Text, has_left: Bool) {
+  member = crew.member(db, id)
+  if id == staff.id {
+    fail calls.forbidden("Only another producer can say that you've left.")
+  }
+
+  if has_left and member.boss is none {
+    fail calls.invalid("{member.name} is at the top. First put someone else there.")
+  }
+
+  if has_left {
     members.disable(edit tx, id, members.as_staff(staff), database)
   } else {
     members.enable(edit tx, id, members.as_staff(staff), database)
   }
+
+  db.crew.put(id, Member { ..member, has_left })
 }

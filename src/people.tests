@@ -1,56 +1,89 @@
-import test_tabs { open_tab }
+import calls { Edit }
 import server/scenarios { TestClient, anonymous, checkpoint }
 import ./account { mailed_code, signed_in }
 import ./main { play }
-import ./people
 import ./reset
-import ../share/roles { Role }
 
-// Returns someone whom the producer has invited, and their account's id.
-pub fn invited(name: Str, role: Role = :artist) -> (TestClient, Text) {
+with scenarios
+
+// Returns someone whom the first producer has invited, and their account's id.
+pub fn invited(
+  name: Str,
+  role: Role = :artist,
+  boss: Str = "producer",
+  job: Str = "",
+) -> (TestClient, Text) {
   (producer, since) = (signed_in("producer"), checkpoint())
-  producer.send(Server.people.invite(name, "{name}@example.com", role))
+  producer.send(Server.people.invite(invitation(producer, name, role, boss, job)))
   anonymous().send(Server.reset.set_password(mailed_code(name, since), "a-password"))
   (signed_in(name), id_of(producer, name))
 }
 
-fn id_of(staff: TestClient, name: Str) -> Text {
-  everyone = staff.send(Server.people.list())
-  copy (everyone.first_where(it => it.email == "{name}@example.com") else panic("not listed")).id
+pub fn invitation(
+  producer: TestClient,
+  name: Str,
+  role: Role = :artist,
+  boss: Str = "producer",
+  job: Str = "",
+) -> Invitation {
+  Invitation { name, job, email: "{name}@example.com", role, boss_id: id_of(producer, boss) }
 }
 
-test "a producer invites another, demotes them, and disables them" with scenarios, test_tabs {
-  play(() => {
-    (office, since) = (signed_in("producer").open_tab("/people"), checkpoint())
-    office.type("Their name", "ann")
-    office.type("Their email", "ann@example.com")
-    office.type("Their role", "producer")
-    office.click("Invite")
-    anonymous().send(Server.reset.set_password(mailed_code("ann", since), "a-password"))
+pub fn id_of(producer: TestClient, name: Str) -> Text {
+  accounts = producer.send(Server.people.list())
+  email = "{name.lower_ascii()}@example.com"
+  copy (accounts.first_where(it => it.email.lower_ascii() == email) else panic("not listed")).id
+}
 
-    ann = signed_in("ann")
+test "a producer invites another, demotes them, and says that they've left" {
+  play(() => {
+    ((ann, ann_id), producer) = (invited("ann", :producer), signed_in("producer"))
     expect ann.send(Server.people.list()).size == 2
-    office.click("Make ann@example.com head")
+    producer.send(Server.people.set_role(ann_id, :head))
     expect ann.send(Server.people.list()) fails e and e.kind is :forbidden
-    office.click("Disable ann@example.com")
-    expect ann.send(Server.people.list()) fails e and e.kind is :signed_out
+    producer.send(Server.people.set_left(ann_id, true))
+    expect ann.send(Server.crew.chart()) fails e and e.kind is :signed_out
+    producer.send(Server.people.set_left(ann_id, false))
+    expect signed_in("ann").send(Server.crew.chart()).all(it => not it.has_left)
   })
 }
 
-test "a department head can't invite or disable anyone" with scenarios {
+test "a department head can't invite or remove anyone" {
   play(() => {
     ((ann, _), (_, bo_id)) = (invited("ann", :head), invited("bo"))
-    inviting = Server.people.invite("cy", "cy@example.com", :artist)
+    inviting = Server.people.invite(invitation(signed_in("producer"), "cy"))
     expect ann.send(inviting) fails e and e.kind is :forbidden
-    expect ann.send(Server.people.set_disabled(bo_id, true)) fails e and e.kind is :forbidden
+    expect ann.send(Server.people.set_left(bo_id, true)) fails e and e.kind is :forbidden
   })
 }
 
-test "a producer can disable another, even the first, but not themselves" with scenarios {
+test "a producer can remove another once they aren't at the top, but not themselves" {
   play(() => {
     ((ann, ann_id), first) = (invited("ann", :producer), signed_in("producer"))
-    ann.send(Server.people.set_disabled(id_of(ann, "producer"), true))
+    removing_first = Server.people.set_left(id_of(ann, "producer"), true)
+    expect ann.send(removing_first) fails e
+      and e.message == "Producer is at the top. First put someone else there."
+    ann.send(Server.crew.put_at_top(ann_id))
+    ann.send(removing_first)
     expect first.send(Server.people.list()) fails e and e.kind is :signed_out
-    expect ann.send(Server.people.set_disabled(ann_id, true)) fails e and e.kind is :forbidden
+    expect ann.send(Server.people.set_left(ann_id, true)) fails e and e.kind is :forbidden
+    expect ann.send(Server.people.set_role(ann_id, :artist)) fails e and e.kind is :forbidden
+  })
+}
+
+test "an invitation isn't withdrawn while someone reports to the invitee" {
+  play(() => {
+    producer = signed_in("producer")
+    producer.send(Server.people.invite(invitation(producer, "ann")))
+    producer.send(Server.people.invite(invitation(producer, "bo", boss: "ann")))
+    withdrawing_ann = Server.people.withdraw(id_of(producer, "ann"))
+    expect producer.send(withdrawing_ann) fails e
+      and e.message == "First move the people who report to ann."
+
+    // Inviting Ann again, under her own report, mustn't make a circle.
+    producer.send(Server.people.invite(invitation(producer, "ann", boss: "bo")))
+    producer.send(Server.people.withdraw(id_of(producer, "bo")))
+    producer.send(withdrawing_ann)
+    expect producer.send(Server.crew.chart()).size == 1
   })
 }

@@ -3,8 +3,22 @@ import time
 import unicode
 import server/store
 
+// ## The crew
+
 pub type UserName = Text
   where not it.is_blank() and it.char_count() <= 100, "Enter a name of up to 100 characters."
+
+pub type Job = Text where it.char_count() <= 60, "Keep the job to 60 characters."
+
+// Only the person at the top has no boss.
+pub data Member { name: UserName, job: Job, boss: Text?, has_left: Bool = false }
+
+// The person at the top is under "", which is nobody's id.
+pub data MemberIndexes { boss: store.Index<Text> }
+
+pub MemberIndexes is store.Indexes<Text, Member> {
+  fn add_keys(edit self, _id: Text, member: Member) { @boss.add(member.boss else "") }
+}
 
 // ## Scenes
 

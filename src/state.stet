@@ -4,11 +4,12 @@ import server/members
 import server/saved_state
 import server/store
 import ../share/roles { Role }
-import ./rows { Scene, SceneIndexes, UserName }
+import ./reporting
+import ./reporting { Crew }
+import ./rows { Scene, SceneIndexes }
 
 pub type State {
-  // By user id. Show these to others, and not email addresses.
-  pub names: store.Table<Text, UserName> = store.Table(),
+  pub crew: Crew = store.Table(),
   pub scenes: store.Table<Text, Scene, store.InMemory, SceneIndexes> = store.Table(),
 }
 
@@ -33,13 +34,13 @@ pub State is saved_state.Stored {
   // This runs after every change, whichever mutation or job made it. If a rule is broken, nothing
   // is saved. `stet prove` also shows that no mutation breaks one that has a `proved require`.
   fn rules(before: State, after: State, edit tx: saved_state.Tx) {
-    State { names, scenes } = after
+    State { crew, scenes } = after
 
-    only_own_name = names.all_changes(before.names, (member_id, _, _) => member_id == tx.user_id)
-    tx.guard_rule(
-      "only a producer can set someone else's name",
-      only_own_name or tx.role >= Role.producer.rank,
+    crew_kept = tx.keeps_rule(
+      "only a producer changes the crew",
+      crew.all_changes(before.crew, (_, _, _) => tx.role >= Role.producer.rank),
     )
+    proved require crew_kept
 
     scenes_kept = tx.keeps_rule(
       "only a head or a producer adds or edits a scene, and none is removed",
@@ -48,5 +49,23 @@ pub State is saved_state.Stored {
       }),
     )
     proved require scenes_kept
+  }
+
+  // These run after every change too, and on all the rows when a new release starts.
+  fn invariants(before: State, after: State, edit checks: saved_state.Checks) {
+    crew = after.crew
+    all_reach_top = crew.all_changes(before.crew, (id, _, member) => {
+      if member is none {
+        not reporting.has_reports(crew, id)
+      } else {
+        reporting.reaches_top(crew, id)
+      }
+    })
+
+    checks.guard_rule("everyone's line of bosses ends at the top", all_reach_top)
+
+    tops = crew.all_with_key(it => it.boss, "").values()
+    has_one_top = crew.size() == 0 or (tops.size == 1 and not tops[0].has_left)
+    checks.guard_rule("one person is at the top, and they haven't left", has_one_top)
   }
 }
