@@ -23,6 +23,7 @@ pub fn add_first_producer() {
     database,
     Role.producer.rank,
     (draft, producer) => {
+      if draft.tx.role < Role.producer.rank { panic("this change is the new producer's own") }
       boss = reporting.top(draft.state.crew)
       draft.state.crew.insert(producer.id, Member { name: "Producer", job: "", boss })
     },
