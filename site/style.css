@@ -10,9 +10,28 @@
 }
 
 /* The frame */
-.shell > header { border-top: 6px solid; border-image: var(--sticks) 6 }
+.shell > header { padding-top: 8px; min-height: 3.75rem; background: var(--sticks) top / 100% 8px no-repeat, var(--background) }
 .me { display: flex; align-items: center; gap: .5rem; color: inherit; text-decoration: none }
 .account { max-width: 26rem }
+/* On the right, a toast would cover the buttons of a side panel. */
+@media (min-width: 60rem) { .toasts { --toasts-inset: auto auto 1rem 1rem } }
+
+.with-aside { display: grid; grid-template-columns: minmax(0, 1fr) 24rem; gap: 2rem; align-items: start }
+@media (max-width: 60rem) { .with-aside { grid-template-columns: minmax(0, 1fr) } }
+
+/* The crew */
+.crew-tree { --indent: clamp(.75rem, 3vw, 2.25rem); padding: .5rem }
+.crew-tree .tree-row { height: 2.75rem; padding-inline-start: calc(var(--depth) * var(--indent) + .25rem) }
+.crew-tree .avatar { margin-inline-end: .375rem }
+.person { display: flex; align-items: center; gap: .75rem }
+.person hgroup { flex: 1; min-width: 0 }
+.facts { display: grid; grid-template-columns: auto 1fr; gap: .25rem 1rem; align-items: baseline; margin: 0 }
+.facts dt { color: var(--muted-foreground) }
+.facts dd { margin: 0 }
+.one-field, .card-form { display: grid; grid-template-columns: minmax(0, 1fr) 7.5rem; gap: .5rem; align-items: end }
+.one-field > button, .card-form > button { align-self: end; justify-self: stretch }
+.card-form { padding-top: 1rem; border-top: 1px solid var(--border) }
+.card-form > :first-child { grid-column: 1 / -1 }
 
 /* Signing in */
 .entrance { display: grid; grid-template-columns: 1fr 1fr; min-height: 100dvh }

@@ -3,9 +3,13 @@ import server/scenarios { Checkpoint, TestClient, anonymous, as_user, becomes_tr
 import ./main { play }
 import ./people { invited }
 
+fn first_name(name: Str) -> Text { name.cut(' ').0.lower_ascii() }
+
+pub fn address_of(name: Str) -> Text { "{first_name(name)}@example.com" }
+
 // Returns the code in the newest mail to them, which starts with a link that ends in it.
 pub fn mailed_code(name: Str, since: Checkpoint) -> Text {
-  to_them: Text = "MAIL {name.lower_ascii()}@example.com"
+  to_them: Text = "MAIL {address_of(name)}"
   expect becomes_true(20s, () => not since.outgoing_calls(to_them).is_empty())
   line = copy last_as_reply(since.outgoing_calls(to_them)).body.lines()[0]
   Text(line.cut('#').1 else line)
@@ -13,12 +17,12 @@ pub fn mailed_code(name: Str, since: Checkpoint) -> Text {
 
 // The settings in `play` add the first producer, who is `signed_in("producer")`.
 pub fn signed_in(name: Str) -> TestClient {
-  signing_in = Server.account.sign_in("{name}@example.com", "a-password")
-  as_user(name).with_login(anonymous().post_call(signing_in))
+  signing_in = Server.account.sign_in(address_of(name), "a-password")
+  as_user(first_name(name)).with_login(anonymous().post_call(signing_in))
 }
 
 pub fn sign_in_by_form(tab: BrowserTab, name: Str, password: Str) {
-  tab.type("Email", "{name}@example.com")
+  tab.type("Email", address_of(name))
   tab.type("Password", password)
   tab.click("Sign in")
 }

@@ -40,9 +40,8 @@ export query list(_: Staff) -> List<Account> {
 
 pub data Invitation { name: UserName, job: Job, email: Text, role: Role, boss_id: Text }
 
-// Adds someone to the crew, and mails them a link. Until they've used it, inviting them again sends
-// a new one, and leaves them where they are in the tree. Checking the mail settings needs a port,
-// which a transaction can't use. So this returns `After`, and `save` is the transaction.
+// Adds someone to the crew, and mails them a link. Checking the mail settings needs a port, which a
+// transaction can't use. So this returns `After`, and `save` is the transaction.
 export mutation invite(_: Staff, invitation: Invitation) -> After<Invitation, ()> {
   account_mail.check_can_send()
   After(invitation)
@@ -52,9 +51,28 @@ Invitation is backend.Change {
   fn save(self, staff: Staff, edit db: State, edit tx: Tx) {
     _ = crew.member(db, @boss_id)
     account = password_reset.invite(edit tx, @email, members.as_staff(staff), database)
-    if db.crew.has(account.id) { return }
+    if db.crew.get(account.id) is some(member) {
+      fail calls.invalid("{member.name} has already been invited at that address.", field: "email")
+    }
+
     members.set_role(edit tx, account.id, @role.rank, members.as_staff(staff), database)
     db.crew.insert(account.id, Member { name: @name, job: @job, boss: @boss_id })
+  }
+}
+
+export mutation invite_again(_: Staff, id: Text) -> After<Reminder, ()> {
+  account_mail.check_can_send()
+  After(Reminder { id })
+}
+
+data Reminder { id: Text }
+
+Reminder is backend.Change {
+  fn save(self, staff: Staff, edit db: State, edit tx: Tx) {
+    name = crew.member(db, @id).name
+    account = tx.members.get(@id) else fail calls.not_found()
+    if not account.invited { fail calls.invalid("{name} has already accepted.") }
+    _ = password_reset.invite(edit tx, account.name, members.as_staff(staff), database)
   }
 }
 

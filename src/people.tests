@@ -1,6 +1,6 @@
-import calls { Edit }
-import server/scenarios { TestClient, anonymous, checkpoint }
-import ./account { mailed_code, signed_in }
+import test_tabs
+import server/scenarios { TestClient, anonymous, checkpoint, wait }
+import ./account { address_of, mailed_code, signed_in }
 import ./main { play }
 import ./reset
 
@@ -26,13 +26,12 @@ pub fn invitation(
   boss: Str = "producer",
   job: Str = "",
 ) -> Invitation {
-  Invitation { name, job, email: "{name}@example.com", role, boss_id: id_of(producer, boss) }
+  Invitation { name, job, email: address_of(name), role, boss_id: id_of(producer, boss) }
 }
 
 pub fn id_of(producer: TestClient, name: Str) -> Text {
   accounts = producer.send(Server.people.list())
-  email = "{name.lower_ascii()}@example.com"
-  copy (accounts.first_where(it => it.email.lower_ascii() == email) else panic("not listed")).id
+  copy (accounts.first_where(it => it.email == address_of(name)) else panic("not listed")).id
 }
 
 test "a producer invites another, demotes them, and says that they've left" {
@@ -81,9 +80,26 @@ test "an invitation isn't withdrawn while someone reports to the invitee" {
       and e.message == "First move the people who report to ann."
 
     // Inviting Ann again, under her own report, mustn't make a circle.
-    producer.send(Server.people.invite(invitation(producer, "ann", boss: "bo")))
+    expect producer.send(Server.people.invite(invitation(producer, "ann", boss: "bo"))) fails e
+      and e.message == "ann has already been invited at that address."
     producer.send(Server.people.withdraw(id_of(producer, "bo")))
     producer.send(withdrawing_ann)
     expect producer.send(Server.crew.chart()).size == 1
+  })
+}
+
+test "an invitation that has expired can be sent again" with test_tabs {
+  play(() => {
+    (producer, first_mail) = (signed_in("producer"), checkpoint())
+    producer.send(Server.people.invite(invitation(producer, "ann")))
+    old_code = mailed_code("ann", first_mail)
+    wait(200h)
+    expect anonymous().send(Server.reset.set_password(old_code, "a-password")) fails _
+
+    (office, second_mail) = (signed_in("producer"), checkpoint())
+    office.open_tab("/crew?person={id_of(office, "ann")}").click("Invite again")
+    anonymous().send(Server.reset.set_password(mailed_code("ann", second_mail), "a-password"))
+    expect office.send(Server.people.invite_again(id_of(office, "ann"))) fails e
+      and e.message == "ann has already accepted."
   })
 }

@@ -21,8 +21,8 @@ pub view Layout(children: view()) {
   if Server.session_ended { <title>"Sign in again"</title> }
 }
 
-// Goes around the screens that a visitor can see.
-pub view Entrance(children: view()) in Layout {
+// Goes around what a visitor can see.
+pub view Entrance(children: view()) {
   <div class="entrance">
     <aside class="dark">
       <Icon name={icons.clapperboard}/>
@@ -34,6 +34,8 @@ pub view Entrance(children: view()) in Layout {
     <main class="flow narrow">children()</main>
   </div>
 }
+
+pub view VisitorLayout(children: view()) in Layout { <Entrance>children()</Entrance> }
 
 // Goes around the screens that need an account.
 pub view Shell(children: view()) in Layout {
@@ -50,12 +52,10 @@ pub view Shell(children: view()) in Layout {
           <Icon name={icons.film}/>
           "Scenes"
         </a>
-        if @me.may.has(:manage_crew) {
-          <a href="/people" aria-current={if @section == "people" { "page" }}>
-            <Icon name={icons.network}/>
-            "People"
-          </a>
-        }
+        <a href="/crew" aria-current={if @section == "crew" { "page" }}>
+          <Icon name={icons.network}/>
+          "Crew"
+        </a>
       </nav>
       <div class="row">
         <a class="me" href="/account" aria-label="Your account">
