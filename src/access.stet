@@ -1,17 +1,22 @@
 // Who may see and do what. Queries and mutations ask here, and don't test the caller themselves.
 import calls
+import server/private_rows
 import ../share/roles
 import ../share/roles { Role }
+import ./rows { Note }
+import ./state { State }
 
-pub type Action = edit_scenes | manage_crew
+pub type Action = post_notes | edit_scenes | manage_crew
 
 table role_may(role: Role, action: Action) -> Bool {
-  :head or :producer | :edit_scenes => true
-  :producer          | :manage_crew => true
-  _                  | _            => false
+  :assistant or :head or :producer | :post_notes  => true
+  :head or :producer               | :edit_scenes => true
+  :producer                        | :manage_crew => true
+  _                                | _            => false
 }
 
 table refusal(action: Action) -> Str {
+  :post_notes  => "Artists can't post notes."
   :edit_scenes => "Only a department head or a producer can add or edit a scene."
   :manage_crew => "Only a producer can change the crew."
 }
@@ -21,4 +26,23 @@ pub fn may(rank: Int, action: Action) -> Bool { role_may(roles.with_rank(rank), 
 
 pub fn permit(rank: Int, action: Action) {
   if not may(rank, action) { fail calls.forbidden(refusal(action)) }
+}
+
+// Returns a note's words, or none if someone of this rank may not read them.
+pub fn words_of(db: State, rank: Int, note_id: Str) -> Text? {
+  claim if result is not none {
+    rank > Role.artist.rank or db.notes.row(note_id)?.fate == some(:live)
+  }
+
+  (note, stored) = (try db.notes.get(note_id), try db.wordings.get(note_id))
+  if note.fate is not :live and roles.with_rank(rank) is :artist { return none }
+  stored.read(private_rows.read_as(stored.owner))?.text
+}
+
+// Returns why someone may not withdraw a note, or none if they may.
+pub fn withdrawal_refusal(user_id: Str, rank: Int, note: Note) -> Str? {
+  if note.author_id != user_id { return "Only its author can withdraw a note." }
+  if not may(rank, :post_notes) { return "Artists can't withdraw notes." }
+  if note.fate is not :live { return "That note no longer stands." }
+  none
 }

@@ -3,6 +3,8 @@ import server/scenarios { anonymous }
 import server/two_worlds
 import ./account { signed_in }
 import ./main { play }
+import ./notes
+import ./scenes { Slate }
 import ./people { Invitation, invitation, invited }
 
 // The whole crew works on the same board, so this is a test of the roles. It finds each export by
@@ -33,7 +35,8 @@ test "only a producer can tell what someone's email address is" with scenarios {
 
 const open_to_visitors = "/_calls/account/sign_in /_calls/reset/* /_calls/session /_calls/sign_out"
 
-const open_to_crew = "{open_to_visitors} /_calls/account/* /_calls/crew/chart /_calls/scenes/list"
+const open_to_crew =
+  "{open_to_visitors} /_calls/account/* /_calls/boards/* /_calls/crew/chart /_calls/scenes/list"
 
 // Each role is refused everything but what's listed, so a route that's added later is refused too.
 fn set_up_roles(name: Str) -> Customer {
@@ -41,6 +44,10 @@ fn set_up_roles(name: Str) -> Customer {
   (head, artist) = (invited("head-{name}", :head).0, invited("artist-{name}").0)
   (leaver, leaver_id) = invited("left-{name}", :producer)
   producer.send(Server.people.set_left(leaver_id, true))
+  slate = Slate { number: name.first_bytes(8), title: name, shoots_on: none }
+  scene_id = head.send(Server.scenes.add(slate))
+  head.send(Server.notes.withdraw(head.send(Server.notes.post(scene_id, "Rain for {name}"))))
+  _ = head.send(Server.notes.post(scene_id, "Dusk for {name}"))
   Customer {
     people: [head, copy artist],
     staff: [producer],

@@ -38,3 +38,21 @@ pub SceneIndexes is store.Indexes<Text, Scene> {
     @number.add_unique(unicode.name_key(scene.number))
   }
 }
+
+// ## Notes
+
+pub type NoteText = Text
+  where not it.is_blank() and it.char_count() <= 1_000, "Write a note of up to 1,000 characters."
+
+// A note's words are saved apart from the rest of it, so that they can be private.
+pub data Wording { text: NoteText }
+
+pub type Fate = live | withdrawn
+
+pub data Note { scene_id: Text, author_id: Text, posted_at: Moment, fate: Fate = :live }
+
+pub data NoteIndexes { scene: store.Index<Text> }
+
+pub NoteIndexes is store.Indexes<Text, Note> {
+  fn add_keys(edit self, _id: Text, note: Note) { @scene.add(note.scene_id) }
+}

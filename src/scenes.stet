@@ -23,8 +23,12 @@ export mutation add(edit db: State, edit tx: Tx, slate: Slate) -> Text {
   id
 }
 
-fn slate_of(scene: Scene) -> Slate {
-  Slate { number: scene.number, title: scene.title, shoots_on: scene.shoots_on }
+pub fn scene(db: State, id: Str) -> Scene {
+  db.scenes.get(id) else fail calls.not_found("There's no such scene.")
+}
+
+pub fn slate_of(saved: Scene) -> Slate {
+  Slate { number: saved.number, title: saved.title, shoots_on: saved.shoots_on }
 }
 
 fn save(edit db: State, id: Str, slate: Slate) {

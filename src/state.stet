@@ -1,19 +1,32 @@
 // What the server saves, and the rules that it follows. Rows are held in memory, and each change is
 // synced to a log on disk before the reply is sent.
 import server/members
+import server/private_rows { Private }
 import server/saved_state
 import server/store
 import ../share/roles { Role }
 import ./reporting
 import ./reporting { Crew }
-import ./rows { Scene, SceneIndexes }
+import ./rows { Note, NoteIndexes, Scene, SceneIndexes, Wording }
+import ./rules
 
 pub type State {
   pub crew: Crew = store.Table(),
   pub scenes: store.Table<Text, Scene, store.InMemory, SceneIndexes> = store.Table(),
+  pub notes: store.Table<Text, Note, store.InMemory, NoteIndexes> = store.Table(),
+  pub wordings: store.Table<Text, Private<Wording>> = store.Table(),  // by the note's id
 }
 
 pub State is store.Tables
+
+pub type Status = stands | withdrawn
+
+pub fn State.status(self, _id: Str, note: Note) -> Status {
+  match note.fate {
+    :live => :stands
+    :withdrawn => :withdrawn
+  }
+}
 
 pub const database = saved_state.Database<State>.new()
 
@@ -34,7 +47,7 @@ pub State is saved_state.Stored {
   // This runs after every change, whichever mutation or job made it. If a rule is broken, nothing
   // is saved. `stet prove` also shows that no mutation breaks one that has a `proved require`.
   fn rules(before: State, after: State, edit tx: saved_state.Tx) {
-    State { crew, scenes } = after
+    State { crew, scenes, notes, wordings } = after
 
     crew_kept = tx.keeps_rule(
       "only a producer changes the crew",
@@ -49,6 +62,33 @@ pub State is saved_state.Stored {
       }),
     )
     proved require scenes_kept
+
+    posts_kept = tx.keeps_rule(
+      "a note is posted in its author's own name, by someone who may post it",
+      notes.all_changes(before.notes, (id, old_note, new_note) => {
+        old_note is not none
+          or (new_note is some(note) and rules.is_fair_new_note(after, tx, id, note))
+      }),
+    )
+    proved require posts_kept
+
+    notes_kept = tx.keeps_rule(
+      "a note never changes, and once it's out it never returns",
+      wordings.all_old_rows(before.wordings, _ => false)
+        and notes.all_changes(before.notes, (_, old_note, new_note) => {
+          rules.only_goes_out(old_note else return true, new_note)
+        }),
+    )
+    proved require notes_kept
+
+    withdrawals_kept = tx.keeps_rule(
+      "only its author withdraws a note",
+      notes.all_changes(before.notes, (_, _, new_note) => {
+        note = new_note else return true
+        note.fate is not :withdrawn or rules.is_fair_withdrawal(tx, note)
+      }),
+    )
+    proved require withdrawals_kept
   }
 
   // These run after every change too, and on all the rows when a new release starts.

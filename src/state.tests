@@ -1,7 +1,7 @@
 // These tests break each rule on purpose. The mutations never do, so nothing else would notice if
 // one were weakened or removed.
 
-import ./rows { Member }
+import ./rows { Fate, Member }
 
 const market = Scene { number: "14", title: "Market", shoots_on: none }
 
@@ -16,7 +16,22 @@ fn sample_state() -> State {
   }
 
   db.scenes.insert("market", market)
+  for (id, author) in [("dusk", "cam"), ("fog", "gil"), ("noon", "dee")] {
+    post(edit db, id, author)
+  }
+
+  post(edit db, "rain", "gil")
+  set_fate(edit db, "rain", :withdrawn)
   db
+}
+
+fn post(edit db: State, id: Str, author_id: Str, scene_id: Str = "market") {
+  db.notes.put(id, Note { scene_id, author_id, posted_at: Moment.epoch() })
+  db.wordings.put(id, Private(author_id, Wording { text: "Words" }))
+}
+
+fn set_fate(edit db: State, id: Str, fate: Fate) {
+  expect db.notes.update(id, note => { note.fate = fate })
 }
 
 fn is_allowed(user_id: Str, role: Role, make_edit: fn(edit State)) -> Bool {
@@ -50,4 +65,28 @@ test "only a head or a producer adds or edits a scene, and none is removed" {
   expect is_allowed("ann", each(:head, :producer), db => db.scenes.put(id, roof))
   expect not is_allowed("ann", each(:artist, :assistant), db => db.scenes.put(id, roof))
   expect not is_allowed("ann", :producer, db => db.scenes.remove("market"))
+}
+
+test "a note is posted in its author's own name, by someone who may post it" {
+  expect is_allowed("gil", :assistant, db => post(edit db, "new", "gil"))
+  expect not is_allowed("gil", :artist, db => post(edit db, "new", "gil"))
+  expect not is_allowed("pia", :producer, db => post(edit db, "new", "gil"))
+  expect not is_allowed("gil", :assistant, db => post(edit db, "new", "gil", scene_id: "nowhere"))
+}
+
+test "a note never changes, and once it's out it never returns" {
+  expect not is_allowed("gil", :producer, db => set_fate(edit db, "rain", :live))
+  expect not is_allowed("gil", :producer, db => db.notes.remove(each("fog", "rain")))
+  expect not is_allowed("gil", :producer, db => {
+    db.wordings.put("fog", Private("gil", Wording { text: "Other words" }))
+  })
+
+  expect not is_allowed("gil", :producer, db => {
+    _ = db.notes.update("noon", note => { note.author_id = "gil" })
+  })
+}
+
+test "only its author withdraws a note" {
+  expect is_allowed("dee", :head, db => set_fate(edit db, "noon", :withdrawn))
+  expect not is_allowed("pia", :producer, db => set_fate(edit db, "noon", :withdrawn))
 }

@@ -1,0 +1,59 @@
+// The crew and the scene that most tests start from:
+//
+//     Producer
+//       Ilona, the director
+//         Marton, who heads the camera department
+//           Bence, his assistant
+//         Greta, who heads design
+//       Anna, an artist
+import server/scenarios { TestClient }
+import ./account { signed_in }
+import ./boards
+import ./main { play }
+import ./notes
+import ./people { id_of, invited }
+import ./scenes { Slate }
+import ./state { Status }
+
+pub data Film {
+  producer: TestClient,
+  ilona: TestClient,
+  marton: TestClient,
+  bence: TestClient,
+  greta: TestClient,
+  anna: TestClient,
+  scene_id: Text,
+}
+
+pub fn on_set(scene: fn(Film)) { play(() => scene(new_film())) }
+
+pub fn new_film() -> Film {
+  producer = signed_in("producer")
+  Film {
+    ilona: invited("Ilona", :head, job: "Director").0,
+    marton: invited("Marton", :head, boss: "Ilona", job: "Cinematographer").0,
+    bence: invited("Bence", :assistant, boss: "Marton", job: "Gaffer").0,
+    greta: invited("Greta", :head, boss: "Ilona", job: "Designer").0,
+    anna: invited("Anna", :artist).0,
+    scene_id: producer.send(Server.scenes.add(Slate {
+      number: "14",
+      title: "Market",
+      shoots_on: none,
+    })),
+    producer,
+  }
+}
+
+pub fn Film.id_of(self, name: Str) -> Text { id_of(@producer, name) }
+
+pub fn Film.board_address(self) -> Text { "/scenes/{@scene_id}" }
+
+pub fn Film.post(self, author: TestClient, text: Str) -> Text {
+  author.send(Server.notes.post(@scene_id, text))
+}
+
+// Gives the words of each note on someone's board that has this status.
+pub fn Film.notes_seen(self, reader: TestClient, status: Status) -> List<Text> {
+  board = reader.send(Server.boards.of_scene(@scene_id))
+  board.notes.filter(note => note.status == status).map(note => note.text else "(hidden)")
+}

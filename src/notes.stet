@@ -1,0 +1,35 @@
+// Posting and withdrawing notes. A note can't be edited, since artists build from its exact words.
+import calls
+import server/backend { Tx }
+import server/private_rows { Private }
+import ./access
+import ./rows { Note, NoteText, Wording }
+import ./scenes
+import ./state { State }
+
+export mutation post(edit db: State, edit tx: Tx, scene_id: Text, text: NoteText) -> Text {
+  access.permit(tx.role, :post_notes)
+  _ = scenes.scene(db, scene_id)
+  add(edit db, edit tx, scene_id, text)
+}
+
+export mutation withdraw(edit db: State, edit tx: Tx, id: Text) {
+  saved = note(db, id)
+  if access.withdrawal_refusal(tx.user_id, tx.role, saved) is some(reason) {
+    fail calls.forbidden(reason)
+  }
+
+  db.notes.put(id, Note { ..saved, fate: :withdrawn })
+}
+
+// Saves a note in the caller's name, and returns its id.
+pub fn add(edit db: State, edit tx: Tx, scene_id: Str, text: NoteText) -> Text {
+  id = tx.new_id()
+  db.notes.insert(id, Note { scene_id, author_id: tx.user_id, posted_at: tx.now })
+  db.wordings.insert(id, Private(tx.user_id, Wording { text }))
+  id
+}
+
+pub fn note(db: State, id: Str) -> Note {
+  db.notes.get(id) else fail calls.not_found("There's no such note.")
+}
