@@ -19,6 +19,35 @@
 .with-aside { display: grid; grid-template-columns: minmax(0, 1fr) 24rem; gap: 2rem; align-items: start }
 @media (max-width: 60rem) { .with-aside { grid-template-columns: minmax(0, 1fr) } }
 
+/* A scene's board */
+.slate {
+  display: flex; flex-wrap: wrap; align-items: center; gap: .75rem 1.5rem;
+  padding: 2.25rem 1.5rem 1.25rem; border-radius: calc(var(--radius) * 1.5); color: var(--foreground);
+  background: var(--sticks) top / 100% 1rem no-repeat, #24242c;
+}
+.slate hgroup { flex: 1 1 12rem; min-width: 0; overflow-wrap: anywhere }
+.slate-number { display: grid; padding-inline-end: 1.5rem; border-inline-end: 1px solid #ffffff40; font-size: 2.25rem; font-weight: 700; line-height: 1 }
+.slate-number small { font-size: .7rem; letter-spacing: .12em; text-transform: uppercase }
+.post { display: grid; grid-template-columns: minmax(0, 1fr) auto; gap: .75rem; margin-bottom: .5rem }
+.post textarea { width: 100%; min-height: 3.5rem }
+.post > button { align-self: end }
+@media (max-width: 40rem) { .post { grid-template-columns: minmax(0, 1fr) } }
+
+/* A note, whose edge has the color of its status */
+.note {
+  display: grid; gap: .625rem; align-content: space-between; padding: .875rem 1rem; background: var(--card);
+  border: 1px solid var(--border); border-inline-start: 4px solid var(--edge, var(--input)); border-radius: var(--radius);
+}
+.note-stands { --edge: var(--success) }
+.note .words { max-width: none; font-size: 1.05rem; white-space: pre-wrap; overflow-wrap: anywhere }
+.note-withdrawn .words { color: var(--muted-foreground); text-decoration: line-through }
+.note .words.gone { font-style: italic; text-decoration: none }
+.note > footer { display: flex; flex-wrap: wrap; align-items: center; gap: .25rem .75rem; font-size: .8125rem; color: var(--muted-foreground) }
+.note > footer > .row:empty { display: none }
+.author { display: inline-flex; flex-wrap: wrap; align-items: center; gap: .125rem .375rem }
+.author strong { color: var(--foreground); font-weight: 600 }
+.author .avatar { width: 1.5rem; height: 1.5rem; font-size: .625rem }
+
 /* The crew */
 .crew-tree { --indent: clamp(.75rem, 3vw, 2.25rem); padding: .5rem }
 .crew-tree .tree-row { height: 2.75rem; padding-inline-start: calc(var(--depth) * var(--indent) + .25rem) }

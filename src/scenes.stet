@@ -1,5 +1,5 @@
 // The film's scenes, which the notes are posted on.
-import calls
+import calls { Edit }
 import time
 import unicode
 import server/backend { Tx, User }
@@ -21,6 +21,13 @@ export mutation add(edit db: State, edit tx: Tx, slate: Slate) -> Text {
   id = tx.new_id()
   save(edit db, id, slate)
   id
+}
+
+export mutation change(edit db: State, edit tx: Tx, id: Text, edited: Edit<Slate>) -> Slate {
+  access.permit(tx.role, :edit_scenes)
+  slate = edited.over(slate_of(scene(db, id)))
+  save(edit db, id, slate)
+  slate
 }
 
 pub fn scene(db: State, id: Str) -> Scene {

@@ -4,6 +4,7 @@ import calls { CallError }
 import site
 import ./layout { Entrance, Layout }
 import ./account_screen
+import ./board_screen
 import ./crew_screen
 import ./reset_screens
 import ./scenes_screen

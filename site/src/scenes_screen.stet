@@ -1,9 +1,9 @@
 // The first screen, which lists the scenes.
 import icons { Icon }
-import widgets/dialog
 import ../../src/account
 import ../../src/scenes
-import ./layout { Field, Shell }
+import ./layout { Shell }
+import ./scene_forms { NewSceneDialog }
 
 view ScenesScreen() at "/" in Shell {
   live me = await Server.account.me()
@@ -22,27 +22,9 @@ view ScenesScreen() at "/" in Shell {
   </header>
   if @listed.is_empty() { <p class="empty">"No scenes yet"</p> }
   <ul class="list">
-    for scene in @listed { <li>"{scene.slate.number} {scene.slate.title}"</li> }
+    for scene in @listed {
+      <li><a href="/scenes/{scene.id}">"{scene.slate.number} {scene.slate.title}"</a></li>
+    }
   </ul>
   if @is_adding { <NewSceneDialog on.close={@is_adding = false}/> }
-}
-
-view NewSceneDialog(on.close) {
-  <dialog.Dialog aria-label="New scene" on.close={on.close()}>
-    <form
-      on.submit={
-        _ = await Server.scenes.add(form)
-        on.close()
-      }
-    >
-      <h2>"New scene"</h2>
-      <Field label="Number" name="number" required autofocus/>
-      <Field label="Title" name="title" required/>
-      <Field label="Shooting day, if it's known" name="shoots_on" type="date"/>
-      <footer>
-        <button type="button" on.click={on.close()}>"Cancel"</button>
-        <button class="primary">"Add scene"</button>
-      </footer>
-    </form>
-  </dialog.Dialog>
 }
