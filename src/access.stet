@@ -4,11 +4,12 @@ import server/private_rows
 import ../share/roles
 import ../share/roles { Role }
 import ./rows { Note }
-import ./state { State }
+import ./state { State, Status }
 
-pub type Action = post_notes | edit_scenes | manage_crew
+pub type Action = pair_notes | post_notes | edit_scenes | manage_crew
 
 table role_may(role: Role, action: Action) -> Bool {
+  :artist                          | :pair_notes  => true
   :assistant or :head or :producer | :post_notes  => true
   :head or :producer               | :edit_scenes => true
   :producer                        | :manage_crew => true
@@ -16,6 +17,7 @@ table role_may(role: Role, action: Action) -> Bool {
 }
 
 table refusal(action: Action) -> Str {
+  :pair_notes  => "Only an artist can pair notes."
   :post_notes  => "Artists can't post notes."
   :edit_scenes => "Only a department head or a producer can add or edit a scene."
   :manage_crew => "Only a producer can change the crew."
@@ -40,9 +42,12 @@ pub fn words_of(db: State, rank: Int, note_id: Str) -> Text? {
 }
 
 // Returns why someone may not withdraw a note, or none if they may.
-pub fn withdrawal_refusal(user_id: Str, rank: Int, note: Note) -> Str? {
+pub fn withdrawal_refusal(user_id: Str, rank: Int, note: Note, status: Status) -> Str? {
   if note.author_id != user_id { return "Only its author can withdraw a note." }
   if not may(rank, :post_notes) { return "Artists can't withdraw notes." }
-  if note.fate is not :live { return "That note no longer stands." }
-  none
+  match status {
+    :stands => none
+    :on_hold => "That note is on hold, so it can't be withdrawn until its conflicts are settled."
+    else => "That note no longer stands."
+  }
 }

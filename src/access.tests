@@ -3,6 +3,7 @@ import server/scenarios { anonymous }
 import server/two_worlds
 import ./account { signed_in }
 import ./main { play }
+import ./conflicts
 import ./notes
 import ./scenes { Slate }
 import ./people { Invitation, invitation, invited }
@@ -35,8 +36,7 @@ test "only a producer can tell what someone's email address is" with scenarios {
 
 const open_to_visitors = "/_calls/account/sign_in /_calls/reset/* /_calls/session /_calls/sign_out"
 
-const open_to_crew =
-  "{open_to_visitors} /_calls/account/* /_calls/boards/* /_calls/crew/chart /_calls/scenes/list"
+const open_to_crew = "{open_to_visitors} /_calls/account/* /_calls/boards/* /_calls/conflicts/route /_calls/crew/chart /_calls/scenes/list"
 
 // Each role is refused everything but what's listed, so a route that's added later is refused too.
 fn set_up_roles(name: Str) -> Customer {
@@ -47,16 +47,21 @@ fn set_up_roles(name: Str) -> Customer {
   slate = Slate { number: name.first_bytes(8), title: name, shoots_on: none }
   scene_id = head.send(Server.scenes.add(slate))
   head.send(Server.notes.withdraw(head.send(Server.notes.post(scene_id, "Rain for {name}"))))
-  _ = head.send(Server.notes.post(scene_id, "Dusk for {name}"))
+  ids = ["Dusk", "Noon", "Fog"].map(
+    word => head.send(Server.notes.post(scene_id, "{word}, {name}"))
+  )
+  _ = artist.send(Server.conflicts.route(ids[0], ids[1]))
+  _ = artist.send(Server.conflicts.pair(ids[0], ids[1], name))
   Customer {
-    people: [head, copy artist],
+    people: [copy head, copy artist],
     staff: [producer],
     staff_only: [
       "/_calls/people/*", "/_calls/crew/edit_card", "/_calls/crew/move", "/_calls/crew/put_at_top",
     ],
     refused: [
       (leaver, "/_calls/* except {open_to_visitors}"),
-      (artist, "/_calls/* except {open_to_crew}"),
+      (artist, "/_calls/* except {open_to_crew} /_calls/conflicts/pair"),
+      (head, "/_calls/conflicts/pair"),
     ],
   }
 }

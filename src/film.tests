@@ -9,6 +9,7 @@
 import server/scenarios { TestClient }
 import ./account { signed_in }
 import ./boards
+import ./conflicts
 import ./main { play }
 import ./notes
 import ./people { id_of, invited }
@@ -56,4 +57,14 @@ pub fn Film.post(self, author: TestClient, text: Str) -> Text {
 pub fn Film.notes_seen(self, reader: TestClient, status: Status) -> List<Text> {
   board = reader.send(Server.boards.of_scene(@scene_id))
   board.notes.filter(note => note.status == status).map(note => note.text else "(hidden)")
+}
+
+pub fn Film.pair(self, first: Str, second: Str) -> Text {
+  @anna.send(Server.conflicts.pair(first, second, ""))
+}
+
+// Gives the name of the person whom each open conflict has gone to, from the oldest on.
+pub fn Film.deciders(self) -> List<Text> {
+  board = @anna.send(Server.boards.of_scene(@scene_id))
+  board.conflicts.map(conflict => copy conflict.route.decider.name)
 }

@@ -15,7 +15,7 @@ export mutation post(edit db: State, edit tx: Tx, scene_id: Text, text: NoteText
 
 export mutation withdraw(edit db: State, edit tx: Tx, id: Text) {
   saved = note(db, id)
-  if access.withdrawal_refusal(tx.user_id, tx.role, saved) is some(reason) {
+  if access.withdrawal_refusal(tx.user_id, tx.role, saved, db.status(id, saved)) is some(reason) {
     fail calls.forbidden(reason)
   }
 

@@ -4,6 +4,7 @@ import server/http
 import ./account
 import ./account_mail
 import ./boards
+import ./conflicts
 import ./crew
 import ./notes
 import ./people
@@ -22,6 +23,7 @@ pub fn config() -> http.Config {
 pub fn add(edit router: backend.Router) {
   account.add_routes(edit router)
   boards.add_routes(edit router)
+  conflicts.add_routes(edit router)
   crew.add_routes(edit router)
   notes.add_routes(edit router)
   people.add_routes(edit router)

@@ -56,3 +56,31 @@ pub data NoteIndexes { scene: store.Index<Text> }
 pub NoteIndexes is store.Indexes<Text, Note> {
   fn add_keys(edit self, _id: Text, note: Note) { @scene.add(note.scene_id) }
 }
+
+// ## Conflicts
+
+pub type Remark = Text where it.char_count() <= 500, "Keep this to 500 characters."
+
+// `first` and `second` are the notes' ids. Whom it goes to isn't saved, so that can't fall behind
+// the reporting tree.
+pub data Conflict {
+  scene_id: Text,
+  first: Text,
+  second: Text,
+  raised_by: Text,
+  raised_at: Moment,
+  reason: Remark,
+} where first != second
+
+pub fn Conflict.is_about(self, note_id: Str) -> Bool { @first == note_id or @second == note_id }
+
+// `holds` has each note that a conflict is keeping on hold.
+pub data ConflictIndexes { scene: store.Index<Text>, holds: store.Index<Text> }
+
+pub ConflictIndexes is store.Indexes<Text, Conflict> {
+  fn add_keys(edit self, _id: Text, conflict: Conflict) {
+    @scene.add(conflict.scene_id)
+    @holds.add(conflict.first)
+    @holds.add(conflict.second)
+  }
+}

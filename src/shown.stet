@@ -1,8 +1,10 @@
 // The rows as one person is shown them.
 import server/backend { User }
 import ./access
+import ./conflicts
 import ./crew
 import ./notes
+import ./reporting
 import ./state { State, Status }
 
 pub data Byline { id: Text, name: Text, job: Text }
@@ -24,12 +26,56 @@ pub data ShownNote {
 
 pub fn note(db: State, user: User, id: Str) -> ShownNote {
   saved = notes.note(db, id)
+  status = db.status(id, saved)
   ShownNote {
     id,
     text: access.words_of(db, user.role, id),
     author: byline(db, saved.author_id),
     posted_at: saved.posted_at,
-    status: db.status(id, saved),
-    may_withdraw: access.withdrawal_refusal(user.id, user.role, saved) is none,
+    status,
+    may_withdraw: access.withdrawal_refusal(user.id, user.role, saved, status) is none,
+  }
+}
+
+// The way up from each note's author to the decider. A line starts at its author and stops below
+// the decider, so it's empty if they're the same person.
+pub data Route { decider: Byline, first_line: List<Byline>, second_line: List<Byline> }
+
+pub fn route(db: State, first: Str, second: Str) -> Route {
+  (first_note, second_note) = (notes.note(db, first), notes.note(db, second))
+  decider_id = db.decider(first, second) else panic("the person at the top is above everyone")
+  Route {
+    decider: byline(db, decider_id),
+    first_line: line_up_to(db, first_note.author_id, decider_id),
+    second_line: line_up_to(db, second_note.author_id, decider_id),
+  }
+}
+
+fn line_up_to(db: State, author_id: Str, decider_id: Str) -> List<Byline> {
+  line = reporting.line_above(db.crew, author_id)
+  end = line.find(decider_id) else panic("a decider is at or above each author")
+  line[..end].map(id => byline(db, id))
+}
+
+pub data ShownConflict {
+  key id: Text,
+  first: ShownNote,
+  second: ShownNote,
+  raised_by: Byline,
+  raised_at: Moment,
+  reason: Text,
+  route: Route,
+}
+
+pub fn conflict(db: State, user: User, id: Str) -> ShownConflict {
+  saved = conflicts.conflict(db, id)
+  ShownConflict {
+    id,
+    first: note(db, user, saved.first),
+    second: note(db, user, saved.second),
+    raised_by: byline(db, saved.raised_by),
+    raised_at: saved.raised_at,
+    reason: saved.reason,
+    route: route(db, saved.first, saved.second),
   }
 }

@@ -7,7 +7,7 @@ import server/store
 import ../share/roles { Role }
 import ./reporting
 import ./reporting { Crew }
-import ./rows { Note, NoteIndexes, Scene, SceneIndexes, Wording }
+import ./rows { Conflict, ConflictIndexes, Note, NoteIndexes, Scene, SceneIndexes, Wording }
 import ./rules
 
 pub type State {
@@ -15,17 +15,29 @@ pub type State {
   pub scenes: store.Table<Text, Scene, store.InMemory, SceneIndexes> = store.Table(),
   pub notes: store.Table<Text, Note, store.InMemory, NoteIndexes> = store.Table(),
   pub wordings: store.Table<Text, Private<Wording>> = store.Table(),  // by the note's id
+  pub conflicts: store.Table<Text, Conflict, store.InMemory, ConflictIndexes> = store.Table(),
 }
 
 pub State is store.Tables
 
-pub type Status = stands | withdrawn
+pub type Status = stands | on_hold | withdrawn
 
-pub fn State.status(self, _id: Str, note: Note) -> Status {
+// A hold isn't saved on the note, so it can't disagree with the conflicts.
+pub fn State.status(self, id: Str, note: Note) -> Status {
   match note.fate {
-    :live => :stands
+    :live => if @is_in_open_conflict(id) { :on_hold } else { :stands }
     :withdrawn => :withdrawn
   }
+}
+
+pub fn State.is_in_open_conflict(self, note_id: Str) -> Bool {
+  @conflicts.count_by(it => it.holds, note_id) > 0
+}
+
+// Returns whom a conflict between two notes goes to, as the tree is now.
+pub fn State.decider(self, first: Str, second: Str) -> Text? {
+  (first_note, second_note) = (try @notes.get(first), try @notes.get(second))
+  reporting.decider(@crew, first_note.author_id, second_note.author_id)
 }
 
 pub const database = saved_state.Database<State>.new()
@@ -47,7 +59,7 @@ pub State is saved_state.Stored {
   // This runs after every change, whichever mutation or job made it. If a rule is broken, nothing
   // is saved. `stet prove` also shows that no mutation breaks one that has a `proved require`.
   fn rules(before: State, after: State, edit tx: saved_state.Tx) {
-    State { crew, scenes, notes, wordings } = after
+    State { crew, scenes, notes, wordings, conflicts } = after
 
     crew_kept = tx.keeps_rule(
       "only a producer changes the crew",
@@ -82,13 +94,23 @@ pub State is saved_state.Stored {
     proved require notes_kept
 
     withdrawals_kept = tx.keeps_rule(
-      "only its author withdraws a note",
-      notes.all_changes(before.notes, (_, _, new_note) => {
+      "only its author withdraws a note, and not while it's on hold",
+      notes.all_changes(before.notes, (id, _, new_note) => {
         note = new_note else return true
-        note.fate is not :withdrawn or rules.is_fair_withdrawal(tx, note)
+        note.fate is not :withdrawn or rules.is_fair_withdrawal(before, tx, id, note)
       }),
     )
     proved require withdrawals_kept
+
+    pairs_kept = tx.keeps_rule(
+      "a conflict is raised by an artist, between two live notes on one scene",
+      conflicts.all_changes(before.conflicts, (_, old_conflict, new_conflict) => {
+        old_conflict is none
+          and new_conflict is some(conflict)
+          and rules.is_fair_pair(after, tx, conflict)
+      }),
+    )
+    proved require pairs_kept
   }
 
   // These run after every change too, and on all the rows when a new release starts.

@@ -22,12 +22,26 @@ fn sample_state() -> State {
 
   post(edit db, "rain", "gil")
   set_fate(edit db, "rain", :withdrawn)
+  post(edit db, "snow", "dee")
+  pair(edit db, "weather", "fog", "snow")
   db
 }
 
 fn post(edit db: State, id: Str, author_id: Str, scene_id: Str = "market") {
   db.notes.put(id, Note { scene_id, author_id, posted_at: Moment.epoch() })
   db.wordings.put(id, Private(author_id, Wording { text: "Words" }))
+}
+
+fn pair(edit db: State, id: Str, first: Str, second: Str, scene_id: Str = "market") {
+  raised_at = Moment.epoch()
+  db.conflicts.put(id, Conflict {
+    scene_id,
+    first,
+    second,
+    raised_by: "ann",
+    raised_at,
+    reason: "",
+  })
 }
 
 fn set_fate(edit db: State, id: Str, fate: Fate) {
@@ -86,7 +100,17 @@ test "a note never changes, and once it's out it never returns" {
   })
 }
 
-test "only its author withdraws a note" {
+test "only its author withdraws a note, and not while it's on hold" {
   expect is_allowed("dee", :head, db => set_fate(edit db, "noon", :withdrawn))
   expect not is_allowed("pia", :producer, db => set_fate(edit db, "noon", :withdrawn))
+  expect not is_allowed("dee", :head, db => set_fate(edit db, "snow", :withdrawn))
+}
+
+test "a conflict is raised by an artist, between two live notes on one scene" {
+  expect is_allowed("ann", :artist, db => pair(edit db, "new", "dusk", each("noon", "fog")))
+  expect not is_allowed("ann", :head, db => pair(edit db, "new", "dusk", "noon"))
+  expect not is_allowed("zoli", :artist, db => pair(edit db, "new", "dusk", "noon"))
+  expect not is_allowed("ann", :artist, db => pair(edit db, "new", "dusk", each("rain", "nothing")))
+  expect not is_allowed("ann", :artist, db => pair(edit db, "new", "rain", "dusk"))
+  expect not is_allowed("ann", :artist, db => pair(edit db, "new", "dusk", "noon", "roof"))
 }
