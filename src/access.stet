@@ -3,7 +3,8 @@ import calls
 import server/private_rows
 import ../share/roles
 import ../share/roles { Role }
-import ./rows { Note }
+import ./crew
+import ./rows { Conflict, Note }
 import ./state { State, Status }
 
 pub type Action = pair_notes | post_notes | edit_scenes | manage_crew
@@ -50,4 +51,19 @@ pub fn withdrawal_refusal(user_id: Str, rank: Int, note: Note, status: Status) -
     :on_hold => "That note is on hold, so it can't be withdrawn until its conflicts are settled."
     else => "That note no longer stands."
   }
+}
+
+// No role comes into this, so not even a producer can settle someone else's conflict.
+pub fn may_settle(db: State, user_id: Str, conflict: Conflict) -> Bool {
+  conflict.ruling is none and db.decider(conflict.first, conflict.second) == user_id
+}
+
+pub fn permit_ruling(db: State, user_id: Str, conflict: Conflict) {
+  if may_settle(db, user_id, conflict) { return }
+  if conflict.ruling is some(ruling) {
+    fail calls.invalid("{crew.member(db, ruling.by).name} has already settled this conflict.")
+  }
+
+  decider_id = db.decider(conflict.first, conflict.second) else ""
+  fail calls.forbidden("Only {crew.member(db, decider_id).name} can settle this conflict.")
 }

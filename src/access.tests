@@ -1,12 +1,16 @@
+import calls { Seen }
 import server/access_test { Customer }
 import server/scenarios { anonymous }
 import server/two_worlds
 import ./account { signed_in }
+import ./film { new_film }
 import ./main { play }
 import ./conflicts
 import ./notes
 import ./scenes { Slate }
 import ./people { Invitation, invitation, invited }
+import ./boards
+import ./rulings
 
 // The whole crew works on the same board, so this is a test of the roles. It finds each export by
 // itself, and fails if someone can use one that isn't listed for them.
@@ -34,9 +38,31 @@ test "only a producer can tell what someone's email address is" with scenarios {
   })
 }
 
+// The note is in a second conflict, which is still open and is the artist's to settle.
+test "an artist can't tell what an overruled note said" with scenarios {
+  set_time_limit(5m)
+  two_worlds.run(play, worlds => {
+    film = new_film()
+    film.producer.send(Server.crew.put_at_top(film.id_of("Anna")))
+    film.producer.send(Server.crew.move(film.id_of("Greta"), film.id_of("Anna")))
+    _ = worlds.secretly_either(
+      owner: film.bence,
+      outsiders: [copy film.anna, anonymous()],
+      () => film.bence.post_call(Server.notes.post(film.scene_id, "Fog")),
+      () => film.bence.post_call(Server.notes.post(film.scene_id, "Heavy snow")),
+    )
+
+    secret = film.bence.send(Server.boards.of_scene(film.scene_id)).notes[0].id
+    (dusk, noon) = (film.post(film.marton, "Dusk"), film.post(film.greta, "Noon"))
+    (lost, _) = (film.pair(secret, dusk), film.pair(secret, noon))
+    question = film.marton.send(Server.conflicts.one(lost)).question
+    film.marton.send(Server.rulings.settle(Seen.of(question), :pick(dusk), ""))
+  })
+}
+
 const open_to_visitors = "/_calls/account/sign_in /_calls/reset/* /_calls/session /_calls/sign_out"
 
-const open_to_crew = "{open_to_visitors} /_calls/account/* /_calls/boards/* /_calls/conflicts/route /_calls/crew/chart /_calls/scenes/list"
+const open_to_crew = "{open_to_visitors} /_calls/account/* /_calls/boards/* /_calls/conflicts/one /_calls/conflicts/route /_calls/crew/chart /_calls/scenes/list"
 
 // Each role is refused everything but what's listed, so a route that's added later is refused too.
 fn set_up_roles(name: Str) -> Customer {
@@ -52,6 +78,9 @@ fn set_up_roles(name: Str) -> Customer {
   )
   _ = artist.send(Server.conflicts.route(ids[0], ids[1]))
   _ = artist.send(Server.conflicts.pair(ids[0], ids[1], name))
+  conflict =
+    head.send(Server.conflicts.one(artist.send(Server.conflicts.pair(ids[0], ids[2], name))))
+  head.send(Server.rulings.settle(Seen.of(conflict.question), :pick(ids[0]), name))
   Customer {
     people: [copy head, copy artist],
     staff: [producer],
@@ -60,7 +89,7 @@ fn set_up_roles(name: Str) -> Customer {
     ],
     refused: [
       (leaver, "/_calls/* except {open_to_visitors}"),
-      (artist, "/_calls/* except {open_to_crew} /_calls/conflicts/pair"),
+      (artist, "/_calls/* except {open_to_crew} /_calls/conflicts/pair /_calls/rulings/settle"),
       (head, "/_calls/conflicts/pair"),
     ],
   }

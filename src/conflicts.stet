@@ -5,8 +5,10 @@ import ./access
 import ./notes
 import ./rows { Conflict, Remark }
 import ./shown
-import ./shown { Route }
+import ./shown { Route, ShownConflict }
 import ./state { State }
+
+export query one(user: User, db: State, id: Text) -> ShownConflict { shown.conflict(db, user, id) }
 
 // Shows whom two notes would go to, so that an artist can see that before pairing them.
 export query route(_user: User, db: State, first: Text, second: Text) -> Route {

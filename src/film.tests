@@ -6,6 +6,7 @@
 //           Bence, his assistant
 //         Greta, who heads design
 //       Anna, an artist
+import calls { Seen }
 import server/scenarios { TestClient }
 import ./account { signed_in }
 import ./boards
@@ -13,6 +14,7 @@ import ./conflicts
 import ./main { play }
 import ./notes
 import ./people { id_of, invited }
+import ./rulings { Choice, Question }
 import ./scenes { Slate }
 import ./state { Status }
 
@@ -66,5 +68,15 @@ pub fn Film.pair(self, first: Str, second: Str) -> Text {
 // Gives the name of the person whom each open conflict has gone to, from the oldest on.
 pub fn Film.deciders(self) -> List<Text> {
   board = @anna.send(Server.boards.of_scene(@scene_id))
-  board.conflicts.map(conflict => copy conflict.route.decider.name)
+  board.conflicts.filter_map(conflict => {
+    if conflict.progress is :open(route) { some(copy route.decider.name) } else { none }
+  })
+}
+
+pub fn Film.question(self, conflict_id: Str) -> Question {
+  @anna.send(Server.conflicts.one(conflict_id)).question
+}
+
+pub fn Film.settle(self, decider: TestClient, conflict_id: Str, choice: Choice) {
+  decider.send(Server.rulings.settle(Seen.of(@question(conflict_id)), choice, ""))
 }

@@ -1,5 +1,6 @@
 // Posting and withdrawing notes. A note can't be edited, since artists build from its exact words.
 import calls
+import unicode
 import server/backend { Tx }
 import server/private_rows { Private }
 import ./access
@@ -9,7 +10,10 @@ import ./state { State }
 
 export mutation post(edit db: State, edit tx: Tx, scene_id: Text, text: NoteText) -> Text {
   access.permit(tx.role, :post_notes)
-  _ = scenes.scene(db, scene_id)
+  if repeats_overruled_note(db, tx.role, scene_id, text) {
+    fail calls.invalid("That note was overruled on this scene, and can't return.", field: "text")
+  }
+
   add(edit db, edit tx, scene_id, text)
 }
 
@@ -23,11 +27,27 @@ export mutation withdraw(edit db: State, edit tx: Tx, id: Text) {
 }
 
 // Saves a note in the caller's name, and returns its id.
-pub fn add(edit db: State, edit tx: Tx, scene_id: Str, text: NoteText) -> Text {
+pub fn add(
+  edit db: State,
+  edit tx: Tx,
+  scene_id: Str,
+  text: NoteText,
+  settles: Str? = none,
+) -> Text {
+  _ = scenes.scene(db, scene_id)
   id = tx.new_id()
-  db.notes.insert(id, Note { scene_id, author_id: tx.user_id, posted_at: tx.now })
+  db.notes.insert(id, Note { scene_id, author_id: tx.user_id, posted_at: tx.now, settles })
   db.wordings.insert(id, Private(tx.user_id, Wording { text }))
   id
+}
+
+fn repeats_overruled_note(db: State, rank: Int, scene_id: Str, text: Str) -> Bool {
+  new_words = unicode.name_key(text)
+  db.notes.all_with_key(it => it.scene, scene_id).to_list().any(((id, earlier)) => {
+    earlier.fate is :overruled(_)
+      and access.words_of(db, rank, id) is some(words)
+      and unicode.name_key(words) == new_words
+  })
 }
 
 pub fn note(db: State, id: Str) -> Note {

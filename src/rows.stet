@@ -47,9 +47,16 @@ pub type NoteText = Text
 // A note's words are saved apart from the rest of it, so that they can be private.
 pub data Wording { text: NoteText }
 
-pub type Fate = live | withdrawn
+// An overruled note has the id of the conflict that it lost.
+pub type Fate = live | withdrawn | overruled(Text)
 
-pub data Note { scene_id: Text, author_id: Text, posted_at: Moment, fate: Fate = :live }
+pub data Note {
+  scene_id: Text,
+  author_id: Text,
+  posted_at: Moment,
+  fate: Fate = :live,
+  settles: Text? = none,  // A replacement has the id of the conflict that it was written for.
+}
 
 pub data NoteIndexes { scene: store.Index<Text> }
 
@@ -61,6 +68,12 @@ pub NoteIndexes is store.Indexes<Text, Note> {
 
 pub type Remark = Text where it.char_count() <= 500, "Keep this to 500 characters."
 
+// The first two have the id of the note that's left. A conflict is just closed if both of its notes
+// were overruled in others.
+pub type Outcome = picked(Text) | replaced(Text) | closed
+
+pub data Ruling { by: Text, at: Moment, outcome: Outcome, remark: Remark }
+
 // `first` and `second` are the notes' ids. Whom it goes to isn't saved, so that can't fall behind
 // the reporting tree.
 pub data Conflict {
@@ -70,9 +83,14 @@ pub data Conflict {
   raised_by: Text,
   raised_at: Moment,
   reason: Remark,
+  ruling: Ruling? = none,  // It's open until it has one.
 } where first != second
 
 pub fn Conflict.is_about(self, note_id: Str) -> Bool { @first == note_id or @second == note_id }
+
+pub fn Conflict.other_than(self, note_id: Str) -> Text {
+  if @first == note_id { @second } else { @first }
+}
 
 // `holds` has each note that a conflict is keeping on hold.
 pub data ConflictIndexes { scene: store.Index<Text>, holds: store.Index<Text> }
@@ -80,6 +98,7 @@ pub data ConflictIndexes { scene: store.Index<Text>, holds: store.Index<Text> }
 pub ConflictIndexes is store.Indexes<Text, Conflict> {
   fn add_keys(edit self, _id: Text, conflict: Conflict) {
     @scene.add(conflict.scene_id)
+    if conflict.ruling is not none { return }
     @holds.add(conflict.first)
     @holds.add(conflict.second)
   }

@@ -5,6 +5,9 @@ import ./conflicts
 import ./crew
 import ./notes
 import ./reporting
+import ./rows { Ruling }
+import ./rulings
+import ./rulings { Question }
 import ./state { State, Status }
 
 pub data Byline { id: Text, name: Text, job: Text }
@@ -57,6 +60,12 @@ fn line_up_to(db: State, author_id: Str, decider_id: Str) -> List<Byline> {
   line[..end].map(id => byline(db, id))
 }
 
+pub type ShownOutcome = picked(ShownNote) | replaced(ShownNote) | closed
+
+pub data ShownRuling { by: Byline, at: Moment, outcome: ShownOutcome, remark: Text }
+
+pub type Progress = open(Route) | settled(ShownRuling)
+
 pub data ShownConflict {
   key id: Text,
   first: ShownNote,
@@ -64,7 +73,9 @@ pub data ShownConflict {
   raised_by: Byline,
   raised_at: Moment,
   reason: Text,
-  route: Route,
+  progress: Progress,
+  question: Question,
+  may_settle: Bool,
 }
 
 pub fn conflict(db: State, user: User, id: Str) -> ShownConflict {
@@ -76,6 +87,21 @@ pub fn conflict(db: State, user: User, id: Str) -> ShownConflict {
     raised_by: byline(db, saved.raised_by),
     raised_at: saved.raised_at,
     reason: saved.reason,
-    route: route(db, saved.first, saved.second),
+    progress: match saved.ruling {
+      none => :open(route(db, saved.first, saved.second))
+      some(made) => :settled(ruling(db, user, made))
+    },
+    question: rulings.question(db, id, saved),
+    may_settle: access.may_settle(db, user.id, saved),
   }
+}
+
+fn ruling(db: State, user: User, saved: Ruling) -> ShownRuling {
+  outcome: ShownOutcome = match saved.outcome {
+    :picked(id) => :picked(note(db, user, id))
+    :replaced(id) => :replaced(note(db, user, id))
+    :closed => :closed
+  }
+
+  ShownRuling { by: byline(db, saved.by), at: saved.at, outcome, remark: saved.remark }
 }

@@ -20,15 +20,18 @@ pub type State {
 
 pub State is store.Tables
 
-pub type Status = stands | on_hold | withdrawn
+pub type Status = stands | on_hold | overruled | withdrawn
 
 // A hold isn't saved on the note, so it can't disagree with the conflicts.
 pub fn State.status(self, id: Str, note: Note) -> Status {
   match note.fate {
     :live => if @is_in_open_conflict(id) { :on_hold } else { :stands }
+    :overruled(_) => :overruled
     :withdrawn => :withdrawn
   }
 }
+
+pub fn State.is_live(self, note_id: Str) -> Bool { @notes.get(note_id)?.fate == some(:live) }
 
 pub fn State.is_in_open_conflict(self, note_id: Str) -> Bool {
   @conflicts.count_by(it => it.holds, note_id) > 0
@@ -79,7 +82,7 @@ pub State is saved_state.Stored {
       "a note is posted in its author's own name, by someone who may post it",
       notes.all_changes(before.notes, (id, old_note, new_note) => {
         old_note is not none
-          or (new_note is some(note) and rules.is_fair_new_note(after, tx, id, note))
+          or (new_note is some(note) and rules.is_fair_new_note(before, after, tx, id, note))
       }),
     )
     proved require posts_kept
@@ -105,12 +108,35 @@ pub State is saved_state.Stored {
     pairs_kept = tx.keeps_rule(
       "a conflict is raised by an artist, between two live notes on one scene",
       conflicts.all_changes(before.conflicts, (_, old_conflict, new_conflict) => {
-        old_conflict is none
-          and new_conflict is some(conflict)
-          and rules.is_fair_pair(after, tx, conflict)
+        old_conflict is not none or rules.is_fair_pair(after, tx, new_conflict else return true)
       }),
     )
     proved require pairs_kept
+
+    deciders_kept = tx.keeps_rule(
+      "all that can happen to a conflict is that its decider settles it, once",
+      conflicts.all_changes(before.conflicts, (_, old_conflict, new_conflict) => {
+        rules.is_settled_by_decider(before, tx, old_conflict else return true, new_conflict)
+      }),
+    )
+    proved require deciders_kept
+
+    rulings_kept = tx.keeps_rule(
+      "a ruling leaves only the note that was picked or written",
+      conflicts.all_changes(before.conflicts, (id, _, new_conflict) => {
+        rules.is_carried_out(before, after, id, new_conflict else return true)
+      }),
+    )
+    proved require rulings_kept
+
+    losers_kept = tx.keeps_rule(
+      "a note is only overruled by the ruling on one of its own conflicts",
+      notes.all_changes(before.notes, (id, _, new_note) => {
+        some(:overruled(conflict_id)) = new_note?.fate else return true
+        rules.just_settled(before, after, conflict_id) is some(conflict) and conflict.is_about(id)
+      }),
+    )
+    proved require losers_kept
   }
 
   // These run after every change too, and on all the rows when a new release starts.

@@ -1,13 +1,14 @@
 // These tests break each rule on purpose. The mutations never do, so nothing else would notice if
 // one were weakened or removed.
 
-import ./rows { Fate, Member }
+import ./rows { Fate, Member, Outcome, Ruling }
 
 const market = Scene { number: "14", title: "Market", shoots_on: none }
 
 fn under(boss: Text?) -> Member { Member { name: "Someone", job: "", boss } }
 
-// Pia is at the top, and Dan reports to her. Cam and Dee report to Dan, and Gil to Cam.
+// Pia is at the top, and Dan reports to her. Cam and Dee report to Dan, and Gil to Cam. Gil's
+// fog and Dee's snow are in an open conflict about the weather, which is therefore Dan's.
 fn sample_state() -> State {
   var db = State {}
   db.crew.insert("pia", under(none))
@@ -44,12 +45,27 @@ fn pair(edit db: State, id: Str, first: Str, second: Str, scene_id: Str = "marke
   })
 }
 
+// Records a ruling on the weather, and overrules the `losers`.
+fn settle(edit db: State, by: Str, outcome: Outcome, losers: [Str]) {
+  ruling = Ruling { by, at: Moment.epoch(), outcome, remark: "" }
+  expect db.conflicts.update("weather", conflict => { conflict.ruling = ruling })
+  for id in losers { set_fate(edit db, id, :overruled("weather")) }
+}
+
+fn post_replacement(edit db: State, author_id: Str) {
+  post(edit db, "new", author_id)
+  expect db.notes.update("new", note => { note.settles = "weather" })
+}
+
 fn set_fate(edit db: State, id: Str, fate: Fate) {
   expect db.notes.update(id, note => { note.fate = fate })
 }
 
 fn is_allowed(user_id: Str, role: Role, make_edit: fn(edit State)) -> Bool {
-  before = sample_state()
+  is_allowed_after(sample_state(), user_id, role, make_edit)
+}
+
+fn is_allowed_after(before: State, user_id: Str, role: Role, make_edit: fn(edit State)) -> Bool {
   var after = copy before, tx = saved_state.fake_tx(user_id, Moment.epoch(), role.rank)
   make_edit(edit after)
   saved_state.run_rules(before, after, edit tx)
@@ -113,4 +129,42 @@ test "a conflict is raised by an artist, between two live notes on one scene" {
   expect not is_allowed("ann", :artist, db => pair(edit db, "new", "dusk", each("rain", "nothing")))
   expect not is_allowed("ann", :artist, db => pair(edit db, "new", "rain", "dusk"))
   expect not is_allowed("ann", :artist, db => pair(edit db, "new", "dusk", "noon", "roof"))
+}
+
+test "all that can happen to a conflict is that its decider settles it, once" {
+  expect is_allowed("dan", :head, db => settle(edit db, "dan", :picked("fog"), ["snow"]))
+  other = each("pia", "cam", "dee", "gil")
+  expect not is_allowed(other, :producer, db => settle(edit db, other, :picked("fog"), ["snow"]))
+  expect not is_allowed("dan", :head, db => settle(edit db, other, :picked("fog"), ["snow"]))
+  expect not is_allowed("dan", :producer, db => db.conflicts.remove("weather"))
+
+  var settled = sample_state()
+  settle(edit settled, "dan", :picked("fog"), ["snow"])
+  expect not is_allowed_after(settled, "dan", :head, db => {
+    _ = db.conflicts.update("weather", conflict => { conflict.ruling = none })
+  })
+
+  expect not is_allowed_after(settled, "dan", :head, db => set_fate(edit db, "snow", :live))
+}
+
+test "a ruling leaves only the note that was picked or written" {
+  expect not is_allowed("dan", :head, db => settle(edit db, "dan", :picked("fog"), []))
+  outcome: Outcome = each(:picked("fog"), :picked("dusk"), :replaced("dusk"), :closed)
+  expect not is_allowed("dan", :head, db => settle(edit db, "dan", outcome, ["fog", "snow"]))
+
+  losers: List<Str> = each(["fog", "snow"], ["fog"], ["snow"])
+  is_fair = is_allowed("dan", :artist, db => {
+    post_replacement(edit db, "dan")
+    settle(edit db, "dan", :replaced("new"), losers)
+  })
+
+  expect is_fair == (losers.size == 2)
+  expect not is_allowed("dan", :artist, db => post_replacement(edit db, "dan"))
+}
+
+test "a note is only overruled by the ruling on one of its own conflicts" {
+  expect not is_allowed("dan", :head, db => set_fate(edit db, "fog", :overruled("weather")))
+  expect not is_allowed("dan", :head, db => settle(edit db, "dan", :picked("fog"), [
+    "snow", "noon",
+  ]))
 }
