@@ -9,7 +9,6 @@ import ./layout { Field }
 
 // With no boss, this puts them at the top.
 pub fn move_under(person: Colleague, boss_id: Text?) {
-  if boss_id == person.boss { return }
   if boss_id is some(id) {
     await Server.crew.move(person.id, id)
   } else {
@@ -24,6 +23,7 @@ pub fn move_under(person: Colleague, boss_id: Text?) {
 
 pub view InviteDialog(everyone: List<Colleague>, boss_id: Text, on.close) {
   <dialog.Dialog aria-label="Invitation" on.close={on.close()}>
+    // allow(unchecked-edit): This adds someone, and only suggests the selected person as their boss.
     <form
       on.submit={
         await Server.people.invite(form)
@@ -65,30 +65,8 @@ pub view ManagePerson(person: Colleague, everyone: List<Colleague>, is_me: Bool)
   live account = (@accounts else []).first_where(it => it.id == person.id)
 
   <CardForm person={person}/>
-  if person.boss is some(boss_id) {
-    <form class="one-field" key={boss_id} on.submit={await move_under(person, form)}>
-      <label>
-        "New boss"
-        <select name="boss_id" value={boss_id}>
-          for other in everyone if other.id != person.id {
-            <option value={other.id}>{other.card.name}</option>
-          }
-          <option value="">"Nobody (put at the top)"</option>
-        </select>
-      </label>
-      <button>"Move"</button>
-    </form>
-  }
-  if not is_me {
-    <form
-      class="one-field"
-      key={person.role}
-      on.submit={await Server.people.set_role(person.id, form)}
-    >
-      <label>"New role" <select name="role" value={person.role}><RoleOptions/></select></label>
-      <button>"Change role"</button>
-    </form>
-  }
+  if person.boss is not none { <MoveForm person={person} everyone={everyone}/> }
+  if not is_me { <RoleForm person={person}/> }
   if @account is some(account) {
     <p class="muted">
       {account.email}
@@ -112,6 +90,49 @@ view CardForm(person: Colleague) {
     <Field label="Name" value={edit @draft.name} required/>
     <Field label="Job" value={edit @draft.job}/>
     <button>"Save"</button>
+  </form>
+}
+
+// This and RoleForm start blank, so that a screen that's out of date can't undo another's change.
+view MoveForm(person: Colleague, everyone: List<Colleague>) {
+  fn move(boss_id: Text) {
+    await move_under(person, if boss_id == "top" { none } else { boss_id })
+  }
+
+  <form
+    class="one-field"
+    on.submit={
+      await move(form)
+      form.reset()
+    }
+  >
+    <label>
+      "New boss"
+      <select name="boss_id" required>
+        <option value="">"Choose…"</option>
+        for other in everyone if other.id != person.id {
+          <option value={other.id}>{other.card.name}</option>
+        }
+        <option value="top">"Nobody (put at the top)"</option>
+      </select>
+    </label>
+    <button>"Move"</button>
+  </form>
+}
+
+view RoleForm(person: Colleague) {
+  <form
+    class="one-field"
+    on.submit={
+      await Server.people.set_role(person.id, form)
+      form.reset()
+    }
+  >
+    <label>
+      "New role"
+      <select name="role" required><option value="">"Choose…"</option><RoleOptions/></select>
+    </label>
+    <button>"Change role"</button>
   </form>
 }
 

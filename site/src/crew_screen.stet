@@ -27,7 +27,7 @@ view CrewScreen(edit person: Text = "") at "/crew" in Shell {
     queue if running
 
     moved = find(@everyone, id) else return
-    await move_under(moved, boss_id)
+    if boss_id != moved.boss { await move_under(moved, boss_id) }
   }
 
   <title>"Crew"</title>
