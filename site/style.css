@@ -39,14 +39,54 @@
   border: 1px solid var(--border); border-inline-start: 4px solid var(--edge, var(--input)); border-radius: var(--radius);
 }
 .note-stands { --edge: var(--success) }
+.note-on_hold { --edge: #e19b16; background: color-mix(in srgb, var(--warning-soft) 55%, var(--card)) }
+.note h3, .decider small { font-size: .7rem; font-weight: 700; letter-spacing: .08em; text-transform: uppercase; color: var(--muted-foreground) }
 .note .words { max-width: none; font-size: 1.05rem; white-space: pre-wrap; overflow-wrap: anywhere }
-.note-withdrawn .words { color: var(--muted-foreground); text-decoration: line-through }
+.note-overruled .words, .note-withdrawn .words { color: var(--muted-foreground); text-decoration: line-through }
 .note .words.gone { font-style: italic; text-decoration: none }
 .note > footer { display: flex; flex-wrap: wrap; align-items: center; gap: .25rem .75rem; font-size: .8125rem; color: var(--muted-foreground) }
 .note > footer > .row:empty { display: none }
 .author { display: inline-flex; flex-wrap: wrap; align-items: center; gap: .125rem .375rem }
 .author strong { color: var(--foreground); font-weight: 600 }
 .author .avatar { width: 1.5rem; height: 1.5rem; font-size: .625rem }
+
+/* One conflict */
+.conflict { --gap: 1.25rem; width: 100%; max-width: 54rem; margin-inline: auto }
+.back { display: inline-flex; align-items: center; gap: .375rem; text-decoration: none }
+.conflict blockquote { overflow-wrap: anywhere }
+.answers { display: flex; flex-flow: row wrap; gap: .5rem }
+.answers label { flex: 1 1 11rem; padding: .75rem; border: 1px solid var(--border); border-radius: var(--radius); cursor: pointer }
+.answers label:has(:checked) { border-color: var(--primary); background: var(--selected) }
+fieldset[name=replacement] { display: contents }
+.ruling-form { max-width: none }
+.ruling-form > footer { justify-content: space-between; align-items: center }
+.ruling { padding: 0; border: 0 }
+
+/* The fork from a decider down to two notes. Its lines are borders and backgrounds. */
+.fork { --line: var(--input); --fork-gap: clamp(.5rem, 2vw, 1.5rem); display: grid; grid-template: auto auto 1fr / repeat(2, minmax(0, 1fr)); column-gap: var(--fork-gap); margin: 0 }
+.decider {
+  grid-column: 1 / -1; justify-self: center; position: relative; display: flex; align-items: center; gap: .75rem;
+  margin-bottom: 1rem; padding: .625rem 1.25rem .625rem .875rem;
+  border: 2px solid var(--primary); border-radius: calc(var(--radius) * 1.5); background: var(--selected);
+}
+.decider > div { display: grid; line-height: 1.3 }
+.decider small { color: var(--primary-text) }
+.decider div span, .branch li span { font-size: .8125rem; color: var(--muted-foreground) }
+.decider::after { content: ""; position: absolute; top: calc(100% + 2px); left: calc(50% - 1px); height: 1rem; border-left: 2px solid var(--line) }
+.branch { position: relative; display: grid; grid-row: 2 / 4; grid-template-rows: subgrid }
+.branch::before { content: ""; position: absolute; top: 0; width: calc(50% + var(--fork-gap) / 2); border-top: 2px solid var(--line) }
+.branch:nth-child(2)::before { left: 50% }
+.branch:nth-child(3)::before { right: 50% }
+.branch ol {
+  display: grid; justify-items: center; align-content: end; gap: .875rem; margin: 0; padding: .875rem 0; list-style: none;
+  background: linear-gradient(var(--line), var(--line)) center / 2px 100% no-repeat;
+}
+.branch li {
+  display: flex; flex-wrap: wrap; justify-content: center; align-items: baseline; gap: 0 .375rem; margin: 0; padding: .25rem .75rem;
+  border: 1px solid var(--line); border-radius: 1rem; background: var(--background); text-align: center;
+}
+.branch .note { display: flex; flex-direction: column }
+.branch .note > footer { margin-top: auto }
 
 /* The crew */
 .crew-tree { --indent: clamp(.75rem, 3vw, 2.25rem); padding: .5rem }

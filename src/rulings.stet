@@ -4,8 +4,11 @@ import server/backend { Tx }
 import ./access
 import ./conflicts
 import ./notes
-import ./rows { Conflict, Note, NoteText, Outcome, Remark, Ruling }
+import ./rows { Conflict, Note, Outcome, Ruling }
 import ./state { State }
+
+pub type NoteText = rows.NoteText
+pub type Remark = rows.Remark
 
 pub type Choice = pick(Text) | replace(NoteText) | close
 

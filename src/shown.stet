@@ -8,6 +8,8 @@ import ./reporting
 import ./rows { Ruling }
 import ./rulings
 import ./rulings { Question }
+import ./scenes
+import ./scenes { Slate }
 import ./state { State, Status }
 
 pub data Byline { id: Text, name: Text, job: Text }
@@ -24,6 +26,7 @@ pub data ShownNote {
   author: Byline,
   posted_at: Moment,
   status: Status,
+  open_conflicts: Int,
   may_withdraw: Bool,
 }
 
@@ -36,6 +39,7 @@ pub fn note(db: State, user: User, id: Str) -> ShownNote {
     author: byline(db, saved.author_id),
     posted_at: saved.posted_at,
     status,
+    open_conflicts: db.conflicts.count_by(it => it.holds, id),
     may_withdraw: access.withdrawal_refusal(user.id, user.role, saved, status) is none,
   }
 }
@@ -68,6 +72,8 @@ pub type Progress = open(Route) | settled(ShownRuling)
 
 pub data ShownConflict {
   key id: Text,
+  scene_id: Text,
+  slate: Slate,
   first: ShownNote,
   second: ShownNote,
   raised_by: Byline,
@@ -82,6 +88,8 @@ pub fn conflict(db: State, user: User, id: Str) -> ShownConflict {
   saved = conflicts.conflict(db, id)
   ShownConflict {
     id,
+    scene_id: saved.scene_id,
+    slate: scenes.slate_of(scenes.scene(db, saved.scene_id)),
     first: note(db, user, saved.first),
     second: note(db, user, saved.second),
     raised_by: byline(db, saved.raised_by),

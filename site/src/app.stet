@@ -5,6 +5,7 @@ import site
 import ./layout { Entrance, Layout }
 import ./account_screen
 import ./board_screen
+import ./conflict_screen
 import ./crew_screen
 import ./reset_screens
 import ./scenes_screen

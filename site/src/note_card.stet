@@ -2,12 +2,14 @@
 import avatar { Avatar }
 import widgets/relative_time { RelativeTime }
 import ../../src/shown { Byline, ShownNote }
+import ../../src/state { Status }
 
 pub fn words(note: ShownNote) -> Text { note.text else "This note no longer stands." }
 
 // The children are the note's badges and buttons.
-pub view NoteCard(note: ShownNote, children: view(), ...article) {
+pub view NoteCard(note: ShownNote, heading: Str = "", children: view(), ...article) {
   <article class="note note-{note.status.name}" tabindex="-1" ...>
+    if not heading.is_empty() { <h3>{heading}</h3> }
     <p class="words" class.gone={note.text is none}>{words(note)}</p>
     <footer>
       <Author person={note.author}/>
@@ -17,10 +19,19 @@ pub view NoteCard(note: ShownNote, children: view(), ...article) {
   </article>
 }
 
-pub view Author(person: Byline) {
+view Author(person: Byline) {
   <span class="author">
     <Avatar name={person.name} aria-hidden="true"/>
     <strong>{person.name}</strong>
     <span>{person.job}</span>
   </span>
+}
+
+pub view StatusBadge(status: Status) {
+  match status {
+    :stands => <span class="badge success">"Stands"</span>
+    :on_hold => <span class="badge warning">"On hold"</span>
+    :overruled => <span class="badge danger">"Overruled"</span>
+    :withdrawn => <span class="badge">"Withdrawn"</span>
+  }
 }

@@ -1,0 +1,78 @@
+// The form with which a decider settles a conflict.
+import calls
+import icons { Icon }
+import ../../src/rulings { Choice }
+import ../../src/shown { ShownConflict }
+
+type Answer = first | second | replace | close
+
+pub view RulingForm(conflict: ShownConflict) {
+  live question = conflict.question
+  live decision = calls.deciding_on(@question)
+  var answer: Answer? = none
+
+  fn settle(replacement: rulings.NoteText?, remark: rulings.Remark) {
+    choice: Choice = match @answer else fail calls.invalid("Choose what should stand.") {
+      :first => :pick(conflict.first.id)
+      :second => :pick(conflict.second.id)
+      :replace => {
+        :replace(replacement else fail calls.invalid("Write the new note.", field: "replacement"))
+      }
+      :close => :close
+    }
+
+    await Server.rulings.settle(@decision.seen, choice, remark)
+  }
+
+  <form class="card ruling-form" key={conflict.id} on.submit={await settle(form)}>
+    <h2>"What should stand?"</h2>
+    if not (@question.is_first_live and @question.is_second_live) {
+      <p class="alert">"A note that was overruled in another conflict can't be picked here."</p>
+    }
+    <fieldset class="answers" aria-label="Your ruling">
+      for option in answers(@question) key option {
+        <label>
+          <input
+            type="radio"
+            name="answer"
+            checked={@answer == some(option)}
+            on.change={@answer = option}
+          />
+          {label(option)}
+        </label>
+      }
+    </fieldset>
+    <fieldset name="replacement">
+      if @answer == some(:replace) {
+        <label>
+          "The new note"
+          <textarea name="replacement" aria-label="The new note" required></textarea>
+          <small>
+            "It overrules both notes. If both can be built after all, write them as one."
+          </small>
+        </label>
+      }
+    </fieldset>
+    <label>"Why, if you'd like to say" <input name="remark" autocomplete="off"/></label>
+    <footer>
+      <p class="muted">"This is final. An overruled note never returns."</p>
+      <button class="primary"><Icon name={icons.gavel}/>"Settle it"</button>
+    </footer>
+  </form>
+}
+
+fn answers(question: rulings.Question) -> List<Answer> {
+  Answer.all.filter(answer => match answer {
+    :first => question.is_first_live
+    :second => question.is_second_live
+    :replace => true
+    :close => not question.is_first_live and not question.is_second_live
+  })
+}
+
+table label(answer: Answer) -> Str {
+  :first   => "Pick note A"
+  :second  => "Pick note B"
+  :replace => "Write a replacement"
+  :close   => "Close it with no note"
+}

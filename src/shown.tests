@@ -1,0 +1,89 @@
+// The screen of one conflict, which is where most of what this module makes is shown.
+import test_tabs { BrowserTab, css }
+import server/scenarios { becomes_true, wait }
+import ./film { on_set }
+
+with scenarios, test_tabs
+
+fn headline(tab: BrowserTab) -> List<Text> { tab.texts(css("h1")) }
+
+fn badges(tab: BrowserTab) -> List<Text> { tab.texts(css(".note .badge")) }
+
+test "a conflict's drawing has its decider, and the line down to each author" {
+  on_set(film => {
+    id = film.pair(film.post(film.bence, "Fog"), film.post(film.greta, "Noon"))
+    tab = film.producer.open_tab("/conflicts/{id}")
+    expect headline(tab) == ["Waiting for Ilona"] and not tab.is_visible("Settle it")
+    expect tab.texts(css(".decider strong")) == ["Ilona"]
+    expect tab.texts(css(".branch:nth-child(2) li strong")) == ["Marton", "Bence"]
+    expect tab.texts(css(".branch:nth-child(3) li strong")) == ["Greta"]
+    expect tab.texts(css(".branch .words")) == ["Fog", "Noon"]
+  })
+}
+
+test "the decider picks a note, and an artist who is watching loses sight of the other" {
+  on_set(film => {
+    address = "/conflicts/{film.pair(film.post(film.bence, "Fog"), film.post(film.greta, "Noon"))}"
+    (ilona, anna) = (film.ilona.open_tab(address), film.anna.open_tab(address))
+    expect headline(ilona) == ["Waiting for you"]
+    ilona.click("Settle it")
+    expect ilona.is_visible("Choose what should stand.")
+
+    ilona.click("Pick note B")
+    ilona.type("Why, if you'd like to say", "We need to see faces.")
+    ilona.click("Settle it")
+    expect badges(ilona) == ["Overruled", "Stands"]
+    expect ilona.texts(css(".words")) == ["Fog", "Noon"]
+    expect becomes_true(15s, () => headline(anna) == ["Ilona picked Greta's note"])
+    expect anna.texts(css(".words")) == ["This note no longer stands.", "Noon"]
+    expect anna.is_visible("We need to see faces.")
+  })
+}
+
+test "the decider writes a replacement, which is saved once though the reply is lost" {
+  on_set(film => {
+    id = film.pair(film.post(film.bence, "Fog"), film.post(film.greta, "Noon"))
+    tab = film.ilona.open_tab("/conflicts/{id}")
+    tab.click("Write a replacement")
+    tab.type("The new note", "Haze")
+    tab.set_network(:lost_reply(1))
+    tab.click("Settle it")
+    wait(45s)
+    expect headline(tab) == ["Ilona wrote a replacement"]
+    expect badges(tab) == ["Overruled", "Overruled", "Stands"]
+    expect film.notes_seen(film.anna, :stands) == ["Haze"]
+  })
+}
+
+test "a decider whose pick is overruled on its way is told, and is offered what's left" {
+  on_set(film => {
+    (fog, dusk) = (film.post(film.bence, "Fog"), film.post(film.marton, "Dusk"))
+    (lower, higher) = (film.pair(fog, dusk), film.pair(fog, film.post(film.greta, "Noon")))
+    tab = film.ilona.open_tab("/conflicts/{higher}")
+    expect badges(tab) == ["Also in 1 other conflict", "On hold", "On hold"]
+    tab.click("Pick note A")
+    tab.set_network(:late_request(2s))
+    tab.click("Settle it")
+    film.settle(film.marton, lower, :pick(dusk))
+    expect becomes_true(15s, () => tab.has_text(css("body"), "Look again before you decide."))
+    wait(15s)
+    expect tab.texts(css(".answers label")) == ["Pick note B", "Write a replacement"]
+    expect badges(tab) == ["Overruled", "On hold"]
+  })
+}
+
+test "a conflict whose notes have both been overruled in others can just be closed" {
+  on_set(film => {
+    (fog, noon) = (film.post(film.bence, "Fog"), film.post(film.greta, "Noon"))
+    (id, rain) = (film.pair(fog, noon), film.post(film.producer, "Rain"))
+    for loser in [fog, noon] {
+      film.settle(film.producer, film.pair(loser, rain), :pick(rain))
+    }
+
+    tab = film.ilona.open_tab("/conflicts/{id}")
+    tab.click("Close it with no note")
+    tab.click("Settle it")
+    expect headline(tab) == ["Ilona closed it, with both notes gone"]
+    expect film.notes_seen(film.anna, :stands) == ["Rain"]
+  })
+}
