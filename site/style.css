@@ -33,6 +33,28 @@
 .post > button { align-self: end }
 @media (max-width: 40rem) { .post { grid-template-columns: minmax(0, 1fr) } }
 
+.board-aside { display: grid; grid-template-columns: minmax(0, 1fr); gap: 1.75rem }
+.standing, .on-hold, .rulings, .board-aside details > .stack { --gap: .625rem }
+.board-aside .words { font-size: 1rem }
+.conflict-link {
+  display: flex; align-items: center; gap: .75rem; padding: .625rem .75rem; color: inherit; text-decoration: none;
+  border: 1px solid var(--border); border-radius: var(--radius); background: var(--card);
+}
+.conflict-link > div { display: grid; flex: 1; min-width: 0 }
+.conflict-link small, .conflict-link svg { flex: none; color: var(--muted-foreground) }
+.conflict-link:hover { background: var(--muted) }
+.conflict-link.mine { border-color: var(--primary); background: var(--selected) }
+
+/* Pairing */
+.standing .note:has([aria-pressed=true]), .on-hold .note:has([aria-pressed=true]) { outline: 2px solid var(--primary) }
+.pairing-bar {
+  position: sticky; bottom: 1rem; display: flex; align-items: center; gap: 1rem; padding: .75rem 1rem;
+  border-radius: var(--radius); color: var(--foreground); background: #24242c; box-shadow: 0 6px 24px #0005;
+}
+.pairing-bar p { flex: 1; min-width: 0; max-width: none; overflow: hidden; text-overflow: ellipsis; white-space: nowrap }
+.pair-dialog { width: 48rem }
+.pair-dialog form { max-width: none }
+
 /* A note, whose edge has the color of its status */
 .note {
   display: grid; gap: .625rem; align-content: space-between; padding: .875rem 1rem; background: var(--card);

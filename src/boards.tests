@@ -1,6 +1,7 @@
 import test_tabs { BrowserTab, css }
 import server/scenarios { becomes_true, wait }
 import ./film { on_set }
+import ./notes
 
 with scenarios, test_tabs
 
@@ -52,5 +53,76 @@ test "an author withdraws their own note, which moves out of what stands" {
     tab.click("No longer standing (1)")
     expect standing(tab) == ["Fog"] and tab.texts(css(".past .words")) == ["Dusk"]
     expect film.anna.open_tab(film.board_address()).count(css(".past")) == 0
+  })
+}
+
+// ## Conflicts
+
+fn held(tab: BrowserTab) -> List<Text> { tab.texts(css(".on-hold .words")) }
+
+test "an artist sees whom two notes would go to, and pairs them" {
+  on_set(film => {
+    _ = (film.post(film.bence, "Fog"), film.post(film.greta, "Noon"), film.post(film.marton, "Wet"))
+    tab = film.anna.open_tab(film.board_address())
+    tab.click("Pair Fog")
+    expect tab.is_visible("Now choose the note that conflicts with “Fog”")
+    tab.click("Pair Noon")
+    expect tab.texts(css(".decider strong")) == ["Ilona"]
+    tab.type("Why can't both be built?", "Fog hides the sun.")
+    tab.click("Put both on hold")
+    expect standing(tab) == ["Wet"] and not tab.is_visible("Fog")
+    expect tab.texts(css("main h2")) == ["What stands 1", "On hold 2"]
+
+    ilona = film.ilona.open_tab(film.board_address())
+    expect held(ilona) == ["Noon", "Fog"] and not ilona.is_visible("Pair Wet")
+    ilona.click(css(".conflict-link", showing: "Waiting for you"))
+    expect ilona.is_visible("Fog hides the sun.")
+  })
+}
+
+test "an artist pairs a held note with a third, but not twice with the same one" {
+  on_set(film => {
+    _ = film.pair(film.post(film.bence, "Fog"), film.post(film.greta, "Noon"))
+    _ = film.post(film.marton, "Clear")
+    tab = film.anna.open_tab(film.board_address())
+    tab.click("Don't build these yet")
+    for target in ["Pair Fog", "Pair Noon", "Put both on hold"] { tab.click(target) }
+    expect tab.is_visible("Those two notes have already been paired.")
+
+    for target in ["Cancel", "Pair Fog", "Pair Clear", "Put both on hold"] { tab.click(target) }
+    expect tab.texts(css("main h2")) == ["What stands 0", "On hold 3"]
+    expect tab.texts(css(".conflict-link strong")) == ["Waiting for Marton", "Waiting for Ilona"]
+    expect tab.texts(css(".conflict-link small"))
+      == ["Notes by Bence and Marton", "Notes by Bence and Greta"]
+  })
+}
+
+test "an artist is told if the note that they've chosen is withdrawn" {
+  on_set(film => {
+    fog = film.post(film.bence, "Fog")
+    tab = film.anna.open_tab(film.board_address())
+    tab.click("Pair Fog")
+    film.bence.send(Server.notes.withdraw(fog))
+    expect becomes_true(15s, () => tab.is_visible("The note that you chose no longer stands."))
+  })
+}
+
+test "after rulings, a board has what was picked or written, and an artist's has nothing else" {
+  on_set(film => {
+    (fog, noon) = (film.post(film.bence, "Fog"), film.post(film.greta, "Noon"))
+    film.settle(film.ilona, film.pair(fog, noon), :pick(noon))
+    id = film.pair(film.post(film.bence, "Wet"), film.post(film.marton, "Dry"))
+    film.settle(film.marton, id, :replace("Damp"))
+
+    anna = film.anna.open_tab(film.board_address())
+    expect standing(anna) == ["Damp", "Noon"] and anna.count(css(".note")) == 2
+    expect anna.texts(css(".note .badge")) == ["Replaces two notes", "Picked by Ilona"]
+    expect anna.texts(css(".rulings strong"))
+      == ["Marton wrote a replacement", "Ilona picked Greta's note"]
+    expect ["Fog", "Wet", "Dry"].all(gone => not anna.received_text().contains("\"{gone}\""))
+
+    bence = film.bence.open_tab(film.board_address())
+    bence.click("No longer standing (3)")
+    expect bence.texts(css(".past .words")) == ["Dry", "Wet", "Fog"]
   })
 }

@@ -6,16 +6,23 @@ import ../../src/account
 import ../../src/boards
 import ../../src/notes
 import ../../src/scenes { Slate }
-import ../../src/shown { ShownNote }
+import ../../src/shown { ShownConflict, ShownNote }
+import ./board_aside { OnHold, PastNotes, Rulings }
 import ./layout { Shell }
 import ./note_card { NoteCard, words }
+import ./pairing { PairButton, Pairing }
 import ./scene_forms { EditSceneDialog }
 
 view BoardScreen(id: Text) at "/scenes/{id}" in Shell {
   live me = await Server.account.me()
   live board = await Server.boards.of_scene(id)
   live standing = @board.notes.filter(note => note.status is :stands)
-  live past = @board.notes.filter(note => note.status is :withdrawn)
+  live held = @board.notes.filter(note => note.status is :on_hold)
+  live past = @board.notes.filter(note => note.status is :overruled | :withdrawn)
+  live open = @board.conflicts.filter(conflict => conflict.progress is :open(_))
+  live settled = @board.conflicts.filter(conflict => conflict.progress is :settled(_))
+  live is_artist = @me.may.has(:pair_notes)
+  var chosen = List<Text>()
 
   <title>"Scene {@board.slate.number}"</title>
   <SlateHeader id={id} slate={@board.slate} may_edit={@me.may.has(:edit_scenes)}/>
@@ -25,13 +32,26 @@ view BoardScreen(id: Text) at "/scenes/{id}" in Shell {
       <section class="stack standing" tabindex="-1">
         <h2>"What stands " <span class="badge success">"{@standing.size}"</span></h2>
         if @standing.is_empty() { <p class="empty">"No notes stand on this scene."</p> }
-        for note in @standing { <StandingNote note={note}/> }
+        for note in @standing {
+          <NoteCard note={note}>
+            <RulingBadge note_id={note.id} settled={@settled}/>
+            if note.may_withdraw { <WithdrawButton note={note}/> }
+            if @is_artist { <PairButton note={note} chosen={edit @chosen}/> }
+          </NoteCard>
+        }
       </section>
     </div>
-    <aside class="stack">
+    <aside class="board-aside">
+      <OnHold notes={@held} conflicts={@open} is_folded={@is_artist}>
+        view buttons(note) {
+          if @is_artist { <PairButton note={note} chosen={edit @chosen}/> }
+        }
+      </OnHold>
+      if not @settled.is_empty() { <Rulings conflicts={@settled}/> }
       if not @past.is_empty() { <PastNotes notes={@past}/> }
     </aside>
   </div>
+  <Pairing notes={@standing + @held} chosen={edit @chosen}/>
 }
 
 view SlateHeader(id: Text, slate: Slate, may_edit: Bool) {
@@ -79,7 +99,7 @@ view PostForm(scene_id: Text) {
   </form>
 }
 
-view StandingNote(note: ShownNote) {
+view WithdrawButton(note: ShownNote) {
   fn withdraw() {
     detail = "Artists will stop seeing “{words(note)}”, and it can't be brought back."
     if await dialog.confirm("Withdraw this note?", detail: detail, accept: "Withdraw it") {
@@ -87,23 +107,33 @@ view StandingNote(note: ShownNote) {
     }
   }
 
-  <NoteCard note={note}>
-    if note.may_withdraw {
-      <button class="ghost small" aria-label="Withdraw {words(note)}" on.click={await withdraw()}>
-        "Withdraw"
-      </button>
-    }
-  </NoteCard>
+  <button class="ghost small" aria-label="Withdraw {words(note)}" on.click={await withdraw()}>
+    "Withdraw"
+  </button>
 }
 
-view PastNotes(notes: List<ShownNote>) {
-  <details class="past">
-    <summary>"No longer standing ({notes.size})"</summary>
-    <div class="stack">
-      <p class="muted">"Artists can't see these."</p>
-      for note in notes {
-        <NoteCard note={note}><span class="badge">"Withdrawn"</span></NoteCard>
-      }
-    </div>
-  </details>
+// Links to the last ruling that picked this note or wrote it, if there is one.
+view RulingBadge(note_id: Text, settled: List<ShownConflict>) {
+  live last =
+    settled.filter_map(conflict => ruling_for(note_id, conflict)).max_by(found => found.at)
+
+  if @last is some(found) {
+    <a class="badge primary" href="/conflicts/{found.conflict_id}">
+      <Icon name={icons.gavel}/>
+      {found.label}
+    </a>
+  }
+}
+
+data RulingLink { conflict_id: Text, at: Moment, label: Text }
+
+fn ruling_for(note_id: Str, conflict: ShownConflict) -> RulingLink? {
+  :settled(ruling) = conflict.progress else return none
+  label: Text = match ruling.outcome {
+    :picked(note) if note.id == note_id => "Picked by {ruling.by.name}"
+    :replaced(note) if note.id == note_id => "Replaces two notes"
+    else => return none
+  }
+
+  RulingLink { conflict_id: conflict.id, at: ruling.at, label }
 }
