@@ -72,6 +72,19 @@
 .author strong { color: var(--foreground); font-weight: 600 }
 .author .avatar { width: 1.5rem; height: 1.5rem; font-size: .625rem }
 
+/* The list of conflicts */
+.shell nav .badge { background: var(--primary); color: var(--primary-foreground) }
+.conflict-card { display: grid; gap: .75rem; color: inherit; text-decoration: none }
+.conflict-card:hover { border-color: var(--input) }
+.conflict-card.mine { border-color: var(--primary) }
+.conflict-card .words { display: -webkit-box; overflow: hidden; -webkit-box-orient: vertical; -webkit-line-clamp: 3; font-size: 1rem }
+.versus { display: grid; grid-template-columns: repeat(auto-fit, minmax(15rem, 1fr)); gap: .5rem .75rem }
+.versus .note { gap: .25rem; padding: .625rem .875rem }
+.scene-tag {
+  display: inline-block; min-width: 2.75rem; padding: .45rem .5rem .1rem; border-radius: 4px; text-align: center; font-weight: 700;
+  color: #f4f2ec; background: repeating-linear-gradient(120deg, #17171c 0 5px, #f4f2ec 5px 10px) top / 100% 5px no-repeat, #33333d;
+}
+
 /* One conflict */
 .conflict { --gap: 1.25rem; width: 100%; max-width: 54rem; margin-inline: auto }
 .back { display: inline-flex; align-items: center; gap: .375rem; text-decoration: none }

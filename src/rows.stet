@@ -93,12 +93,18 @@ pub fn Conflict.other_than(self, note_id: Str) -> Text {
 }
 
 // `holds` has each note that a conflict is keeping on hold.
-pub data ConflictIndexes { scene: store.Index<Text>, holds: store.Index<Text> }
+pub data ConflictIndexes {
+  scene: store.Index<Text>,
+  holds: store.Index<Text>,
+  open_since: store.Index<Moment>,
+  settled_at: store.Index<Moment>,
+}
 
 pub ConflictIndexes is store.Indexes<Text, Conflict> {
   fn add_keys(edit self, _id: Text, conflict: Conflict) {
     @scene.add(conflict.scene_id)
-    if conflict.ruling is not none { return }
+    if conflict.ruling is some(ruling) { return @settled_at.add(ruling.at) }
+    @open_since.add(conflict.raised_at)
     @holds.add(conflict.first)
     @holds.add(conflict.second)
   }

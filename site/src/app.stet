@@ -7,6 +7,7 @@ import ./account_screen
 import ./board_screen
 import ./conflict_screen
 import ./crew_screen
+import ./inbox_screen
 import ./reset_screens
 import ./scenes_screen
 import ./sign_in { SignInForm }

@@ -5,6 +5,7 @@ import router
 import widgets/dialog
 import widgets/toasts
 import ../../src/account
+import ../../src/inbox
 import ./sign_in { SignInAgain }
 
 const app_name = "When Two Notes Disagree"
@@ -40,6 +41,7 @@ pub view VisitorLayout(children: view()) in Layout { <Entrance>children()</Entra
 // Goes around the screens that need an account.
 pub view Shell(children: view()) in Layout {
   live me = await Server.account.me()
+  live waiting = await Server.inbox.waiting_for_me()
   live section = router.segments().first() else "scenes"
 
   task live { await Server.follow_changes() }
@@ -51,6 +53,13 @@ pub view Shell(children: view()) in Layout {
         <a href="/" aria-current={if @section == "scenes" { "page" }}>
           <Icon name={icons.film}/>
           "Scenes"
+        </a>
+        <a href="/conflicts" aria-current={if @section == "conflicts" { "page" }}>
+          <Icon name={icons.git_merge}/>
+          "Conflicts"
+          if @waiting > 0 {
+            <span class="badge" title="Waiting for you">"{@waiting}"</span>
+          }
         </a>
         <a href="/crew" aria-current={if @section == "crew" { "page" }}>
           <Icon name={icons.network}/>

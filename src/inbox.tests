@@ -1,0 +1,65 @@
+import test_tabs { BrowserTab, css }
+import time
+import server/scenarios { becomes_true, wait }
+import ./film { Film, on_set }
+import ./notes
+import ./scenes { Slate }
+
+with scenarios, test_tabs
+
+fn listed(tab: BrowserTab) -> List<Text> { tab.texts(css(".conflict-card .words")) }
+
+// Adds a scene on which Marton and Greta disagree.
+fn add_disputed_scene(film: Film, number: Str, day: Str) {
+  slate = Slate { number, title: "Roof", shoots_on: time.Date.parse(day) }
+  scene_id = film.ilona.send(Server.scenes.add(slate))
+  dusk = film.marton.send(Server.notes.post(scene_id, "Dusk"))
+  _ = film.pair(dusk, film.greta.send(Server.notes.post(scene_id, "Noon")))
+}
+
+test "each person's inbox has just the conflicts that are theirs to settle" {
+  on_set(film => {
+    marton = film.marton.open_tab("/conflicts")
+    expect marton.is_visible("No notes disagree right now.")
+
+    fog = film.post(film.bence, "Fog")
+    _ = film.pair(fog, film.post(film.greta, "Noon"))
+    id = film.pair(fog, film.post(film.marton, "Clear"))
+    expect becomes_true(15s, () => marton.texts(css("nav .badge")) == ["1"])
+    expect marton.texts(css("[role=tab]")) == ["For you (1)", "All open (2)", "Settled"]
+    expect listed(marton) == ["Fog", "Clear"]
+    marton.click("All open (2)")
+    expect marton.texts(css(".conflict-card .badge")) == ["Waiting for Ilona", "Waiting for you"]
+
+    film.settle(film.marton, id, :pick(fog))
+    expect becomes_true(15s, () => marton.count(css("nav .badge")) == 0)
+    expect listed(marton) == ["Fog", "Noon"]
+    expect listed(film.anna.open_tab("/conflicts?show=settled"))
+      == ["Fog", "This note no longer stands."]
+    expect film.producer.send(Server.inbox.waiting_for_me()) == 0
+  })
+}
+
+test "the most urgent conflict comes first, and a scene with no day comes last" {
+  on_set(film => {
+    for (number, day) in [
+      ("1", ""), ("2", "2027-04-01"), ("3", "2027-02-01"), ("4", "2027-03-02"),
+    ] {
+      add_disputed_scene(film, number, day)
+    }
+
+    tab = film.ilona.open_tab("/conflicts")
+    expect tab.texts(css(".scene-tag")) == ["3", "4", "2", "1"]
+  })
+}
+
+test "the latest ruling comes first, whenever its conflict was raised" {
+  on_set(film => {
+    ids = ["Dusk", "Noon", "Wet", "Dry"].map(text => film.post(film.marton, text))
+    (older, newer) = (film.pair(ids[0], ids[1]), film.pair(ids[2], ids[3]))
+    film.settle(film.marton, newer, :pick(ids[2]))
+    wait(1m)
+    film.settle(film.marton, older, :pick(ids[0]))
+    expect listed(film.greta.open_tab("/conflicts?show=settled")) == ["Dusk", "Noon", "Wet", "Dry"]
+  })
+}
