@@ -39,5 +39,7 @@ Someone who hasn't been invited, or who has left, sees nothing and can do nothin
 ## Other rules
 - Nobody can post the words of a note that was overruled on that scene, whatever their capitals. A
   decider can still use them in a replacement, which is a new note of their own.
+- A note can be ticked as built only while it stands. The first artist to tick it is named, and any
+  artist can untick it.
 - Two notes can't be paired again while their conflict is open.
 - There's no ruling that both notes stand. A decider who thinks so writes them as one replacement.

@@ -68,6 +68,8 @@
 .note .words.gone { font-style: italic; text-decoration: none }
 .note > footer { display: flex; flex-wrap: wrap; align-items: center; gap: .25rem .75rem; font-size: .8125rem; color: var(--muted-foreground) }
 .note > footer > .row:empty { display: none }
+.built { display: inline-flex; align-items: center; gap: .375rem; padding-inline: .25rem; font-size: inherit; color: var(--foreground) }
+.note a.badge { text-decoration: none }
 .author { display: inline-flex; flex-wrap: wrap; align-items: center; gap: .125rem .375rem }
 .author strong { color: var(--foreground); font-weight: 600 }
 .author .avatar { width: 1.5rem; height: 1.5rem; font-size: .625rem }

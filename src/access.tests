@@ -62,6 +62,7 @@ test "an artist can't tell what an overruled note said" with scenarios {
 
 const open_to_visitors = "/_calls/account/sign_in /_calls/reset/* /_calls/session /_calls/sign_out"
 
+const only_for_artists = "/_calls/conflicts/pair /_calls/notes/set_built"
 const open_to_crew = "{open_to_visitors} /_calls/account/* /_calls/boards/* /_calls/conflicts/one /_calls/conflicts/route /_calls/crew/chart /_calls/inbox/* /_calls/scenes/list"
 
 // Each role is refused everything but what's listed, so a route that's added later is refused too.
@@ -76,6 +77,7 @@ fn set_up_roles(name: Str) -> Customer {
   ids = ["Dusk", "Noon", "Fog"].map(
     word => head.send(Server.notes.post(scene_id, "{word}, {name}"))
   )
+  artist.send(Server.notes.set_built(head.send(Server.notes.post(scene_id, "Wet, {name}")), true))
   _ = artist.send(Server.conflicts.route(ids[0], ids[1]))
   _ = artist.send(Server.conflicts.pair(ids[0], ids[1], name))
   conflict =
@@ -89,8 +91,8 @@ fn set_up_roles(name: Str) -> Customer {
     ],
     refused: [
       (leaver, "/_calls/* except {open_to_visitors}"),
-      (artist, "/_calls/* except {open_to_crew} /_calls/conflicts/pair /_calls/rulings/settle"),
-      (head, "/_calls/conflicts/pair"),
+      (artist, "/_calls/* except {open_to_crew} {only_for_artists} /_calls/rulings/settle"),
+      (head, only_for_artists),
     ],
   }
 }

@@ -2,6 +2,7 @@ import test_tabs { BrowserTab, css }
 import server/scenarios { becomes_true, wait }
 import ./film { on_set }
 import ./notes
+import ./people
 
 with scenarios, test_tabs
 
@@ -124,5 +125,33 @@ test "after rulings, a board has what was picked or written, and an artist's has
     bence = film.bence.open_tab(film.board_address())
     bence.click("No longer standing (3)")
     expect bence.texts(css(".past .words")) == ["Dry", "Wet", "Fog"]
+  })
+}
+
+// ## Building
+
+test "an artist ticks a note as built, and its decider can see that work was done" {
+  on_set(film => {
+    (fog, noon) = (film.post(film.bence, "Fog"), film.post(film.greta, "Noon"))
+    tab = film.anna.open_tab(film.board_address())
+    for target in ["Built: Fog", "Built: Noon", "Built: Noon"] { tab.click(target) }
+    people.invited("Zoli").0.send(Server.notes.set_built(fog, true))
+    tab.reload()
+    expect tab.texts(css(".built")) == ["Built", "Built by Anna"]
+    expect film.bence.send(Server.notes.set_built(fog, false)) fails e and e.kind is :forbidden
+
+    ilona = film.ilona.open_tab("/conflicts/{film.pair(fog, noon)}")
+    expect ilona.texts(css(".note .badge")) == ["Built by Anna", "On hold", "On hold"]
+  })
+}
+
+test "an artist whose tick arrives after a hold is told" {
+  on_set(film => {
+    (fog, noon) = (film.post(film.bence, "Fog"), film.post(film.greta, "Noon"))
+    tab = film.anna.open_tab(film.board_address())
+    tab.set_network(:late_request(2s))
+    tab.click("Built: Fog")
+    _ = film.pair(fog, noon)
+    expect becomes_true(15s, () => tab.has_text(css("body"), "That note has been put on hold."))
   })
 }

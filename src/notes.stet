@@ -1,4 +1,5 @@
-// Posting and withdrawing notes. A note can't be edited, since artists build from its exact words.
+// Posting, withdrawing and building notes. A note can't be edited, since artists build from its
+// exact words.
 import calls
 import unicode
 import server/backend { Tx }
@@ -24,6 +25,22 @@ export mutation withdraw(edit db: State, edit tx: Tx, id: Text) {
   }
 
   db.notes.put(id, Note { ..saved, fate: :withdrawn })
+}
+
+// The first artist to tick a note keeps the credit, and any artist can untick it.
+export mutation set_built(edit db: State, edit tx: Tx, id: Text, is_built: Bool) {
+  access.permit(tx.role, :build)
+  match db.status(id, note(db, id)) {
+    :stands => {}
+    :on_hold => fail calls.invalid("That note has been put on hold.")
+    else => fail calls.invalid("That note no longer stands.")
+  }
+
+  if not is_built {
+    db.builders.remove(id)
+  } else if not db.builders.has(id) {
+    db.builders.insert(id, tx.user_id)
+  }
 }
 
 // Saves a note in the caller's name, and returns its id.

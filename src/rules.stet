@@ -28,6 +28,13 @@ pub fn is_fair_withdrawal(before: State, tx: Tx, id: Str, note: Note) -> Bool {
   note.author_id == tx.user_id and not before.is_in_open_conflict(id)
 }
 
+pub fn is_fair_tick(after: State, tx: Tx, note_id: Str, builder: Text?) -> Bool {
+  tx.role < Role.assistant.rank
+    and (builder is none or builder == tx.user_id)
+    and after.is_live(note_id)
+    and not after.is_in_open_conflict(note_id)
+}
+
 pub fn is_fair_pair(after: State, tx: Tx, conflict: Conflict) -> Bool {
   conflict.raised_by == tx.user_id
     and conflict.ruling is none

@@ -27,6 +27,7 @@ pub data ShownNote {
   posted_at: Moment,
   status: Status,
   open_conflicts: Int,
+  built_by: Text?,
   may_withdraw: Bool,
 }
 
@@ -40,6 +41,7 @@ pub fn note(db: State, user: User, id: Str) -> ShownNote {
     posted_at: saved.posted_at,
     status,
     open_conflicts: db.conflicts.count_by(it => it.holds, id),
+    built_by: db.builders.get(id).map(artist_id => copy crew.member(db, artist_id).name),
     may_withdraw: access.withdrawal_refusal(user.id, user.role, saved, status) is none,
   }
 }

@@ -15,6 +15,7 @@ pub type State {
   pub scenes: store.Table<Text, Scene, store.InMemory, SceneIndexes> = store.Table(),
   pub notes: store.Table<Text, Note, store.InMemory, NoteIndexes> = store.Table(),
   pub wordings: store.Table<Text, Private<Wording>> = store.Table(),  // by the note's id
+  pub builders: store.Table<Text, Text> = store.Table(),  // The artist who built each note, if any.
   pub conflicts: store.Table<Text, Conflict, store.InMemory, ConflictIndexes> = store.Table(),
 }
 
@@ -62,7 +63,7 @@ pub State is saved_state.Stored {
   // This runs after every change, whichever mutation or job made it. If a rule is broken, nothing
   // is saved. `stet prove` also shows that no mutation breaks one that has a `proved require`.
   fn rules(before: State, after: State, edit tx: saved_state.Tx) {
-    State { crew, scenes, notes, wordings, conflicts } = after
+    State { crew, scenes, notes, wordings, builders, conflicts } = after
 
     crew_kept = tx.keeps_rule(
       "only a producer changes the crew",
@@ -104,6 +105,15 @@ pub State is saved_state.Stored {
       }),
     )
     proved require withdrawals_kept
+
+    ticks_kept = tx.keeps_rule(
+      "only an artist ticks a note as built, in their own name, and only while it stands",
+      builders.all_changes(
+        before.builders,
+        (id, _, builder) => rules.is_fair_tick(after, tx, id, builder),
+      ),
+    )
+    proved require ticks_kept
 
     pairs_kept = tx.keeps_rule(
       "a conflict is raised by an artist, between two live notes on one scene",

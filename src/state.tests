@@ -122,6 +122,13 @@ test "only its author withdraws a note, and not while it's on hold" {
   expect not is_allowed("dee", :head, db => set_fate(edit db, "snow", :withdrawn))
 }
 
+test "only an artist ticks a note as built, in their own name, and only while it stands" {
+  expect is_allowed("ann", :artist, db => db.builders.put("dusk", "ann"))
+  expect not is_allowed("ann", :head, db => db.builders.put("dusk", "ann"))
+  expect not is_allowed("ann", :artist, db => db.builders.put("dusk", "zoli"))
+  expect not is_allowed("ann", :artist, db => db.builders.put(each("fog", "rain"), "ann"))
+}
+
 test "a conflict is raised by an artist, between two live notes on one scene" {
   expect is_allowed("ann", :artist, db => pair(edit db, "new", "dusk", each("noon", "fog")))
   expect not is_allowed("ann", :head, db => pair(edit db, "new", "dusk", "noon"))

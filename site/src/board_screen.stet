@@ -9,7 +9,7 @@ import ../../src/scenes { Slate }
 import ../../src/shown { ShownConflict, ShownNote }
 import ./board_aside { OnHold, PastNotes, Rulings }
 import ./layout { Shell }
-import ./note_card { NoteCard, words }
+import ./note_card { BuiltBadge, NoteCard, words }
 import ./pairing { PairButton, Pairing }
 import ./scene_forms { EditSceneDialog }
 
@@ -35,6 +35,7 @@ view BoardScreen(id: Text) at "/scenes/{id}" in Shell {
         for note in @standing {
           <NoteCard note={note}>
             <RulingBadge note_id={note.id} settled={@settled}/>
+            if @me.may.has(:build) { <BuiltBox note={note}/> } else { <BuiltBadge note={note}/> }
             if note.may_withdraw { <WithdrawButton note={note}/> }
             if @is_artist { <PairButton note={note} chosen={edit @chosen}/> }
           </NoteCard>
@@ -97,6 +98,22 @@ view PostForm(scene_id: Text) {
     </div>
     <button class="primary">"Post note"</button>
   </form>
+}
+
+view BuiltBox(note: ShownNote) {
+  // The box shows what's being saved until the server replies. If that refuses, the box goes back.
+  live is_built =
+    Server.notes.set_built.pending_for(note.id)?.is_built else (note.built_by is not none)
+
+  <label class="built">
+    <input
+      type="checkbox"
+      aria-label="Built: {words(note)}"
+      checked={@is_built}
+      on.change={Server.notes.set_built(note.id, checked)}
+    />
+    if note.built_by is some(name) { "Built by {name}" } else { "Built" }
+  </label>
 }
 
 view WithdrawButton(note: ShownNote) {

@@ -5,7 +5,7 @@ import ../../src/conflicts
 import ../../src/shown { ShownConflict, ShownNote, ShownRuling }
 import ./fork { Fork, SettledFork }
 import ./layout { Shell }
-import ./note_card { NoteCard, StatusBadge }
+import ./note_card { BuiltBadge, NoteCard, StatusBadge }
 import ./ruling_form { RulingForm }
 
 view ConflictScreen(id: Text) at "/conflicts/{id}" in Shell {
@@ -69,6 +69,7 @@ view Contender(note: ShownNote, letter: Str, is_open: Bool) {
   live other_conflicts = note.open_conflicts - (if is_open { 1 } else { 0 })
 
   <NoteCard note={note} heading="Note {letter}">
+    <BuiltBadge note={note}/>
     if note.status is :on_hold and @other_conflicts > 0 {
       <span class="badge">
         "Also in {@other_conflicts.with_noun("other conflict", "other conflicts")}"

@@ -1,5 +1,6 @@
 // How a note looks, wherever it's drawn.
 import avatar { Avatar }
+import icons { Icon }
 import widgets/relative_time { RelativeTime }
 import ../../src/shown { Byline, ShownNote }
 import ../../src/state { Status }
@@ -33,5 +34,11 @@ pub view StatusBadge(status: Status) {
     :on_hold => <span class="badge warning">"On hold"</span>
     :overruled => <span class="badge danger">"Overruled"</span>
     :withdrawn => <span class="badge">"Withdrawn"</span>
+  }
+}
+
+pub view BuiltBadge(note: ShownNote) {
+  if note.built_by is some(name) {
+    <span class="badge"><Icon name={icons.check}/>"Built by {name}"</span>
   }
 }
