@@ -41,5 +41,8 @@ Someone who hasn't been invited, or who has left, sees nothing and can do nothin
   decider can still use them in a replacement, which is a new note of their own.
 - A note can be ticked as built only while it stands. The first artist to tick it is named, and any
   artist can untick it.
+- No two scenes have the same number, whatever its capitals, and a scene can't be deleted.
+- A scene moves to "Past days" once its shooting day has ended in Budapest. It still takes notes.
+- The list of conflicts has every open one, soonest shooting day first, and the last 50 rulings.
 - Two notes can't be paired again while their conflict is open.
 - There's no ruling that both notes stand. A decider who thinks so writes them as one replacement.

@@ -19,6 +19,10 @@
 .with-aside { display: grid; grid-template-columns: minmax(0, 1fr) 24rem; gap: 2rem; align-items: start }
 @media (max-width: 60rem) { .with-aside { grid-template-columns: minmax(0, 1fr) } }
 
+/* The list of scenes */
+.scene-link { display: flex; align-items: center; gap: .75rem; padding-block: .25rem; font-weight: 600 }
+.scene-link .scene-tag { flex: none }
+
 /* A scene's board */
 .slate {
   display: flex; flex-wrap: wrap; align-items: center; gap: .75rem 1.5rem;

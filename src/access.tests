@@ -63,7 +63,7 @@ test "an artist can't tell what an overruled note said" with scenarios {
 const open_to_visitors = "/_calls/account/sign_in /_calls/reset/* /_calls/session /_calls/sign_out"
 
 const only_for_artists = "/_calls/conflicts/pair /_calls/notes/set_built"
-const open_to_crew = "{open_to_visitors} /_calls/account/* /_calls/boards/* /_calls/conflicts/one /_calls/conflicts/route /_calls/crew/chart /_calls/inbox/* /_calls/scenes/list"
+const open_to_crew = "{open_to_visitors} /_calls/account/* /_calls/boards/* /_calls/conflicts/one /_calls/conflicts/route /_calls/crew/chart /_calls/inbox/* /_calls/schedule/all"
 
 // Each role is refused everything but what's listed, so a route that's added later is refused too.
 fn set_up_roles(name: Str) -> Customer {

@@ -12,6 +12,7 @@ import ./people
 import ./reset
 import ./rulings
 import ./scenes
+import ./schedule
 import ./state { database }
 
 // To keep one user from filling the server, add `calls_per_tenant` (`stet doc OVERLOAD`).
@@ -33,6 +34,7 @@ pub fn add(edit router: backend.Router) {
   reset.add_routes(edit router)
   rulings.add_routes(edit router)
   scenes.add_routes(edit router)
+  schedule.add_routes(edit router)
   backend.add_sign_out(edit router, database)
   router.background(() => account_mail.send_links(database))
 }

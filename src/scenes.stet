@@ -2,19 +2,13 @@
 import calls { Edit }
 import time
 import unicode
-import server/backend { Tx, User }
+import server/backend { Tx }
 import ./access
 import ./rows { Scene, SceneNumber, SceneTitle }
 import ./state { State }
 
 // What's written on a scene's slate.
 pub data Slate { number: SceneNumber, title: SceneTitle, shoots_on: time.Date? }
-
-pub data ListedScene { key id: Text, slate: Slate }
-
-export query list(_user: User, db: State) -> List<ListedScene> {
-  db.scenes.all().map(row => ListedScene { id: row.key(), slate: slate_of(row.value()) })
-}
 
 export mutation add(edit db: State, edit tx: Tx, slate: Slate) -> Text {
   access.permit(tx.role, :edit_scenes)

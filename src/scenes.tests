@@ -20,7 +20,7 @@ test "a head adds a scene, and can't add its number twice" with test_tabs {
     }
 
     expect tab.is_visible("Scene 14A is already on the board.")
-    expect tab.texts(css("main li")) == ["14A Night market"]
+    expect tab.texts(css(".scene-link")) == ["14A Night market"]
   })
 }
 

@@ -1,0 +1,63 @@
+import test_tabs { BrowserTab, css }
+import server/scenarios { wait }
+import ./account { signed_in }
+import ./film { on_set }
+import ./main { play }
+import ./notes
+import ./scenes { Slate }
+
+with scenarios, test_tabs
+
+fn numbers(tab: BrowserTab) -> List<Text> { tab.texts(css(".scene-tag")) }
+
+test "a scene's row counts the notes that stand and are held, and names each decider once" {
+  on_set(film => {
+    [fog, noon, dusk, clear, wet, dry, gone] = [
+      "Fog", "Noon", "Dusk", "Clear", "Wet", "Dry", "Gone",
+    ].map(text => {
+      film.post(if text is "Noon" | "Dusk" { film.greta } else { film.bence }, text)
+    }) else panic("seven were posted")
+
+    for id in [fog, dry, film.post(film.marton, "Neon")] {
+      film.anna.send(Server.notes.set_built(id, true))
+    }
+
+    film.bence.send(Server.notes.withdraw(gone))
+    film.settle(film.producer, film.pair(dry, film.post(film.producer, "Rain")), :replace("Sun"))
+    _ = (film.pair(fog, noon), film.pair(fog, dusk), film.pair(fog, clear), wet)
+
+    // Wet and Sun are to build, Neon is built, and Fog and its three rivals are on hold.
+    tab = film.ilona.open_tab("/")
+    expect tab.texts(css("tbody td")) == ["14 Market", "Not set", "2", "1", "4", "Ilona, Bence"]
+    expect tab.is_visible("2 conflicts are waiting for you")
+  })
+}
+
+test "scenes come in shooting order, and one is past once its day has ended in Budapest" {
+  play(() => {
+    producer = signed_in("producer")
+    for (number, day) in [
+      ("5", ""),
+      ("10", "2027-03-02"),
+      ("9", "2027-03-02"),
+      ("30", "2027-03-01"),
+      ("1", "2027-02-26"),
+    ] {
+      slate = Slate { number, title: "Take {number}", shoots_on: time.Date.parse(day) }
+      _ = producer.send(Server.scenes.add(slate))
+    }
+
+    morning = producer.open_tab("/")
+    expect numbers(morning) == ["30", "9", "10", "5"]
+    expect morning.texts(css("tbody .badge")) == ["Today", "Tomorrow", "Tomorrow"]
+    morning.type("Find a scene", "take 9")
+    expect numbers(morning) == ["9"]
+    morning.close()
+
+    wait(14h + 30m)  // It's now half past midnight on the stage, and still the 1st in UTC.
+    night = producer.open_tab("/")
+    expect numbers(night) == ["9", "10", "5"]
+    night.click("Past days (2)")
+    expect numbers(night) == ["30", "1"]
+  })
+}
