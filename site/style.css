@@ -10,7 +10,8 @@
 }
 
 /* The frame */
-.shell > header { padding-top: 8px; min-height: 3.75rem; background: var(--sticks) top / 100% 8px no-repeat, var(--background) }
+:is(.note, .slate, .pairing-bar, .entrance > aside, .conflict, .standing, .on-hold) p { margin: 0 }
+:is(.slate, .pairing-bar) button { background: #ffffff24 }
 .me { display: flex; align-items: center; gap: .5rem; color: inherit; text-decoration: none }
 .account { max-width: 26rem }
 /* On the right, a toast would cover the buttons of a side panel. */
@@ -20,6 +21,7 @@
 @media (max-width: 60rem) { .with-aside { grid-template-columns: minmax(0, 1fr) } }
 
 /* The list of scenes */
+.scene-table > :first-child { max-width: 24rem }
 .scene-link { display: flex; align-items: center; gap: .75rem; padding-block: .25rem; font-weight: 600 }
 .scene-link .scene-tag { flex: none }
 
@@ -56,6 +58,8 @@
   border-radius: var(--radius); color: var(--foreground); background: #24242c; box-shadow: 0 6px 24px #0005;
 }
 .pairing-bar p { flex: 1; min-width: 0; max-width: none; overflow: hidden; text-overflow: ellipsis; white-space: nowrap }
+/* On a phone, the bar has to clear the navigation at the bottom. */
+@media (max-width: 48rem) { .pairing-bar { bottom: 4.25rem } }
 .pair-dialog { width: 48rem }
 .pair-dialog form { max-width: none }
 
@@ -73,6 +77,7 @@
 .note > footer { display: flex; flex-wrap: wrap; align-items: center; gap: .25rem .75rem; font-size: .8125rem; color: var(--muted-foreground) }
 .note > footer > .row:empty { display: none }
 .built { display: inline-flex; align-items: center; gap: .375rem; padding-inline: .25rem; font-size: inherit; color: var(--foreground) }
+.built input { margin: 0; align-self: center }
 .note a.badge { text-decoration: none }
 .author { display: inline-flex; flex-wrap: wrap; align-items: center; gap: .125rem .375rem }
 .author strong { color: var(--foreground); font-weight: 600 }
@@ -94,7 +99,10 @@
 /* One conflict */
 .conflict { --gap: 1.25rem; width: 100%; max-width: 54rem; margin-inline: auto }
 .back { display: inline-flex; align-items: center; gap: .375rem; text-decoration: none }
-.conflict blockquote { overflow-wrap: anywhere }
+.conflict blockquote {
+  margin: 0; padding: .625rem 1rem; border-radius: var(--radius); overflow-wrap: anywhere;
+  color: var(--foreground); background: var(--secondary);
+}
 .answers { display: flex; flex-flow: row wrap; gap: .5rem }
 .answers label { flex: 1 1 11rem; padding: .75rem; border: 1px solid var(--border); border-radius: var(--radius); cursor: pointer }
 .answers label:has(:checked) { border-color: var(--primary); background: var(--selected) }
@@ -128,11 +136,19 @@ fieldset[name=replacement] { display: contents }
 }
 .branch .note { display: flex; flex-direction: column }
 .branch .note > footer { margin-top: auto }
+.branch .note .author :is(.avatar, span) { display: none }
+@media (max-width: 40rem) {
+  .branch li { flex-direction: column; align-items: center }
+  .branch .note { padding: .625rem }
+  .branch .note .words { font-size: .9375rem }
+  .branch .badge { white-space: normal }
+}
 
 /* The crew */
-.crew-tree { --indent: clamp(.75rem, 3vw, 2.25rem); padding: .5rem }
+.crew-tree { --indent: clamp(0rem, 3vw - .75rem, 1rem); padding: .5rem }
 .crew-tree .tree-row { height: 2.75rem; padding-inline-start: calc(var(--depth) * var(--indent) + .25rem) }
 .crew-tree .avatar { margin-inline-end: .375rem }
+.crew-tree [role=tree] { max-height: 70dvh }
 .person { display: flex; align-items: center; gap: .75rem }
 .person hgroup { flex: 1; min-width: 0 }
 .facts { display: grid; grid-template-columns: auto 1fr; gap: .25rem 1rem; align-items: baseline; margin: 0 }

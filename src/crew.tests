@@ -89,8 +89,7 @@ test "a producer moves people in the tree itself, and is asked before changing t
     _ = (invited("ann"), invited("bo"))
     producer = signed_in("producer")
     tab = producer.open_tab("/crew")
-    tab.click(row("bo"))
-    tab.press("alt+shift+arrowright")
+    tab.drag(row("bo"), row("ann"))
     expect reporting_lines(producer) == ["ann < Producer", "bo < ann", "Producer < nobody"]
 
     tab.click(row("ann"))

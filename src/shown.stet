@@ -16,7 +16,7 @@ pub data Byline { id: Text, name: Text, job: Text }
 
 pub fn byline(db: State, id: Str) -> Byline {
   member = crew.member(db, id)
-  Byline { id, name: member.name, job: member.job }
+  Byline { id, name: member.name, job: if member.has_left { "Has left" } else { member.job } }
 }
 
 // `text` is none if the person may no longer read it.

@@ -2,6 +2,7 @@
 import test_tabs { BrowserTab, css }
 import server/scenarios { becomes_true, wait }
 import ./film { on_set }
+import ./people
 
 with scenarios, test_tabs
 
@@ -85,5 +86,15 @@ test "a conflict whose notes have both been overruled in others can just be clos
     tab.click("Settle it")
     expect headline(tab) == ["Ilona closed it, with both notes gone"]
     expect film.notes_seen(film.anna, :stands) == ["Rain"]
+  })
+}
+
+test "the drawing shows why someone who has left is passed over" {
+  on_set(film => {
+    id = film.pair(film.post(film.bence, "Fog"), film.post(film.marton, "Clear"))
+    film.producer.send(Server.people.set_left(film.id_of("Marton"), true))
+    tab = film.ilona.open_tab("/conflicts/{id}")
+    expect tab.texts(css(".decider strong")) == ["Ilona"]
+    expect tab.texts(css(".branch li")) == ["Marton Has left", "Bence Gaffer", "Marton Has left"]
   })
 }

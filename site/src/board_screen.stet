@@ -32,6 +32,9 @@ view BoardScreen(id: Text) at "/scenes/{id}" in Shell {
       <section class="stack standing" tabindex="-1">
         <h2>"What stands " <span class="badge success">"{@standing.size}"</span></h2>
         if @standing.is_empty() { <p class="empty">"No notes stand on this scene."</p> }
+        if @is_artist and @standing.size + @held.size >= 2 {
+          <p class="muted">"If two notes can't both be built, press Pair on each."</p>
+        }
         for note in @standing {
           <NoteCard note={note}>
             <RulingBadge note_id={note.id} settled={@settled}/>

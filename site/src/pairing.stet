@@ -18,7 +18,7 @@ pub view PairButton(note: ShownNote, edit chosen: List<Text>) {
     on.click={if @is_chosen { @chosen.retain(id => id != note.id) } else { @chosen.push(note.id) }}
   >
     <Icon name={icons.git_merge}/>
-    if @chosen.is_empty() or @is_chosen { "Pair" } else { "With this" }
+    if @is_chosen { "Chosen" } else if @chosen.is_empty() { "Pair" } else { "With this" }
   </button>
 }
 

@@ -10,6 +10,8 @@ import ../../src/schedule { SceneRow, Schedule }
 import ./layout { Shell }
 import ./scene_forms { NewSceneDialog }
 
+const usual_page_size = data_table.Query {}.page_size
+
 table Period | label: Str  | when_empty: Str {
   coming     | "Coming up" | "No scenes are coming up."
   past       | "Past days" | "No shooting day has passed yet."
@@ -98,7 +100,7 @@ view SceneTable(everything: Schedule, period: Period) {
         }
       }
     </data_table.Table>
-    <data_table.Footer table={@table}/>
+    if everything.scenes.size > usual_page_size { <data_table.Footer table={@table}/> }
   </div>
 }
 
