@@ -44,5 +44,6 @@ Someone who hasn't been invited, or who has left, sees nothing and can do nothin
 - No two scenes have the same number, whatever its capitals, and a scene can't be deleted.
 - A scene moves to "Past days" once its shooting day has ended in Budapest. It still takes notes.
 - The list of conflicts has every open one, soonest shooting day first, and the last 50 rulings.
+- A decider is mailed a link when a conflict is raised, or passes to them. It has no note's words.
 - Two notes can't be paired again while their conflict is open.
 - There's no ruling that both notes stand. A decider who thinks so writes them as one replacement.

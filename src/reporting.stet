@@ -10,8 +10,16 @@ pub fn top(crew: Crew) -> Text? { crew.all_with_key(it => it.boss, "").keys().fi
 
 pub fn has_reports(crew: Crew, id: Str) -> Bool { crew.count_by(it => it.boss, id) > 0 }
 
+// Returns whether a change leaves every line whole. It tests only the rows that changed, since any
+// other line is as it was until it comes to one of those.
+pub fn all_reach_top(before: Crew, after: Crew) -> Bool {
+  after.all_changes(before, (id, _, member) => {
+    if member is none { not has_reports(after, id) } else { reaches_top(after, id) }
+  })
+}
+
 // Returns whether going from boss to boss ends at a top, and not in a circle or at a stranger.
-pub fn reaches_top(crew: Crew, id: Str) -> Bool {
+fn reaches_top(crew: Crew, id: Str) -> Bool {
   var current = Text(id)
   for _ in 0..crew.size() {
     member = crew.get(current) else return false

@@ -14,6 +14,7 @@ import ./rulings
 import ./scenes
 import ./schedule
 import ./state { database }
+import ./summons
 
 // To keep one user from filling the server, add `calls_per_tenant` (`stet doc OVERLOAD`).
 pub fn config() -> http.Config {
@@ -37,6 +38,7 @@ pub fn add(edit router: backend.Router) {
   schedule.add_routes(edit router)
   backend.add_sign_out(edit router, database)
   router.background(() => account_mail.send_links(database))
+  router.background(() => summons.send_queued())
 }
 
 // Says who sent each request.

@@ -9,6 +9,7 @@ import ./reporting
 import ./reporting { Crew }
 import ./rows { Conflict, ConflictIndexes, Note, NoteIndexes, Scene, SceneIndexes, Wording }
 import ./rules
+import ./summons
 
 pub type State {
   pub crew: Crew = store.Table(),
@@ -59,6 +60,10 @@ pub State is saved_state.Stored {
   keeps_members = true
   keeps_jobs = true
   staff_role = Role.producer.rank  // Only a producer can call an export that takes `Staff`.
+
+  fn add_to_change(before: State, edit after: State, edit tx: saved_state.Tx) {
+    summons.queue_for_change(before, after, edit tx)
+  }
 
   // This runs after every change, whichever mutation or job made it. If a rule is broken, nothing
   // is saved. `stet prove` also shows that no mutation breaks one that has a `proved require`.
@@ -152,15 +157,10 @@ pub State is saved_state.Stored {
   // These run after every change too, and on all the rows when a new release starts.
   fn invariants(before: State, after: State, edit checks: saved_state.Checks) {
     crew = after.crew
-    all_reach_top = crew.all_changes(before.crew, (id, _, member) => {
-      if member is none {
-        not reporting.has_reports(crew, id)
-      } else {
-        reporting.reaches_top(crew, id)
-      }
-    })
-
-    checks.guard_rule("everyone's line of bosses ends at the top", all_reach_top)
+    checks.guard_rule(
+      "everyone's line of bosses ends at the top",
+      reporting.all_reach_top(before.crew, crew),
+    )
 
     tops = crew.all_with_key(it => it.boss, "").values()
     has_one_top = crew.size() == 0 or (tops.size == 1 and not tops[0].has_left)

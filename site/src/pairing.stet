@@ -44,6 +44,7 @@ view PairDialog(first: ShownNote, second: ShownNote, on.close) {
   live route = Server.conflicts.route(first.id, second.id)
 
   <dialog.Dialog class="pair-dialog" aria-label="Pair these notes" on.close={on.close()}>
+    // allow(unchecked-edit): This adds a conflict, and its one field starts blank.
     <form
       on.submit={
         _ = await Server.conflicts.pair(first.id, second.id, form)

@@ -24,6 +24,7 @@ pub view RulingForm(conflict: ShownConflict) {
     await Server.rulings.settle(@decision.seen, choice, remark)
   }
 
+  // allow(unchecked-edit): The fields start blank, and the call passes what the decider has seen.
   <form class="card ruling-form" key={conflict.id} on.submit={await settle(form)}>
     <h2>"What should stand?"</h2>
     if not (@question.is_first_live and @question.is_second_live) {
