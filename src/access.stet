@@ -34,9 +34,9 @@ pub fn permit(rank: Int, action: Action) {
 
 // Returns a note's words, or none if someone of this rank may not read them.
 pub fn words_of(db: State, rank: Int, note_id: Str) -> Text? {
-  claim if result is not none {
-    rank > Role.artist.rank or db.notes.row(note_id)?.fate == some(:live)
-  }
+  // An artist never gets the words of a note that's out, and nobody else is kept from any.
+  spec may_read = rank > Role.artist.rank or db.is_live(note_id)
+  claim (result is not none) == (may_read and db.notes.has(note_id) and db.wordings.has(note_id))
 
   (note, stored) = (try db.notes.get(note_id), try db.wordings.get(note_id))
   if note.fate is not :live and roles.with_rank(rank) is :artist { return none }
@@ -60,6 +60,10 @@ pub fn may_settle(db: State, user_id: Str, conflict: Conflict) -> Bool {
 }
 
 pub fn permit_ruling(db: State, user_id: Str, conflict: Conflict) {
+  // The rules would all hold if every ruling were refused, so this says exactly who is let through.
+  claim succeeds
+    == (conflict.ruling is none and db.decider(conflict.first, conflict.second) == user_id)
+
   if may_settle(db, user_id, conflict) { return }
   if conflict.ruling is some(ruling) {
     fail calls.invalid("{crew.member(db, ruling.by).name} has already settled this conflict.")

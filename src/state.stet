@@ -26,6 +26,9 @@ pub type Status = stands | on_hold | overruled | withdrawn
 
 // A hold isn't saved on the note, so it can't disagree with the conflicts.
 pub fn State.status(self, id: Str, note: Note) -> Status {
+  claim (result is :on_hold) == (note.fate is :live and @has_open_conflict_about(id))
+  claim (result is :stands) == (note.fate is :live and not @has_open_conflict_about(id))
+
   match note.fate {
     :live => if @is_in_open_conflict(id) { :on_hold } else { :stands }
     :overruled(_) => :overruled
@@ -33,16 +36,36 @@ pub fn State.status(self, id: Str, note: Note) -> Status {
   }
 }
 
-pub fn State.is_live(self, note_id: Str) -> Bool { @notes.get(note_id)?.fate == some(:live) }
+pub fn State.is_live(self, note_id: Str) -> Bool {
+  // The rules and the mutations both call this and the next two, so only their claims would notice
+  // a mistake in them.
+  claim result == (@notes.row(note_id) is some(note) and note.fate is :live)
+
+  @notes.get(note_id)?.fate == some(:live)
+}
 
 pub fn State.is_in_open_conflict(self, note_id: Str) -> Bool {
+  claim result == @has_open_conflict_about(note_id)
+
   @conflicts.count_by(it => it.holds, note_id) > 0
 }
 
 // Returns whom a conflict between two notes goes to, as the tree is now.
 pub fn State.decider(self, first: Str, second: Str) -> Text? {
+  claim if @notes.row(first) is some(one) and @notes.row(second) is some(other) {
+    result == reporting.decider(@crew, one.author_id, other.author_id)
+  }
+
   (first_note, second_note) = (try @notes.get(first), try @notes.get(second))
   reporting.decider(@crew, first_note.author_id, second_note.author_id)
+}
+
+spec fn State.has_open_conflict_about(self, note_id: Str) -> Bool {
+  any id: Text {
+    @conflicts.row(id) is some(conflict)
+      and conflict.ruling is none
+      and (conflict.first == note_id or conflict.second == note_id)
+  }
 }
 
 pub const database = saved_state.Database<State>.new()
