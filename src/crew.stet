@@ -33,15 +33,12 @@ export mutation edit_card(_: Staff, edit db: State, id: Text, change: Edit<Card>
   card
 }
 
-// Their team moves with them.
 export mutation move(_: Staff, edit db: State, id: Text, boss_id: Text) {
   (moved, boss) = (member(db, id), member(db, boss_id))
   if id == boss_id { fail calls.invalid("Nobody can report to themselves.") }
-  if reporting.line_above(db.crew, boss_id).has(id) {
+  if not reporting.move(edit db.crew, id, boss_id) {
     fail calls.invalid("{boss.name} is below {moved.name}, so can't be above them too.")
   }
-
-  db.crew.put(id, Member { ..moved, boss: boss_id })
 }
 
 // Whoever was at the top then reports to them.

@@ -1,4 +1,6 @@
 // The reporting tree, and who in it settles a conflict.
+part reporting_proofs
+
 import server/store
 import ./rows { Member, MemberIndexes }
 
@@ -79,44 +81,35 @@ pub fn decider(crew: Crew, first_author: Str, second_author: Str) -> Text? {
   none
 }
 
-// ## What the claims mean
+// Gives someone a new boss, and their team moves with them. Returns false if that makes a circle.
+pub fn move(edit crew: Crew, id: Str, boss_id: Str) -> Bool {
+  require crew.has(id)
+  claim result == not is_at_or_above(old crew, id, boss_id)
+  claim if result { crew.row(id)?.boss == boss_id } else { identical(crew, old crew) }
 
-// The person who is that many steps above someone.
-spec fn superior(crew: Crew, id: Str, steps: Int) -> Text? {
-  decreases max(steps, 0)
-
-  if steps <= 0 { return Text(id) }
-  crew.row(try superior(crew, id, steps - 1))?.boss
-}
-
-pub spec fn is_at_or_above(crew: Crew, upper: Str, lower: Str) -> Bool {
-  any steps: Int { steps >= 0 and superior(crew, lower, steps) == upper }
-}
-
-pub spec fn has_authority(crew: Crew, id: Str, first_author: Str, second_author: Str) -> Bool {
-  crew.row(id)?.has_left == false
-    and is_at_or_above(crew, id, first_author)
-    and is_at_or_above(crew, id, second_author)
-}
-
-proof fn steps_add_up(crew: Crew, id: Str, first: Int, more: Int) {
-  require first >= 0 and more >= 0
-  claim match superior(crew, id, first) {
-    some(middle) => superior(crew, id, first + more) == superior(crew, middle, more)
-    none => superior(crew, id, first + more) is none
+  // A move cuts nobody off from the top, which could leave a conflict with nobody to settle it.
+  claim every top: Text {
+    every person: Text {
+      if is_at_or_above(old crew, top, boss_id) and is_at_or_above(old crew, top, person) {
+        is_at_or_above(crew, top, person)
+      }
+    }
   }
 
-  if more > 0 { steps_add_up(crew, id, first, more - 1) }
-}
-
-proof fn line_has_all_superiors(crew: Crew, id: Str, line: [Text]) {
-  require every steps in 0..line.size { superior(crew, id, steps) == line[steps] }
-  require superior(crew, id, line.size) is none
-  claim every other: Text { line.has(other) == is_at_or_above(crew, other, id) }
-
-  prove every steps: Int {
-    if steps >= line.size { superior(crew, id, steps) is none }
+  above_boss = line_above(crew, boss_id)
+  proof line_has_all_superiors(crew, boss_id, above_boss)
+  if above_boss.has(id) { return false }
+  spec before = crew
+  _ = crew.update(id, member => { member.boss = boss_id })
+  prove every top: Text {
+    every person: Text {
+      if is_at_or_above(before, top, boss_id) and is_at_or_above(before, top, person) {
+        is_at_or_above(crew, top, person)
+      }
+    }
   } by {
-    if steps >= line.size { steps_add_up(crew, id, line.size, steps - line.size) }
+    stays_above(before, crew, id, boss_id, top, person)
   }
+
+  true
 }
