@@ -1,5 +1,6 @@
 import calls { Seen }
 import server/access_test { Customer }
+import server/request_search
 import server/scenarios { anonymous }
 import server/two_worlds
 import ./account { signed_in }
@@ -17,6 +18,12 @@ import ./rulings
 test "each role can use only its own routes" with scenarios {
   set_time_limit(5m)
   access_test.run(play, set_up_roles, [:shared("/*")])
+}
+
+// This sends generated requests as each role, and fails if one panics or gets as far as a rule.
+test "no request breaks a rule" (seed: request_search.Seed) with scenarios {
+  set_time_limit(5m)
+  request_search.run(play, seed, set_up_roles)
 }
 
 // This plays a scene twice, changing only a secret, and fails if any route then sends an outsider
