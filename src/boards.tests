@@ -1,5 +1,6 @@
-import test_tabs { BrowserTab, css }
+import test_tabs { BrowserTab, css, open_tab }
 import server/scenarios { becomes_true, wait }
+import ./account { sign_in_by_form }
 import ./film { on_set }
 import ./notes
 import ./people
@@ -153,5 +154,19 @@ test "an artist whose tick arrives after a hold is told" {
     tab.click("Built: Fog")
     _ = film.pair(fog, noon)
     expect becomes_true(15s, () => tab.has_text(css("body"), "That note has been put on hold."))
+  })
+}
+
+// ## Links
+
+test "a visitor who follows a link signs in and is then at that board, and a bad link says so" {
+  on_set(film => {
+    _ = film.post(film.bence, "Fog")
+    tab = open_tab(film.board_address())
+    expect not tab.received_text().contains("Fog")
+    sign_in_by_form(tab, "Anna", "a-password")
+    expect standing(tab) == ["Fog"]
+    tab.visit("/scenes/nowhere")
+    expect tab.is_visible("There's no such scene.")
   })
 }

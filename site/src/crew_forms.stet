@@ -44,7 +44,7 @@ pub view InviteDialog(everyone: List<Colleague>, boss_id: Text, on.close) {
         "They report to"
         <select name="boss_id" value={boss_id}>
           for person in everyone if not person.has_left {
-            <option value={person.id}>{person.card.name}</option>
+            <option value={person.id}>{name_and_job(person)}</option>
           }
         </select>
       </label>
@@ -54,6 +54,15 @@ pub view InviteDialog(everyone: List<Colleague>, boss_id: Text, on.close) {
       </footer>
     </form>
   </dialog.Dialog>
+}
+
+// Two people on a crew can have the same name.
+fn name_and_job(person: Colleague) -> Text {
+  if person.card.job.is_blank() {
+    person.card.name
+  } else {
+    "{person.card.name}, {person.card.job}"
+  }
 }
 
 view RoleOptions() {
@@ -111,7 +120,7 @@ view MoveForm(person: Colleague, everyone: List<Colleague>) {
       <select name="boss_id" required>
         <option value="">"Choose…"</option>
         for other in everyone if other.id != person.id {
-          <option value={other.id}>{other.card.name}</option>
+          <option value={other.id}>{name_and_job(other)}</option>
         }
         <option value="top">"Nobody (put at the top)"</option>
       </select>
