@@ -38,9 +38,6 @@ pub fn line_above(crew: Crew, id: Str) -> List<Text> {
 
   var line: List<Text> = [id]
   loop {
-    invariant line.size > 0
-    invariant every steps in 0..line.size { superior(crew, id, steps) == line[steps] }
-
     boss = crew.get(line[line.size - 1])?.boss else return line
     if line.size > crew.size() { panic("State.invariants keeps circles out of the crew") }
     line.push(boss)

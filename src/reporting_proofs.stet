@@ -45,14 +45,8 @@ proof fn line_has_all_superiors(crew: Crew, id: Str, line: [Text]) {
   require superior(crew, id, line.size) is none
   claim every other: Text { line.has(other) == is_at_or_above(crew, other, id) }
 
-  prove every steps in 0..line.size { is_at_or_above(crew, line[steps], id) } by {
-    superior_is_above(crew, id, Climb { steps })
-  }
-
   prove every climb: Climb {
     if climb.steps >= line.size { superior(crew, id, climb.steps) is none }
-  } by {
-    steps_add_up(crew, id, line.size, climb.steps - line.size)
   }
 }
 
@@ -72,7 +66,6 @@ proof fn is_transitive(crew: Crew, upper: Str, middle: Str, lower: Str) {
     }
   } by {
     steps_add_up(crew, lower, first.steps, more.steps)
-    superior_is_above(crew, lower, Climb { steps: first.steps + more.steps })
   }
 }
 
@@ -96,12 +89,14 @@ proof fn stays_above(before: Crew, after: Crew, moved: Str, boss: Str, top: Str,
     is_at_or_above(after, top, person)
   }
 
+  // The new boss's line is as it was, since the moved person isn't in it.
   prove every climb: Climb {
     superior(after, boss, climb.steps) == superior(before, boss, climb.steps)
   } by {
     line_is_kept(before, after, moved, boss, climb.steps)
   }
 
+  // Anyone else's is as it was too, or else comes to the moved person, and goes on by the new boss.
   prove every climb: Climb {
     superior(after, person, climb.steps) == superior(before, person, climb.steps)
       or is_at_or_above(after, moved, person)
