@@ -1,4 +1,4 @@
-import calls { Seen }
+import calls { Edit, Seen }
 import server/access_test { Customer }
 import server/request_search
 import server/scenarios { anonymous }
@@ -64,6 +64,12 @@ test "an artist can't tell what an overruled note said" with scenarios {
     (lost, _) = (film.pair(secret, dusk), film.pair(secret, noon))
     question = film.marton.send(Server.conflicts.one(lost)).question
     film.marton.send(Server.rulings.settle(Seen.of(question), :pick(dusk), ""))
+
+    // two_worlds can't make up an Edit.
+    slate = Slate { number: "14", title: "Market", shoots_on: none }
+    for outsider in [film.anna, anonymous()] {
+      _ = outsider.post_call(Server.scenes.change(film.scene_id, Edit.of(slate, slate)))
+    }
   })
 }
 

@@ -129,6 +129,18 @@ test "after rulings, a board has what was picked or written, and an artist's has
   })
 }
 
+test "a note that has won twice names the later ruling" {
+  on_set(film => {
+    fog = film.post(film.bence, "Fog")
+    with_greta = film.pair(fog, film.post(film.greta, "Noon"))
+    film.settle(film.marton, film.pair(fog, film.post(film.marton, "Clear")), :pick(fog))
+    wait(1m)
+    film.settle(film.ilona, with_greta, :pick(fog))
+    expect film.anna.open_tab(film.board_address()).texts(css(".note .badge"))
+      == ["Picked by Ilona"]
+  })
+}
+
 // ## Building
 
 test "an artist ticks a note as built, and its decider can see that work was done" {

@@ -41,6 +41,18 @@ test "the decider picks a note, and an artist who is watching loses sight of the
   })
 }
 
+test "Pick note A picks the note that's drawn as A" {
+  on_set(film => {
+    id = film.pair(film.post(film.marton, "Dusk"), film.post(film.bence, "Fog"))
+    tab = film.marton.open_tab("/conflicts/{id}")
+    expect tab.texts(css(".note h3, .words")) == ["Note A", "Dusk", "Note B", "Fog"]
+    tab.click("Pick note A")
+    tab.click("Settle it")
+    expect headline(tab) == ["Marton picked their own note"]
+    expect film.notes_seen(film.anna, :stands) == ["Dusk"]
+  })
+}
+
 test "the decider writes a replacement, which is saved once though the reply is lost" {
   on_set(film => {
     id = film.pair(film.post(film.bence, "Fog"), film.post(film.greta, "Noon"))
