@@ -47,3 +47,9 @@ Someone who hasn't been invited, or who has left, sees nothing and can do nothin
 - A decider is mailed a link when a conflict is raised, or passes to them. It has no note's words.
 - Two notes can't be paired again while their conflict is open.
 - There's no ruling that both notes stand. A decider who thinks so writes them as one replacement.
+- A note can't be edited. Its author withdraws it and posts another, even after it has been picked.
+- The notes of someone who has left, or who has become an artist, stand until they're overruled.
+- An invitee has their place in the tree at once, so a conflict can wait for them to accept. Their
+  invitation can't be withdrawn while anyone reports to them.
+- Putting someone at the top makes the old top report to them. The top needn't be a producer.
+- Nobody can change their own role, or mark themselves as left.
