@@ -29,7 +29,7 @@ export query chart(_user: User) -> List<Colleague> {
 export mutation edit_card(_: Staff, edit db: State, id: Text, change: Edit<Card>) -> Card {
   saved = member(db, id)
   card = change.over(Card { name: saved.name, job: saved.job })
-  db.crew.put(id, Member { ..saved, name: card.name, job: card.job })
+  reporting.update(edit db.crew, id, Member { ..saved, name: card.name, job: card.job })
   card
 }
 
@@ -45,11 +45,7 @@ export mutation move(_: Staff, edit db: State, id: Text, boss_id: Text) {
 export mutation put_at_top(_: Staff, edit db: State, id: Text) {
   raised = member(db, id)
   if raised.has_left { fail calls.invalid("{raised.name} has left the film.") }
-  if reporting.top(db.crew) is some(old_top) {
-    db.crew.put(old_top, Member { ..member(db, old_top), boss: id })
-  }
-
-  db.crew.put(id, Member { ..raised, boss: none })
+  reporting.put_at_top(edit db.crew, id)
 }
 
 pub fn member(db: State, id: Str) -> Member {

@@ -25,7 +25,7 @@ pub fn add_first_producer() {
     (draft, producer) => {
       if draft.tx.role < Role.producer.rank { panic("this change is the new producer's own") }
       boss = reporting.top(draft.state.crew)
-      draft.state.crew.insert(producer.id, Member { name: "Producer", job: "", boss })
+      reporting.add(edit draft.state.crew, producer.id, Member { name: "Producer", job: "", boss })
     },
   )
 }
@@ -56,7 +56,7 @@ Invitation is backend.Change {
     }
 
     members.set_role(edit tx, account.id, @role.rank, members.as_staff(staff), database)
-    db.crew.insert(account.id, Member { name: @name, job: @job, boss: @boss_id })
+    reporting.add(edit db.crew, account.id, Member { name: @name, job: @job, boss: @boss_id })
   }
 }
 
@@ -79,12 +79,11 @@ Reminder is backend.Change {
 // Removes someone who hasn't accepted, which ends their link and frees their address.
 export mutation withdraw(staff: Staff, edit db: State, edit tx: Tx, id: Text) {
   name = crew.member(db, id).name
-  if reporting.has_reports(db.crew, id) {
+  if not reporting.remove(edit db.crew, id) {
     fail calls.invalid("First move the people who report to {name}.")
   }
 
   members.withdraw_invitation(edit tx, id, members.as_staff(staff), database)
-  db.crew.remove(id)
 }
 
 export mutation set_role(staff: Staff, edit _db: State, edit tx: Tx, id: Text, role: Role) {
@@ -113,5 +112,5 @@ export mutation set_left(staff: Staff, edit db: State, edit tx: Tx, id: Text, ha
     members.enable(edit tx, id, members.as_staff(staff), database)
   }
 
-  db.crew.put(id, Member { ..member, has_left })
+  reporting.update(edit db.crew, id, Member { ..member, has_left })
 }

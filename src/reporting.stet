@@ -1,5 +1,6 @@
 // The reporting tree, and who in it settles a conflict.
 part reporting_proofs
+part tree_proofs
 
 import server/store
 import ./rows { Member, MemberIndexes }
@@ -8,13 +9,43 @@ import ./rows { Member, MemberIndexes }
 pub type Crew = store.Table<Text, Member, store.InMemory, MemberIndexes>
 
 // Returns the person at the top, or none if there's no crew yet.
-pub fn top(crew: Crew) -> Text? { crew.all_with_key(it => it.boss, "").keys().first() }
+pub fn top(crew: Crew) -> Text? {
+  claim if is_one_tree(crew) {
+    if result is some(id) { is_headed_by(crew, id) } else { is_nobody(crew) }
+  }
 
-pub fn has_reports(crew: Crew, id: Str) -> Bool { crew.count_by(it => it.boss, id) > 0 }
+  proof has_only_one_top(crew)
+  crew.all_with_key(it => it.boss, "").keys().first_where(id => crew.get(id)?.boss is none)
+}
+
+fn has_reports(crew: Crew, id: Str) -> Bool {
+  claim result or every other: Text { crew.row(other)?.boss != id }
+
+  crew.count_by(it => it.boss, id) > 0
+}
+
+// Returns whether just one person has no boss, and they haven't left. A film may have no crew yet.
+pub fn has_one_top(crew: Crew) -> Bool {
+  claim if result and every_line_ends(crew) { is_one_tree(crew) }
+
+  tops = crew.all_with_key(it => it.boss, "").keys()
+  [id] = tops else return crew.size() == 0
+  prove every other: Text {
+    if is_a_top(crew, other) { other == id }
+  }
+
+  prove if every_line_ends(crew) and crew.row(id)?.has_left == false { is_headed_by(crew, id) }
+  crew.get(id)?.has_left == false
+}
 
 // Returns whether a change leaves every line whole. It tests only the rows that changed, since any
 // other line is as it was until it comes to one of those.
 pub fn all_reach_top(before: Crew, after: Crew) -> Bool {
+  claim if result and is_nobody(before) { every_line_ends(after) }
+
+  // A start compares the saved rows with none at all, and a proof can follow this form of that.
+  if before.size() == 0 { return after.all().keys().all(id => reaches_top(after, id)) }
+
   after.all_changes(before, (id, _, member) => {
     if member is none { not has_reports(after, id) } else { reaches_top(after, id) }
   })
@@ -22,8 +53,13 @@ pub fn all_reach_top(before: Crew, after: Crew) -> Bool {
 
 // Returns whether going from boss to boss ends at a top, and not in a circle or at a stranger.
 fn reaches_top(crew: Crew, id: Str) -> Bool {
+  claim if result { line_ends(crew, id) }
+
   var current = Text(id)
-  for _ in 0..crew.size() {
+  for steps in 0..crew.size() {
+    invariant superior(crew, id, steps) == current
+
+    proof superior_is_above(crew, id, Climb { steps })
     member = crew.get(current) else return false
     current = member.boss else return true
   }
@@ -93,6 +129,8 @@ pub fn move(edit crew: Crew, id: Str, boss_id: Str) -> Bool {
     }
   }
 
+  claim if is_one_tree(old crew) and (old crew).has(boss_id) { is_one_tree(crew) }
+
   above_boss = line_above(crew, boss_id)
   proof line_has_all_superiors(crew, boss_id, above_boss)
   if above_boss.has(id) { return false }
@@ -108,5 +146,62 @@ pub fn move(edit crew: Crew, id: Str, boss_id: Str) -> Bool {
     stays_above(before, crew, id, boss_id, top, person)
   }
 
+  prove every top: Text {
+    if is_headed_by(before, top) and before.has(boss_id) { is_headed_by(crew, top) }
+  }
+
   true
+}
+
+// Adds someone under `member.boss`. Only the first person of all has no boss.
+pub fn add(edit crew: Crew, id: Str, member: Member) {
+  spec has_place = match member.boss {
+    some(boss) => (old crew).has(boss)
+    none => is_nobody(old crew) and not member.has_left
+  }
+
+  claim if is_one_tree(old crew) and has_place { is_one_tree(crew) }
+
+  spec before = crew
+  crew.insert(id, member)
+  proof adding_keeps_tree(before, crew, id)
+}
+
+// Removes someone, unless anyone reports to them. Returns whether it did.
+pub fn remove(edit crew: Crew, id: Str) -> Bool {
+  claim if is_one_tree(old crew) { is_one_tree(crew) }
+
+  if has_reports(crew, id) { return false }
+  spec before = crew
+  crew.remove(id)
+  proof removing_keeps_tree(before, crew, id)
+  true
+}
+
+// Saves someone's new name or job, or whether they've left.
+pub fn update(edit crew: Crew, id: Str, member: Member) {
+  claim if is_one_tree(old crew) and keeps_place(old crew, id, member) { is_one_tree(crew) }
+
+  spec before = crew
+  crew.put(id, member)
+  proof updating_keeps_tree(before, crew, id, member)
+}
+
+// Whoever was at the top then reports to them.
+pub fn put_at_top(edit crew: Crew, id: Str) {
+  require crew.get(id)?.has_left == false
+  claim if is_one_tree(old crew) { is_headed_by(crew, id) }
+  claim every other: Text {
+    if is_one_tree(old crew) and other != id and (old crew).row(other) is some(saved) {
+      crew.row(other) == Member { ..saved, boss: saved.boss else id }
+    }
+  }
+
+  old_top = top(crew) else panic("State.invariants keeps someone at the top")
+  proof has_only_one_top(crew)
+  spec before = crew
+  _ = crew.update(old_top, member => { member.boss = id })
+  spec between = crew
+  _ = crew.update(id, member => { member.boss = none })
+  proof raising_keeps_tree(before, between, crew, old_top, id)
 }

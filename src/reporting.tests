@@ -66,3 +66,17 @@ test "the decider leads the smallest team that has both authors" (
     .min_by(i => teams[i].size)
   expect decider(crew, "{a}", "{b}") == expected.map(i => "{i}")
 }
+
+// A start tests every saved row in this way, and not just those that a change has edited.
+test "a saved crew with a circle, a stranger, two tops or an absent top is refused" {
+  var crew = film_crew()
+  expect all_reach_top(store.Table(), crew) and has_one_top(crew)
+  (id, broken) = each(
+    ("camera", member("gaffer")),
+    ("dresser", member("nobody")),
+    ("design", member(none)),
+    ("producer", member(none, has_left: true)),
+  )
+  crew.put(id, broken)
+  expect not (all_reach_top(store.Table(), crew) and has_one_top(crew))
+}

@@ -68,6 +68,11 @@ spec fn State.has_open_conflict_about(self, note_id: Str) -> Bool {
   }
 }
 
+// What's true of the saved rows between any two changes.
+pub spec fn State.is_valid(self) -> Bool { reporting.is_one_tree(@crew) }
+
+pub proof fn new_state_is_valid() { claim State {}.is_valid() }
+
 pub const database = saved_state.Database<State>.new()
 
 // People sign in with an email address that they've shown is theirs. Their session is in a cookie.
@@ -175,18 +180,24 @@ pub State is saved_state.Stored {
       }),
     )
     proved require losers_kept
+
+    // `invariants` would refuse a change that broke this. No mutation gets that far.
+    if not tx.skips_proof {
+      proved require if before.is_valid() { after.is_valid() }
+    }
   }
 
   // These run after every change too, and on all the rows when a new release starts.
   fn invariants(before: State, after: State, edit checks: saved_state.Checks) {
     crew = after.crew
-    checks.guard_rule(
-      "everyone's line of bosses ends at the top",
-      reporting.all_reach_top(before.crew, crew),
-    )
-
-    tops = crew.all_with_key(it => it.boss, "").values()
-    has_one_top = crew.size() == 0 or (tops.size == 1 and not tops[0].has_left)
+    lines_end = reporting.all_reach_top(before.crew, crew)
+    checks.guard_rule("everyone's line of bosses ends at the top", lines_end)
+    has_one_top = reporting.has_one_top(crew)
     checks.guard_rule("one person is at the top, and they haven't left", has_one_top)
+
+    // So those guards let no release start on rows that aren't valid.
+    proved require if before.is_valid() and checks.have_passed() and lines_end and has_one_top {
+      after.is_valid()
+    }
   }
 }
