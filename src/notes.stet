@@ -5,6 +5,7 @@ import unicode
 import server/backend { Tx }
 import server/private_rows { Private }
 import ./access
+import ./crew
 import ./rows { Note, NoteText, Wording }
 import ./scenes
 import ./state { State }
@@ -51,7 +52,7 @@ pub fn add(
   text: NoteText,
   settles: Str? = none,
 ) -> Text {
-  _ = scenes.scene(db, scene_id)
+  _ = (scenes.scene(db, scene_id), crew.member(db, tx.user_id))
   id = tx.new_id()
   db.notes.insert(id, Note { scene_id, author_id: tx.user_id, posted_at: tx.now, settles })
   db.wordings.insert(id, Private(tx.user_id, Wording { text }))

@@ -1,6 +1,7 @@
 import test_tabs
 import server/scenarios { TestClient, anonymous, checkpoint, wait }
 import ./account { address_of, mailed_code, signed_in }
+import ./film { on_set }
 import ./main { play }
 import ./reset
 
@@ -101,5 +102,16 @@ test "an invitation that has expired can be sent again" with test_tabs {
     anonymous().send(Server.reset.set_password(mailed_code("ann", second_mail), "a-password"))
     expect office.send(Server.people.invite_again(id_of(office, "ann"))) fails e
       and e.message == "ann has already accepted."
+  })
+}
+
+test "someone who has accepted stays on the crew list, with their notes" {
+  on_set(film => {
+    _ = film.pair(film.post(film.bence, "Fog"), film.post(film.greta, "Noon"))
+    expect film.producer.send(Server.people.withdraw(film.id_of("Bence"))) fails e
+      and e.message == "Bence has already accepted."
+    expect film.producer.send(Server.people.withdraw(film.id_of("Anna"))) fails e
+      and e.kind is :invalid
+    expect film.deciders() == ["Ilona"] and film.producer.send(Server.crew.chart()).size == 6
   })
 }

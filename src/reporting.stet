@@ -71,10 +71,14 @@ fn reaches_top(crew: Crew, id: Str) -> Bool {
 pub fn line_above(crew: Crew, id: Str) -> List<Text> {
   claim every steps in 0..result.size { superior(crew, id, steps) == result[steps] }
   claim superior(crew, id, result.size) is none
+  claim every other: Text { result.has(other) == is_at_or_above(crew, other, id) } by {
+    line_has_all_superiors(crew, id, result)
+  }
 
   var line: List<Text> = [id]
   loop {
     boss = crew.get(line[line.size - 1])?.boss else return line
+    proof line_fits_crew(crew, id, line)
     if line.size > crew.size() { panic("State.invariants keeps circles out of the crew") }
     line.push(boss)
   }
@@ -93,8 +97,6 @@ pub fn decider(crew: Crew, first_author: Str, second_author: Str) -> Text? {
 
   above_first = line_above(crew, first_author)
   above_second = line_above(crew, second_author)
-  proof line_has_all_superiors(crew, first_author, above_first)
-  proof line_has_all_superiors(crew, second_author, above_second)
   for steps, id in above_first {
     invariant every lower in above_first[..steps] {
       not has_authority(crew, lower, first_author, second_author)
@@ -132,7 +134,6 @@ pub fn move(edit crew: Crew, id: Str, boss_id: Str) -> Bool {
   claim if is_one_tree(old crew) and (old crew).has(boss_id) { is_one_tree(crew) }
 
   above_boss = line_above(crew, boss_id)
-  proof line_has_all_superiors(crew, boss_id, above_boss)
   if above_boss.has(id) { return false }
   spec before = crew
   _ = crew.update(id, member => { member.boss = boss_id })

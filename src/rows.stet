@@ -58,10 +58,13 @@ pub data Note {
   settles: Text? = none,  // A replacement has the id of the conflict that it was written for.
 }
 
-pub data NoteIndexes { scene: store.Index<Text> }
+pub data NoteIndexes { scene: store.Index<Text>, author: store.Index<Text> }
 
 pub NoteIndexes is store.Indexes<Text, Note> {
-  fn add_keys(edit self, _id: Text, note: Note) { @scene.add(note.scene_id) }
+  fn add_keys(edit self, _id: Text, note: Note) {
+    @scene.add(note.scene_id)
+    @author.add(note.author_id)
+  }
 }
 
 // ## Conflicts

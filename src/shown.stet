@@ -51,8 +51,19 @@ pub fn note(db: State, user: User, id: Str) -> ShownNote {
 pub data Route { decider: Byline, first_line: List<Byline>, second_line: List<Byline> }
 
 pub fn route(db: State, first: Str, second: Str) -> Route {
+  claim if succeeds { db.decider(first, second) == result.decider.id }
+
   (first_note, second_note) = (notes.note(db, first), notes.note(db, second))
-  decider_id = db.decider(first, second) else panic("the person at the top is above everyone")
+  found = db.decider(first, second)
+
+  // No saved state reaches the panic here, or the one in `line_up_to`.
+  prove if db.is_valid() {
+    found is some(id)
+      and reporting.is_at_or_above(db.crew, id, first_note.author_id)
+      and reporting.is_at_or_above(db.crew, id, second_note.author_id)
+  }
+
+  decider_id = found else panic("the person at the top is above everyone")
   Route {
     decider: byline(db, decider_id),
     first_line: line_up_to(db, first_note.author_id, decider_id),

@@ -50,10 +50,20 @@ pub fn State.is_in_open_conflict(self, note_id: Str) -> Bool {
   @conflicts.count_by(it => it.holds, note_id) > 0
 }
 
+pub fn State.has_posted(self, id: Str) -> Bool {
+  claim result == any note_id: Text { @notes.row(note_id)?.author_id == id }
+
+  @notes.count_by(it => it.author, id) > 0
+}
+
 // Returns whom a conflict between two notes goes to, as the tree is now.
 pub fn State.decider(self, first: Str, second: Str) -> Text? {
   claim if @notes.row(first) is some(one) and @notes.row(second) is some(other) {
     result == reporting.decider(@crew, one.author_id, other.author_id)
+  }
+
+  claim if @is_valid() and @notes.row(first) is some(one) and @notes.row(second) is some(other) {
+    result is some(id) and reporting.has_authority(@crew, id, one.author_id, other.author_id)
   }
 
   (first_note, second_note) = (try @notes.get(first), try @notes.get(second))
@@ -69,7 +79,23 @@ spec fn State.has_open_conflict_about(self, note_id: Str) -> Bool {
 }
 
 // What's true of the saved rows between any two changes.
-pub spec fn State.is_valid(self) -> Bool { reporting.is_one_tree(@crew) }
+pub spec fn State.is_valid(self) -> Bool {
+  reporting.is_one_tree(@crew) and @authors_are_on_crew() and @paired_notes_exist()
+}
+
+spec fn State.authors_are_on_crew(self) -> Bool {
+  every id: Text {
+    if @notes.row(id) is some(note) { @crew.row(note.author_id) is not none }
+  }
+}
+
+spec fn State.paired_notes_exist(self) -> Bool {
+  every id: Text {
+    if @conflicts.row(id) is some(conflict) {
+      @notes.row(conflict.first) is not none and @notes.row(conflict.second) is not none
+    }
+  }
+}
 
 pub proof fn new_state_is_valid() { claim State {}.is_valid() }
 
@@ -189,14 +215,35 @@ pub State is saved_state.Stored {
 
   // These run after every change too, and on all the rows when a new release starts.
   fn invariants(before: State, after: State, edit checks: saved_state.Checks) {
-    crew = after.crew
+    State { crew, notes, conflicts, .. } = after
+
     lines_end = reporting.all_reach_top(before.crew, crew)
     checks.guard_rule("everyone's line of bosses ends at the top", lines_end)
     has_one_top = reporting.has_one_top(crew)
     checks.guard_rule("one person is at the top, and they haven't left", has_one_top)
 
+    authors_exist = notes.all_new_values(before.notes, note => note.author_id, id => crew.has(id))
+      and crew.all_changes(
+        before.crew,
+        (id, _, member) => member is not none or not after.has_posted(id),
+      )
+    checks.guard_rule("a note's author is on the crew list", authors_exist)
+
+    // `rules` lets no note be removed.
+    notes_exist = conflicts.all_new_values(
+      before.conflicts,
+      conflict => (copy conflict.first, copy conflict.second),
+      ((first, second)) => notes.has(first) and notes.has(second),
+    )
+    checks.guard_rule("a conflict's notes exist", notes_exist)
+
     // So those guards let no release start on rows that aren't valid.
-    proved require if before.is_valid() and checks.have_passed() and lines_end and has_one_top {
+    proved require if before.is_valid()
+        and checks.have_passed()
+        and lines_end
+        and has_one_top
+        and authors_exist
+        and notes_exist {
       after.is_valid()
     }
   }

@@ -7,12 +7,14 @@ const market = Scene { number: "14", title: "Market", shoots_on: none }
 
 fn under(boss: Text?) -> Member { Member { name: "Someone", job: "", boss } }
 
-// Pia is at the top, and Dan reports to her. Cam and Dee report to Dan, and Gil to Cam. Gil's
-// fog and Dee's snow are in an open conflict about the weather, which is therefore Dan's.
+// Pia is at the top, and Dan and Ann report to her. Cam and Dee report to Dan, and Gil to Cam.
+// Gil's fog and Dee's snow are in an open conflict about the weather, which is therefore Dan's.
 fn sample_state() -> State {
   var db = State {}
   db.crew.insert("pia", under(none))
-  for (id, boss) in [("dan", "pia"), ("cam", "dan"), ("dee", "dan"), ("gil", "cam")] {
+  for (id, boss) in [
+    ("dan", "pia"), ("cam", "dan"), ("dee", "dan"), ("gil", "cam"), ("ann", "pia"),
+  ] {
     db.crew.insert(id, under(boss))
   }
 
@@ -80,7 +82,7 @@ test "only a producer changes the crew" {
 test "everyone's line of bosses ends at the top" {
   expect not is_allowed("pia", :producer, db => db.crew.put("cam", under(each("gil", "cam", "x"))))
   expect not is_allowed("pia", :producer, db => db.crew.remove("cam"))
-  expect is_allowed("pia", :producer, db => db.crew.remove("gil"))
+  expect is_allowed("pia", :producer, db => db.crew.remove("ann"))
 }
 
 test "one person is at the top, and they haven't left" {
@@ -88,6 +90,11 @@ test "one person is at the top, and they haven't left" {
   expect not is_allowed("pia", :producer, db => {
     db.crew.put("pia", Member { ..under(none), has_left: true })
   })
+}
+
+test "a note's author is on the crew list" {
+  expect not is_allowed("pia", :producer, db => db.crew.remove("gil"))
+  expect not is_allowed("zoli", :head, db => post(edit db, "new", "zoli"))
 }
 
 test "only a head or a producer adds or edits a scene, and none is removed" {

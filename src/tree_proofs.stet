@@ -199,3 +199,59 @@ proof fn raising_keeps_tree(before: Crew, between: Crew, after: Crew, old_top: S
     }
   }
 }
+
+// ## A tree has no circles
+
+proof fn circle_never_ends(crew: Crew, id: Str, around: Int, steps: Int) {
+  require around > 0 and steps >= 0 and superior(crew, id, around) == id
+  claim superior(crew, id, steps) is not none
+  decreases steps
+
+  if steps < around {
+    steps_add_up(crew, id, steps, around - steps)
+  } else {
+    steps_add_up(crew, id, around, steps - around)
+    circle_never_ends(crew, id, around, steps - around)
+  }
+}
+
+pub proof fn nobody_is_above_themselves(crew: Crew, id: Str, steps: Int) {
+  require is_one_tree(crew) and steps > 0
+  claim superior(crew, id, steps) != id
+
+  if superior(crew, id, steps) == id {
+    steps_add_up(crew, id, 1, steps - 1)
+    prove every climb: Climb {
+      if climb.steps >= 0 { superior(crew, id, climb.steps + 1) is not none }
+    } by {
+      circle_never_ends(crew, id, steps, climb.steps + 1)
+    }
+
+    prove every top: Text {
+      if is_a_top(crew, top) { not is_at_or_above(crew, top, id) }
+    }
+  }
+}
+
+// A line has nobody twice, so it's no longer than the crew.
+proof fn line_fits_crew(crew: Crew, id: Str, line: [Text]) {
+  require every steps in 0..line.size { superior(crew, id, steps) == line[steps] }
+  require superior(crew, id, line.size) is not none
+  claim if is_one_tree(crew) { line.size <= crew.count_in(:all) }
+
+  if is_one_tree(crew) {
+    prove every high in 0..line.size {
+      every low in 0..high { line[low] != line[high] }
+    } by {
+      steps_add_up(crew, id, low, high - low)
+      nobody_is_above_themselves(crew, line[low], high - low)
+    }
+
+    prove every steps in 0..line.size { crew.contents().keys().has(line[steps]) } by {
+      prove superior(crew, id, steps + 1) is not none
+      prove crew.row(line[steps]) is not none
+    }
+
+    pigeonhole(line, person => person, crew.contents().keys())
+  }
+}
