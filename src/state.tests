@@ -30,6 +30,13 @@ fn sample_state() -> State {
   db
 }
 
+// Dan has picked the fog, so the snow is overruled.
+fn settled_state() -> State {
+  var db = sample_state()
+  settle(edit db, "dan", :picked("fog"), ["snow"])
+  db
+}
+
 fn post(edit db: State, id: Str, author_id: Str, scene_id: Str = "market") {
   db.notes.put(id, Note { scene_id, author_id, posted_at: Moment.epoch() })
   db.wordings.put(id, Private(author_id, Wording { text: "Words" }))
@@ -63,122 +70,142 @@ fn set_fate(edit db: State, id: Str, fate: Fate) {
   expect db.notes.update(id, note => { note.fate = fate })
 }
 
-fn is_allowed(user_id: Str, role: Role, make_edit: fn(edit State)) -> Bool {
-  is_allowed_after(sample_state(), user_id, role, make_edit)
+// Returns the name of the first rule that an edit breaks. A test that expected only a refusal would
+// still pass if its rule were gone and another happened to step in.
+fn broken(user_id: Str, role: Role, make_edit: fn(edit State)) -> Text? {
+  broken_after(sample_state(), user_id, role, make_edit)
 }
 
-fn is_allowed_after(before: State, user_id: Str, role: Role, make_edit: fn(edit State)) -> Bool {
+fn broken_after(before: State, user_id: Str, role: Role, make_edit: fn(edit State)) -> Text? {
   var after = copy before, tx = saved_state.fake_tx(user_id, Moment.epoch(), role.rank)
   make_edit(edit after)
   saved_state.run_rules(before, after, edit tx)
-  tx.broken_rule is none
+  tx.broken_rule.map(rule => "{rule}")
 }
 
 test "only a producer changes the crew" {
-  expect is_allowed("pia", :producer, db => db.crew.put("gil", under("dan")))
-  expect not is_allowed(each("dan", "gil"), :head, db => db.crew.put("gil", under("dan")))
+  rule = "only a producer changes the crew"
+  expect broken("pia", :producer, db => db.crew.put("gil", under("dan"))) is none
+  expect broken(each("dan", "gil"), :head, db => db.crew.put("gil", under("dan"))) == rule
 }
 
 test "everyone's line of bosses ends at the top" {
-  expect not is_allowed("pia", :producer, db => db.crew.put("cam", under(each("gil", "cam", "x"))))
-  expect not is_allowed("pia", :producer, db => db.crew.remove("cam"))
-  expect is_allowed("pia", :producer, db => db.crew.remove("ann"))
+  rule = "everyone's line of bosses ends at the top"
+  expect broken("pia", :producer, db => db.crew.put("cam", under(each("gil", "cam", "x")))) == rule
+  expect broken("pia", :producer, db => db.crew.remove("cam")) == rule
+  expect broken("pia", :producer, db => db.crew.remove("ann")) is none
 }
 
 test "one person is at the top, and they haven't left" {
-  expect not is_allowed("pia", :producer, db => db.crew.put("dan", under(none)))
-  expect not is_allowed("pia", :producer, db => {
+  rule = "one person is at the top, and they haven't left"
+  expect broken("pia", :producer, db => db.crew.put("dan", under(none))) == rule
+  expect broken("pia", :producer, db => {
     db.crew.put("pia", Member { ..under(none), has_left: true })
-  })
+  }) == rule
 }
 
 test "a note's author is on the crew list" {
-  expect not is_allowed("pia", :producer, db => db.crew.remove("gil"))
-  expect not is_allowed("zoli", :head, db => post(edit db, "new", "zoli"))
+  rule = "a note's author is on the crew list"
+  expect broken("pia", :producer, db => db.crew.remove("gil")) == rule
+  expect broken("zoli", :head, db => post(edit db, "new", "zoli")) == rule
 }
 
 test "only a head or a producer adds or edits a scene, and none is removed" {
+  rule = "only a head or a producer adds or edits a scene, and none is removed"
   (id, roof) = (each("market", "roof"), Scene { ..market, number: "15" })
-  expect is_allowed("ann", each(:head, :producer), db => db.scenes.put(id, roof))
-  expect not is_allowed("ann", each(:artist, :assistant), db => db.scenes.put(id, roof))
-  expect not is_allowed("ann", :producer, db => db.scenes.remove("market"))
+  expect broken("ann", each(:head, :producer), db => db.scenes.put(id, roof)) is none
+  expect broken("ann", each(:artist, :assistant), db => db.scenes.put(id, roof)) == rule
+  expect broken("ann", :producer, db => db.scenes.remove("market")) == rule
 }
 
 test "a note is posted in its author's own name, by someone who may post it" {
-  expect is_allowed("gil", :assistant, db => post(edit db, "new", "gil"))
-  expect not is_allowed("gil", :artist, db => post(edit db, "new", "gil"))
-  expect not is_allowed("pia", :producer, db => post(edit db, "new", "gil"))
-  expect not is_allowed("gil", :assistant, db => post(edit db, "new", "gil", scene_id: "nowhere"))
+  rule = "a note is posted in its author's own name, by someone who may post it"
+  expect broken("gil", :assistant, db => post(edit db, "new", "gil")) is none
+  expect broken("gil", :artist, db => post(edit db, "new", "gil")) == rule
+  expect broken("pia", :producer, db => post(edit db, "new", "gil")) == rule
+  expect broken("gil", :assistant, db => post(edit db, "new", "gil", scene_id: "nowhere")) == rule
+  expect broken("dan", :artist, db => post_replacement(edit db, "dan")) == rule
+  expect broken("gil", :assistant, db => {
+    post(edit db, "new", "gil")
+    db.wordings.remove("new")
+  }) == rule
 }
 
 test "a note never changes, and once it's out it never returns" {
-  expect not is_allowed("gil", :producer, db => set_fate(edit db, "rain", :live))
-  expect not is_allowed("gil", :producer, db => db.notes.remove(each("fog", "rain")))
-  expect not is_allowed("gil", :producer, db => {
+  rule = "a note never changes, and once it's out it never returns"
+  expect broken("gil", :producer, db => set_fate(edit db, "rain", :live)) == rule
+  expect broken_after(settled_state(), "dan", :head, db => set_fate(edit db, "snow", :live)) == rule
+  expect broken("gil", :producer, db => db.notes.remove(each("fog", "rain"))) == rule
+  expect broken("gil", :producer, db => {
     db.wordings.put("fog", Private("gil", Wording { text: "Other words" }))
-  })
+  }) == rule
 
-  expect not is_allowed("gil", :producer, db => {
+  expect broken("gil", :producer, db => {
     _ = db.notes.update("noon", note => { note.author_id = "gil" })
-  })
+  }) == rule
 }
 
 test "only its author withdraws a note, and not while it's on hold" {
-  expect is_allowed("dee", :head, db => set_fate(edit db, "noon", :withdrawn))
-  expect not is_allowed("pia", :producer, db => set_fate(edit db, "noon", :withdrawn))
-  expect not is_allowed("dee", :head, db => set_fate(edit db, "snow", :withdrawn))
+  rule = "only its author withdraws a note, and not while it's on hold"
+  expect broken("dee", :head, db => set_fate(edit db, "noon", :withdrawn)) is none
+  expect broken("pia", :producer, db => set_fate(edit db, "noon", :withdrawn)) == rule
+  expect broken("dee", :head, db => set_fate(edit db, "snow", :withdrawn)) == rule
 }
 
 test "only an artist ticks a note as built, in their own name, and only while it stands" {
-  expect is_allowed("ann", :artist, db => db.builders.put("dusk", "ann"))
-  expect not is_allowed("ann", :head, db => db.builders.put("dusk", "ann"))
-  expect not is_allowed("ann", :artist, db => db.builders.put("dusk", "zoli"))
-  expect not is_allowed("ann", :artist, db => db.builders.put(each("fog", "rain"), "ann"))
+  rule = "only an artist ticks a note as built, in their own name, and only while it stands"
+  expect broken("ann", :artist, db => db.builders.put("dusk", "ann")) is none
+  expect broken("ann", :head, db => db.builders.put("dusk", "ann")) == rule
+  expect broken("ann", :artist, db => db.builders.put("dusk", "zoli")) == rule
+  expect broken("ann", :artist, db => db.builders.put(each("fog", "rain"), "ann")) == rule
 }
 
 test "a conflict is raised by an artist, between two live notes on one scene" {
-  expect is_allowed("ann", :artist, db => pair(edit db, "new", "dusk", each("noon", "fog")))
-  expect not is_allowed("ann", :head, db => pair(edit db, "new", "dusk", "noon"))
-  expect not is_allowed("zoli", :artist, db => pair(edit db, "new", "dusk", "noon"))
-  expect not is_allowed("ann", :artist, db => pair(edit db, "new", "dusk", each("rain", "nothing")))
-  expect not is_allowed("ann", :artist, db => pair(edit db, "new", "rain", "dusk"))
-  expect not is_allowed("ann", :artist, db => pair(edit db, "new", "dusk", "noon", "roof"))
+  rule = "a conflict is raised by an artist, between two live notes on one scene"
+  expect broken("ann", :artist, db => pair(edit db, "new", "dusk", each("noon", "fog"))) is none
+  expect broken("ann", :head, db => pair(edit db, "new", "dusk", "noon")) == rule
+  expect broken("zoli", :artist, db => pair(edit db, "new", "dusk", "noon")) == rule
+  expect broken("ann", :artist, db => pair(edit db, "new", "dusk", each("rain", "nothing"))) == rule
+  expect broken("ann", :artist, db => pair(edit db, "new", "rain", "dusk")) == rule
+  expect broken("ann", :artist, db => pair(edit db, "new", "dusk", "noon", "roof")) == rule
 }
 
 test "all that can happen to a conflict is that its decider settles it, once" {
-  expect is_allowed("dan", :head, db => settle(edit db, "dan", :picked("fog"), ["snow"]))
+  rule = "all that can happen to a conflict is that its decider settles it, once"
+  expect broken("dan", :head, db => settle(edit db, "dan", :picked("fog"), ["snow"])) is none
   other = each("pia", "cam", "dee", "gil")
-  expect not is_allowed(other, :producer, db => settle(edit db, other, :picked("fog"), ["snow"]))
-  expect not is_allowed("dan", :head, db => settle(edit db, other, :picked("fog"), ["snow"]))
-  expect not is_allowed("dan", :producer, db => db.conflicts.remove("weather"))
+  expect broken(other, :producer, db => settle(edit db, other, :picked("fog"), ["snow"])) == rule
+  expect broken("dan", :head, db => settle(edit db, other, :picked("fog"), ["snow"])) == rule
+  expect broken("dan", :producer, db => db.conflicts.remove("weather")) == rule
 
-  var settled = sample_state()
-  settle(edit settled, "dan", :picked("fog"), ["snow"])
-  expect not is_allowed_after(settled, "dan", :head, db => {
+  expect broken_after(settled_state(), "dan", :head, db => {
     _ = db.conflicts.update("weather", conflict => { conflict.ruling = none })
-  })
+  }) == rule
 
-  expect not is_allowed_after(settled, "dan", :head, db => set_fate(edit db, "snow", :live))
+  expect broken("dan", :head, db => {
+    settle(edit db, "dan", :picked("fog"), ["snow"])
+    _ = db.conflicts.update("weather", conflict => { conflict.reason = "Another" })
+  }) == rule
 }
 
 test "a ruling leaves only the note that was picked or written" {
-  expect not is_allowed("dan", :head, db => settle(edit db, "dan", :picked("fog"), []))
+  rule = "a ruling leaves only the note that was picked or written"
+  expect broken("dan", :head, db => settle(edit db, "dan", :picked("fog"), [])) == rule
   outcome: Outcome = each(:picked("fog"), :picked("dusk"), :replaced("dusk"), :closed)
-  expect not is_allowed("dan", :head, db => settle(edit db, "dan", outcome, ["fog", "snow"]))
+  expect broken("dan", :head, db => settle(edit db, "dan", outcome, ["fog", "snow"])) == rule
 
   losers: List<Str> = each(["fog", "snow"], ["fog"], ["snow"])
-  is_fair = is_allowed("dan", :artist, db => {
+  verdict = broken("dan", :artist, db => {
     post_replacement(edit db, "dan")
     settle(edit db, "dan", :replaced("new"), losers)
   })
 
-  expect is_fair == (losers.size == 2)
-  expect not is_allowed("dan", :artist, db => post_replacement(edit db, "dan"))
+  if losers.size == 2 { expect verdict is none } else { expect verdict == rule }
 }
 
 test "a note is only overruled by the ruling on one of its own conflicts" {
-  expect not is_allowed("dan", :head, db => set_fate(edit db, "fog", :overruled("weather")))
-  expect not is_allowed("dan", :head, db => settle(edit db, "dan", :picked("fog"), [
-    "snow", "noon",
-  ]))
+  rule = "a note is only overruled by the ruling on one of its own conflicts"
+  expect broken("dan", :head, db => set_fate(edit db, "fog", :overruled("weather"))) == rule
+  expect broken("dan", :head, db => settle(edit db, "dan", :picked("fog"), ["snow", "noon"]))
+    == rule
 }
