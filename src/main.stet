@@ -18,8 +18,9 @@ import ./people
 import ./routes
 import ./state { database }
 
-// Every way to a saved note's words goes through access.words_of.
-claim never uses private_rows.read_as except [access.words_of]
+// Every way to a saved note's words goes through access.words_of. The rules read them too, to
+// refuse a change, and save nothing.
+claim never uses private_rows.read_as except [access.words_of, state.State.rules]
 
 fn main() {
   system.private_file_modes()  // so that this machine's other users can't read what it saves

@@ -4,9 +4,11 @@ import calls
 import unicode
 import server/backend { Tx }
 import server/private_rows { Private }
+import ../share/roles { Role }
 import ./access
 import ./crew
 import ./rows { Note, NoteText, Wording }
+import ./rules
 import ./scenes
 import ./state { State }
 
@@ -60,6 +62,10 @@ pub fn add(
 }
 
 fn repeats_overruled_note(db: State, rank: Int, scene_id: Str, text: Str) -> Bool {
+  claim if rank > Role.artist.rank {
+    result == rules.was_overruled(db, scene_id, unicode.name_key(text))
+  }
+
   new_words = unicode.name_key(text)
   db.notes.all_with_key(it => it.scene, scene_id).to_list().any(((id, earlier)) => {
     earlier.fate is :overruled(_)

@@ -1,6 +1,8 @@
 // What makes a change to one row fair. `State.rules` puts every changed row through these,
 // whichever mutation changed it. They don't ask access.stet, so a mistake there isn't repeated
 // here.
+import unicode
+import server/private_rows
 import server/saved_state { Tx }
 import ../share/roles { Role }
 import ./rows { Conflict, Note }
@@ -17,6 +19,40 @@ pub fn is_fair_new_note(before: State, after: State, tx: Tx, id: Str, note: Note
         just_settled(before, after, conflict_id)?.ruling?.outcome == some(:replaced(id))
       }
     }
+}
+
+// A decider may use an overruled note's words in a replacement, and nobody else may use them.
+pub fn has_fresh_words(before: State, after: State, id: Str, note: Note) -> Bool {
+  claim result
+    == (note.settles is not none
+      or not (words_key(after, id) is some(key) and was_overruled(before, note.scene_id, key)))
+
+  if note.settles is not none { return true }
+  key = words_key(after, id) else return true
+  on_scene = before.notes.all_with_key(it => it.scene, note.scene_id).to_list()
+  prove every (earlier_id, earlier) in on_scene {
+    before.notes.row(earlier_id) == earlier and earlier.scene_id == note.scene_id
+  }
+
+  not on_scene.any(
+    ((earlier_id, earlier)) => earlier.fate is :overruled(_)
+      and words_key(before, earlier_id) == key
+  )
+}
+
+pub spec fn was_overruled(db: State, scene_id: Str, key: Str) -> Bool {
+  any id: Text {
+    db.notes.row(id) is some(note)
+      and note.scene_id == scene_id
+      and note.fate is :overruled(_)
+      and words_key(db, id) == key
+  }
+}
+
+// Returns a note's words in a form that's the same whatever their capitals.
+fn words_key(db: State, note_id: Str) -> Text? {
+  stored = try db.wordings.get(note_id)
+  unicode.name_key(try stored.read(private_rows.read_as(stored.owner))?.text)
 }
 
 // All that can happen to a note is that it goes out, once.
@@ -41,6 +77,23 @@ pub fn is_fair_pair(after: State, tx: Tx, conflict: Conflict) -> Bool {
     and tx.role < Role.assistant.rank
     and is_live_on(after, conflict.scene_id, conflict.first)
     and is_live_on(after, conflict.scene_id, conflict.second)
+}
+
+// No other open conflict is between the same two notes, whichever way round.
+pub fn is_only_open_pair(after: State, id: Str, conflict: Conflict) -> Bool {
+  claim result
+    == (conflict.ruling is not none or every other_id: Text {
+      if after.conflicts.row(other_id) is some(other)
+          and other.ruling is none
+          and other.is_about(conflict.first)
+          and other.is_about(conflict.second) {
+        other_id == id
+      }
+    })
+
+  if conflict.ruling is not none { return true }
+  holding_first = after.conflicts.all_with_key(it => it.holds, conflict.first).to_list()
+  holding_first.all(((other_id, other)) => other_id == id or not other.is_about(conflict.second))
 }
 
 pub fn is_settled_by_decider(

@@ -3,6 +3,7 @@ import server/scenarios { anonymous }
 import ./crew
 import ./film { Film, on_set }
 import ./boards
+import ./scenes { Slate }
 
 with scenarios
 
@@ -128,5 +129,16 @@ test "a replacement is saved once and whole, even if the server crashes or its d
     same_call.send(settling)
     expect film.notes_seen(film.greta, :stands) == ["Dawn"]
     expect film.notes_seen(film.greta, :overruled) == ["Noon", "Dusk"]
+  })
+}
+
+test "an overruled note's words can still be used on another scene, or in a replacement" {
+  on_set(film => {
+    (dusk, noon) = (film.post(film.marton, "Dusk"), film.post(film.greta, "Noon"))
+    film.settle(film.ilona, film.pair(dusk, noon), :pick(dusk))
+    roof = film.greta.send(Server.scenes.add(Slate { number: "2", title: "Roof", shoots_on: none }))
+    _ = film.greta.send(Server.notes.post(roof, "Noon"))
+    film.settle(film.ilona, film.pair(dusk, film.post(film.greta, "Fog")), :replace("Noon"))
+    expect film.notes_seen(film.anna, :stands) == ["Noon"]
   })
 }

@@ -147,6 +147,14 @@ pub State is saved_state.Stored {
     )
     proved require posts_kept
 
+    reposts_kept = tx.keeps_rule(
+      "an overruled note's words aren't posted again on its scene",
+      notes.all_changes(before.notes, (id, old_note, new_note) => {
+        old_note is not none or rules.has_fresh_words(before, after, id, new_note else return true)
+      }),
+    )
+    proved require reposts_kept
+
     notes_kept = tx.keeps_rule(
       "a note never changes, and once it's out it never returns",
       wordings.all_old_rows(before.wordings, _ => false)
@@ -181,6 +189,15 @@ pub State is saved_state.Stored {
       }),
     )
     proved require pairs_kept
+
+    repeats_kept = tx.keeps_rule(
+      "two notes aren't paired again while their conflict is open",
+      conflicts.all_changes(
+        before.conflicts,
+        (id, _, conflict) => rules.is_only_open_pair(after, id, conflict else return true),
+      ),
+    )
+    proved require repeats_kept
 
     deciders_kept = tx.keeps_rule(
       "all that can happen to a conflict is that its decider settles it, once",

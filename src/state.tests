@@ -37,9 +37,10 @@ fn settled_state() -> State {
   db
 }
 
-fn post(edit db: State, id: Str, author_id: Str, scene_id: Str = "market") {
+// A note's words are its id, unless they're given.
+fn post(edit db: State, id: Str, author_id: Str, scene_id: Str = "market", text: Str? = none) {
   db.notes.put(id, Note { scene_id, author_id, posted_at: Moment.epoch() })
-  db.wordings.put(id, Private(author_id, Wording { text: "Words" }))
+  db.wordings.put(id, Private(author_id, Wording { text: text else id }))
 }
 
 fn pair(edit db: State, id: Str, first: Str, second: Str, scene_id: Str = "market") {
@@ -131,6 +132,21 @@ test "a note is posted in its author's own name, by someone who may post it" {
   }) == rule
 }
 
+test "an overruled note's words aren't posted again on its scene" {
+  rule = "an overruled note's words aren't posted again on its scene"
+  var before = settled_state()
+  before.scenes.insert("roof", Scene { ..market, number: "15" })
+  (author, snow) = (each("dee", "gil"), each("snow", " SNOW "))
+  expect broken_after(before, author, :head, db => post(edit db, "new", author, text: snow)) == rule
+  expect broken_after(before, author, :head, db => post(edit db, "new", author, "roof", snow))
+    is none
+
+  // The fog stands, and the rain was only withdrawn.
+  words = each("fog", "rain", "light snow")
+  expect broken_after(before, author, :head, db => post(edit db, "new", author, text: words))
+    is none
+}
+
 test "a note never changes, and once it's out it never returns" {
   rule = "a note never changes, and once it's out it never returns"
   expect broken("gil", :producer, db => set_fate(edit db, "rain", :live)) == rule
@@ -168,6 +184,17 @@ test "a conflict is raised by an artist, between two live notes on one scene" {
   expect broken("ann", :artist, db => pair(edit db, "new", "dusk", each("rain", "nothing"))) == rule
   expect broken("ann", :artist, db => pair(edit db, "new", "rain", "dusk")) == rule
   expect broken("ann", :artist, db => pair(edit db, "new", "dusk", "noon", "roof")) == rule
+}
+
+test "two notes aren't paired again while their conflict is open" {
+  rule = "two notes aren't paired again while their conflict is open"
+  (first, second) = each(("fog", "snow"), ("snow", "fog"))
+  expect broken("ann", :artist, db => pair(edit db, "new", first, second)) == rule
+  expect broken("ann", :artist, db => pair(edit db, "new", first, "dusk")) is none
+  expect broken("ann", :artist, db => {
+    pair(edit db, "new", "dusk", "noon")
+    pair(edit db, "newer", "noon", "dusk")
+  }) == rule
 }
 
 test "all that can happen to a conflict is that its decider settles it, once" {
