@@ -10,6 +10,7 @@ import server/compression
 import server/config
 import server/earlier_pages
 import server/http
+import server/members
 import server/private_rows
 import server/saved_state
 import ./access
@@ -21,6 +22,10 @@ import ./state { database }
 // Every way to a saved note's words goes through access.words_of. The rules read them too, to
 // refuse a change, and save nothing.
 claim never uses private_rows.read_as except [access.words_of, state.State.rules]
+
+// Only one mutation shuts an account or opens it again, and it also says so in the crew.
+claim never uses members.disable except [people.set_left]
+claim never uses members.enable except [people.set_left]
 
 fn main() {
   system.private_file_modes()  // so that this machine's other users can't read what it saves

@@ -98,6 +98,13 @@ export mutation set_role(staff: Staff, edit _db: State, edit tx: Tx, id: Text, r
 // Someone who has left is signed out and can't sign in. They keep their place in the tree, since
 // their notes still stand.
 export mutation set_left(staff: Staff, edit db: State, edit tx: Tx, id: Text, has_left: Bool) {
+  // The crew and the account are told the same thing, about the same person.
+  claim if succeeds { db.crew.row(id)?.has_left == has_left }
+  claim if succeeds and has_left { members.disable(_, id, _, _) returned _ }
+  claim if succeeds and not has_left { members.enable(_, id, _, _) returned _ }
+  claim before members.disable(_, account_id, _, _) { account_id == id and has_left }
+  claim before members.enable(_, account_id, _, _) { account_id == id and not has_left }
+
   member = crew.member(db, id)
   if id == staff.id {
     fail calls.forbidden("Only another producer can say that you've left.")

@@ -1,5 +1,5 @@
 import test_tabs
-import server/scenarios { TestClient, anonymous, checkpoint, wait }
+import server/scenarios { TestClient, anonymous, checkpoint, kill, start, wait }
 import ./account { address_of, mailed_code, signed_in }
 import ./film { on_set }
 import ./main { play }
@@ -113,5 +113,36 @@ test "someone who has accepted stays on the crew list, with their notes" {
     expect film.producer.send(Server.people.withdraw(film.id_of("Anna"))) fails e
       and e.kind is :invalid
     expect film.deciders() == ["Ilona"] and film.producer.send(Server.crew.chart()).size == 6
+  })
+}
+
+test "someone who has left can't get back in by an invitation, a link or a restart" {
+  play(() => {
+    (producer, since) = (signed_in("producer"), checkpoint())
+    producer.send(Server.people.invite(invitation(producer, "ann")))
+    (ann_id, code) = (id_of(producer, "ann"), mailed_code("ann", since))
+    choosing = Server.reset.set_password(code, "a-password")
+    if each(true, false) { anonymous().send(choosing) }
+    producer.send(Server.people.set_left(ann_id, true))
+
+    expect producer.send(Server.people.invite(invitation(producer, "ann"))) fails e
+      and e.kind is :invalid
+    expect producer.send(Server.people.invite_again(ann_id)) fails e and e.kind is :invalid
+    expect anonymous().send(choosing) fails e and e.kind is :invalid
+    kill()
+    start(["ADMIN_EMAIL=ann@example.com"])
+    expect anonymous().send(Server.account.sign_in("ann@example.com", "a-password")) fails _
+    expect producer.send(Server.crew.chart()).map(it => it.has_left) == [true, false]
+  })
+}
+
+test "a new ADMIN_EMAIL adds a producer under the top, with an account to match" {
+  play(() => {
+    (_, ann_id) = invited("ann")
+    signed_in("producer").send(Server.crew.put_at_top(ann_id))
+    kill()
+    start(["ADMIN_EMAIL=bo@example.com"])
+    bo = signed_in("bo")
+    expect bo.send(Server.crew.chart()).map(it => it.boss) == [none, some(ann_id), some(ann_id)]
   })
 }

@@ -181,6 +181,7 @@ pub fn remove(edit crew: Crew, id: Str) -> Bool {
 
 // Saves someone's new name or job, or whether they've left.
 pub fn update(edit crew: Crew, id: Str, member: Member) {
+  claim crew.row(id) == member
   claim if is_one_tree(old crew) and keeps_place(old crew, id, member) { is_one_tree(crew) }
 
   spec before = crew

@@ -8,6 +8,13 @@ import ../share/roles { Role }
 import ./rows { Conflict, Note }
 import ./state { State }
 
+// Otherwise a conflict could wait for someone who can't sign in, or someone who has left could.
+pub fn accounts_match_crew(after: State, tx: Tx) -> Bool {
+  accounts = tx.members.list().items
+  accounts.size == after.crew.size()
+    and accounts.all(account => after.crew.get(account.id)?.has_left == account.disabled)
+}
+
 pub fn is_fair_new_note(before: State, after: State, tx: Tx, id: Str, note: Note) -> Bool {
   note.author_id == tx.user_id
     and note.fate is :live

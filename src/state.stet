@@ -224,6 +224,13 @@ pub State is saved_state.Stored {
     )
     proved require losers_kept
 
+    // A proof can't see into the accounts, so this one is only checked. It reads all of them, since
+    // an account can change with no change to its row in the crew.
+    tx.guard_rule(
+      "the crew and the accounts have the same people, and the same ones have left",
+      rules.accounts_match_crew(after, tx),
+    )
+
     // `invariants` would refuse a change that broke this. No mutation gets that far.
     if not tx.skips_proof {
       proved require if before.is_valid() { after.is_valid() }

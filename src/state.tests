@@ -1,21 +1,39 @@
 // These tests break each rule on purpose. The mutations never do, so nothing else would notice if
 // one were weakened or removed.
 
+import clock
 import ./rows { Fate, Member, Outcome, Ruling }
 
 const market = Scene { number: "14", title: "Market", shoots_on: none }
 
-fn under(boss: Text?) -> Member { Member { name: "Someone", job: "", boss } }
+// Returns a change in which each of the crew has an account, with the same id every time.
+fn new_tx(user_id: Str, role: Role) -> saved_state.Tx {
+  with Random = clock.FakeRandom {} {
+    var tx = saved_state.fake_tx(user_id, Moment.epoch(), role.rank)
+    for name in ["pia", "dan", "cam", "dee", "gil", "ann"] {
+      _ = members.add_account(edit tx, name, members.no_password(), database)
+    }
+
+    tx
+  }
+}
+
+// A stranger's id is their name.
+fn id_of(name: Str) -> Text { new_tx("", :artist).members.by_name(name)?.id else name }
+
+fn under(boss: Str?) -> Member {
+  Member { name: "Someone", job: "", boss: boss.map(name => id_of(name)) }
+}
 
 // Pia is at the top, and Dan and Ann report to her. Cam and Dee report to Dan, and Gil to Cam.
 // Gil's fog and Dee's snow are in an open conflict about the weather, which is therefore Dan's.
 fn sample_state() -> State {
   var db = State {}
-  db.crew.insert("pia", under(none))
-  for (id, boss) in [
+  db.crew.insert(id_of("pia"), under(none))
+  for (name, boss) in [
     ("dan", "pia"), ("cam", "dan"), ("dee", "dan"), ("gil", "cam"), ("ann", "pia"),
   ] {
-    db.crew.insert(id, under(boss))
+    db.crew.insert(id_of(name), under(boss))
   }
 
   db.scenes.insert("market", market)
@@ -38,7 +56,8 @@ fn settled_state() -> State {
 }
 
 // A note's words are its id, unless they're given.
-fn post(edit db: State, id: Str, author_id: Str, scene_id: Str = "market", text: Str? = none) {
+fn post(edit db: State, id: Str, author: Str, scene_id: Str = "market", text: Str? = none) {
+  author_id = id_of(author)
   db.notes.put(id, Note { scene_id, author_id, posted_at: Moment.epoch() })
   db.wordings.put(id, Private(author_id, Wording { text: text else id }))
 }
@@ -49,7 +68,7 @@ fn pair(edit db: State, id: Str, first: Str, second: Str, scene_id: Str = "marke
     scene_id,
     first,
     second,
-    raised_by: "ann",
+    raised_by: id_of("ann"),
     raised_at,
     reason: "",
   })
@@ -57,13 +76,13 @@ fn pair(edit db: State, id: Str, first: Str, second: Str, scene_id: Str = "marke
 
 // Records a ruling on the weather, and overrules the `losers`.
 fn settle(edit db: State, by: Str, outcome: Outcome, losers: [Str]) {
-  ruling = Ruling { by, at: Moment.epoch(), outcome, remark: "" }
+  ruling = Ruling { by: id_of(by), at: Moment.epoch(), outcome, remark: "" }
   expect db.conflicts.update("weather", conflict => { conflict.ruling = ruling })
   for id in losers { set_fate(edit db, id, :overruled("weather")) }
 }
 
-fn post_replacement(edit db: State, author_id: Str) {
-  post(edit db, "new", author_id)
+fn post_replacement(edit db: State, author: Str) {
+  post(edit db, "new", author)
   expect db.notes.update("new", note => { note.settles = "weather" })
 }
 
@@ -73,41 +92,79 @@ fn set_fate(edit db: State, id: Str, fate: Fate) {
 
 // Returns the name of the first rule that an edit breaks. A test that expected only a refusal would
 // still pass if its rule were gone and another happened to step in.
-fn broken(user_id: Str, role: Role, make_edit: fn(edit State)) -> Text? {
-  broken_after(sample_state(), user_id, role, make_edit)
+fn broken(user: Str, role: Role, make_edit: fn(edit State)) -> Text? {
+  broken_after(sample_state(), user, role, make_edit)
 }
 
-fn broken_after(before: State, user_id: Str, role: Role, make_edit: fn(edit State)) -> Text? {
-  var after = copy before, tx = saved_state.fake_tx(user_id, Moment.epoch(), role.rank)
+// The accounts follow the edit to the crew, as they do in a mutation.
+fn broken_after(before: State, user: Str, role: Role, make_edit: fn(edit State)) -> Text? {
+  var after = copy before, tx = new_tx(id_of(user), role)
   make_edit(edit after)
+  for account in tx.members.list().items {
+    match after.crew.get(account.id)?.has_left {
+      none => members.remove_account(edit tx, account.id, members.allowed_by_app(), database)
+      some(true) => members.disable(edit tx, account.id, members.allowed_by_app(), database)
+      some(false) => {}
+    }
+  }
+
+  first_broken(before, after, edit tx)
+}
+
+fn first_broken(before: State, after: State, edit tx: saved_state.Tx) -> Text? {
   saved_state.run_rules(before, after, edit tx)
   tx.broken_rule.map(rule => "{rule}")
 }
 
 test "only a producer changes the crew" {
   rule = "only a producer changes the crew"
-  expect broken("pia", :producer, db => db.crew.put("gil", under("dan"))) is none
-  expect broken(each("dan", "gil"), :head, db => db.crew.put("gil", under("dan"))) == rule
+  expect broken("pia", :producer, db => db.crew.put(id_of("gil"), under("dan"))) is none
+  expect broken(each("dan", "gil"), :head, db => db.crew.put(id_of("gil"), under("dan"))) == rule
 }
 
 test "everyone's line of bosses ends at the top" {
   rule = "everyone's line of bosses ends at the top"
-  expect broken("pia", :producer, db => db.crew.put("cam", under(each("gil", "cam", "x")))) == rule
-  expect broken("pia", :producer, db => db.crew.remove("cam")) == rule
-  expect broken("pia", :producer, db => db.crew.remove("ann")) is none
+  expect broken("pia", :producer, db => db.crew.put(id_of("cam"), under(each("gil", "cam", "x"))))
+    == rule
+  expect broken("pia", :producer, db => db.crew.remove(id_of("cam"))) == rule
+  expect broken("pia", :producer, db => db.crew.remove(id_of("ann"))) is none
 }
 
 test "one person is at the top, and they haven't left" {
   rule = "one person is at the top, and they haven't left"
-  expect broken("pia", :producer, db => db.crew.put("dan", under(none))) == rule
+  expect broken("pia", :producer, db => db.crew.put(id_of("dan"), Member {
+    ..under("pia"),
+    has_left: true,
+  })) is none
+
+  expect broken("pia", :producer, db => db.crew.put(id_of("dan"), under(none))) == rule
   expect broken("pia", :producer, db => {
-    db.crew.put("pia", Member { ..under(none), has_left: true })
+    db.crew.put(id_of("pia"), Member { ..under(none), has_left: true })
   }) == rule
+}
+
+test "the crew and the accounts have the same people, and the same ones have left" {
+  before = sample_state()
+  var after = copy before, tx = new_tx(id_of("pia"), :producer)
+  (ann, permission) = (id_of("ann"), members.allowed_by_app())
+  match each(0..6) {
+    0 => members.disable(edit tx, ann, permission, database)
+    1 => after.crew.put(ann, Member { ..under("pia"), has_left: true })
+    2 => members.remove_account(edit tx, ann, permission, database)
+    3 => after.crew.remove(ann)
+    4 => {
+      _ = members.add_account(edit tx, "zoli", members.no_password(), database)
+    }
+    else => after.crew.put("zoli", under("pia"))
+  }
+
+  expect first_broken(before, after, edit tx)
+    == "the crew and the accounts have the same people, and the same ones have left"
 }
 
 test "a note's author is on the crew list" {
   rule = "a note's author is on the crew list"
-  expect broken("pia", :producer, db => db.crew.remove("gil")) == rule
+  expect broken("pia", :producer, db => db.crew.remove(id_of("gil"))) == rule
   expect broken("zoli", :head, db => post(edit db, "new", "zoli")) == rule
 }
 
@@ -153,11 +210,11 @@ test "a note never changes, and once it's out it never returns" {
   expect broken_after(settled_state(), "dan", :head, db => set_fate(edit db, "snow", :live)) == rule
   expect broken("gil", :producer, db => db.notes.remove(each("fog", "rain"))) == rule
   expect broken("gil", :producer, db => {
-    db.wordings.put("fog", Private("gil", Wording { text: "Other words" }))
+    db.wordings.put("fog", Private(id_of("gil"), Wording { text: "Other words" }))
   }) == rule
 
   expect broken("gil", :producer, db => {
-    _ = db.notes.update("noon", note => { note.author_id = "gil" })
+    _ = db.notes.update("noon", note => { note.author_id = id_of("gil") })
   }) == rule
 }
 
@@ -170,10 +227,10 @@ test "only its author withdraws a note, and not while it's on hold" {
 
 test "only an artist ticks a note as built, in their own name, and only while it stands" {
   rule = "only an artist ticks a note as built, in their own name, and only while it stands"
-  expect broken("ann", :artist, db => db.builders.put("dusk", "ann")) is none
-  expect broken("ann", :head, db => db.builders.put("dusk", "ann")) == rule
-  expect broken("ann", :artist, db => db.builders.put("dusk", "zoli")) == rule
-  expect broken("ann", :artist, db => db.builders.put(each("fog", "rain"), "ann")) == rule
+  expect broken("ann", :artist, db => db.builders.put("dusk", id_of("ann"))) is none
+  expect broken("ann", :head, db => db.builders.put("dusk", id_of("ann"))) == rule
+  expect broken("ann", :artist, db => db.builders.put("dusk", id_of("zoli"))) == rule
+  expect broken("ann", :artist, db => db.builders.put(each("fog", "rain"), id_of("ann"))) == rule
 }
 
 test "a conflict is raised by an artist, between two live notes on one scene" {
