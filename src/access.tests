@@ -4,7 +4,7 @@ import server/request_search
 import server/scenarios { anonymous }
 import server/two_worlds
 import ./account { signed_in }
-import ./film { new_film }
+import ./film { Film, new_film }
 import ./main { play }
 import ./conflicts
 import ./notes
@@ -52,25 +52,48 @@ test "an artist can't tell what an overruled note said" with scenarios {
     film = new_film()
     film.producer.send(Server.crew.put_at_top(film.id_of("Anna")))
     film.producer.send(Server.crew.move(film.id_of("Greta"), film.id_of("Anna")))
-    _ = worlds.secretly_either(
-      owner: film.bence,
-      outsiders: [copy film.anna, anonymous()],
-      () => film.bence.post_call(Server.notes.post(film.scene_id, "Fog")),
-      () => film.bence.post_call(Server.notes.post(film.scene_id, "Heavy snow")),
-    )
-
-    secret = film.bence.send(Server.boards.of_scene(film.scene_id)).notes[0].id
+    secret = post_secretly(edit worlds, film)
     (dusk, noon) = (film.post(film.marton, "Dusk"), film.post(film.greta, "Noon"))
     (lost, _) = (film.pair(secret, dusk), film.pair(secret, noon))
     question = film.marton.send(Server.conflicts.one(lost)).question
     film.marton.send(Server.rulings.settle(Seen.of(question), :pick(dusk), ""))
-
-    // two_worlds can't make up an Edit.
-    slate = Slate { number: "14", title: "Market", shoots_on: none }
-    for outsider in [film.anna, anonymous()] {
-      _ = outsider.post_call(Server.scenes.change(film.scene_id, Edit.of(slate, slate)))
-    }
+    try_editing_scene(film)
   })
+}
+
+// The note was ticked and then picked, so a ruling on the board and in the inbox still names it.
+test "an artist can't tell what a withdrawn note said" with scenarios {
+  set_time_limit(5m)
+  two_worlds.run(play, worlds => {
+    film = new_film()
+    secret = post_secretly(edit worlds, film)
+    film.anna.send(Server.notes.set_built(secret, true))
+    won = film.pair(secret, film.post(film.marton, "Dusk"))
+    question = film.marton.send(Server.conflicts.one(won)).question
+    film.marton.send(Server.rulings.settle(Seen.of(question), :pick(secret), ""))
+    film.bence.send(Server.notes.withdraw(secret))
+    try_editing_scene(film)
+  })
+}
+
+// Bence posts a note whose words are different in each world. Returns its id.
+fn post_secretly(edit worlds: two_worlds.Worlds, film: Film) -> Text {
+  _ = worlds.secretly_either(
+    owner: film.bence,
+    outsiders: [copy film.anna, anonymous()],
+    () => film.bence.post_call(Server.notes.post(film.scene_id, "Fog")),
+    () => film.bence.post_call(Server.notes.post(film.scene_id, "Heavy snow")),
+  )
+
+  film.bence.send(Server.boards.of_scene(film.scene_id)).notes[0].id
+}
+
+// two_worlds can't make up an Edit.
+fn try_editing_scene(film: Film) {
+  slate = Slate { number: "14", title: "Market", shoots_on: none }
+  for outsider in [film.anna, anonymous()] {
+    _ = outsider.post_call(Server.scenes.change(film.scene_id, Edit.of(slate, slate)))
+  }
 }
 
 const open_to_visitors = "/_calls/account/sign_in /_calls/reset/* /_calls/session /_calls/sign_out"

@@ -12,7 +12,7 @@ pub data Board { slate: Slate, notes: List<ShownNote>, conflicts: List<ShownConf
 export query of_scene(user: User, db: State, scene_id: Text) -> Board {
   slate = scenes.slate_of(scenes.scene(db, scene_id))
   note_ids = db.notes.all_with_key(it => it.scene, scene_id).reversed().keys()
-  notes = note_ids.map(id => shown.note(db, user, id)).filter(note => note.text is not none)
+  notes = shown.each_note(db, user, note_ids).filter(note => note.text is not none)
   conflict_ids = db.conflicts.all_with_key(it => it.scene, scene_id).keys()
-  Board { slate, notes, conflicts: conflict_ids.map(id => shown.conflict(db, user, id)) }
+  Board { slate, notes, conflicts: shown.each_conflict(db, user, conflict_ids) }
 }

@@ -6,20 +6,20 @@ import ./shown { ShownConflict }
 import ./state { State }
 
 // Older rulings are on their scenes' boards.
-const recent_rulings = 50
+pub const recent_rulings = 50
 
 // The open ones are in the order of their shooting days, and the settled ones have the newest
 // first.
 pub data Inbox { open: List<ShownConflict>, settled: List<ShownConflict> }
 
 export query all(user: User, db: State) -> Inbox {
-  open_ids = db.conflicts.all_by(it => it.open_since).map(row => row.key())
-  var open = open_ids.map(id => shown.conflict(db, user, id))
+  open_ids = db.conflicts.all_by(it => it.open_since).keys()
+  var open = shown.each_conflict(db, user, open_ids)
   open.sort_by(conflict => conflict.slate.shoots_on?.day_number() else Int.max_value())
 
   newest_first = db.conflicts.all_by(it => it.settled_at).reversed()
-  settled_ids = newest_first.limit(recent_rulings).map(row => row.key())
-  Inbox { open, settled: settled_ids.map(id => shown.conflict(db, user, id)) }
+  settled_ids = newest_first.limit(recent_rulings).keys()
+  Inbox { open, settled: shown.each_conflict(db, user, settled_ids) }
 }
 
 export query waiting_for_me(user: User, db: State) -> Int {

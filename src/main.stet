@@ -14,14 +14,22 @@ import server/members
 import server/private_rows
 import server/saved_state
 import ./access
+import ./boards
+import ./conflicts
 import ./deciders  // for its proof
+import ./inbox
+import ./notes
 import ./people
+import ./privacy  // for its proofs
 import ./routes
 import ./state { database }
 
 // Every way to a saved note's words goes through access.words_of. The rules read them too, to
 // refuse a change, and save nothing.
 claim never uses private_rows.read_as except [access.words_of, state.State.rules]
+
+// And only these exports get there. privacy.stet has the proof for the queries, and `post` its own.
+claim never uses access.words_of except [boards.of_scene, conflicts.one, inbox.all, notes.post]
 
 // Only one mutation shuts an account or opens it again, and it also says so in the crew.
 claim never uses members.disable except [people.set_left]

@@ -13,6 +13,9 @@ import ./scenes
 import ./state { State }
 
 export mutation post(edit db: State, edit tx: Tx, scene_id: Text, text: NoteText) -> Text {
+  // An artist is refused before any words are read, so they can't use this to check a guess.
+  claim before access.words_of(_, _, _) { (old tx).role > Role.artist.rank }
+
   access.permit(tx.role, :post_notes)
   if repeats_overruled_note(db, tx.role, scene_id, text) {
     fail calls.invalid("That note was overruled on this scene, and can't return.", field: "text")

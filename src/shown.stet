@@ -46,6 +46,16 @@ pub fn note(db: State, user: User, id: Str) -> ShownNote {
   }
 }
 
+// The ids come from an index, and no row that a note or a conflict names is ever removed. The proof
+// in privacy.stet can't follow a `map` that may fail.
+pub fn each_note(db: State, user: User, ids: [Text]) -> List<ShownNote> {
+  ids.map(id => note(db, user, id) catch _ { panic("a note names a row that's missing") })
+}
+
+pub fn each_conflict(db: State, user: User, ids: [Text]) -> List<ShownConflict> {
+  ids.map(id => conflict(db, user, id) catch _ { panic("a conflict names a row that's missing") })
+}
+
 // The way up from each note's author to the decider. A line starts at its author and stops below
 // the decider, so it's empty if they're the same person.
 pub data Route { decider: Byline, first_line: List<Byline>, second_line: List<Byline> }
