@@ -1,7 +1,7 @@
 import calls { Edit, Seen }
 import server/access_test { Customer }
 import server/request_search
-import server/scenarios { anonymous }
+import server/scenarios { TestClient, anonymous }
 import server/two_worlds
 import ./account { signed_in }
 import ./film { Film, new_film }
@@ -11,7 +11,7 @@ import ./notes
 import ./scenes { Slate }
 import ./people { Invitation, invitation, invited }
 import ./boards
-import ./rulings
+import ./rulings { Choice }
 
 // The whole crew works on the same board, so this is a test of the roles. It finds each export by
 // itself, and fails if someone can use one that isn't listed for them.
@@ -55,8 +55,7 @@ test "an artist can't tell what an overruled note said" with scenarios {
     secret = post_secretly(edit worlds, film)
     (dusk, noon) = (film.post(film.marton, "Dusk"), film.post(film.greta, "Noon"))
     (lost, _) = (film.pair(secret, dusk), film.pair(secret, noon))
-    question = film.marton.send(Server.conflicts.one(lost)).question
-    film.marton.send(Server.rulings.settle(Seen.of(question), :pick(dusk), ""))
+    settle(film.marton, lost, :pick(dusk), "")
     try_editing_scene(film)
   })
 }
@@ -68,9 +67,7 @@ test "an artist can't tell what a withdrawn note said" with scenarios {
     film = new_film()
     secret = post_secretly(edit worlds, film)
     film.anna.send(Server.notes.set_built(secret, true))
-    won = film.pair(secret, film.post(film.marton, "Dusk"))
-    question = film.marton.send(Server.conflicts.one(won)).question
-    film.marton.send(Server.rulings.settle(Seen.of(question), :pick(secret), ""))
+    settle(film.marton, film.pair(secret, film.post(film.marton, "Dusk")), :pick(secret), "")
     film.bence.send(Server.notes.withdraw(secret))
     try_editing_scene(film)
   })
@@ -101,6 +98,11 @@ const open_to_visitors = "/_calls/account/sign_in /_calls/reset/* /_calls/sessio
 const only_for_artists = "/_calls/conflicts/pair /_calls/notes/set_built"
 const open_to_crew = "{open_to_visitors} /_calls/account/* /_calls/boards/* /_calls/conflicts/one /_calls/conflicts/route /_calls/crew/chart /_calls/inbox/* /_calls/schedule/all"
 
+fn settle(decider: TestClient, conflict_id: Str, choice: Choice, remark: Str) {
+  question = decider.send(Server.conflicts.one(conflict_id)).question
+  decider.send(Server.rulings.settle(Seen.of(question), choice, remark))
+}
+
 // Each role is refused everything but what's listed, so a route that's added later is refused too.
 fn set_up_roles(name: Str) -> Customer {
   producer = signed_in("producer")
@@ -116,9 +118,19 @@ fn set_up_roles(name: Str) -> Customer {
   artist.send(Server.notes.set_built(head.send(Server.notes.post(scene_id, "Wet, {name}")), true))
   _ = artist.send(Server.conflicts.route(ids[0], ids[1]))
   _ = artist.send(Server.conflicts.pair(ids[0], ids[1], name))
-  conflict =
-    head.send(Server.conflicts.one(artist.send(Server.conflicts.pair(ids[0], ids[2], name))))
-  head.send(Server.rulings.settle(Seen.of(conflict.question), :pick(ids[0]), name))
+  settle(head, artist.send(Server.conflicts.pair(ids[0], ids[2], name)), :pick(ids[0]), name)
+
+  // A conflict can only be closed once both of its notes have lost others.
+  losers = ["Hail", "Snow"].map(word => head.send(Server.notes.post(scene_id, "{word}, {name}")))
+  emptied = artist.send(Server.conflicts.pair(losers[0], losers[1], name))
+  for loser in losers {
+    settle(head, artist.send(Server.conflicts.pair(ids[0], loser, name)), :pick(ids[0]), name)
+  }
+
+  settle(head, emptied, :close, name)
+
+  // The search can withdraw this invitation.
+  producer.send(Server.people.invite(invitation(producer, "invitee-{name}")))
   Customer {
     people: [copy head, copy artist],
     staff: [producer],
