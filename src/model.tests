@@ -1,140 +1,219 @@
-// Plays a random day on the real server, and beside it on a plain model of the brief. They have to
-// agree on what's refused, on what an artist sees, and on whom each conflict is waiting for.
-import server/scenarios { TestClient }
-import ./crew
-import ./film { Film, on_set }
-import ./notes
-import ./rulings { Choice }
-import ./boards
+// A plain model of the brief and of NOTES.md, which shares no code with the server. replay.tests
+// sends the same requests to both. People, scenes, notes and conflicts are places in lists.
+import ../share/roles { Role }
+import ./state { Status }
 
-// People are places in `names`. Notes and conflicts are places in the model's lists.
-const names: [Str] = ["Producer", "Ilona", "Marton", "Bence", "Greta"]
+// This is film.tests's crew, and Zoli, who is a second artist.
+pub const names: [Str] = ["Producer", "Ilona", "Marton", "Bence", "Greta", "Anna", "Zoli"]
 
-type Person = Int where 0 <= it < 5
-type Verdict = first | second | replace | close
+pub type Verdict = first | second | replace(Text) | close
 
-// With no `impostor`, it's the model's decider who tries to settle.
-type Step =
-  | post(author: Person)
-  | withdraw(note: u8)
-  | pair(first: u8, second: u8)
-  | settle(conflict: u8, verdict: Verdict, impostor: Person?)
-  | move(person: Person, boss: Person)
+// `seen` says which of a conflict's notes were live on the caller's screen.
+pub type Act =
+  | post(scene: Int, words: Text)
+  | withdraw(note: Int)
+  | tick(note: Int, is_built: Bool)
+  | pair(first: Int, second: Int)
+  | settle(conflict: Int, verdict: Verdict, seen: (Bool, Bool))
+  | move(person: Int, boss: Int)
+  | put_at_top(person: Int)
+  | set_role(person: Int, role: Role)
+  | set_left(person: Int, has_left: Bool)
 
-type Day = List<Step> where it.size <= 40
+pub type Answer = done | signed_out | forbidden | invalid
 
-data ModelNote { id: Text, author: Int, is_out: Bool = false }
-data ModelConflict { id: Text, first: Int, second: Int, is_open: Bool = true }
+pub data Person { role: Role, boss: Int?, has_left: Bool = false, is_signed_in: Bool = true }
+pub data Note { scene: Int, author: Int, words: Text, out_as: Status? = none, builder: Int? = none }
+pub data Conflict { first: Int, second: Int, settled_by: Int? = none }
 
-data Model {
-  bosses: List<Int> = [-1, 0, 1, 2, 1],
-  notes: List<ModelNote> = [],
-  conflicts: List<ModelConflict> = [],
+pub data Model {
+  people: List<Person> = [
+    Person { role: :producer, boss: none },
+    Person { role: :head, boss: 0 },
+    Person { role: :head, boss: 1 },
+    Person { role: :assistant, boss: 2 },
+    Person { role: :head, boss: 1 },
+    Person { role: :artist, boss: 0 },
+    Person { role: :artist, boss: 0 },
+  ],
+  notes: List<Note> = [],
+  conflicts: List<Conflict> = [],
+}
+
+pub fn places(count: Int) -> List<Int> { List.filled_by(count, i => Int(i)) }
+
+pub fn Model.signed_in(self) -> List<Int> {
+  places(@people.size).filter(it => @people[it].is_signed_in)
 }
 
 fn Model.leads(self, upper: Int, lower: Int) -> Bool {
-  lower >= 0 and (upper == lower or @leads(upper, @bosses[lower]))
+  upper == lower or (@people[lower].boss is some(boss) and @leads(upper, boss))
 }
 
-fn Model.decider(self, conflict: ModelConflict) -> Int {
+pub fn Model.decider(self, conflict: Conflict) -> Int {
   (a, b) = (@notes[conflict.first].author, @notes[conflict.second].author)
-  shared = [0, 1, 2, 3, 4].filter(person => @leads(person, a) and @leads(person, b))
+  present = places(@people.size).filter(person => not @people[person].has_left)
+  shared = present.filter(person => @leads(person, a) and @leads(person, b))
   shared.first_where(person => shared.all(other => @leads(other, person))) else panic("no lowest")
 }
 
-fn Model.is_held(self, note: Int) -> Bool {
-  @conflicts.any(it => it.is_open and (it.first == note or it.second == note))
+pub fn Model.status(self, note: Int) -> Status {
+  is_held = @conflicts.any(it => it.settled_by is none and (it.first == note or it.second == note))
+  @notes[note].out_as else if is_held { :on_hold } else { :stands }
 }
 
-// Each note's words are its place in the list, and a board has the newest first.
-fn Model.live_notes(self, is_held: Bool) -> List<Text> {
-  places = List.filled_by(@notes.size, i => Int(i)).reversed()
-  places.filter(i => not @notes[i].is_out and @is_held(i) == is_held).map(i => "{i}")
+pub fn Model.live_notes_of(self, conflict: Conflict) -> (Bool, Bool) {
+  (@notes[conflict.first].out_as is none, @notes[conflict.second].out_as is none)
 }
 
-fn client(film: Film, person: Int) -> TestClient {
-  copy [film.producer, film.ilona, film.marton, film.bence, film.greta][person]
+// Returns whether this is the caller's to do, whether or not it can be done just now.
+pub fn Model.is_entitled(self, caller: Int, act: Act) -> Bool {
+  role = @people[caller].role
+  match act {
+    :post(_, _) => role != :artist
+    :withdraw(note) => role != :artist and @notes[note].author == caller
+    :tick(_, _) | :pair(_, _) => role == :artist
+    :settle(conflict, _, _) => caller == @decider(@conflicts[conflict])
+    :move(_, _) | :put_at_top(_) => role == :producer
+    :set_role(person, _) | :set_left(person, _) => role == :producer and person != caller
+  }
 }
 
-fn Model.play(edit self, film: Film, step: Step) {
-  match step {
-    :post(author) => {
-      @notes.push(ModelNote { id: film.post(client(film, author), "{@notes.size}"), author })
+pub fn Model.apply(edit self, caller: Int, act: Act) -> Answer {
+  if not @people[caller].is_signed_in { return :signed_out }
+  if act is :settle(conflict, _, _) and @conflicts[conflict].settled_by is not none {
+    return :invalid
+  }
+
+  if not @is_entitled(caller, act) { return :forbidden }
+
+  match act {
+    :post(scene, words) => {
+      overruled = @notes.filter(it => it.scene == scene and it.out_as == some(:overruled))
+      if overruled.any(it => it.words.lower_ascii() == words.lower_ascii()) { return :invalid }
+      @notes.push(Note { scene, author: caller, words })
     }
-    :withdraw(note) => @withdraw(film, Int(note) % @notes.size)
-    :pair(first, second) => @pair(film, Int(first) % @notes.size, Int(second) % @notes.size)
-    :settle(conflict, verdict, impostor) => {
-      @settle(film, Int(conflict) % @conflicts.size, verdict, impostor)
+    :withdraw(note) => {
+      if @status(note) != :stands { return :forbidden }
+      @notes[note].out_as = :withdrawn
     }
+    :tick(note, is_built) => {
+      if @status(note) != :stands { return :invalid }
+      @notes[note].builder = if is_built { some(@notes[note].builder else caller) } else { none }
+    }
+    :pair(first, second) => return @pair(Conflict { first, second })
+    :settle(conflict, verdict, seen) => return @settle(caller, conflict, verdict, seen)
     :move(person, boss) => {
-      moving = Server.crew.move(film.id_of(names[person]), film.id_of(names[boss]))
-      expect (film.producer.send(moving) fails _) == @leads(person, boss)
-      if not @leads(person, boss) { @bosses[person] = boss }
+      if @leads(person, boss) { return :invalid }
+      @people[person].boss = boss
+    }
+    :put_at_top(person) => {
+      if @people[person].has_left { return :invalid }
+      for edit other in @people { other.boss = other.boss else person }
+      @people[person].boss = none
+    }
+    :set_role(person, role) => @people[person].role = role
+    :set_left(person, has_left) => {
+      if has_left and @people[person].boss is none { return :invalid }
+      @people[person].has_left = has_left
+      if has_left { @people[person].is_signed_in = false }
     }
   }
+
+  :done
 }
 
-fn Model.withdraw(edit self, film: Film, note: Int) {
-  ModelNote { id, author, is_out } = copy @notes[note]
-  is_refused = is_out or @is_held(note)
-  expect (client(film, author).send(Server.notes.withdraw(id)) fails _) == is_refused
-  if not is_refused { @notes[note].is_out = true }
-}
-
-fn Model.pair(edit self, film: Film, first: Int, second: Int) {
+fn Model.pair(edit self, pair: Conflict) -> Answer {
+  notes = [pair.first, pair.second].sorted()
   is_paired =
-    @conflicts.any(it => it.is_open and [it.first, it.second].sorted() == [first, second].sorted())
-  if first == second or is_paired or @notes[first].is_out or @notes[second].is_out {
-    expect film.pair(@notes[first].id, @notes[second].id) fails e and e.kind is :invalid
-    return
-  }
-
-  @conflicts.push(ModelConflict {
-    id: film.pair(@notes[first].id, @notes[second].id),
-    first,
-    second,
-  })
+    @conflicts.any(it => it.settled_by is none and [it.first, it.second].sorted() == notes)
+  is_on_one_scene = @notes[pair.first].scene == @notes[pair.second].scene
+  if pair.first == pair.second or is_paired or not is_on_one_scene { return :invalid }
+  if @live_notes_of(pair) != (true, true) { return :invalid }
+  @conflicts.push(pair)
+  :done
 }
 
-fn Model.settle(edit self, film: Film, place: Int, verdict: Verdict, impostor: Person?) {
+fn Model.settle(
+  edit self,
+  caller: Int,
+  place: Int,
+  verdict: Verdict,
+  seen: (Bool, Bool),
+) -> Answer {
   conflict = copy @conflicts[place]
-  (first, second) = (copy @notes[conflict.first], copy @notes[conflict.second])
-  (choice, is_possible) = match verdict {
-    :first => (Choice.pick(first.id), not first.is_out)
-    :second => (Choice.pick(second.id), not second.is_out)
-    :replace => (Choice.replace("{@notes.size}"), true)
-    :close => (Choice.close, first.is_out and second.is_out)
+  (is_first_live, is_second_live) = @live_notes_of(conflict)
+  is_possible = match verdict {
+    :first => is_first_live
+    :second => is_second_live
+    :replace(_) => true
+    :close => not is_first_live and not is_second_live
   }
 
-  caller: Int = impostor else @decider(conflict)
-  is_allowed = conflict.is_open and is_possible and caller == @decider(conflict)
-  expect (film.settle(client(film, caller), conflict.id, choice) fails _) != is_allowed
-  if not is_allowed { return }
+  if not is_possible or seen != (is_first_live, is_second_live) { return :invalid }
+  @conflicts[place].settled_by = caller
+  if verdict != :first and is_first_live { @notes[conflict.first].out_as = :overruled }
+  if verdict != :second and is_second_live { @notes[conflict.second].out_as = :overruled }
+  if verdict is :replace(words) {
+    @notes.push(Note { scene: @notes[conflict.first].scene, author: caller, words })
+  }
 
-  @conflicts[place].is_open = false
-  if verdict != :first { @notes[conflict.first].is_out = true }
-  if verdict != :second { @notes[conflict.second].is_out = true }
-  if verdict == :replace {
-    newest = copy film.anna.send(Server.boards.of_scene(film.scene_id)).notes[0]
-    @notes.push(ModelNote { id: newest.id, author: caller })
+  :done
+}
+
+// ## What someone is shown
+
+pub data NoteView { words: Text?, author: Text, status: Status, builder: Text? }
+
+// `person` is whom it's waiting for, or who settled it.
+pub data ConflictView { notes: (NoteView, NoteView), person: Text, is_open: Bool, may_settle: Bool }
+
+pub data BoardView { notes: List<NoteView>, conflicts: List<ConflictView> }
+
+// `counts` has each scene's notes to build, built and on hold.
+pub data View {
+  boards: List<BoardView>,
+  counts: List<(Int, Int, Int)>,
+  crew: List<(Text?, Role, Bool)>,
+  waiting_for_me: Int,
+}
+
+pub fn Model.view(self, viewer: Int) -> View {
+  boards = [0, 1].map(scene => @board(viewer, scene))
+  counts = boards.map(board => {
+    standing = board.notes.filter(it => it.status == :stands)
+    built: Int = standing.count(it => it.builder is not none)
+    (Int(standing.size) - built, built, Int(board.notes.count(it => it.status == :on_hold)))
+  })
+
+  View {
+    crew: @people.map(it => (it.boss.map(boss => Text(names[boss])), it.role, it.has_left)),
+    waiting_for_me: boards.sum(board => board.conflicts.count(it => it.may_settle)),
+    boards,
+    counts,
   }
 }
 
-// Every day starts with three notes that all conflict, and two that don't.
-const morning: List<Step> = [
-  :post(2), :post(3), :post(4), :post(3), :post(1), :pair(0, 1), :pair(1, 2), :pair(2, 0),
-]
-
-test "the server agrees with a plain model of the brief" (day: Day) with scenarios {
-  set_time_limit(5m)
-  on_set(film => {
-    var model = Model {}
-    for step in morning + day {
-      model.play(film, step)
-      expect film.notes_seen(film.anna, :stands) == model.live_notes(is_held: false)
-      expect film.notes_seen(film.anna, :on_hold) == model.live_notes(is_held: true)
-      expect film.deciders()
-        == model.conflicts.filter(it => it.is_open).map(it => Text(names[model.decider(it)]))
-    }
+fn Model.board(self, viewer: Int, scene: Int) -> BoardView {
+  newest_first = places(@notes.size).filter(note => @notes[note].scene == scene).reversed()
+  notes = newest_first.map(note => @note_view(viewer, note)).filter(it => it.words is not none)
+  conflicts = @conflicts.filter(it => @notes[it.first].scene == scene).map(it => ConflictView {
+    notes: (@note_view(viewer, it.first), @note_view(viewer, it.second)),
+    person: names[it.settled_by else @decider(it)],
+    is_open: it.settled_by is none,
+    may_settle: it.settled_by is none and @decider(it) == viewer,
   })
+
+  BoardView { notes, conflicts }
+}
+
+fn Model.note_view(self, viewer: Int, place: Int) -> NoteView {
+  note = @notes[place]
+  is_hidden = note.out_as is not none and @people[viewer].role == :artist
+  NoteView {
+    words: if is_hidden { none } else { some(copy note.words) },
+    author: names[note.author],
+    status: @status(place),
+    builder: note.builder.map(artist => Text(names[artist])),
+  }
 }

@@ -1,0 +1,280 @@
+// Plays random days on the real server, and beside it on model.tests. They have to agree on what's
+// refused, and on all that each person is shown.
+import calls { Seen }
+import server/scenarios { TestClient, anonymous }
+import ../share/roles { Role }
+import ./account { address_of, signed_in }
+import ./boards
+import ./conflicts
+import ./crew
+import ./film { Film, on_set }
+import ./inbox
+import ./model {
+  Act, Answer, BoardView, ConflictView, Model, NoteView, Verdict, View, names, places,
+}
+import ./notes
+import ./people { invited }
+import ./rulings { Choice, Question }
+import ./scenes { Slate }
+import ./schedule
+import ./shown { ShownNote }
+
+// ## The server's side
+
+// The ids of what the model knows by its place.
+pub data Stage {
+  clients: List<TestClient>,
+  people: List<Text>,
+  scenes: List<Text>,
+  notes: List<Text> = [],
+  conflicts: List<Text> = [],
+}
+
+fn new_stage(film: Film) -> Stage {
+  zoli = invited("Zoli").0
+  roof = film.greta.send(Server.scenes.add(Slate { number: "15", title: "Roof", shoots_on: none }))
+  Stage {
+    clients: [film.producer, film.ilona, film.marton, film.bence, film.greta, film.anna, zoli],
+    people: names.map(name => film.id_of(name)),
+    scenes: [film.scene_id, roof],
+  }
+}
+
+// Any other failure, such as a 500, fails the test.
+pub fn Stage.send(self, model: Model, caller: Int, act: Act) -> Answer {
+  @call(@clients[caller], model, act) catch e {
+    return Answer.from_name(e.kind.name) else panic("{e.kind.name}: {e.message}")
+  }
+
+  :done
+}
+
+fn Stage.call(self, client: TestClient, model: Model, act: Act) {
+  match act {
+    :post(scene, words) => { _ = client.send(Server.notes.post(@scenes[scene], words)) }
+    :withdraw(note) => client.send(Server.notes.withdraw(@notes[note]))
+    :tick(note, is_built) => client.send(Server.notes.set_built(@notes[note], is_built))
+    :pair(first, second) => {
+      _ = client.send(Server.conflicts.pair(@notes[first], @notes[second], ""))
+    }
+    :settle(conflict, verdict, (is_first_live, is_second_live)) => {
+      choice: Choice = match verdict {
+        :first => :pick(@notes[model.conflicts[conflict].first])
+        :second => :pick(@notes[model.conflicts[conflict].second])
+        :replace(words) => :replace(words)
+        :close => :close
+      }
+
+      seen = Seen.of(Question { id: @conflicts[conflict], is_first_live, is_second_live })
+      client.send(Server.rulings.settle(seen, choice, ""))
+    }
+    :move(person, boss) => client.send(Server.crew.move(@people[person], @people[boss]))
+    :put_at_top(person) => client.send(Server.crew.put_at_top(@people[person]))
+    :set_role(person, role) => client.send(Server.people.set_role(@people[person], role))
+    :set_left(person, has_left) => client.send(Server.people.set_left(@people[person], has_left))
+  }
+}
+
+pub fn Stage.view(self, viewer: Int) -> View {
+  client = @clients[viewer]
+  chart = client.send(Server.crew.chart())
+  View {
+    boards: @scenes.map(id => board_view(client.send(Server.boards.of_scene(id)))),
+    counts: client.send(Server.schedule.all()).scenes
+      .map(it => (it.to_build, it.built, it.on_hold)),
+    crew: @people.flat_map(id => chart.filter(it => it.id == id)).map(person => {
+      boss = chart.first_where(it => person.boss == it.id).map(it => Text(it.card.name))
+      (boss, person.role, person.has_left)
+    }),
+    waiting_for_me: client.send(Server.inbox.waiting_for_me()),
+  }
+}
+
+fn board_view(board: boards.Board) -> BoardView {
+  conflicts = board.conflicts.map(it => ConflictView {
+    notes: (note_view(it.first), note_view(it.second)),
+    person: match it.progress {
+      :open(route) => route.decider.name
+      :settled(ruling) => ruling.by.name
+    },
+    is_open: it.progress is :open(_),
+    may_settle: it.may_settle,
+  })
+
+  BoardView { notes: board.notes.map(note_view), conflicts }
+}
+
+fn note_view(note: ShownNote) -> NoteView {
+  NoteView {
+    words: note.text,
+    author: note.author.name,
+    status: note.status,
+    builder: note.built_by,
+  }
+}
+
+// Sends a request to both, and learns the id of anything that it made.
+pub fn Stage.play(edit self, edit model: Model, caller: Int, act: Act) -> Answer {
+  answer = @send(model, caller, act)
+  expect (act, answer) == (act, model.apply(caller, act))
+  if act is :set_left(person, _) { @sign_in_again(edit model, person) }
+
+  client = copy @clients[caller]
+  if @notes.size < model.notes.size {
+    scene_id = copy @scenes[model.notes[@notes.size].scene]
+    @notes.push(client.send(Server.boards.of_scene(scene_id)).notes[0].id)
+  }
+
+  if @conflicts.size < model.conflicts.size {
+    scene_id = copy @scenes[model.notes[model.conflicts[@conflicts.size].first].scene]
+    @conflicts.push(client.send(Server.boards.of_scene(scene_id)).conflicts.reversed()[0].id)
+  }
+
+  answer
+}
+
+pub fn Stage.compare_all_views(self, model: Model) {
+  for viewer in model.signed_in() { expect @view(viewer) == model.view(viewer) }
+}
+
+// Someone can sign in exactly when they haven't left.
+fn Stage.sign_in_again(edit self, edit model: Model, person: Int) {
+  if model.people[person].has_left {
+    signing_in = Server.account.sign_in(address_of(names[person]), "a-password")
+    expect anonymous().send(signing_in) fails e and e.kind is :forbidden
+  } else {
+    @clients[person] = signed_in(names[person])
+    model.people[person].is_signed_in = true
+  }
+}
+
+// Every day starts with three notes that all conflict, two more on their scene, and two on another.
+pub fn after_morning(scene: fn(edit Stage, edit Model)) {
+  on_set(film => {
+    var stage = new_stage(film), model = Model {}
+    for i, author in [2, 3, 4, 3, 1, 2, 4] {
+      expect stage.play(edit model, author, :post(i / 5, all_words[i % 5])) == :done
+    }
+
+    for first in 0..3 {
+      expect stage.play(edit model, 5, :pair(first, (first + 1) % 3)) == :done
+    }
+
+    scene(edit stage, edit model)
+  })
+}
+
+// ## Random steps
+
+// With so few, a note often repeats one that was overruled.
+const all_words: [Str] = ["Dusk", "Fog", "Noon", "Rain", "Snow", "FOG", "dusk"]
+
+type Word = Int where 0 <= it < 7
+type Someone = Int where 0 <= it < 7
+
+// A note, a conflict or a caller is counted round those that there are by then.
+pub type Wish =
+  | post(is_on_roof: Bool, words: Word)
+  | withdraw(note: u8)
+  | tick(note: u8, is_built: Bool)
+  | pair(first: u8, second: u8)
+  | pick(conflict: u8, is_first: Bool)
+  | replace(conflict: u8, words: Word)
+  | close(conflict: u8)
+  | move(person: Someone, boss: Someone)
+  | put_at_top(person: Someone)
+  | set_role(person: Someone, role: Role)
+  | set_left(person: Someone, has_left: Bool)
+
+// Most steps are taken by someone who is entitled to, or few would get anywhere.
+pub type Trust = entitled | also_entitled | anyone
+
+pub data Step { wish: Wish, trust: Trust, caller: u8 }
+
+// Returns who sends what.
+pub fn request(model: Model, step: Step) -> (Int, Act) {
+  act = act_for(model, step.wish)
+  everyone = places(names.size)
+  entitled = model.signed_in().filter(it => model.is_entitled(it, act))
+  callers = if step.trust is :anyone or entitled.is_empty() { everyone } else { entitled }
+  (callers[Int(step.caller) % callers.size], act)
+}
+
+fn act_for(model: Model, wish: Wish) -> Act {
+  count = model.notes.size
+  match wish {
+    :post(is_on_roof, words) => :post(if is_on_roof { 1 } else { 0 }, all_words[words])
+    :withdraw(note) => :withdraw(Int(note) % count)
+    :tick(note, is_built) => :tick(Int(note) % count, is_built)
+    :pair(first, second) => :pair(Int(first) % count, Int(second) % count)
+    :pick(conflict, is_first) => ruling(model, conflict, if is_first { :first } else { :second })
+    :replace(conflict, words) => ruling(model, conflict, :replace(all_words[words]))
+    :close(conflict) => ruling(model, conflict, :close)
+    :move(person, boss) => :move(person, boss)
+    :put_at_top(person) => :put_at_top(person)
+    :set_role(person, role) => :set_role(person, role)
+    :set_left(person, has_left) => :set_left(person, has_left)
+  }
+}
+
+fn ruling(model: Model, conflict: u8, verdict: Verdict) -> Act {
+  place = Int(conflict) % model.conflicts.size
+  :settle(place, verdict, model.live_notes_of(model.conflicts[place]))
+}
+
+type Day = List<Step> where it.size <= 40
+
+// After each step, another person looks. At the end, everyone does.
+test "the server agrees with a plain model of the brief" (day: Day) with scenarios {
+  set_time_limit(5m)
+  after_morning((edit stage, edit model) => {
+    for turn, step in day {
+      (caller, act) = request(model, step)
+      _ = stage.play(edit model, caller, act)
+      present = model.signed_in()
+      viewer = present[turn % present.size]
+      expect stage.view(viewer) == model.view(viewer)
+    }
+
+    stage.compare_all_views(model)
+  })
+}
+
+// Random days seldom line these up. The answers were worked out by hand, so they check the model
+// too.
+test "a day on which people change roles, leave, come back and take over" with scenarios {
+  day: List<(Int, Act, Answer)> = [
+    // Bence becomes an artist. He can tick his own note, and can no longer withdraw it.
+    (0, :set_role(3, :artist), :done),
+    (3, :withdraw(3), :forbidden),
+    (3, :tick(3, true), :done),
+    (5, :tick(3, true), :done),
+
+    // His conflict with Marton passes to Ilona while Marton is away, and then back.
+    (0, :set_left(2, true), :done),
+    (2, :settle(0, :first, (true, true)), :signed_out),
+    (0, :put_at_top(2), :invalid),
+    (0, :set_left(2, false), :done),
+    (1, :settle(0, :first, (true, true)), :forbidden),
+    (2, :settle(0, :first, (true, true)), :done),
+    (4, :post(0, "FOG"), :invalid),
+    (4, :post(1, "FOG"), :done),
+
+    // With everyone between gone, the rest is for Anna, an artist who has been put at the top.
+    (0, :put_at_top(5), :done),
+    (0, :set_left(5, true), :invalid),
+    (0, :set_role(4, :producer), :done),
+    (4, :set_left(0, true), :done),
+    (4, :set_left(1, true), :done),
+    (5, :settle(2, :replace("Fog"), (true, true)), :done),
+    (5, :settle(1, :close, (false, true)), :invalid),
+    (5, :settle(1, :close, (false, false)), :done),
+  ]
+
+  after_morning((edit stage, edit model) => {
+    for (caller, act, answer) in day {
+      expect stage.play(edit model, caller, act) == answer
+      stage.compare_all_views(model)
+    }
+  })
+}
