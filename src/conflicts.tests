@@ -70,7 +70,9 @@ test "a pair has to be two different notes that are still on one scene" {
   })
 }
 
-test "two artists who pair the same notes at once make one conflict" {
+// Each generated number is a run with another order of the tasks.
+test "two artists who pair the same notes at once make one conflict" (_order: u32) {
+  set_time_limit(2m)
   on_set(film => {
     artists = [copy film.anna, people.invited("Zoli").0]
     ids = [film.post(film.marton, "Dusk"), film.post(film.greta, "Noon")]
@@ -85,7 +87,9 @@ test "two artists who pair the same notes at once make one conflict" {
   })
 }
 
-test "if a note is paired as it's withdrawn, just one of those happens" {
+// Each generated number is a run with another order of the tasks.
+test "if a note is paired as it's withdrawn, just one of those happens" (_order: u32) {
+  set_time_limit(2m)
   on_set(film => {
     (dusk, noon) = (film.post(film.marton, "Dusk"), film.post(film.greta, "Noon"))
     simulate(only: [], () => {

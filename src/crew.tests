@@ -40,7 +40,9 @@ test "someone who is put at the top keeps their team, and the old top reports to
   })
 }
 
-test "two moves at once can't make a circle between them" {
+// Each generated number is a run with another order of the tasks.
+test "two moves at once can't make a circle between them" (_order: u32) {
+  set_time_limit(2m)
   play(() => {
     ids = [invited("ann").1, invited("bo").1]
     producer = signed_in("producer")

@@ -104,7 +104,9 @@ test "an overruled note can't be paired, or posted again in the same words" {
   })
 }
 
-test "of two rulings at once, one holds and the other is told" {
+// Each generated number is a run with another order of the tasks.
+test "of two rulings at once, one holds and the other is told" (_order: u32) {
+  set_time_limit(2m)
   on_set(film => {
     ids = [film.post(film.marton, "Dusk"), film.post(film.greta, "Noon")]
     seen = Seen.of(film.question(film.pair(ids[0], ids[1])))
