@@ -68,7 +68,9 @@ pub fn only_goes_out(old_note: Note, new_note: Note?) -> Bool {
 }
 
 pub fn is_fair_withdrawal(before: State, tx: Tx, id: Str, note: Note) -> Bool {
-  note.author_id == tx.user_id and not before.is_in_open_conflict(id)
+  note.author_id == tx.user_id
+    and tx.role >= Role.assistant.rank
+    and not before.is_in_open_conflict(id)
 }
 
 pub fn is_fair_tick(after: State, tx: Tx, note_id: Str, builder: Text?) -> Bool {

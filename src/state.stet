@@ -182,6 +182,12 @@ pub State is saved_state.Stored {
     )
     proved require ticks_kept
 
+    credits_kept = tx.keeps_rule(
+      "the first artist to tick a note keeps the credit",
+      builders.all_changes(before.builders, (_, first, second) => first is none or second is none),
+    )
+    proved require credits_kept
+
     pairs_kept = tx.keeps_rule(
       "a conflict is raised by an artist, between two live notes on one scene",
       conflicts.all_changes(before.conflicts, (_, old_conflict, new_conflict) => {
@@ -224,8 +230,13 @@ pub State is saved_state.Stored {
     )
     proved require losers_kept
 
-    // A proof can't see into the accounts, so this one is only checked. It reads all of them, since
-    // an account can change with no change to its row in the crew.
+    // The two rules about the accounts are only checked, since a proof can't see into those.
+    tx.guard_rule(
+      "only a producer gives roles",
+      tx.members.new_roles().is_empty() or tx.role >= Role.producer.rank,
+    )
+
+    // This reads every account, since one can change with no change to its row in the crew.
     tx.guard_rule(
       "the crew and the accounts have the same people, and the same ones have left",
       rules.accounts_match_crew(after, tx),

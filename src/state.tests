@@ -122,6 +122,18 @@ test "only a producer changes the crew" {
   expect broken(each("dan", "gil"), :head, db => db.crew.put(id_of("gil"), under("dan"))) == rule
 }
 
+test "only a producer gives roles" {
+  (db, role) = (sample_state(), each(Role.head, :producer))
+  var tx = new_tx(id_of("dan"), role)
+  members.set_role(edit tx, id_of("ann"), Role.head.rank, members.allowed_by_app(), database)
+  verdict = first_broken(db, db, edit tx)
+  if role is :producer {
+    expect verdict is none
+  } else {
+    expect verdict == "only a producer gives roles"
+  }
+}
+
 test "everyone's line of bosses ends at the top" {
   rule = "everyone's line of bosses ends at the top"
   expect broken("pia", :producer, db => db.crew.put(id_of("cam"), under(each("gil", "cam", "x"))))
@@ -222,6 +234,7 @@ test "only its author withdraws a note, and not while it's on hold" {
   rule = "only its author withdraws a note, and not while it's on hold"
   expect broken("dee", :head, db => set_fate(edit db, "noon", :withdrawn)) is none
   expect broken("pia", :producer, db => set_fate(edit db, "noon", :withdrawn)) == rule
+  expect broken("dee", :artist, db => set_fate(edit db, "noon", :withdrawn)) == rule
   expect broken("dee", :head, db => set_fate(edit db, "snow", :withdrawn)) == rule
 }
 
@@ -231,6 +244,14 @@ test "only an artist ticks a note as built, in their own name, and only while it
   expect broken("ann", :head, db => db.builders.put("dusk", id_of("ann"))) == rule
   expect broken("ann", :artist, db => db.builders.put("dusk", id_of("zoli"))) == rule
   expect broken("ann", :artist, db => db.builders.put(each("fog", "rain"), id_of("ann"))) == rule
+}
+
+test "the first artist to tick a note keeps the credit" {
+  var before = sample_state()
+  before.builders.put("dusk", id_of("gil"))
+  expect broken_after(before, "ann", :artist, db => db.builders.remove("dusk")) is none
+  expect broken_after(before, "ann", :artist, db => db.builders.put("dusk", id_of("ann")))
+    == "the first artist to tick a note keeps the credit"
 }
 
 test "a conflict is raised by an artist, between two live notes on one scene" {
