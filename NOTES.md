@@ -30,22 +30,24 @@ Someone who hasn't been invited, or who has left, sees nothing and can do nothin
 - A note is on hold while any of its conflicts is open, and only then.
 - A note is only ever overruled by the ruling on one of its own conflicts.
 - An overruled or withdrawn note never returns, and no artist is sent its words.
+- Nobody can post the words of a note that was overruled on that scene, whatever their capitals. A
+  decider can still use them in a replacement, which is a new note of their own.
 - Nobody posts in another's name, and a note's words never change.
 - Only its author can withdraw a note, and not while it's on hold.
 - A conflict is between two different notes on one scene, neither of them overruled or withdrawn.
+- Two notes can't be paired again while their conflict is open.
 - The crew is one tree. Nobody is above themselves, and one person who hasn't left is at the top. So
   every conflict has someone to settle it.
+- Whoever has posted a note stays on the crew list.
+- Everyone on the crew list has an account, and it's disabled exactly when they've left.
 
 ## Other rules
-- Nobody can post the words of a note that was overruled on that scene, whatever their capitals. A
-  decider can still use them in a replacement, which is a new note of their own.
 - A note can be ticked as built only while it stands. The first artist to tick it is named, and any
   artist can untick it.
 - No two scenes have the same number, whatever its capitals, and a scene can't be deleted.
 - A scene moves to "Past days" once its shooting day has ended in Budapest. It still takes notes.
 - The list of conflicts has every open one, soonest shooting day first, and the last 50 rulings.
 - A decider is mailed a link when a conflict is raised, or passes to them. It has no note's words.
-- Two notes can't be paired again while their conflict is open.
 - There's no ruling that both notes stand. A decider who thinks so writes them as one replacement.
 - A note can't be edited. Its author withdraws it and posts another, even after it has been picked.
 - The notes of someone who has left, or who has become an artist, stand until they're overruled.
@@ -53,3 +55,4 @@ Someone who hasn't been invited, or who has left, sees nothing and can do nothin
   invitation can't be withdrawn while anyone reports to them.
 - Putting someone at the top makes the old top report to them. The top needn't be a producer.
 - Nobody can change their own role, or mark themselves as left.
+- A save that's on its way as its sender is demoted is refused, even if their new role allows it.

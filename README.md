@@ -16,28 +16,48 @@ Open http://127.0.0.1:8081 and sign in with those, as the first producer. On the
 Start reading at src/rows.stet and src/state.stet, which have the data and its rules. src/reporting.stet finds the decider, and src/access.stet says who may see and do what. The page is in site/src/.
 
 ## What's proved
-For every mutation, including any that's added later:
+For every mutation, including any that's added later (src/state.stet):
 - A conflict is settled only by its decider, once, and its ruling never changes.
 - A ruling overrules the note that wasn't picked, or both if they're replaced. Nothing else overrules a note.
 - An overruled or withdrawn note never returns, and a note's words and author never change.
-- Only its author withdraws a note, and not while it's on hold.
-- Only an artist pairs or ticks notes, and a pair is two different notes on one scene, neither of which is out.
+- An overruled note's words aren't posted again on its scene, except as a decider's replacement. Which words count as the same is up to Stet's `unicode.name_key`, and that it ignores capitals is only tested.
+- Only its author withdraws a note, not while it's on hold, and not once they've become an artist.
+- Only an artist pairs or ticks notes, and one artist's tick isn't overwritten by another's.
+- A pair is two different notes on one scene, neither of which is out, and which aren't already in an open conflict together.
 - Artists post nothing but a replacement in a conflict that's theirs. Only heads and producers change scenes, and only producers change the reporting tree.
+- The crew stays one tree, with one person at the top who hasn't left, and nobody above themselves. Each note's author stays on the crew list, and each conflict's notes exist. A release doesn't start on saved rows of which that's false.
 
 For the functions that decide:
-- The decider is at or above both authors and hasn't left, and anyone else like that is above them. If there's any such person, one is found.
+- Every conflict has a decider who hasn't left, and finding them doesn't panic (src/deciders.stet). That the rest of a board never panics is only tested.
+- The decider is at or above both authors and hasn't left, and anyone else like that is above them.
 - A note that isn't out is on hold exactly when one of its conflicts is open.
 - The check before a ruling lets the decider of an open conflict through, and nobody else.
-- Giving someone a new boss is refused exactly when it would make a circle, and cuts nobody off from the top.
-- One function reads a note's saved words, and it gives an artist none that were overruled or withdrawn.
+- Giving someone a new boss is refused exactly when it would make a circle. Putting someone at the top changes nobody else's boss but the old top's.
+- Marking someone as left, or as back, tells the crew list and their account the same thing. No other code of ours disables or enables an account.
 
-That the crew is one tree, with one person at the top who hasn't left, is checked on every change and isn't proved.
+For an artist's replies (src/privacy.stet):
+- A board, a conflict and the inbox are the same, and so is any refusal of them, whatever an overruled or withdrawn note said.
+- No other export can open a note's words, except posting, which does so only for someone who isn't an artist.
+
+### Where the proofs stop
+- They trust Stet's store and its sign-in, and so that a caller's id and role are really theirs.
+- They're about calls that return, and most would hold of a server that refused everything. That a fair request succeeds is tested.
+- They don't cover how long a reply takes, or new code that compares two notes' saved words without opening them.
+- People can still quote a note in a reason, a remark or a replacement, and an artist may have read it before it went out.
+
+## What's checked on every change
+A change that breaks one of these saves nothing. They aren't proved, since a proof can't see into the accounts.
+- The crew list and the accounts have the same people, and someone's account is disabled exactly when they've left. A start doesn't check this, and an invitee counts as having an account before they accept.
+- Only a producer gives roles.
+
+The store also refuses two scenes with the same number.
 
 ## What's only tested
-- That a fair request succeeds, and saves the words or the pick that were sent. src/model.tests compares random days with a plain model of the brief.
-- That each query passes the real caller's role, so that no reply tells an artist what an overruled note said. People can still quote one in a reason or a remark, and an artist may have read it before.
+- That a fair request succeeds, and saves the words or the pick that were sent. src/replay.tests compares random days with the plain model in src/model.tests. They have two scenes, ticks, changes of role, and people who leave, come back and are put at the top. They have no invitations, and no scene is edited.
+- That people who act at once get what they would have one at a time. src/races.tests races up to four tabs against that model, and each race test tries about 200 orders.
+- That someone who has left can't sign in, and that nobody changes their own role or marks themselves as left.
 - Every screen, count, list and drawing, the mail, signing in, and who may see email addresses.
-- Races, lost replies, crashes, and a film of 150 people and 2,000 notes (test/whole_film.py).
+- Lost replies, crashes, and a film of 150 people and 2,000 notes (test/whole_film.py).
 
 ## Stet's parts
 The page uses the starter's look, extra/data_table, extra/tree_view, and the dialogs, tabs and toasts. It leaves out:
