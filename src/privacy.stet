@@ -61,7 +61,8 @@ pub fn inbox_hides_words(edit db: State, user: User, rewrite: Rewrite) -> ProofO
   before = outcome(() => inbox.all(user, db))
   db.wordings.put(rewrite.note_id, rewrite.words)
   new_lists = (shown.each_conflict(db, user, open), shown.each_conflict(db, user, settled))
-  prove identical(lists, new_lists)
+  prove identical(lists.0, new_lists.0)
+  prove identical(lists.1, new_lists.1)
   after = outcome(() => inbox.all(user, db))
   proof_only(identical(before, after))
 }
