@@ -1,9 +1,9 @@
 import calls { Edit, Seen }
 import server/access_test { Customer }
 import server/request_search
-import server/scenarios { TestClient, anonymous }
+import server/scenarios { TestClient, anonymous, checkpoint }
 import server/two_worlds
-import ./account { signed_in }
+import ./account { mailed_code, signed_in }
 import ./film { Film, new_film }
 import ./main { play }
 import ./conflicts
@@ -11,6 +11,7 @@ import ./notes
 import ./scenes { Slate }
 import ./people { Invitation, invitation, invited }
 import ./boards
+import ./reset
 import ./rulings { Choice }
 
 // The whole crew works on the same board, so this is a test of the roles. It finds each export by
@@ -129,8 +130,11 @@ fn set_up_roles(name: Str) -> Customer {
 
   settle(head, emptied, :close, name)
 
-  // The search can withdraw this invitation.
+  // The search can withdraw this invitation, or accept it with the code that's tried here.
+  since = checkpoint()
   producer.send(Server.people.invite(invitation(producer, "invitee-{name}")))
+  code = mailed_code("invitee-{name}", since)
+  expect anonymous().send(Server.reset.set_password(code, "short")) fails e and e.kind is :invalid
   Customer {
     people: [copy head, copy artist],
     staff: [producer],
