@@ -54,7 +54,7 @@ The store also refuses two scenes with the same number.
 
 ## What's only tested
 - That a fair request succeeds, and saves the words or the pick that were sent. src/replay.tests compares random days with the plain model in src/model.tests. They have two scenes, ticks, changes of role, and people who leave, come back and are put at the top. They have no invitations, and no scene is edited.
-- That people who act at once get what they would have one at a time. src/races.tests races up to four tabs against that model, and each race test tries about 200 orders.
+- That people who act at once get what they would have one at a time. src/races.tests races up to four tabs against that model, and `--thorough` runs each race test about 200 times, in orders drawn at random.
 - That someone who has left can't sign in, and that nobody changes their own role or marks themselves as left.
 - Every screen, count, list and drawing, the mail, signing in, and who may see email addresses.
 - Lost replies, crashes, and a film of 150 people and 2,000 notes (test/whole_film.py).
