@@ -134,13 +134,55 @@ test "a replacement is saved once and whole, even if the server crashes or its d
   })
 }
 
-test "an overruled note's words can still be used on another scene, or in a replacement" {
+test "an overruled note's words can still be used on another scene" {
   on_set(film => {
     (dusk, noon) = (film.post(film.marton, "Dusk"), film.post(film.greta, "Noon"))
     film.settle(film.ilona, film.pair(dusk, noon), :pick(dusk))
     roof = film.greta.send(Server.scenes.add(Slate { number: "2", title: "Roof", shoots_on: none }))
     _ = film.greta.send(Server.notes.post(roof, "Noon"))
-    film.settle(film.ilona, film.pair(dusk, film.post(film.greta, "Fog")), :replace("Noon"))
+  })
+}
+
+// Bence is the decider of any conflict between two of his own notes.
+test "an overruled note doesn't return as the replacement in another conflict" {
+  on_set(film => {
+    (fog, noon) = (film.post(film.bence, "Fog"), film.post(film.greta, "Noon"))
+    film.settle(film.ilona, film.pair(fog, noon), :pick(noon))
+    his_own = film.pair(film.post(film.bence, "Wet"), film.post(film.bence, "Dry"))
+    expect film.settle(film.bence, his_own, :replace("Fog")) fails e
+      and e.message == "That note was overruled on this scene, and can't return."
     expect film.notes_seen(film.anna, :stands) == ["Noon"]
+  })
+}
+
+test "a replacement doesn't free a note that's waiting for a higher decider" {
+  on_set(film => {
+    fog = film.post(film.bence, "Fog")
+    _ = film.pair(fog, film.post(film.greta, "Noon"))
+    lower = film.pair(fog, film.post(film.marton, "Clear"))
+    expect film.settle(film.marton, lower, :replace("Fog")) fails e
+      and e.message == "That note is on hold on this scene, and has to be picked to stand again."
+    expect film.notes_seen(film.anna, :stands).is_empty()
+  })
+}
+
+test "a note that's on hold can't be posted again" {
+  on_set(film => {
+    _ = film.pair(film.post(film.bence, "Fog"), film.post(film.greta, "Noon"))
+    expect film.post(each(film.bence, film.marton), "fog") fails e
+      and e.message == "That note is on hold on this scene, and has to be picked to stand again."
+    expect film.notes_seen(film.anna, :stands).is_empty()
+  })
+}
+
+test "a note can't be posted twice, or its copy would outlast a hold or a ruling" {
+  on_set(film => {
+    fog = film.post(film.bence, "Fog")
+    expect film.post(each(film.bence, film.marton), "fog") fails e
+      and e.message == "That note already stands on this scene."
+
+    film.bence.send(Server.notes.withdraw(fog))
+    _ = film.post(film.marton, "Fog")
+    expect film.notes_seen(film.anna, :stands) == ["Fog"]
   })
 }
