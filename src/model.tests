@@ -89,8 +89,7 @@ pub fn Model.apply(edit self, caller: Int, act: Act) -> Answer {
 
   match act {
     :post(scene, words) => {
-      overruled = @notes.filter(it => it.scene == scene and it.out_as == some(:overruled))
-      if overruled.any(it => it.words.lower_ascii() == words.lower_ascii()) { return :invalid }
+      if @has_words(scene, words) { return :invalid }
       @notes.push(Note { scene, author: caller, words })
     }
     :withdraw(note) => {
@@ -123,6 +122,11 @@ pub fn Model.apply(edit self, caller: Int, act: Act) -> Answer {
   :done
 }
 
+fn Model.has_words(self, scene: Int, words: Str) -> Bool {
+  kept = @notes.filter(it => it.scene == scene and it.out_as != some(:withdrawn))
+  kept.any(it => it.words.lower_ascii() == words.lower_ascii())
+}
+
 fn Model.pair(edit self, pair: Conflict) -> Answer {
   notes = [pair.first, pair.second].sorted()
   is_paired =
@@ -146,7 +150,7 @@ fn Model.settle(
   is_possible = match verdict {
     :first => is_first_live
     :second => is_second_live
-    :replace(_) => true
+    :replace(words) => not @has_words(@notes[conflict.first].scene, words)
     :close => not is_first_live and not is_second_live
   }
 

@@ -122,6 +122,12 @@ const clashes: List<List<Request>> = [
     :send(0, :set_role(2, :artist)),
     :send(3, :post(0, "FOG")),
   ],
+  // The same words, in a replacement and in two posts
+  [
+    :send(2, :settle(0, :replace("Haze"), (true, true))),
+    :send(3, :post(0, "Haze")),
+    :send(4, :post(0, "HAZE")),
+  ],
   // The same pair twice, as one of its notes is withdrawn
   [:send(5, :pair(3, 4)), :send(6, :pair(4, 3)), :send(3, :withdraw(3))],
   // Two ticks, as the note is paired

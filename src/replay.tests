@@ -153,7 +153,7 @@ pub fn after_morning(scene: fn(edit Stage, edit Model)) {
   on_set(film => {
     var stage = new_stage(film), model = Model {}
     for i, author in [2, 3, 4, 3, 1, 2, 4] {
-      expect stage.play(edit model, author, :post(i / 5, all_words[i % 5])) == :done
+      expect stage.play(edit model, author, :post(i / 5, all_words[i])) == :done
     }
 
     for first in 0..3 {
@@ -166,10 +166,10 @@ pub fn after_morning(scene: fn(edit Stage, edit Model)) {
 
 // ## Random steps
 
-// With so few, a note often repeats one that was overruled.
-const all_words: [Str] = ["Dusk", "Fog", "Noon", "Rain", "Snow", "FOG", "dusk"]
+// With so few, about half of the new notes repeat one that's already on their scene.
+const all_words: [Str] = ["Dusk", "Fog", "Noon", "Rain", "Snow", "Dawn", "Wind", "FOG", "dusk", "Haze", "Hail", "Frost", "Smoke", "Night", "HAZE"]
 
-type Word = Int where 0 <= it < 7
+type Word = Int where 0 <= it < 15
 type Someone = Int where 0 <= it < 7
 
 // A note, a conflict or a caller is counted round those that there are by then.
@@ -266,7 +266,8 @@ test "a day on which people change roles, leave, come back and take over" with s
     (0, :set_role(4, :producer), :done),
     (4, :set_left(0, true), :done),
     (4, :set_left(1, true), :done),
-    (5, :settle(2, :replace("Fog"), (true, true)), :done),
+    (5, :settle(2, :replace("Fog"), (true, true)), :invalid),
+    (5, :settle(2, :replace("Haze"), (true, true)), :done),
     (5, :settle(1, :close, (false, true)), :invalid),
     (5, :settle(1, :close, (false, false)), :done),
   ]

@@ -2,10 +2,10 @@
 // whichever mutation changed it. They don't ask access.stet, so a mistake there isn't repeated
 // here.
 import unicode
-import server/private_rows
+import server/private_rows { Private }
 import server/saved_state { Tx }
 import ../share/roles { Role }
-import ./rows { Conflict, Note }
+import ./rows { Conflict, Note, Wording }
 import ./state { State }
 
 // Otherwise a conflict could wait for someone who can't sign in, or someone who has left could.
@@ -28,23 +28,52 @@ pub fn is_fair_new_note(before: State, after: State, tx: Tx, id: Str, note: Note
     }
 }
 
-// A decider may use an overruled note's words in a replacement, and nobody else may use them.
-pub fn has_fresh_words(before: State, after: State, id: Str, note: Note) -> Bool {
+// No other note on its scene has the same words, unless that one was withdrawn.
+pub fn has_fresh_words(after: State, id: Str, note: Note) -> Bool {
   claim result
-    == (note.settles is not none
-      or not (words_key(after, id) is some(key) and was_overruled(before, note.scene_id, key)))
+    == not (words_key(after, id) is some(key)
+      and any other_id: Text { other_id != id and says(after, other_id, note.scene_id, key) })
 
-  if note.settles is not none { return true }
   key = words_key(after, id) else return true
-  on_scene = before.notes.all_with_key(it => it.scene, note.scene_id).to_list()
-  prove every (earlier_id, earlier) in on_scene {
-    before.notes.row(earlier_id) == earlier and earlier.scene_id == note.scene_id
+  on_scene = after.notes.all_with_key(it => it.scene, note.scene_id).to_list()
+  prove every (other_id, other) in on_scene {
+    after.notes.row(other_id) == other and other.scene_id == note.scene_id
   }
 
-  not on_scene.any(
-    ((earlier_id, earlier)) => earlier.fate is :overruled(_)
-      and words_key(before, earlier_id) == key
-  )
+  not on_scene.any(((other_id, other)) => {
+    other_id != id and other.fate is not :withdrawn and words_key(after, other_id) == key
+  })
+}
+
+// A note has these words on this scene, and it stands, is on hold or was overruled.
+pub spec fn says(db: State, note_id: Str, scene_id: Str, key: Str) -> Bool {
+  db.notes.row(note_id) is some(note)
+    and note.scene_id == scene_id
+    and note.fate is not :withdrawn
+    and words_key(db, note_id) == key
+}
+
+// Words that are on hold or overruled in one note don't also stand in another. This compares them
+// exactly, so that it doesn't share a mistake in `words_key`.
+pub spec fn has_no_copies(db: State) -> Bool {
+  every id: Text {
+    every other_id: Text {
+      if db.notes.row(id) is some(note)
+          and db.notes.row(other_id) is some(other)
+          and note.scene_id == other.scene_id
+          and note.fate is not :withdrawn
+          and other.fate is not :withdrawn
+          and db.wordings.row(id) is some(words)
+          and db.wordings.row(other_id) is some(other_words)
+          and opened(words) == opened(other_words) {
+        other_id == id
+      }
+    }
+  }
+}
+
+spec fn opened(stored: Private<Wording>) -> Text? {
+  stored.read(private_rows.read_as(stored.owner))?.text
 }
 
 pub spec fn was_overruled(db: State, scene_id: Str, key: Str) -> Bool {
@@ -57,7 +86,7 @@ pub spec fn was_overruled(db: State, scene_id: Str, key: Str) -> Bool {
 }
 
 // Returns a note's words in a form that's the same whatever their capitals.
-fn words_key(db: State, note_id: Str) -> Text? {
+pub fn words_key(db: State, note_id: Str) -> Text? {
   stored = try db.wordings.get(note_id)
   unicode.name_key(try stored.read(private_rows.read_as(stored.owner))?.text)
 }

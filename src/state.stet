@@ -148,9 +148,9 @@ pub State is saved_state.Stored {
     proved require posts_kept
 
     reposts_kept = tx.keeps_rule(
-      "an overruled note's words aren't posted again on its scene",
+      "a new note isn't a copy of one on its scene, unless that was withdrawn",
       notes.all_changes(before.notes, (id, old_note, new_note) => {
-        old_note is not none or rules.has_fresh_words(before, after, id, new_note else return true)
+        old_note is not none or rules.has_fresh_words(after, id, new_note else return true)
       }),
     )
     proved require reposts_kept
@@ -242,9 +242,12 @@ pub State is saved_state.Stored {
       rules.accounts_match_crew(after, tx),
     )
 
-    // `invariants` would refuse a change that broke this. No mutation gets that far.
     if not tx.skips_proof {
+      // `invariants` would refuse a change that broke this. No mutation gets that far.
       proved require if before.is_valid() { after.is_valid() }
+
+      // This isn't part of `is_valid`, so that a copy in older rows doesn't stop a start.
+      proved require if rules.has_no_copies(before) { rules.has_no_copies(after) }
     }
   }
 

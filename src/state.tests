@@ -81,8 +81,8 @@ fn settle(edit db: State, by: Str, outcome: Outcome, losers: [Str]) {
   for id in losers { set_fate(edit db, id, :overruled("weather")) }
 }
 
-fn post_replacement(edit db: State, author: Str) {
-  post(edit db, "new", author)
+fn post_replacement(edit db: State, author: Str, text: Str? = none) {
+  post(edit db, "new", author, text: text)
   expect db.notes.update("new", note => { note.settles = "weather" })
 }
 
@@ -201,19 +201,33 @@ test "a note is posted in its author's own name, by someone who may post it" {
   }) == rule
 }
 
-test "an overruled note's words aren't posted again on its scene" {
-  rule = "an overruled note's words aren't posted again on its scene"
-  var before = settled_state()
+test "a new note isn't a copy of one on its scene, unless that was withdrawn" {
+  rule = "a new note isn't a copy of one on its scene, unless that was withdrawn"
+
+  // The snow is on hold in the one, and overruled in the other. The dusk stands in both.
+  var before = each(sample_state(), settled_state())
   before.scenes.insert("roof", Scene { ..market, number: "15" })
-  (author, snow) = (each("dee", "gil"), each("snow", " SNOW "))
-  expect broken_after(before, author, :head, db => post(edit db, "new", author, text: snow)) == rule
-  expect broken_after(before, author, :head, db => post(edit db, "new", author, "roof", snow))
+  (author, text) = (each("dee", "gil"), each("snow", " SNOW ", "dusk"))
+  expect broken_after(before, author, :head, db => post(edit db, "new", author, text: text)) == rule
+  expect broken_after(before, author, :head, db => post(edit db, "new", author, "roof", text))
     is none
 
-  // The fog stands, and the rain was only withdrawn.
-  words = each("fog", "rain", "light snow")
+  // The rain was withdrawn.
+  words = each("rain", "light snow")
   expect broken_after(before, author, :head, db => post(edit db, "new", author, text: words))
     is none
+}
+
+test "a replacement isn't a copy either, and nor are two notes that are posted together" {
+  rule = "a new note isn't a copy of one on its scene, unless that was withdrawn"
+  expect broken("dan", :head, db => {
+    post_replacement(edit db, "dan", text: each("fog", "snow", "dusk"))
+    settle(edit db, "dan", :replaced("new"), ["fog", "snow"])
+  }) == rule
+
+  expect broken("dan", :head, db => {
+    for id in ["new", "newer"] { post(edit db, id, "dan", text: "hail") }
+  }) == rule
 }
 
 test "a note never changes, and once it's out it never returns" {
