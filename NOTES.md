@@ -10,6 +10,11 @@
    who hasn't. Otherwise its notes would be on hold for ever.
 4. **What if the reporting tree changes while a conflict is open?** The conflict follows the tree as
    it is now. So a producer, who records the tree, can steer a conflict, even to themselves.
+5. **Is a new note in the same words the same note?** We say yes, or a copy would get round every
+   hold and ruling. So two people can't both post "Dusk" on a scene, and not even the person at the
+   top can bring back overruled words. An artist who is a decider can also tell, from the refusal,
+   that their replacement is word for word an overruled note. Any change of wording gets through,
+   even a full stop or an invisible character, and artists then have to pair it again.
 
 ## Rules that must always hold
 | | Artist | Assistant | Department head | Producer |
@@ -30,8 +35,8 @@ Someone who hasn't been invited, or who has left, sees nothing and can do nothin
 - A note is on hold while any of its conflicts is open, and only then.
 - A note is only ever overruled by the ruling on one of its own conflicts.
 - An overruled or withdrawn note never returns, and no artist is sent its words.
-- Nobody can post the words of a note that was overruled on that scene, whatever their capitals. A
-  decider can still use them in a replacement, which is a new note of their own.
+- A new note never has the words of another on its scene, whatever their capitals, unless that one
+  was withdrawn. That goes for a replacement too. So no copy stands while a note is held or overruled.
 - Nobody posts in another's name, and a note's words never change.
 - Only its author can withdraw a note, and not while it's on hold.
 - A conflict is between two different notes on one scene, neither of them overruled or withdrawn.

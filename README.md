@@ -20,7 +20,7 @@ For every mutation, including any that's added later (src/state.stet):
 - A conflict is settled only by its decider, once, and its ruling never changes.
 - A ruling overrules the note that wasn't picked, or both if they're replaced. Nothing else overrules a note.
 - An overruled or withdrawn note never returns, and a note's words and author never change.
-- An overruled note's words aren't posted again on its scene, except as a decider's replacement. Which words count as the same is up to Stet's `unicode.name_key`, and that it ignores capitals is only tested.
+- No new note or replacement has the words of another on its scene that stands, is on hold or was overruled. So words that are held or overruled don't stand in a copy, unless that was saved before this rule was. Which words count as the same is up to Stet's `unicode.name_key`, and that it ignores capitals is only tested.
 - Only its author withdraws a note, not while it's on hold, and not once they've become an artist.
 - Only an artist pairs or ticks notes, and one artist's tick isn't overwritten by another's.
 - A pair is two different notes on one scene, neither of which is out, and which aren't already in an open conflict together.
@@ -37,12 +37,14 @@ For the functions that decide:
 
 For an artist's replies (src/privacy.stet):
 - A board, a conflict and the inbox are the same, and so is any refusal of them, whatever an overruled or withdrawn note said.
-- No other export can open a note's words, except posting, which does so only for someone who isn't an artist.
+- No other export can get a note's words. Posting and settling compare new words with them, but only for someone who isn't an artist, or for the conflict's decider.
 
 ### Where the proofs stop
 - They trust Stet's store and its sign-in, and so that a caller's id and role are really theirs.
 - They're about calls that return, and most would hold of a server that refused everything. That a fair request succeeds is tested.
 - They don't cover how long a reply takes, or new code that compares two notes' saved words without opening them.
+- A decider who is an artist learns from its refusal that their replacement repeats an overruled note. A wrong guess settles the conflict.
+- A note that's reworded at all counts as a new one.
 - People can still quote a note in a reason, a remark or a replacement, and an artist may have read it before it went out.
 
 ## What's checked on every change

@@ -22,14 +22,22 @@ import ./notes
 import ./people
 import ./privacy  // for its proofs
 import ./routes
+import ./rulings
 import ./state { database }
 
-// Every way to a saved note's words goes through access.words_of. The rules read them too, to
-// refuse a change, and save nothing.
-claim never uses private_rows.read_as except [access.words_of, state.State.rules]
+// Every way to a saved note's words goes through access.stet. The rules read them too, to refuse a
+// change, and save nothing.
+claim never uses private_rows.read_as except [
+  access.words_of,
+  access.note_saying,
+  state.State.rules,
+]
 
-// And only these exports get there. privacy.stet has the proof for the queries, and `post` its own.
-claim never uses access.words_of except [boards.of_scene, conflicts.one, inbox.all, notes.post]
+// Only these queries get the words, and privacy.stet has a proof for each.
+claim never uses access.words_of except [boards.of_scene, conflicts.one, inbox.all]
+
+// Only these mutations compare new words with saved ones, and each claims for whom.
+claim never uses access.note_saying except [notes.post, rulings.settle]
 
 // Only one mutation shuts an account or opens it again, and it also says so in the crew.
 claim never uses members.disable except [people.set_left]

@@ -10,17 +10,13 @@ import ./crew
 import ./rows { Note, NoteText, Wording }
 import ./rules
 import ./scenes
-import ./state { State }
+import ./state { State, Status }
 
 export mutation post(edit db: State, edit tx: Tx, scene_id: Text, text: NoteText) -> Text {
   // An artist is refused before any words are read, so they can't use this to check a guess.
-  claim before access.words_of(_, _, _) { (old tx).role > Role.artist.rank }
+  claim before access.note_saying(_, _, _) { (old tx).role > Role.artist.rank }
 
   access.permit(tx.role, :post_notes)
-  if repeats_overruled_note(db, tx.role, scene_id, text) {
-    fail calls.invalid("That note was overruled on this scene, and can't return.", field: "text")
-  }
-
   add(edit db, edit tx, scene_id, text)
 }
 
@@ -49,7 +45,8 @@ export mutation set_built(edit db: State, edit tx: Tx, id: Text, is_built: Bool)
   }
 }
 
-// Saves a note in the caller's name, and returns its id.
+// Saves a note in the caller's name, and returns its id. A copy of another note is refused, since
+// it would stand while that one was on hold or overruled.
 pub fn add(
   edit db: State,
   edit tx: Tx,
@@ -57,24 +54,30 @@ pub fn add(
   text: NoteText,
   settles: Str? = none,
 ) -> Text {
+  claim if succeeds { rules.words_key(db, result) == unicode.name_key(text) }
+  claim if succeeds {
+    every other_id: Text {
+      not rules.says(old db, other_id, scene_id, unicode.name_key(text))
+    }
+  }
+
+  claim if rules.has_no_copies(old db) { rules.has_no_copies(db) }
+
   _ = (scenes.scene(db, scene_id), crew.member(db, tx.user_id))
+  if access.note_saying(db, scene_id, text) is some((other_id, other)) {
+    fail calls.invalid(why_not_again(db.status(other_id, other)), field: "text")
+  }
+
   id = tx.new_id()
   db.notes.insert(id, Note { scene_id, author_id: tx.user_id, posted_at: tx.now, settles })
   db.wordings.insert(id, Private(tx.user_id, Wording { text }))
   id
 }
 
-fn repeats_overruled_note(db: State, rank: Int, scene_id: Str, text: Str) -> Bool {
-  claim if rank > Role.artist.rank {
-    result == rules.was_overruled(db, scene_id, unicode.name_key(text))
-  }
-
-  new_words = unicode.name_key(text)
-  db.notes.all_with_key(it => it.scene, scene_id).to_list().any(((id, earlier)) => {
-    earlier.fate is :overruled(_)
-      and access.words_of(db, rank, id) is some(words)
-      and unicode.name_key(words) == new_words
-  })
+table why_not_again(status: Status) -> Str {
+  :stands  => "That note already stands on this scene."
+  :on_hold => "That note is on hold on this scene, and has to be picked to stand again."
+  else     => "That note was overruled on this scene, and can't return."
 }
 
 pub fn note(db: State, id: Str) -> Note {

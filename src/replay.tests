@@ -167,7 +167,10 @@ pub fn after_morning(scene: fn(edit Stage, edit Model)) {
 // ## Random steps
 
 // With so few, about half of the new notes repeat one that's already on their scene.
-const all_words: [Str] = ["Dusk", "Fog", "Noon", "Rain", "Snow", "Dawn", "Wind", "FOG", "dusk", "Haze", "Hail", "Frost", "Smoke", "Night", "HAZE"]
+const all_words: [Str] = [
+  "Dusk", "Fog", "Noon", "Rain", "Snow", "Dawn", "Wind", "FOG", "dusk", "Haze", "Hail", "Frost",
+  "Smoke", "Night", "HAZE",
+]
 
 type Word = Int where 0 <= it < 15
 type Someone = Int where 0 <= it < 7

@@ -76,15 +76,6 @@ spec fn opened(stored: Private<Wording>) -> Text? {
   stored.read(private_rows.read_as(stored.owner))?.text
 }
 
-pub spec fn was_overruled(db: State, scene_id: Str, key: Str) -> Bool {
-  any id: Text {
-    db.notes.row(id) is some(note)
-      and note.scene_id == scene_id
-      and note.fate is :overruled(_)
-      and words_key(db, id) == key
-  }
-}
-
 // Returns a note's words in a form that's the same whatever their capitals.
 pub fn words_key(db: State, note_id: Str) -> Text? {
   stored = try db.wordings.get(note_id)

@@ -4,6 +4,7 @@ import server/backend { Tx }
 import ./access
 import ./conflicts
 import ./notes
+import ./rules
 import ./rows { Conflict, Note, Outcome, Ruling }
 import ./state { State }
 
@@ -31,6 +32,11 @@ export mutation settle(
   choice: Choice,
   remark: Remark,
 ) {
+  // A decider may be an artist, and no other artist can use this to check a guess at a note.
+  claim before access.note_saying(_, _, _) {
+    access.permit_ruling(_, (old tx).user_id, _) returned _
+  }
+
   id = seen.value.id
   conflict = conflicts.conflict(db, id)
   access.permit_ruling(db, tx.user_id, conflict)
@@ -45,6 +51,14 @@ export mutation settle(
 }
 
 fn carry_out(edit db: State, edit tx: Tx, id: Str, conflict: Conflict, choice: Choice) -> Outcome {
+  claim if succeeds {
+    every new_id: Text {
+      if (old db).notes.row(new_id) is none and db.notes.row(new_id) is some(note) {
+        rules.has_fresh_words(db, new_id, note)
+      }
+    }
+  }
+
   match choice {
     :pick(note_id) => {
       if not conflict.is_about(note_id) { fail calls.invalid("That note isn't in this conflict.") }
@@ -56,9 +70,11 @@ fn carry_out(edit db: State, edit tx: Tx, id: Str, conflict: Conflict, choice: C
       :picked(note_id)
     }
     :replace(text) => {
+      note_id = notes.add(edit db, edit tx, conflict.scene_id, text, settles: id)
       overrule(edit db, conflict.first, id)
       overrule(edit db, conflict.second, id)
-      :replaced(notes.add(edit db, edit tx, conflict.scene_id, text, settles: id))
+      prove db.notes.row(note_id) is some(note) and rules.has_fresh_words(db, note_id, note)
+      :replaced(note_id)
     }
     :close => {
       if db.is_live(conflict.first) or db.is_live(conflict.second) {
@@ -72,6 +88,9 @@ fn carry_out(edit db: State, edit tx: Tx, id: Str, conflict: Conflict, choice: C
 
 // A note that's already out keeps the ruling that put it out.
 fn overrule(edit db: State, note_id: Str, conflict_id: Str) {
+  claim identical(db.wordings, (old db).wordings)
+  claim if rules.has_no_copies(old db) { rules.has_no_copies(db) }
+
   note = notes.note(db, note_id)
   if note.fate is :live {
     db.notes.put(note_id, Note { ..note, fate: :overruled(conflict_id) })

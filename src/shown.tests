@@ -68,6 +68,20 @@ test "the decider writes a replacement, which is saved once though the reply is 
   })
 }
 
+test "a decider who copies one of the notes is told to pick it, and keeps what they typed" {
+  on_set(film => {
+    id = film.pair(film.post(film.bence, "Fog"), film.post(film.greta, "Noon"))
+    tab = film.ilona.open_tab("/conflicts/{id}")
+    tab.click("Write a replacement")
+    tab.type("The new note", "fog")
+    tab.click("Settle it")
+    expect tab.is_visible(
+      "That note is on hold on this scene, and has to be picked to stand again."
+    )
+    expect tab.value("The new note") == "fog" and badges(tab) == ["On hold", "On hold"]
+  })
+}
+
 test "a decider whose pick is overruled on its way is told, and is offered what's left" {
   on_set(film => {
     (fog, dusk) = (film.post(film.bence, "Fog"), film.post(film.marton, "Dusk"))

@@ -11,13 +11,11 @@ pub view RulingForm(conflict: ShownConflict) {
   live decision = calls.deciding_on(@question)
   var answer: Answer? = none
 
-  fn settle(replacement: rulings.NoteText?, remark: rulings.Remark) {
+  fn settle(text: rulings.NoteText?, remark: rulings.Remark) {
     choice: Choice = match @answer else fail calls.invalid("Choose what should stand.") {
       :first => :pick(conflict.first.id)
       :second => :pick(conflict.second.id)
-      :replace => {
-        :replace(replacement else fail calls.invalid("Write the new note.", field: "replacement"))
-      }
+      :replace => :replace(text else fail calls.invalid("Write the new note.", field: "text"))
       :close => :close
     }
 
@@ -43,11 +41,11 @@ pub view RulingForm(conflict: ShownConflict) {
         </label>
       }
     </fieldset>
-    <fieldset name="replacement">
+    <fieldset name="text">
       if @answer == some(:replace) {
         <label>
           "The new note"
-          <textarea name="replacement" aria-label="The new note" required></textarea>
+          <textarea name="text" aria-label="The new note" required></textarea>
           <small>
             "It overrules both notes. If both can be built after all, write them as one."
           </small>
