@@ -82,6 +82,17 @@ test "a decider who copies one of the notes is told to pick it, and keeps what t
   })
 }
 
+test "a decider who tries another answer and comes back still has their replacement" {
+  on_set(film => {
+    id = film.pair(film.post(film.bence, "Fog"), film.post(film.greta, "Noon"))
+    tab = film.ilona.open_tab("/conflicts/{id}")
+    tab.click("Write a replacement")
+    tab.type("The new note", "Haze")
+    for answer in ["Pick note A", "Write a replacement"] { tab.click(answer) }
+    expect tab.value("The new note") == "Haze"
+  })
+}
+
 test "a decider whose pick is overruled on its way is told, and is offered what's left" {
   on_set(film => {
     (fog, dusk) = (film.post(film.bence, "Fog"), film.post(film.marton, "Dusk"))
