@@ -2,6 +2,7 @@
 import test_tabs { BrowserTab, css }
 import server/scenarios { becomes_true, wait }
 import ./film { on_set }
+import ./notes
 import ./people
 
 with scenarios, test_tabs
@@ -90,6 +91,57 @@ test "a decider who tries another answer and comes back still has their replacem
     tab.type("The new note", "Haze")
     for answer in ["Pick note A", "Write a replacement"] { tab.click(answer) }
     expect tab.value("The new note") == "Haze"
+  })
+}
+
+table Answer | label: Str {
+  first      | "Pick note A"
+  second     | "Pick note B"
+  replace    | "Write a replacement"
+}
+
+// `others_post` has the page draw again, as it does after anyone's change.
+type Dither = choose(Answer) | type_more | others_post
+type Dithers = List<Dither> where it.size <= 8
+
+test "however a decider dithers, their last answer is saved, with all that they typed" (
+  dithers: Dithers,
+  last: Answer,
+) {
+  set_time_limit(5m)
+  on_set(film => {
+    id = film.pair(film.post(film.bence, "Fog"), film.post(film.greta, "Noon"))
+    tab = film.ilona.open_tab("/conflicts/{id}")
+    var answer = Answer.replace, note = Text("Haze"), remark = Text("Because")
+    tab.click(answer.label)
+    tab.type("The new note", note)
+    tab.type("Why, if you'd like to say", remark)
+    for step, dither in dithers {
+      match dither {
+        :choose(next) => {
+          tab.click(next.label)
+          answer = next
+        }
+        :type_more if answer is :replace => {
+          note.add(" {step}")
+          tab.type("The new note", note)
+        }
+        :type_more => {
+          remark.add(" {step}")
+          tab.type("Why, if you'd like to say", remark)
+        }
+        :others_post => {
+          film.marton.send(Server.notes.withdraw(film.post(film.marton, "Rain")))
+          wait(15s)
+        }
+      }
+
+      expect tab.is_visible("The new note") == (answer is :replace)
+    }
+
+    for target in [last.label, "Settle it"] { tab.click(target) }
+    expect film.notes_seen(film.anna, :stands) == [["Fog", "Noon", note[..]][Int(last)]]
+    expect tab.texts(css(".ruling blockquote")) == [remark]
   })
 }
 
