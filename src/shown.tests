@@ -94,6 +94,17 @@ test "a decider who tries another answer and comes back still has their replacem
   })
 }
 
+test "a replacement that's too long, and was given up, doesn't stop a pick" {
+  on_set(film => {
+    id = film.pair(film.post(film.bence, "Fog"), film.post(film.greta, "Noon"))
+    tab = film.ilona.open_tab("/conflicts/{id}")
+    tab.click("Write a replacement")
+    tab.type("The new note", "Haze ".repeat(300))
+    for target in ["Settle it", "Pick note A", "Settle it"] { tab.click(target) }
+    expect film.notes_seen(film.anna, :stands) == ["Fog"]
+  })
+}
+
 table Answer | label: Str {
   first      | "Pick note A"
   second     | "Pick note B"

@@ -10,6 +10,7 @@ pub view RulingForm(conflict: ShownConflict) {
   live question = conflict.question
   live decision = calls.deciding_on(@question)
   var answer: Answer? = none
+  live is_replacing = @answer == some(:replace)
 
   fn settle(text: rulings.NoteText?, remark: rulings.Remark) {
     choice: Choice = match @answer else fail calls.invalid("Choose what should stand.") {
@@ -41,16 +42,13 @@ pub view RulingForm(conflict: ShownConflict) {
         </label>
       }
     </fieldset>
-    <fieldset name="text">
-      if @answer == some(:replace) {
-        <label>
-          "The new note"
-          <textarea name="text" aria-label="The new note" required></textarea>
-          <small>
-            "It overrules both notes. If both can be built after all, write them as one."
-          </small>
-        </label>
-      }
+    // This is hidden and not removed, so that it keeps its text while they try another answer.
+    <fieldset hidden={not @is_replacing} disabled={not @is_replacing}>
+      <label>
+        "The new note"
+        <textarea name="text" aria-label="The new note" required></textarea>
+        <small>"It overrules both notes. If both can be built after all, write them as one."</small>
+      </label>
     </fieldset>
     <label>"Why, if you'd like to say" <input name="remark" autocomplete="off"/></label>
     <footer>
