@@ -3,7 +3,10 @@ import calls { Edit }
 import test_tabs { BrowserTab, css }
 import server/scenarios { TestClient }
 import ./crew { Card }
+import ./conflicts
 import ./film { Film, on_set }
+import ./notes
+import ./scenes { Slate }
 
 with scenarios, test_tabs
 
@@ -28,5 +31,45 @@ test "a ruling that names two people fits the list of conflicts" {
     noon = film.post(film.greta, "Noon")
     film.settle(film.ilona, film.pair(film.post(film.bence, "Fog"), noon), :pick(noon))
     expect not on_phone(film.anna, "/conflicts?show=settled").overflows_horizontally(css(".card"))
+  })
+}
+
+fn longest(size: Int, word: Str) -> Text { word.repeat(size).first_bytes(size) }
+
+test "every screen fits, with each name and text as long as it may be" {
+  set_time_limit(5m)
+  word = each("Hohenzollern ", "W")
+  on_set(film => {
+    for name in ["Ilona", "Marton", "Bence", "Greta", "Anna"] {
+      rename(film, name, Card { name: longest(100, word), job: longest(60, word) })
+    }
+
+    slate = Slate { number: longest(8, "W"), title: longest(120, word), shoots_on: none }
+    scene_id = film.ilona.send(Server.scenes.add(slate))
+    ids = ["1", "2", "3", "4"].map(start => {
+      author = if start == "1" { film.greta } else { film.bence }
+      author.send(Server.notes.post(scene_id, start + longest(999, word)))
+    })
+
+    for id in ids { film.anna.send(Server.notes.set_built(id, true)) }
+    settled = film.pair(ids[0], ids[1])
+    film.settle(film.ilona, settled, :pick(ids[0]))
+    open = film.anna.send(Server.conflicts.pair(ids[2], ids[3], longest(500, word)))
+
+    screens: List<Text> = [
+      "/", "/scenes/{scene_id}", "/conflicts?show=open", "/conflicts?show=settled",
+      "/conflicts/{open}", "/conflicts/{settled}", "/crew?person={film.id_of("Bence")}",
+    ]
+
+    var too_wide = List<Text>()
+    for client in [film.producer, film.bence, film.anna] {
+      tab = on_phone(client, "/account")
+      for address in screens {
+        tab.visit(address)
+        if tab.overflows_horizontally(css("html, .card, .note")) { too_wide.push(address) }
+      }
+    }
+
+    expect too_wide == []
   })
 }
