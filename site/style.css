@@ -13,6 +13,10 @@
 :is(.note, .slate, .pairing-bar, .entrance > aside, .conflict, .standing, .on-hold) p { margin: 0 }
 :is(.slate, .pairing-bar) button { background: #ffffff24 }
 .me { display: flex; align-items: center; gap: .5rem; color: inherit; text-decoration: none }
+/* Names and titles can be long, and wrap wherever they're shown, even in a badge. */
+.note, .conflict, .conflict-card, .conflict-link, .person, .facts dd { overflow-wrap: anywhere }
+:is(.note, .conflict-card) .badge { white-space: normal; max-width: 100% }
+.note, .conflict-card { grid-template-columns: minmax(0, 1fr) }
 .account { max-width: 26rem }
 /* On the right, a toast would cover the buttons of a side panel. */
 @media (min-width: 60rem) { .toasts { --toasts-inset: auto auto 1rem 1rem } }
@@ -71,7 +75,7 @@
 .note-stands { --edge: var(--success) }
 .note-on_hold { --edge: #e19b16; background: color-mix(in srgb, var(--warning-soft) 55%, var(--card)) }
 .note h3, .decider small { font-size: .7rem; font-weight: 700; letter-spacing: .08em; text-transform: uppercase; color: var(--muted-foreground) }
-.note .words { max-width: none; font-size: 1.05rem; white-space: pre-wrap; overflow-wrap: anywhere }
+.note .words { max-width: none; font-size: 1.05rem; white-space: pre-wrap }
 .note-overruled .words, .note-withdrawn .words { color: var(--muted-foreground); text-decoration: line-through }
 .note .words.gone { font-style: italic; text-decoration: none }
 .note > footer { display: flex; flex-wrap: wrap; align-items: center; gap: .25rem .75rem; font-size: .8125rem; color: var(--muted-foreground) }
@@ -100,7 +104,7 @@
 .conflict { --gap: 1.25rem; width: 100%; max-width: 54rem; margin-inline: auto }
 .back { display: inline-flex; align-items: center; gap: .375rem; text-decoration: none }
 .conflict blockquote {
-  margin: 0; padding: .625rem 1rem; border-radius: var(--radius); overflow-wrap: anywhere;
+  margin: 0; padding: .625rem 1rem; border-radius: var(--radius);
   color: var(--foreground); background: var(--secondary);
 }
 .answers { display: flex; flex-flow: row wrap; gap: .5rem }
@@ -140,7 +144,6 @@
   .branch li { flex-direction: column; align-items: center }
   .branch .note { padding: .625rem }
   .branch .note .words { font-size: .9375rem }
-  .branch .badge { white-space: normal }
 }
 
 /* The crew */
