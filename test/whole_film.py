@@ -1,10 +1,12 @@
 #!/usr/bin/env python3
 """Puts a whole feature film through the built server, kills it, and reads the totals back."""
+import collections
 import contextlib
 import http.client
 import json
 import os
 import re
+import statistics
 import subprocess
 import tempfile
 import time
@@ -12,6 +14,7 @@ import time
 CREW, SCENES, NOTES_PER_SCENE = 150, 200, 10
 PASSWORD = "a-long-password"
 PORT = int(os.environ["PORT"])
+SECONDS_TAKEN = collections.defaultdict(list)  # by export
 
 
 def eventually(attempt):
@@ -53,9 +56,11 @@ class Client:
             "origin": f"http://127.0.0.1:{PORT}",
             "cookie": self.cookie,
         }
+        started = time.monotonic()
         connection.request("POST", f"/_calls/{export}", json.dumps(arguments), headers)
         reply = connection.getresponse()
         body = reply.read()
+        SECONDS_TAKEN[export].append(time.monotonic() - started)
         connection.close()
         assert reply.status < 300, (export, reply.status, body)
         self.cookie = reply.getheader("set-cookie", self.cookie).split(";")[0]
@@ -113,6 +118,23 @@ def shoot(folder):
         producer.call("rulings/settle", seen=seen, choice={"pick": notes[2]}, remark="")
 
 
+def late_ms(export):
+    """Returns what a call usually took in the last quarter of the film."""
+    seconds = SECONDS_TAKEN[export]
+    return statistics.median(seconds[len(seconds) * 3 // 4 :]) * 1000
+
+
+def check_speed():
+    """Everyone else waits while a change is saved, so a change to one scene mustn't pay for the rest.
+
+    Adding a scene is the yardstick, since it was timed on the same disk under the same load.
+    """
+    yardstick = late_ms("scenes/add")
+    for export in ["conflicts/pair"]:
+        print(f"{export}: {late_ms(export):.1f} ms, and scenes/add: {yardstick:.1f} ms")
+        assert late_ms(export) < 5 * yardstick, export
+
+
 def timed(client, export):
     started = time.monotonic()
     result = client.call(export)
@@ -134,5 +156,6 @@ def check_totals():
 with tempfile.TemporaryDirectory() as folder:
     with server(folder):
         shoot(folder)
+        check_speed()
     with server(folder):
         check_totals()
