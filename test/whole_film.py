@@ -116,6 +116,9 @@ def shoot(folder):
         settled = artist.call("conflicts/pair", first=notes[2], second=notes[3], reason="")
         seen = producer.call("conflicts/one", id=settled)["question"]
         producer.call("rulings/settle", seen=seen, choice={"pick": notes[2]}, remark="")
+        for is_built in [True, False]:
+            artist.call("notes/set_built", id=notes[4], is_built=is_built)
+        head.call("notes/withdraw", id=head.call("notes/post", scene_id=scene_id, text="A slip"))
 
 
 def late_ms(export):
@@ -130,9 +133,11 @@ def check_speed():
     Adding a scene is the yardstick, since it was timed on the same disk under the same load.
     """
     yardstick = late_ms("scenes/add")
-    for export in ["conflicts/pair"]:
-        print(f"{export}: {late_ms(export):.1f} ms, and scenes/add: {yardstick:.1f} ms")
-        assert late_ms(export) < 5 * yardstick, export
+    changes = ["notes/post", "notes/set_built", "notes/withdraw", "conflicts/pair", "rulings/settle"]
+    for export in ["scenes/add", *changes]:
+        print(f"{export}: {late_ms(export):.1f} ms")
+    too_slow = [export for export in changes if late_ms(export) > 5 * yardstick]
+    assert not too_slow, too_slow
 
 
 def timed(client, export):
