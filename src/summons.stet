@@ -24,18 +24,29 @@ Outbox is jobs.Queue {
 
 // Queues a mail for each open conflict that a change has raised, or has passed to someone else.
 pub fn queue_for_change(before: State, after: State, edit tx: Tx) {
-  is_crew_unchanged = after.crew.all_changes(before.crew, (_, _, _) => false)
-  if is_crew_unchanged and after.conflicts.size() == before.conflicts.size() { return }
-
   // The invariants are about to refuse such a change, and its lines have no end to walk to.
   if not reporting.all_reach_top(before.crew, after.crew) { return }
 
-  for id in after.conflicts.all_by(it => it.open_since).keys() {
+  for id in conflicts_to_route(before, after) {
     decider_id = decider_of(after, id) else continue
     if decider_of(before, id) != decider_id {
       Outbox {}.add(edit tx, decider_id, Summons { conflict_id: id, decider_id })
     }
   }
+}
+
+// Everyone else waits while a change is saved, so only a change to the crew goes through them all.
+fn conflicts_to_route(before: State, after: State) -> List<Text> {
+  is_crew_unchanged = after.crew.all_changes(before.crew, (_, _, _) => false)
+  if not is_crew_unchanged { return after.conflicts.all_by(it => it.open_since).keys() }
+
+  var raised = List<Text>()
+  _ = after.conflicts.all_changes(before.conflicts, (id, old_conflict, _) => {
+    if old_conflict is none { raised.push(id) }
+    true
+  })
+
+  raised
 }
 
 fn decider_of(db: State, conflict_id: Str) -> Text? {
