@@ -116,6 +116,14 @@ test "someone who has accepted stays on the crew list, with their notes" {
   })
 }
 
+test "a producer who is too late to withdraw an invitation is told so, whoever the person is" {
+  on_set(film => {
+    name = each("Ilona", "Greta", "Anna", "Producer")
+    expect film.producer.send(Server.people.withdraw(film.id_of(name))) fails e
+      and e.message == "{name} has already accepted."
+  })
+}
+
 test "someone who has left can't get back in by an invitation, a link or a restart" {
   play(() => {
     (producer, since) = (signed_in("producer"), checkpoint())
