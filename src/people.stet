@@ -79,7 +79,12 @@ Reminder is backend.Change {
 // Removes someone who hasn't accepted, which ends their link and frees their address.
 export mutation withdraw(staff: Staff, edit db: State, edit tx: Tx, id: Text) {
   name = crew.member(db, id).name
-  if db.has_posted(id) { fail calls.invalid("{name} has already accepted.") }
+
+  // Whoever has posted has accepted too, but a proof can't see that in their account.
+  if tx.members.get(id)?.invited == false or db.has_posted(id) {
+    fail calls.invalid("{name} has already accepted.")
+  }
+
   if not reporting.remove(edit db.crew, id) {
     fail calls.invalid("First move the people who report to {name}.")
   }
