@@ -55,7 +55,8 @@ fn deciders(db: State, scene_id: Str) -> List<Text> {
   var ids = List<Text>()
   for conflict in db.conflicts.all_with_key(it => it.scene, scene_id).values() {
     if conflict.ruling is not none { continue }
-    if db.decider(conflict.first, conflict.second) is some(id) and not ids.has(id) { ids.push(id) }
+    id = db.decider(conflict.first, conflict.second) else panic("every conflict has a decider")
+    if not ids.has(id) { ids.push(id) }
   }
 
   ids.map(id => copy crew.member(db, id).name)
