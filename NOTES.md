@@ -5,16 +5,24 @@
    We say no, since only its own decider may settle it. The other note stays on hold until they let
    it stand or replace it. If both notes are gone, they may simply close it.
 2. **May artists read a note that's on hold?** They have to, or no note could be in two conflicts.
-   So held notes are kept out of an artist's working list, and are folded away under "On hold".
+   So held notes are kept out of an artist's working list, and are folded away under "On hold". The
+   screens for conflicts show them openly. The brief says that artists see only what still stands.
 3. **What if the lowest shared superior has left the film?** The conflict goes to the next person up
    who hasn't. Otherwise its notes would be on hold for ever.
 4. **What if the reporting tree changes while a conflict is open?** The conflict follows the tree as
-   it is now. So a producer, who records the tree, can steer a conflict, even to themselves.
+   it is now. So a producer, who records the tree, can steer a conflict, even to themselves, and no
+   screen shows that they did. The alternative is to fix the decider when the notes are paired.
 5. **Is a new note in the same words the same note?** We say yes, or a copy would get round every
    hold and ruling. So two people can't both post "Dusk" on a scene, and not even the person at the
    top can bring back overruled words. An artist who is a decider can also tell, from the refusal,
    that their replacement is word for word an overruled note. Any change of wording gets through,
    even a full stop or an invisible character, and artists then have to pair it again.
+6. **Should a conflict wait for someone who hasn't accepted their invitation?** It does, for as long
+   as that takes, and only the Crew screen tells a producer why. It could pass over them instead.
+7. **Can a pairing be undone, and how many may an artist make?** It can't, and there's no limit. So
+   one artist can put the whole film on hold, and each pair then needs a ruling that overrules a note.
+8. **Who tells an artist to take something down?** Nobody. A note that they've ticked as built just
+   leaves their board when it's withdrawn or overruled.
 
 ## Rules that must always hold
 | | Artist | Assistant | Department head | Producer |
@@ -56,8 +64,8 @@ Someone who hasn't been invited, or who has left, sees nothing and can do nothin
 - There's no ruling that both notes stand. A decider who thinks so writes them as one replacement.
 - A note can't be edited. Its author withdraws it and posts another, even after it has been picked.
 - The notes of someone who has left, or who has become an artist, stand until they're overruled.
-- An invitee has their place in the tree at once, so a conflict can wait for them to accept. Their
-  invitation can't be withdrawn while anyone reports to them.
+- An invitee has their place in the tree at once. Their invitation can't be withdrawn while anyone
+  reports to them.
 - Putting someone at the top makes the old top report to them. The top needn't be a producer.
 - Nobody can change their own role, or mark themselves as left.
 - A save that's on its way as its sender is demoted is refused, even if their new role allows it.

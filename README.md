@@ -20,7 +20,7 @@ For every mutation, including any that's added later (src/state.stet):
 - A conflict is settled only by its decider, once, and its ruling never changes.
 - A ruling overrules the note that wasn't picked, or both if they're replaced. Nothing else overrules a note.
 - An overruled or withdrawn note never returns, and a note's words and author never change.
-- No new note or replacement has the words of another on its scene that stands, is on hold or was overruled. So words that are held or overruled don't stand in a copy, unless that was saved before this rule was. Which words count as the same is up to Stet's `unicode.name_key`, and that it ignores capitals is only tested.
+- No new note or replacement has the words of another on its scene that stands, is on hold or was overruled. So words that are held or overruled never also stand in a copy, unless an earlier release saved that copy. Which words count as the same is up to Stet's `unicode.name_key`, and that it ignores capitals is only tested.
 - Only its author withdraws a note, not while it's on hold, and not once they've become an artist.
 - Only an artist pairs or ticks notes, and one artist's tick isn't overwritten by another's.
 - A pair is two different notes on one scene, neither of which is out, and which aren't already in an open conflict together.
@@ -37,7 +37,7 @@ For the functions that decide:
 
 For an artist's replies (src/privacy.stet):
 - A board, a conflict and the inbox are the same, and so is any refusal of them, whatever an overruled or withdrawn note said.
-- No other export can get a note's words. Posting and settling compare new words with them, but only for someone who isn't an artist, or for the conflict's decider.
+- No other export can get a note's words. Posting and settling compare new words with them, but only for someone who isn't an artist, or who has passed the check before a ruling.
 
 ### Where the proofs stop
 - They trust Stet's store and its sign-in, and so that a caller's id and role are really theirs.
@@ -59,7 +59,8 @@ The store also refuses two scenes with the same number.
 - That people who act at once get what they would have one at a time. src/races.tests races up to four tabs against that model, and `--thorough` runs each race test about 200 times, in orders drawn at random.
 - That someone who has left can't sign in, and that nobody changes their own role or marks themselves as left.
 - Every screen, count, list and drawing, the mail, signing in, and who may see email addresses.
-- Lost replies, crashes, and a film of 150 people and 2,000 notes (test/whole_film.py).
+- That the screens fit a phone with the longest names and texts (src/phone.tests). The dialogs aren't measured.
+- Lost replies, crashes, and a film of 150 people and 2,000 notes, late in which a change to a scene is still quick (test/whole_film.py). A new note is compared with each one on its scene, and the list of open conflicts isn't paged.
 
 ## Stet's parts
 The page uses the starter's look, extra/data_table, extra/tree_view, and the dialogs, tabs and toasts. It leaves out:

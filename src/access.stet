@@ -86,6 +86,7 @@ pub fn permit_ruling(db: State, user_id: Str, conflict: Conflict) {
     fail calls.invalid("{crew.member(db, ruling.by).name} has already settled this conflict.")
   }
 
-  decider_id = db.decider(conflict.first, conflict.second) else panic("every conflict has a decider")
+  decider_id =
+    db.decider(conflict.first, conflict.second) else panic("every conflict has a decider")
   fail calls.forbidden("Only {crew.member(db, decider_id).name} can settle this conflict.")
 }

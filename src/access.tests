@@ -46,7 +46,8 @@ test "only a producer can tell what someone's email address is" with scenarios {
   })
 }
 
-// The note is in a second conflict, which is still open and is the artist's to settle.
+// The note is in a second conflict, which is still open and is the artist's to settle. She could
+// confirm an exact guess by offering it as the replacement, which this doesn't try (NOTES.md).
 test "an artist can't tell what an overruled note said" with scenarios {
   set_time_limit(5m)
   two_worlds.run(play, worlds => {

@@ -54,6 +54,7 @@ pub fn add(
   text: NoteText,
   settles: Str? = none,
 ) -> Text {
+  // The proofs that no mutation saves a copy rest on these.
   claim if succeeds { rules.words_key(db, result) == unicode.name_key(text) }
   claim if succeeds {
     every other_id: Text {

@@ -51,6 +51,7 @@ export mutation settle(
 }
 
 fn carry_out(edit db: State, edit tx: Tx, id: Str, conflict: Conflict, choice: Choice) -> Outcome {
+  // A replacement still isn't a copy once the two notes have been overruled.
   claim if succeeds {
     every new_id: Text {
       if (old db).notes.row(new_id) is none and db.notes.row(new_id) is some(note) {
