@@ -1,28 +1,8 @@
 # Notes
 
 ## Open questions about the spec
-1. **One note of an open conflict is overruled in another conflict. Does the first end by itself?**
-   We say no, since only its own decider may settle it. The other note stays on hold until they let
-   it stand or replace it. If both notes are gone, they may simply close it.
-2. **May artists read a note that's on hold?** They have to, or no note could be in two conflicts.
-   So held notes are kept out of an artist's working list, and are folded away under "On hold". The
-   screens for conflicts show them openly. The brief says that artists see only what still stands.
-3. **What if the lowest shared superior has left the film?** The conflict goes to the next person up
-   who hasn't. Otherwise its notes would be on hold for ever.
-4. **What if the reporting tree changes while a conflict is open?** The conflict follows the tree as
-   it is now. So a producer, who records the tree, can steer a conflict, even to themselves, and no
-   screen shows that they did. The alternative is to fix the decider when the notes are paired.
-5. **Is a new note in the same words the same note?** We say yes, or a copy would get round every
-   hold and ruling. So two people can't both post "Dusk" on a scene, and not even the person at the
-   top can bring back overruled words. An artist who is a decider can also tell, from the refusal,
-   that their replacement is word for word an overruled note. Any change of wording gets through,
-   even a full stop or an invisible character, and artists then have to pair it again.
-6. **Should a conflict wait for someone who hasn't accepted their invitation?** It does, for as long
-   as that takes, and only the Crew screen tells a producer why. It could pass over them instead.
-7. **Can a pairing be undone, and how many may an artist make?** It can't, and there's no limit. So
-   one artist can put the whole film on hold, and each pair then needs a ruling that overrules a note.
-8. **Who tells an artist to take something down?** Nobody. A note that they've ticked as built just
-   leaves their board when it's withdrawn or overruled.
+1. **Who tells an artist to take something down?** Nobody. A note that they've ticked as built just
+   leaves their board when it's withdrawn or overruled. The owner has left this for a later ticket.
 
 ## Rules that must always hold
 | | Artist | Assistant | Department head | Producer |
@@ -37,12 +17,22 @@
 Someone who hasn't been invited, or who has left, sees nothing and can do nothing.
 
 - A conflict goes to the lowest person who is at or above both authors. That can be one of the two.
+  If they've left the film, it goes to the next person up who hasn't.
+- An open conflict follows the tree as it is now. Whenever a change to the crew passes it to someone
+  else, its screen gains a line: from whom, to whom, when, and which producer made the change.
+  Everyone can read those lines, oldest first. They never change, and they stay after the ruling.
 - Only that person can settle it, whatever their role. Not even a producer can do it for them.
 - A conflict is settled once, and its ruling never changes.
 - Picking a note overrules the other. A replacement overrules both, and is in the decider's name.
+- "Both stand" changes no note's fate or tick, and is refused if either note has been overruled.
+  It's the only way to undo a pairing.
+- A conflict stays open until its own decider settles it, even if one of its notes is overruled in
+  another. If both are, they may simply close it.
 - A note is on hold while any of its conflicts is open, and only then.
 - A note is only ever overruled by the ruling on one of its own conflicts.
-- An overruled or withdrawn note never returns, and no artist is sent its words.
+- An overruled or withdrawn note never returns, and no artist is sent its words. Nothing else
+  that an artist is told depends on those words, except that a decider's replacement is refused if
+  it repeats overruled ones.
 - A new note never has the words of another on its scene, whatever their capitals, unless that one
   was withdrawn. That goes for a replacement too. So no copy stands while a note is held or overruled.
 - Nobody posts in another's name, and a note's words never change.
@@ -55,13 +45,19 @@ Someone who hasn't been invited, or who has left, sees nothing and can do nothin
 - Everyone on the crew list has an account, and it's disabled exactly when they've left.
 
 ## Other rules
+- Artists can read a note that's on hold, or no note could be in two conflicts. It's kept out of
+  their working list and folded away under "On hold", and the screens for conflicts show it openly.
 - A note can be ticked as built only while it stands. The first artist to tick it is named, and any
   artist can untick it.
 - No two scenes have the same number, whatever its capitals, and a scene can't be deleted.
 - A scene moves to "Past days" once its shooting day has ended in Budapest. It still takes notes.
 - The list of conflicts has every open one, soonest shooting day first, and the last 50 rulings.
 - A decider is mailed a link when a conflict is raised, or passes to them. It has no note's words.
-- There's no ruling that both notes stand. A decider who thinks so writes them as one replacement.
+- An artist may make any number of pairs, and may pair two notes again after "Both stand".
+- A line about a change of hands gives each name as it was then, even after the person is renamed or
+  their invitation is withdrawn. Changes from before these lines were kept have none.
+- A conflict waits for a decider who hasn't accepted their invitation, for as long as that takes.
+  Until then, its screen and the list of conflicts tell everyone so.
 - A note can't be edited. Its author withdraws it and posts another, even after it has been picked.
 - The notes of someone who has left, or who has become an artist, stand until they're overruled.
 - An invitee has their place in the tree at once. Their invitation can't be withdrawn while anyone
