@@ -186,3 +186,30 @@ test "a note can't be posted twice, or its copy would outlast a hold or a ruling
     expect film.notes_seen(film.anna, :stands) == ["Fog"]
   })
 }
+
+const near_copies: [Str] = [
+  "Dusk sky.",
+  "dusk sky !..",
+  "Dusk  sky",
+  "Dusk\nsky",
+  "Dusk\u{a0}sky",
+  "Dusk \u{200b} sky",
+  "Du\u{ad}sk sky",
+]
+
+test "an overruled note doesn't return with a full stop, other spacing or an invisible character" {
+  on_set(film => {
+    (dusk, noon) = (film.post(film.marton, "Dusk sky"), film.post(film.greta, "Noon sky"))
+    film.settle(film.ilona, film.pair(dusk, noon), :pick(noon))
+    other = film.pair(film.post(film.marton, "Wet"), film.post(film.greta, "Dry"))
+    refusal = "That note was overruled on this scene, and can't return."
+    for text in near_copies {
+      expect film.post(film.marton, text) fails e and e.message == refusal
+      expect film.settle(film.ilona, other, :replace(text)) fails e and e.message == refusal
+    }
+
+    new_notes: List<Text> = ["Dusk sky?", "Dusky sky", "Wall 1.5 m", "Wall 15 m", "Kör", "Kor"]
+    for text in new_notes { _ = film.post(film.marton, text) }
+    expect film.notes_seen(film.anna, :stands) == new_notes.reversed() + ["Noon sky"]
+  })
+}
