@@ -1,5 +1,6 @@
 // A plain model of the brief and of NOTES.md, which shares no code with the server. replay.tests
 // sends the same requests to both. People, scenes, notes and conflicts are places in lists.
+import unicode
 import ../share/roles { Role }
 import ./state { Status }
 
@@ -124,7 +125,26 @@ pub fn Model.apply(edit self, caller: Int, act: Act) -> Answer {
 
 fn Model.has_words(self, scene: Int, words: Str) -> Bool {
   kept = @notes.filter(it => it.scene == scene and it.out_as != some(:withdrawn))
-  kept.any(it => it.words.lower_ascii() == words.lower_ascii())
+  kept.any(it => are_same_words(it.words, words))
+}
+
+pub fn are_same_words(one: Str, other: Str) -> Bool { bare_words(one) == bare_words(other) }
+
+const invisibles = "\u{ad}\u{200b}\u{200c}\u{200d}\u{200e}\u{200f}\u{2060}\u{feff}"
+
+fn bare_words(text: Str) -> Text {
+  var kept = List<Char>()
+  for char in text.chars {
+    if invisibles.contains("{char}") { continue }
+    if not char.is_space() {
+      kept.push(char)
+    } else if kept.last() is some(last) and last != ' ' {
+      kept.push(' ')
+    }
+  }
+
+  while kept.last() is some('.' | '!' | ' ') { _ = kept.pop() }
+  unicode.name_key(kept.map(char => "{char}").join(""))
 }
 
 fn Model.pair(edit self, pair: Conflict) -> Answer {

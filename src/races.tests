@@ -125,7 +125,7 @@ const clashes: List<List<Request>> = [
   // The same words, in a replacement and in two posts
   [
     :send(2, :settle(0, :replace("Haze"), (true, true))),
-    :send(3, :post(0, "Haze")),
+    :send(3, :post(0, "Haze.")),
     :send(4, :post(0, "HAZE")),
   ],
   // The same pair twice, as one of its notes is withdrawn
