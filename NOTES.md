@@ -33,8 +33,12 @@ Someone who hasn't been invited, or who has left, sees nothing and can do nothin
 - An overruled or withdrawn note never returns, and no artist is sent its words. Nothing else
   that an artist is told depends on those words, except that a decider's replacement is refused if
   it repeats overruled ones.
-- A new note never has the words of another on its scene, whatever their capitals, unless that one
-  was withdrawn. That goes for a replacement too. So no copy stands while a note is held or overruled.
+- A new note never has the same words as another on its scene, unless that one was withdrawn. That
+  goes for a replacement too. So no new copy stands while a note is held or overruled.
+- Words are the same whatever their capitals, and however an accent was typed. U+00AD, U+200B to
+  U+200F, U+2060 and U+FEFF are ignored. Any run of white space counts as one space, and as nothing
+  at the start. Full stops, exclamation marks and white space at the end are ignored. Accents and all
+  other punctuation count. A note is shown as it was typed.
 - Nobody posts in another's name, and a note's words never change.
 - Only its author can withdraw a note, and not while it's on hold.
 - A conflict is between two different notes on one scene, neither of them overruled or withdrawn.
@@ -58,6 +62,8 @@ Someone who hasn't been invited, or who has left, sees nothing and can do nothin
   their invitation is withdrawn. Changes from before these lines were kept have none.
 - A conflict waits for a decider who hasn't accepted their invitation, for as long as that takes.
   Until then, its screen and the list of conflicts tell everyone so.
+- Saved notes that have since come to count as copies stay as they are, and can still be paired,
+  picked and withdrawn.
 - A note can't be edited. Its author withdraws it and posts another, even after it has been picked.
 - The notes of someone who has left, or who has become an artist, stand until they're overruled.
 - An invitee has their place in the tree at once. Their invitation can't be withdrawn while anyone

@@ -20,7 +20,7 @@ For every mutation, including any that's added later (src/state.stet):
 - A conflict is settled only by its decider, once, and its ruling never changes.
 - A ruling overrules the note that wasn't picked, or both if they're replaced. Nothing else overrules a note.
 - An overruled or withdrawn note never returns, and a note's words and author never change.
-- No new note or replacement has the words of another on its scene that stands, is on hold or was overruled. So words that are held or overruled never also stand in a copy, unless an earlier release saved that copy. Which words count as the same is up to Stet's `unicode.name_key`, and that it ignores capitals is only tested.
+- No new note or replacement has the words of another on its scene that stands, is on hold or was overruled. So words that are held or overruled never also stand in a copy, unless an earlier release saved that copy. Which words count as the same is up to src/same_words.stet, and that it follows NOTES.md is only tested.
 - Only its author withdraws a note, not while it's on hold, and not once they've become an artist.
 - Only an artist pairs or ticks notes, and one artist's tick isn't overwritten by another's.
 - A pair is two different notes on one scene, neither of which is out, and which aren't already in an open conflict together.
@@ -44,7 +44,7 @@ For an artist's replies (src/privacy.stet):
 - They're about calls that return, and most would hold of a server that refused everything. That a fair request succeeds is tested.
 - They don't cover how long a reply takes, or new code that compares two notes' saved words without opening them.
 - A decider who is an artist learns from its refusal that their replacement repeats an overruled note. A wrong guess settles the conflict.
-- A note that's reworded at all counts as a new one.
+- The check for copies ignores only capitals, spacing, the invisible characters that NOTES.md lists, and full stops and exclamation marks at the end. Anything reworded further is a new note, even "Dusk sky?" after "Dusk sky" was overruled, and artists then have to pair it again.
 - People can still quote a note in a reason, a remark or a replacement, and an artist may have read it before it went out.
 
 ## What's checked on every change

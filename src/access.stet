@@ -1,12 +1,12 @@
 // Who may see and do what. Queries and mutations ask here, and don't test the caller themselves.
 import calls
-import unicode
 import server/private_rows
 import ../share/roles
 import ../share/roles { Role }
 import ./crew
 import ./rows { Conflict, Note }
 import ./rules
+import ./same_words
 import ./state { State, Status }
 
 pub type Action = pair_notes | build | post_notes | edit_scenes | manage_crew
@@ -45,18 +45,18 @@ pub fn words_of(db: State, rank: Int, note_id: Str) -> Text? {
   stored.read(private_rows.read_as(stored.owner))?.text
 }
 
-// Finds a note on a scene that has these words, whatever their capitals, and wasn't withdrawn. This
-// can confirm a guess at an overruled note, so only ask it for someone who is about to post one.
+// Finds a note on a scene that has the same words, and wasn't withdrawn. This can confirm a guess
+// at an overruled note, so only ask it for someone who is about to post one.
 pub fn note_saying(db: State, scene_id: Str, text: Str) -> (Text, Note)? {
   claim (result is not none)
-    == any id: Text { rules.says(db, id, scene_id, unicode.name_key(text)) }
+    == any id: Text { rules.says(db, id, scene_id, same_words.key(text)) }
 
-  key = unicode.name_key(text)
+  key = same_words.key(text)
   db.notes.all_with_key(it => it.scene, scene_id).to_list().first_where(((id, note)) => {
     note.fate is not :withdrawn
       and db.wordings.get(id) is some(stored)
       and stored.read(private_rows.read_as(stored.owner)) is some(wording)
-      and unicode.name_key(wording.text) == key
+      and same_words.key(wording.text) == key
   })
 }
 

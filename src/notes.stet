@@ -1,7 +1,6 @@
 // Posting, withdrawing and building notes. A note can't be edited, since artists build from its
 // exact words.
 import calls
-import unicode
 import server/backend { Tx }
 import server/private_rows { Private }
 import ../share/roles { Role }
@@ -9,6 +8,7 @@ import ./access
 import ./crew
 import ./rows { Note, NoteText, Wording }
 import ./rules
+import ./same_words
 import ./scenes
 import ./state { State, Status }
 
@@ -55,10 +55,10 @@ pub fn add(
   settles: Str? = none,
 ) -> Text {
   // The proofs that no mutation saves a copy rest on these.
-  claim if succeeds { rules.words_key(db, result) == unicode.name_key(text) }
+  claim if succeeds { rules.words_key(db, result) == same_words.key(text) }
   claim if succeeds {
     every other_id: Text {
-      not rules.says(old db, other_id, scene_id, unicode.name_key(text))
+      not rules.says(old db, other_id, scene_id, same_words.key(text))
     }
   }
 

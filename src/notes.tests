@@ -42,3 +42,11 @@ test "a note is posted once, even if it's sent again after the server is killed"
     expect film.notes_seen(film.anna, :stands) == ["Dusk"]
   })
 }
+
+test "a note is shown as it was typed, whatever its comparison ignores" {
+  on_set(film => {
+    text = " Du\u{ad}sk \n sky!."
+    _ = film.post(film.marton, text)
+    expect film.notes_seen(film.anna, :stands) == [text]
+  })
+}

@@ -1,11 +1,11 @@
 // What makes a change to one row fair. `State.rules` puts every changed row through these,
 // whichever mutation changed it. They don't ask access.stet, so a mistake there isn't repeated
 // here.
-import unicode
 import server/private_rows { Private }
 import server/saved_state { Tx }
 import ../share/roles { Role }
 import ./rows { Conflict, Note, Wording }
+import ./same_words
 import ./state { State }
 
 // Otherwise a conflict could wait for someone who can't sign in, or someone who has left could.
@@ -76,10 +76,10 @@ spec fn opened(stored: Private<Wording>) -> Text? {
   stored.read(private_rows.read_as(stored.owner))?.text
 }
 
-// Returns a note's words in a form that's the same whatever their capitals.
+// Returns a note's words in the form in which they're compared.
 pub fn words_key(db: State, note_id: Str) -> Text? {
   stored = try db.wordings.get(note_id)
-  unicode.name_key(try stored.read(private_rows.read_as(stored.owner))?.text)
+  same_words.key(try stored.read(private_rows.read_as(stored.owner))?.text)
 }
 
 // All that can happen to a note is that it goes out, once.

@@ -1,7 +1,11 @@
 // These tests break each rule on purpose. The mutations never do, so nothing else would notice if
 // one were weakened or removed.
 
+import calls { CallError, Seen }
 import clock
+import ./conflicts
+import ./notes
+import ./rulings
 import ./rows { Fate, Member, Outcome, Ruling }
 
 const market = Scene { number: "14", title: "Market", shoots_on: none }
@@ -207,7 +211,7 @@ test "a new note isn't a copy of one on its scene, unless that was withdrawn" {
   // The snow is on hold in the one, and overruled in the other. The dusk stands in both.
   var before = each(sample_state(), settled_state())
   before.scenes.insert("roof", Scene { ..market, number: "15" })
-  (author, text) = (each("dee", "gil"), each("snow", " SNOW ", "dusk"))
+  (author, text) = (each("dee", "gil"), each("snow", " SNOW ", "sn\u{ad}ow.", "dusk"))
   expect broken_after(before, author, :head, db => post(edit db, "new", author, text: text)) == rule
   expect broken_after(before, author, :head, db => post(edit db, "new", author, "roof", text))
     is none
@@ -228,6 +232,46 @@ test "a replacement isn't a copy either, and nor are two notes that are posted t
   expect broken("dan", :head, db => {
     for id in ["new", "newer"] { post(edit db, id, "dan", text: "hail") }
   }) == rule
+}
+
+// Runs a real mutation, and expects it to keep every rule.
+fn act<T, E>(
+  edit db: State,
+  user: Str,
+  role: Role,
+  mutation: fn(edit State, edit saved_state.Tx) -> T fails E,
+) -> T {
+  var tx = new_tx(id_of(user), role)
+  before = copy db
+  answer = mutation(edit db, edit tx)
+  expect first_broken(before, db, edit tx) is none
+  answer
+}
+
+fn statuses(db: State, ids: [Str]) -> List<Status> {
+  ids.map(id => db.status(id, notes.note(db, id)))
+}
+
+test "near copies that an earlier release saved can still be paired, picked and withdrawn" {
+  var db = sample_state()
+  for text in ["Mist", "Mist."] { post(edit db, text, "cam") }
+  expect statuses(db, ["Mist", "Mist."]) == [:stands, :stands]
+  expect act(edit db, "cam", :head, (edit now, edit tx) => {
+    notes.post(edit now, edit tx, "market", "Mist!")
+  }) fails CallError(e) and e.message == "That note already stands on this scene."
+
+  id = act(edit db, "ann", :artist, (edit now, edit tx) => {
+    conflicts.pair(edit now, edit tx, "Mist", "Mist.", "")
+  })
+
+  seen = Seen.of(rulings.question(db, id, conflicts.conflict(db, id)))
+  act(edit db, "cam", :head, (edit now, edit tx) => {
+    rulings.settle(edit now, edit tx, seen, :pick("Mist"), "")
+  })
+
+  expect statuses(db, ["Mist", "Mist."]) == [:stands, :overruled]
+  act(edit db, "cam", :head, (edit now, edit tx) => notes.withdraw(edit now, edit tx, "Mist"))
+  expect statuses(db, ["Mist", "Mist."]) == [:withdrawn, :overruled]
 }
 
 test "a note never changes, and once it's out it never returns" {
