@@ -1,6 +1,6 @@
 # When Two Notes Disagree
 
-A film crew's notes board. Department heads and their assistants post notes on each scene. An artist who can't build two of them pairs them, which puts both on hold and mails the lowest person who is at or above both authors. That person picks one or writes a replacement, and artists build what stands. NOTES.md has the rules, and the questions that the brief left open.
+A film crew's notes board. Department heads and their assistants post notes on each scene. An artist who can't build two of them pairs them, which puts both on hold and mails the lowest person who is at or above both authors. That person picks one, writes a replacement or rules that both stand, and artists build what stands. NOTES.md has the rules, and the questions that the brief left open.
 
 ## Starting it
 It's written in Stet. Its tests and `stet run --watch` need Node 22.15 or later, and some tests need Chromium.
@@ -19,6 +19,7 @@ Start reading at src/rows.stet and src/state.stet, which have the data and its r
 For every mutation, including any that's added later (src/state.stet):
 - A conflict is settled only by its decider, once, and its ruling never changes.
 - A ruling overrules the note that wasn't picked, or both if they're replaced. Nothing else overrules a note.
+- "Both stand" overrules neither note, and is never saved if one of them is already out.
 - An overruled or withdrawn note never returns, and a note's words and author never change.
 - No new note or replacement has the words of another on its scene that stands, is on hold or was overruled. So words that are held or overruled never also stand in a copy, unless an earlier release saved that copy. Which words count as the same is up to src/same_words.stet, and that it follows NOTES.md is only tested.
 - Only its author withdraws a note, not while it's on hold, and not once they've become an artist.
@@ -32,6 +33,7 @@ For the functions that decide:
 - The decider is at or above both authors and hasn't left, and anyone else like that is above them.
 - A note that isn't out is on hold exactly when one of its conflicts is open.
 - The check before a ruling lets the decider of an open conflict through, and nobody else.
+- Settling with "Both stand" leaves every note and every tick as it was.
 - Giving someone a new boss is refused exactly when it would make a circle. Putting someone at the top changes nobody else's boss but the old top's.
 - Marking someone as left, or as back, tells the crew list and their account the same thing. No other code of ours disables or enables an account.
 

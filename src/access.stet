@@ -48,8 +48,7 @@ pub fn words_of(db: State, rank: Int, note_id: Str) -> Text? {
 // Finds a note on a scene that has the same words, and wasn't withdrawn. This can confirm a guess
 // at an overruled note, so only ask it for someone who is about to post one.
 pub fn note_saying(db: State, scene_id: Str, text: Str) -> (Text, Note)? {
-  claim (result is not none)
-    == any id: Text { rules.says(db, id, scene_id, same_words.key(text)) }
+  claim (result is not none) == any id: Text { rules.says(db, id, scene_id, same_words.key(text)) }
 
   key = same_words.key(text)
   db.notes.all_with_key(it => it.scene, scene_id).to_list().first_where(((id, note)) => {

@@ -117,7 +117,8 @@ fn set_up_roles(name: Str) -> Customer {
   ids = ["Dusk", "Noon", "Fog"].map(
     word => head.send(Server.notes.post(scene_id, "{word}, {name}"))
   )
-  artist.send(Server.notes.set_built(head.send(Server.notes.post(scene_id, "Wet, {name}")), true))
+  wet = head.send(Server.notes.post(scene_id, "Wet, {name}"))
+  artist.send(Server.notes.set_built(wet, true))
   _ = artist.send(Server.conflicts.route(ids[0], ids[1]))
   _ = artist.send(Server.conflicts.pair(ids[0], ids[1], name))
   settle(head, artist.send(Server.conflicts.pair(ids[0], ids[2], name)), :pick(ids[0]), name)
@@ -130,6 +131,7 @@ fn set_up_roles(name: Str) -> Customer {
   }
 
   settle(head, emptied, :close, name)
+  settle(head, artist.send(Server.conflicts.pair(ids[1], wet, name)), :both_stand, name)
 
   // The search can withdraw this invitation, or accept it with the code that's tried here.
   since = checkpoint()

@@ -7,7 +7,7 @@ import ./state { Status }
 // This is film.tests's crew, and Zoli, who is a second artist.
 pub const names: [Str] = ["Producer", "Ilona", "Marton", "Bence", "Greta", "Anna", "Zoli"]
 
-pub type Verdict = first | second | replace(Text) | close
+pub type Verdict = first | second | replace(Text) | both_stand | close
 
 // `seen` says which of a conflict's notes were live on the caller's screen.
 pub type Act =
@@ -171,11 +171,13 @@ fn Model.settle(
     :first => is_first_live
     :second => is_second_live
     :replace(words) => not @has_words(@notes[conflict.first].scene, words)
+    :both_stand => is_first_live and is_second_live
     :close => not is_first_live and not is_second_live
   }
 
   if not is_possible or seen != (is_first_live, is_second_live) { return :invalid }
   @conflicts[place].settled_by = caller
+  if verdict == :both_stand { return :done }
   if verdict != :first and is_first_live { @notes[conflict.first].out_as = :overruled }
   if verdict != :second and is_second_live { @notes[conflict.second].out_as = :overruled }
   if verdict is :replace(words) {

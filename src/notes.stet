@@ -77,7 +77,7 @@ pub fn add(
 
 table why_not_again(status: Status) -> Str {
   :stands  => "That note already stands on this scene."
-  :on_hold => "That note is on hold on this scene, and has to be picked to stand again."
+  :on_hold => "That note is on hold on this scene, and only a ruling can let it stand again."
   else     => "That note was overruled on this scene, and can't return."
 }
 

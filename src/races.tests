@@ -104,6 +104,12 @@ const clashes: List<List<Request>> = [
     :send(1, :settle(1, :second, (true, true))),
     :send(1, :settle(1, :replace("Haze"), (true, true))),
   ],
+  // "Both stand", as one of the notes is overruled in another conflict and the two are paired again
+  [
+    :send(1, :settle(1, :both_stand, (true, true))),
+    :send(2, :settle(0, :first, (true, true))),
+    :send(5, :pair(1, 2)),
+  ],
   // A ruling, as its decider leaves and the next one rules
   [
     :send(2, :settle(0, :first, (true, true))),

@@ -62,6 +62,7 @@ fn Stage.call(self, client: TestClient, model: Model, act: Act) {
         :first => :pick(@notes[model.conflicts[conflict].first])
         :second => :pick(@notes[model.conflicts[conflict].second])
         :replace(words) => :replace(words)
+        :both_stand => :both_stand
         :close => :close
       }
 
@@ -183,6 +184,7 @@ pub type Wish =
   | pair(first: u8, second: u8)
   | pick(conflict: u8, is_first: Bool)
   | replace(conflict: u8, words: Word)
+  | both_stand(conflict: u8)
   | close(conflict: u8)
   | move(person: Someone, boss: Someone)
   | put_at_top(person: Someone)
@@ -212,6 +214,7 @@ fn act_for(model: Model, wish: Wish) -> Act {
     :pair(first, second) => :pair(Int(first) % count, Int(second) % count)
     :pick(conflict, is_first) => ruling(model, conflict, if is_first { :first } else { :second })
     :replace(conflict, words) => ruling(model, conflict, :replace(all_words[words]))
+    :both_stand(conflict) => ruling(model, conflict, :both_stand)
     :close(conflict) => ruling(model, conflict, :close)
     :move(person, boss) => :move(person, boss)
     :put_at_top(person) => :put_at_top(person)

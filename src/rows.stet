@@ -73,7 +73,7 @@ pub type Remark = Text where it.char_count() <= 500, "Keep this to 500 character
 
 // The first two have the id of the note that's left. A conflict is just closed if both of its notes
 // were overruled in others.
-pub type Outcome = picked(Text) | replaced(Text) | closed
+pub type Outcome = picked(Text) | replaced(Text) | closed | both_stand
 
 pub data Ruling { by: Text, at: Moment, outcome: Outcome, remark: Remark }
 

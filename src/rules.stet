@@ -153,6 +153,7 @@ pub fn is_carried_out(before: State, after: State, id: Str, conflict: Conflict) 
         and is_live_on(after, conflict.scene_id, note_id)
         and after.notes.get(note_id)?.settles == id
     }
+    :both_stand => is_first_live and is_second_live
     :closed => not before.is_live(conflict.first) and not before.is_live(conflict.second)
   }
 }

@@ -11,7 +11,7 @@ import ./state { State }
 pub type NoteText = rows.NoteText
 pub type Remark = rows.Remark
 
-pub type Choice = pick(Text) | replace(NoteText) | close
+pub type Choice = pick(Text) | replace(NoteText) | both_stand | close
 
 // What a decider has to have seen. Either note may be overruled in another of its conflicts while
 // they think.
@@ -36,6 +36,9 @@ export mutation settle(
   claim before access.note_saying(_, _, _) {
     access.permit_ruling(_, (old tx).user_id, _) returned _
   }
+
+  // "Both stand" changes no note's fate or tick.
+  claim if choice is :both_stand { identical(db, State { ..old db, conflicts: db.conflicts }) }
 
   id = seen.value.id
   conflict = conflicts.conflict(db, id)
@@ -76,6 +79,13 @@ fn carry_out(edit db: State, edit tx: Tx, id: Str, conflict: Conflict, choice: C
       overrule(edit db, conflict.second, id)
       prove db.notes.row(note_id) is some(note) and rules.has_fresh_words(db, note_id, note)
       :replaced(note_id)
+    }
+    :both_stand => {
+      if not db.is_live(conflict.first) or not db.is_live(conflict.second) {
+        fail calls.invalid("One of these notes was overruled, and can't return.")
+      }
+
+      :both_stand
     }
     :close => {
       if db.is_live(conflict.first) or db.is_live(conflict.second) {

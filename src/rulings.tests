@@ -4,6 +4,7 @@ import ./crew
 import ./film { Film, on_set }
 import ./boards
 import ./scenes { Slate }
+import ./schedule
 
 with scenarios
 
@@ -36,7 +37,7 @@ test "nobody but the decider can settle a conflict, not even someone above them"
     fog = film.post(film.bence, "Fog")
     id = film.pair(fog, film.post(film.marton, "Clear"))
     for other in [film.producer, film.ilona, film.greta, film.bence, film.anna] {
-      for choice in [Choice.pick(fog), :replace("Haze"), :close] {
+      for choice in [Choice.pick(fog), :replace("Haze"), :both_stand, :close] {
         expect film.settle(other, id, choice) fails e
           and e.message == "Only Marton can settle this conflict."
       }
@@ -161,7 +162,8 @@ test "a replacement doesn't free a note that's waiting for a higher decider" {
     _ = film.pair(fog, film.post(film.greta, "Noon"))
     lower = film.pair(fog, film.post(film.marton, "Clear"))
     expect film.settle(film.marton, lower, :replace("Fog")) fails e
-      and e.message == "That note is on hold on this scene, and has to be picked to stand again."
+      and e.message
+        == "That note is on hold on this scene, and only a ruling can let it stand again."
     expect film.notes_seen(film.anna, :stands).is_empty()
   })
 }
@@ -170,7 +172,8 @@ test "a note that's on hold can't be posted again" {
   on_set(film => {
     _ = film.pair(film.post(film.bence, "Fog"), film.post(film.greta, "Noon"))
     expect film.post(each(film.bence, film.marton), "fog") fails e
-      and e.message == "That note is on hold on this scene, and has to be picked to stand again."
+      and e.message
+        == "That note is on hold on this scene, and only a ruling can let it stand again."
     expect film.notes_seen(film.anna, :stands).is_empty()
   })
 }
@@ -211,5 +214,50 @@ test "an overruled note doesn't return with a full stop, other spacing or an inv
     new_notes: List<Text> = ["Dusk sky?", "Dusky sky", "Wall 1.5 m", "Wall 15 m", "Kör", "Kor"]
     for text in new_notes { _ = film.post(film.marton, text) }
     expect film.notes_seen(film.anna, :stands) == new_notes.reversed() + ["Noon sky"]
+  })
+}
+
+// ## Both stand
+
+test "a mistaken pair is undone by its decider alone, and can be paired again" {
+  on_set(film => {
+    (wet, tram) = (film.post(film.marton, "Wet cobbles"), film.post(film.greta, "Red tram"))
+    film.anna.send(Server.notes.set_built(wet, true))
+    id = film.pair(wet, tram)
+    for other in [film.anna, film.marton, film.producer] {
+      expect film.settle(other, id, :both_stand) fails e
+        and e.message == "Only Ilona can settle this conflict."
+    }
+
+    film.settle(film.ilona, id, :both_stand)
+    expect film.notes_seen(film.anna, :stands) == ["Red tram", "Wet cobbles"]
+    settled = film.anna.send(Server.conflicts.one(id))
+    expect settled.first.built_by == "Anna"
+    row = copy film.anna.send(Server.schedule.all()).scenes[0]
+    expect (row.built, row.to_build, row.on_hold) == (1, 1, 0)
+
+    expect film.pair(wet, tram) != id
+    expect film.notes_seen(film.anna, :on_hold) == ["Red tram", "Wet cobbles"]
+    expect film.anna.send(Server.conflicts.one(id)).progress == settled.progress
+  })
+}
+
+test "Both stand lifts no other conflict's hold, and brings back no overruled note" {
+  on_set(film => {
+    a = film.post(film.marton, "A")
+    others = ["B", "C", "D"].map(text => film.post(film.greta, text))
+    is_a_first = each(true, false)
+    ids = others.map(other => if is_a_first { film.pair(a, other) } else { film.pair(other, a) })
+    film.settle(film.ilona, ids[0], :both_stand)
+    expect film.notes_seen(film.anna, :stands) == ["B"]
+    expect film.notes_seen(film.anna, :on_hold) == ["D", "C", "A"]
+
+    from_old_screen = Server.rulings.settle(Seen.of(film.question(ids[2])), :both_stand, "")
+    film.settle(film.ilona, ids[1], :pick(others[1]))
+    expect film.ilona.send(from_old_screen) fails e and e.message.contains("Look again")
+    expect film.settle(film.ilona, ids[2], :both_stand) fails e
+      and e.message == "One of these notes was overruled, and can't return."
+    expect film.notes_seen(film.greta, :overruled) == ["A"]
+    expect film.notes_seen(film.anna, :on_hold) == ["D"]
   })
 }

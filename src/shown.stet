@@ -87,7 +87,7 @@ fn line_up_to(db: State, author_id: Str, decider_id: Str) -> List<Byline> {
   line[..end].map(id => byline(db, id))
 }
 
-pub type ShownOutcome = picked(ShownNote) | replaced(ShownNote) | closed
+pub type ShownOutcome = picked(ShownNote) | replaced(ShownNote) | both_stand | closed
 
 pub data ShownRuling { by: Byline, at: Moment, outcome: ShownOutcome, remark: Text }
 
@@ -131,6 +131,7 @@ fn ruling(db: State, user: User, saved: Ruling) -> ShownRuling {
   outcome: ShownOutcome = match saved.outcome {
     :picked(id) => :picked(note(db, user, id))
     :replaced(id) => :replaced(note(db, user, id))
+    :both_stand => :both_stand
     :closed => :closed
   }
 

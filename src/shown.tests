@@ -69,7 +69,27 @@ test "the decider writes a replacement, which is saved once though the reply is 
   })
 }
 
-test "a decider who copies one of the notes is told to pick it, and keeps what they typed" {
+test "the decider rules that both stand, which is shown wherever a ruling is" {
+  on_set(film => {
+    id = film.pair(film.post(film.marton, "Wet cobbles"), film.post(film.greta, "Red tram"))
+    _ = film.post(film.bence, "Fog")
+    tab = film.ilona.open_tab("/conflicts/{id}")
+    tab.click("Both stand")
+    tab.type("Why, if you'd like to say", "These don't clash.")
+    tab.click("Settle it")
+    ruling = "Ilona ruled that both stand"
+    expect headline(tab) == [ruling] and badges(tab) == ["Stands", "Stands"]
+    expect tab.texts(css(".ruling blockquote")) == ["These don't clash."]
+
+    anna = film.anna.open_tab(film.board_address())
+    expect anna.texts(css(".standing .words")) == ["Fog", "Red tram", "Wet cobbles"]
+    expect badges(anna) == [ruling, ruling] and anna.texts(css(".rulings strong")) == [ruling]
+    anna.visit("/conflicts?show=settled")
+    expect anna.texts(css(".conflict-card .badge")) == [ruling]
+  })
+}
+
+test "a decider who copies one of the notes is told that it's on hold, and keeps what they typed" {
   on_set(film => {
     id = film.pair(film.post(film.bence, "Fog"), film.post(film.greta, "Noon"))
     tab = film.ilona.open_tab("/conflicts/{id}")
@@ -77,7 +97,7 @@ test "a decider who copies one of the notes is told to pick it, and keeps what t
     tab.type("The new note", "fog")
     tab.click("Settle it")
     expect tab.is_visible(
-      "That note is on hold on this scene, and has to be picked to stand again."
+      "That note is on hold on this scene, and only a ruling can let it stand again."
     )
     expect tab.value("The new note") == "fog" and badges(tab) == ["On hold", "On hold"]
   })
@@ -109,6 +129,7 @@ table Answer | label: Str {
   first      | "Pick note A"
   second     | "Pick note B"
   replace    | "Write a replacement"
+  both_stand | "Both stand"
 }
 
 // `others_post` has the page draw again, as it does after anyone's change.
@@ -151,18 +172,19 @@ test "however a decider dithers, their last answer is saved, with all that they 
     }
 
     for target in [last.label, "Settle it"] { tab.click(target) }
-    expect film.notes_seen(film.anna, :stands) == [["Fog", "Noon", note[..]][Int(last)]]
+    standing: List<List<Text>> = [["Fog"], ["Noon"], [note], ["Noon", "Fog"]]
+    expect film.notes_seen(film.anna, :stands) == standing[Int(last)]
     expect tab.texts(css(".ruling blockquote")) == [remark]
   })
 }
 
-test "a decider whose pick is overruled on its way is told, and is offered what's left" {
+test "a decider whose answer is overruled on its way is told, and is offered what's left" {
   on_set(film => {
     (fog, dusk) = (film.post(film.bence, "Fog"), film.post(film.marton, "Dusk"))
     (lower, higher) = (film.pair(fog, dusk), film.pair(fog, film.post(film.greta, "Noon")))
     tab = film.ilona.open_tab("/conflicts/{higher}")
     expect badges(tab) == ["Also in 1 other conflict", "On hold", "On hold"]
-    tab.click("Pick note A")
+    tab.click(each("Pick note A", "Both stand"))
     tab.set_network(:late_request(2s))
     tab.click("Settle it")
     film.settle(film.marton, lower, :pick(dusk))

@@ -214,7 +214,7 @@ pub State is saved_state.Stored {
     proved require deciders_kept
 
     rulings_kept = tx.keeps_rule(
-      "a ruling leaves only the note that was picked or written",
+      "a ruling leaves just the notes that it says stand",
       conflicts.all_changes(before.conflicts, (id, _, new_conflict) => {
         rules.is_carried_out(before, after, id, new_conflict else return true)
       }),

@@ -351,13 +351,16 @@ test "all that can happen to a conflict is that its decider settles it, once" {
   }) == rule
 }
 
-test "a ruling leaves only the note that was picked or written" {
-  rule = "a ruling leaves only the note that was picked or written"
+test "a ruling leaves just the notes that it says stand" {
+  rule = "a ruling leaves just the notes that it says stand"
   expect broken("dan", :head, db => settle(edit db, "dan", :picked("fog"), [])) == rule
   outcome: Outcome = each(:picked("fog"), :picked("dusk"), :replaced("dusk"), :closed)
   expect broken("dan", :head, db => settle(edit db, "dan", outcome, ["fog", "snow"])) == rule
 
   losers: List<Str> = each(["fog", "snow"], ["fog"], ["snow"])
+  expect broken("dan", :head, db => settle(edit db, "dan", :both_stand, [])) is none
+  expect broken("dan", :head, db => settle(edit db, "dan", :both_stand, losers)) == rule
+
   verdict = broken("dan", :artist, db => {
     post_replacement(edit db, "dan")
     settle(edit db, "dan", :replaced("new"), losers)

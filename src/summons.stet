@@ -75,7 +75,7 @@ fn send(mailer: Mailer, site_url: Href, summons: Summons) {
     sender: smtp.Mailbox { name: "", address: mailer.sender },
     to: [smtp.Mailbox { name: "", address }],
     subject: "Two notes disagree, and you decide",
-    text: "{link}\n\nTwo notes on scene {scene.number} ({scene.title}) are on hold until you pick one or write a replacement.\n",
+    text: "{link}\n\nTwo notes on scene {scene.number} ({scene.title}) are on hold until you pick one, write a replacement or rule that both stand.\n",
   }
 
   with mail.Transport = mailer.relay { jobs.require_sent(mail.try_send("", message)) }

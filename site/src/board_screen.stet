@@ -132,7 +132,7 @@ view WithdrawButton(note: ShownNote) {
   </button>
 }
 
-// Links to the last ruling that picked this note or wrote it, if there is one.
+// Links to the last ruling that picked this note, wrote it or let it stand, if there is one.
 view RulingBadge(note_id: Text, settled: List<ShownConflict>) {
   live last =
     settled.filter_map(conflict => ruling_for(note_id, conflict)).max_by(found => found.at)
@@ -152,6 +152,9 @@ fn ruling_for(note_id: Str, conflict: ShownConflict) -> RulingLink? {
   label: Text = match ruling.outcome {
     :picked(note) if note.id == note_id => "Picked by {ruling.by.name}"
     :replaced(note) if note.id == note_id => "Replaces two notes"
+    :both_stand if conflict.first.id == note_id or conflict.second.id == note_id => {
+      "{ruling.by.name} ruled that both stand"
+    }
     else => return none
   }
 

@@ -60,6 +60,7 @@ pub fn headline(conflict: ShownConflict) -> Text {
       :picked(note) if note.author.id == ruling.by.id => "{ruling.by.name} picked their own note"
       :picked(note) => "{ruling.by.name} picked {note.author.name}'s note"
       :replaced(_) => "{ruling.by.name} wrote a replacement"
+      :both_stand => "{ruling.by.name} ruled that both stand"
       :closed => "{ruling.by.name} closed it, with both notes gone"
     }
   }

@@ -4,7 +4,7 @@ import icons { Icon }
 import ../../src/rulings { Choice }
 import ../../src/shown { ShownConflict }
 
-type Answer = first | second | replace | close
+type Answer = first | second | both_stand | replace | close
 
 pub view RulingForm(conflict: ShownConflict) {
   live question = conflict.question
@@ -16,6 +16,7 @@ pub view RulingForm(conflict: ShownConflict) {
     choice: Choice = match @answer else fail calls.invalid("Choose what should stand.") {
       :first => :pick(conflict.first.id)
       :second => :pick(conflict.second.id)
+      :both_stand => :both_stand
       :replace => :replace(text else fail calls.invalid("Write the new note.", field: "text"))
       :close => :close
     }
@@ -47,7 +48,7 @@ pub view RulingForm(conflict: ShownConflict) {
       <label>
         "The new note"
         <textarea name="text" aria-label="The new note" required></textarea>
-        <small>"It overrules both notes. If both can be built after all, write them as one."</small>
+        <small>"It overrules both notes."</small>
       </label>
     </fieldset>
     <label>"Why, if you'd like to say" <input name="remark" autocomplete="off"/></label>
@@ -62,14 +63,16 @@ fn answers(question: rulings.Question) -> List<Answer> {
   Answer.all.filter(answer => match answer {
     :first => question.is_first_live
     :second => question.is_second_live
+    :both_stand => question.is_first_live and question.is_second_live
     :replace => true
     :close => not question.is_first_live and not question.is_second_live
   })
 }
 
 table label(answer: Answer) -> Str {
-  :first   => "Pick note A"
-  :second  => "Pick note B"
-  :replace => "Write a replacement"
-  :close   => "Close it with no note"
+  :first      => "Pick note A"
+  :second     => "Pick note B"
+  :both_stand => "Both stand"
+  :replace    => "Write a replacement"
+  :close      => "Close it with no note"
 }
