@@ -98,7 +98,7 @@ fn try_editing_scene(film: Film) {
 const open_to_visitors = "/_calls/account/sign_in /_calls/reset/* /_calls/session /_calls/sign_out"
 
 const only_for_artists = "/_calls/conflicts/pair /_calls/notes/set_built"
-const open_to_crew = "{open_to_visitors} /_calls/account/* /_calls/boards/* /_calls/conflicts/one /_calls/conflicts/route /_calls/crew/chart /_calls/inbox/* /_calls/schedule/all"
+const open_to_crew = "{open_to_visitors} /_calls/account/* /_calls/boards/* /_calls/conflicts/one /_calls/conflicts/route /_calls/crew/chart /_calls/handovers/* /_calls/inbox/* /_calls/schedule/all"
 
 fn settle(decider: TestClient, conflict_id: Str, choice: Choice, remark: Str) {
   question = decider.send(Server.conflicts.one(conflict_id)).question

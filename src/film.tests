@@ -11,6 +11,7 @@ import server/scenarios { TestClient }
 import ./account { signed_in }
 import ./boards
 import ./conflicts
+import ./crew
 import ./main { play }
 import ./notes
 import ./people { id_of, invited }
@@ -48,6 +49,10 @@ pub fn new_film() -> Film {
 }
 
 pub fn Film.id_of(self, name: Str) -> Text { id_of(@producer, name) }
+
+pub fn Film.move(self, name: Str, boss: Str) {
+  @producer.send(Server.crew.move(@id_of(name), @id_of(boss)))
+}
 
 pub fn Film.board_address(self) -> Text { "/scenes/{@scene_id}" }
 

@@ -25,7 +25,10 @@ pub type Answer = done | signed_out | forbidden | invalid
 
 pub data Person { role: Role, boss: Int?, has_left: Bool = false, is_signed_in: Bool = true }
 pub data Note { scene: Int, author: Int, words: Text, out_as: Status? = none, builder: Int? = none }
-pub data Conflict { first: Int, second: Int, settled_by: Int? = none }
+pub data Conflict { first: Int, second: Int, settled_by: Int? = none, handovers: List<Line> = [] }
+
+// From whom, to whom and by whom, by their names.
+pub type Line = (Text, Text, Text)
 
 pub data Model {
   people: List<Person> = [
@@ -81,6 +84,19 @@ pub fn Model.is_entitled(self, caller: Int, act: Act) -> Bool {
 }
 
 pub fn Model.apply(edit self, caller: Int, act: Act) -> Answer {
+  earlier = @conflicts.map(it => @decider(it))
+  answer = @carry_out(caller, act)
+  for place, from in earlier {
+    to = @decider(@conflicts[place])
+    if to != from and @conflicts[place].settled_by is none {
+      @conflicts[place].handovers.push((names[from], names[to], names[caller]))
+    }
+  }
+
+  answer
+}
+
+fn Model.carry_out(edit self, caller: Int, act: Act) -> Answer {
   if not @people[caller].is_signed_in { return :signed_out }
   if act is :settle(conflict, _, _) and @conflicts[conflict].settled_by is not none {
     return :invalid
@@ -192,7 +208,13 @@ fn Model.settle(
 pub data NoteView { words: Text?, author: Text, status: Status, builder: Text? }
 
 // `person` is whom it's waiting for, or who settled it.
-pub data ConflictView { notes: (NoteView, NoteView), person: Text, is_open: Bool, may_settle: Bool }
+pub data ConflictView {
+  notes: (NoteView, NoteView),
+  person: Text,
+  is_open: Bool,
+  may_settle: Bool,
+  handovers: List<Line>,
+}
 
 pub data BoardView { notes: List<NoteView>, conflicts: List<ConflictView> }
 
@@ -228,6 +250,7 @@ fn Model.board(self, viewer: Int, scene: Int) -> BoardView {
     person: names[it.settled_by else @decider(it)],
     is_open: it.settled_by is none,
     may_settle: it.settled_by is none and @decider(it) == viewer,
+    handovers: it.handovers,
   })
 
   BoardView { notes, conflicts }

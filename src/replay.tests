@@ -8,6 +8,7 @@ import ./boards
 import ./conflicts
 import ./crew
 import ./film { Film, on_set }
+import ./handovers
 import ./inbox
 import ./model {
   Act, Answer, BoardView, ConflictView, Model, NoteView, Verdict, View, names, places,
@@ -80,7 +81,7 @@ pub fn Stage.view(self, viewer: Int) -> View {
   client = @clients[viewer]
   chart = client.send(Server.crew.chart())
   View {
-    boards: @scenes.map(id => board_view(client.send(Server.boards.of_scene(id)))),
+    boards: @scenes.map(id => board_view(client, id)),
     counts: client.send(Server.schedule.all()).scenes
       .map(it => (it.to_build, it.built, it.on_hold)),
     crew: @people.flat_map(id => chart.filter(it => it.id == id)).map(person => {
@@ -91,7 +92,8 @@ pub fn Stage.view(self, viewer: Int) -> View {
   }
 }
 
-fn board_view(board: boards.Board) -> BoardView {
+fn board_view(client: TestClient, scene_id: Str) -> BoardView {
+  board = client.send(Server.boards.of_scene(scene_id))
   conflicts = board.conflicts.map(it => ConflictView {
     notes: (note_view(it.first), note_view(it.second)),
     person: match it.progress {
@@ -100,6 +102,8 @@ fn board_view(board: boards.Board) -> BoardView {
     },
     is_open: it.progress is :open(_),
     may_settle: it.may_settle,
+    handovers: client.send(Server.handovers.of_conflict(it.id))
+      .map(line => (copy line.from, copy line.to, copy line.by)),
   })
 
   BoardView { notes: board.notes.map(note_view), conflicts }

@@ -38,6 +38,10 @@ pub fn has_one_top(crew: Crew) -> Bool {
   crew.get(id)?.has_left == false
 }
 
+pub fn is_unchanged(before: Crew, after: Crew) -> Bool {
+  after.all_changes(before, (_, _, _) => false)
+}
+
 // Returns whether a change leaves every line whole. It tests only the rows that changed, since any
 // other line is as it was until it comes to one of those.
 pub fn all_reach_top(before: Crew, after: Crew) -> Bool {

@@ -6,6 +6,7 @@ import ./account_mail
 import ./boards
 import ./conflicts
 import ./crew
+import ./handovers
 import ./inbox
 import ./notes
 import ./people
@@ -29,6 +30,7 @@ pub fn add(edit router: backend.Router) {
   boards.add_routes(edit router)
   conflicts.add_routes(edit router)
   crew.add_routes(edit router)
+  handovers.add_routes(edit router)
   inbox.add_routes(edit router)
   notes.add_routes(edit router)
   people.add_routes(edit router)

@@ -112,3 +112,10 @@ pub ConflictIndexes is store.Indexes<Text, Conflict> {
     @holds.add(conflict.second)
   }
 }
+
+// Someone as they were called at the time. They may since have been renamed, or their invitation
+// withdrawn.
+pub data Named { id: Text, name: UserName }
+
+// An open conflict passed from one decider to another, by a producer's change to the crew.
+pub data Handover { from: Named, to: Named, by: Named, at: Moment }

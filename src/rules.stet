@@ -4,7 +4,8 @@
 import server/private_rows { Private }
 import server/saved_state { Tx }
 import ../share/roles { Role }
-import ./rows { Conflict, Note, Wording }
+import ./reporting
+import ./rows { Conflict, Handover, Note, Outcome, Wording }
 import ./same_words
 import ./state { State }
 
@@ -140,8 +141,18 @@ pub fn is_settled_by_decider(
 
 pub fn is_carried_out(before: State, after: State, id: Str, conflict: Conflict) -> Bool {
   ruling = conflict.ruling else return true
+  leaves_what_it_says(before, after, id, conflict, ruling.outcome)
+}
+
+pub fn leaves_what_it_says(
+  before: State,
+  after: State,
+  id: Str,
+  conflict: Conflict,
+  outcome: Outcome,
+) -> Bool {
   (is_first_live, is_second_live) = (after.is_live(conflict.first), after.is_live(conflict.second))
-  match ruling.outcome {
+  match outcome {
     :picked(note_id) => {
       conflict.is_about(note_id)
         and is_first_live == (note_id == conflict.first)
@@ -155,6 +166,52 @@ pub fn is_carried_out(before: State, after: State, id: Str, conflict: Conflict) 
     }
     :both_stand => is_first_live and is_second_live
     :closed => not before.is_live(conflict.first) and not before.is_live(conflict.second)
+  }
+}
+
+pub fn is_true_handover(
+  before: State,
+  after: State,
+  tx: Tx,
+  key: (Text, Int),
+  handover: Handover,
+) -> Bool {
+  (id, place) = key
+  Handover { from, to, by, at } = handover
+  conflict = before.conflicts.get(id) else return false
+  conflict.ruling is none
+    and place == before.handovers.count_under(id)
+    and from.id != to.id
+    and before.decider(conflict.first, conflict.second) == from.id
+    and after.decider(conflict.first, conflict.second) == to.id
+    and by.id == tx.user_id
+    and at == tx.now
+    and before.crew.get(from.id)?.name == from.name
+    and after.crew.get(to.id)?.name == to.name
+    and after.crew.get(by.id)?.name == by.name
+}
+
+// A change to the crew passes no open conflict to someone else unrecorded.
+pub spec fn has_every_handover(before: State, after: State) -> Bool {
+  reporting.is_unchanged(before.crew, after.crew) or every id: Text {
+    if before.conflicts.row(id) is some(conflict) and conflict.ruling is none {
+      has_handover_if_passed(before, after, id, conflict)
+    }
+  }
+}
+
+pub spec fn has_handover_if_passed(
+  before: State,
+  after: State,
+  id: Text,
+  conflict: Conflict,
+) -> Bool {
+  if before.decider(conflict.first, conflict.second) is some(from)
+      and after.decider(conflict.first, conflict.second) is some(to)
+      and from != to {
+    after.handovers.row((id, before.handovers.count_under(id))) is some(handover)
+      and handover.from.id == from
+      and handover.to.id == to
   }
 }
 

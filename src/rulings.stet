@@ -54,6 +54,9 @@ export mutation settle(
 }
 
 fn carry_out(edit db: State, edit tx: Tx, id: Str, conflict: Conflict, choice: Choice) -> Outcome {
+  proved require db.notes.has(conflict.first) and db.notes.has(conflict.second)
+  claim if succeeds { rules.leaves_what_it_says(old db, db, id, conflict, result) }
+
   // A replacement still isn't a copy once the two notes have been overruled.
   claim if succeeds {
     every new_id: Text {

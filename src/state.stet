@@ -5,9 +5,12 @@ import server/private_rows { Private }
 import server/saved_state
 import server/store
 import ../share/roles { Role }
+import ./handovers
 import ./reporting
 import ./reporting { Crew }
-import ./rows { Conflict, ConflictIndexes, Note, NoteIndexes, Scene, SceneIndexes, Wording }
+import ./rows {
+  Conflict, ConflictIndexes, Handover, Note, NoteIndexes, Scene, SceneIndexes, Wording,
+}
 import ./rules
 import ./summons
 
@@ -18,6 +21,9 @@ pub type State {
   pub wordings: store.Table<Text, Private<Wording>> = store.Table(),  // by the note's id
   pub builders: store.Table<Text, Text> = store.Table(),  // The artist who built each note, if any.
   pub conflicts: store.Table<Text, Conflict, store.InMemory, ConflictIndexes> = store.Table(),
+
+  // The key is the conflict's id, and how many it had before this one.
+  pub handovers: store.Table<(Text, Int), Handover> = store.Table(),
 }
 
 pub State is store.Tables
@@ -116,13 +122,24 @@ pub State is saved_state.Stored {
   staff_role = Role.producer.rank  // Only a producer can call an export that takes `Staff`.
 
   fn add_to_change(before: State, edit after: State, edit tx: saved_state.Tx) {
+    claim handovers.only_gains_true_handovers(before, old after, after, tx)
+
+    // This isn't among the rules, whose guard would have to route every open conflict again.
+    claim if reporting.all_reach_top(before.crew, after.crew) {
+      rules.has_every_handover(before, after)
+    }
+
+    // The invariants are about to refuse such a change, and its lines have no end to walk to.
+    if not reporting.all_reach_top(before.crew, after.crew) { return }
+
+    handovers.record(before, edit after, tx)
     summons.queue_for_change(before, after, edit tx)
   }
 
   // This runs after every change, whichever mutation or job made it. If a rule is broken, nothing
   // is saved. `stet prove` also shows that no mutation breaks one that has a `proved require`.
   fn rules(before: State, after: State, edit tx: saved_state.Tx) {
-    State { crew, scenes, notes, wordings, builders, conflicts } = after
+    State { crew, scenes, notes, wordings, builders, conflicts, handovers: history } = after
 
     crew_kept = tx.keeps_rule(
       "only a producer changes the crew",
@@ -229,6 +246,19 @@ pub State is saved_state.Stored {
       }),
     )
     proved require losers_kept
+
+    history_kept =
+      tx.keeps_rule("a handover never changes", history.all_old_rows(before.handovers, _ => false))
+    proved require history_kept
+
+    handovers_kept = tx.keeps_rule(
+      "a new handover says truly from whom, to whom, when and by whom a conflict has passed",
+      history.all_changes(before.handovers, (key, old_handover, new_handover) => {
+        old_handover is not none
+          or rules.is_true_handover(before, after, tx, key, new_handover else return true)
+      }),
+    )
+    proved require handovers_kept
 
     // The two rules about the accounts are only checked, since a proof can't see into those.
     tx.guard_rule(

@@ -6,7 +6,7 @@ import clock
 import ./conflicts
 import ./notes
 import ./rulings
-import ./rows { Fate, Member, Outcome, Ruling }
+import ./rows { Fate, Member, Named, Outcome, Ruling }
 
 const market = Scene { number: "14", title: "Market", shoots_on: none }
 
@@ -374,4 +374,56 @@ test "a note is only overruled by the ruling on one of its own conflicts" {
   expect broken("dan", :head, db => set_fate(edit db, "fog", :overruled("weather"))) == rule
   expect broken("dan", :head, db => settle(edit db, "dan", :picked("fog"), ["snow", "noon"]))
     == rule
+}
+
+fn named(name: Str) -> Named { Named { id: id_of(name), name: "Someone" } }
+
+// This passes the weather from Dan to Pia.
+fn move_dee_under_pia(edit db: State) { db.crew.put(id_of("dee"), under("pia")) }
+
+fn dan_to_pia() -> Handover {
+  Handover { from: named("dan"), to: named("pia"), by: named("pia"), at: Moment.epoch() }
+}
+
+test "a handover never changes" {
+  var before = sample_state()
+  key: (Text, Int) = ("weather", 0)
+  before.handovers.put(key, dan_to_pia())
+  rule = "a handover never changes"
+  expect broken_after(before, "pia", :producer, db => db.handovers.remove(key)) == rule
+  expect broken_after(before, "pia", :producer, db => {
+    db.handovers.put(key, Handover { ..dan_to_pia(), by: named("dan") })
+  }) == rule
+}
+
+test "a new handover says truly from whom, to whom, when and by whom a conflict has passed" {
+  rule = "a new handover says truly from whom, to whom, when and by whom a conflict has passed"
+  handover = Handover { ..dan_to_pia(), to: each(named("dan"), named("pia")) }
+  expect broken("pia", :producer, db => db.handovers.put(("weather", 0), handover)) == rule
+  expect broken("pia", :producer, db => move_dee_under_pia(edit db)) is none
+}
+
+// A real move gets its true handover before the rules run, so this asks the rule itself.
+fn fits_move(before: State, place: Int, handover: Handover) -> Bool {
+  var after = copy before
+  move_dee_under_pia(edit after)
+  tx = new_tx(id_of("pia"), :producer)
+  rules.is_true_handover(before, after, tx, ("weather", place), handover)
+}
+
+test "a handover that's wrong in any one part isn't true" {
+  truth = dan_to_pia()
+  expect fits_move(sample_state(), 0, truth)
+  expect not fits_move(sample_state(), 1, truth) and not fits_move(settled_state(), 0, truth)
+  for lie in [
+    Handover { ..truth, from: named("cam") },
+    Handover { ..truth, to: named("cam") },
+    Handover { ..truth, by: named("cam") },
+    Handover { ..truth, from: Named { ..truth.from, name: "Another" } },
+    Handover { ..truth, to: Named { ..truth.to, name: "Another" } },
+    Handover { ..truth, by: Named { ..truth.by, name: "Another" } },
+    Handover { ..truth, at: truth.at + 1s },
+  ] {
+    expect not fits_move(sample_state(), 0, lie)
+  }
 }

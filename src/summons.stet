@@ -9,7 +9,6 @@ import server/saved_state { Tx }
 import ./access
 import ./mail_settings
 import ./mail_settings { Mailer }
-import ./reporting
 import ./state { database, State }
 
 data Summons { conflict_id: Text, decider_id: Text }
@@ -24,34 +23,26 @@ Outbox is jobs.Queue {
 
 // Queues a mail for each open conflict that a change has raised, or has passed to someone else.
 pub fn queue_for_change(before: State, after: State, edit tx: Tx) {
-  // The invariants are about to refuse such a change, and its lines have no end to walk to.
-  if not reporting.all_reach_top(before.crew, after.crew) { return }
-
-  for id in conflicts_to_route(before, after) {
-    decider_id = decider_of(after, id) else continue
-    if decider_of(before, id) != decider_id {
-      Outbox {}.add(edit tx, decider_id, Summons { conflict_id: id, decider_id })
+  var summonses = List<Summons>()
+  _ = after.conflicts.all_changes(before.conflicts, (conflict_id, old_conflict, new_conflict) => {
+    if old_conflict is none
+        and new_conflict is some(conflict)
+        and after.decider(conflict.first, conflict.second) is some(decider_id) {
+      summonses.push(Summons { conflict_id, decider_id })
     }
-  }
-}
 
-// Everyone else waits while a change is saved, so only a change to the crew goes through them all.
-fn conflicts_to_route(before: State, after: State) -> List<Text> {
-  is_crew_unchanged = after.crew.all_changes(before.crew, (_, _, _) => false)
-  if not is_crew_unchanged { return after.conflicts.all_by(it => it.open_since).keys() }
-
-  var raised = List<Text>()
-  _ = after.conflicts.all_changes(before.conflicts, (id, old_conflict, _) => {
-    if old_conflict is none { raised.push(id) }
     true
   })
 
-  raised
-}
+  _ = after.handovers.all_changes(before.handovers, ((conflict_id, _), _, new_handover) => {
+    if new_handover is some(handover) {
+      summonses.push(Summons { conflict_id, decider_id: handover.to.id })
+    }
 
-fn decider_of(db: State, conflict_id: Str) -> Text? {
-  conflict = try db.conflicts.get(conflict_id)
-  db.decider(conflict.first, conflict.second)
+    true
+  })
+
+  for summons in summonses { Outbox {}.add(edit tx, summons.decider_id, summons) }
 }
 
 // Sends the queued mail until the server stops. account_mail logs what's wrong with the settings.
