@@ -113,6 +113,7 @@
 .ruling-form { max-width: none }
 .ruling-form > footer { justify-content: space-between; align-items: center }
 .ruling { padding: 0; border: 0 }
+.handovers { --gap: .25rem }
 
 /* The fork from a decider down to two notes. Its lines are borders and backgrounds. */
 .fork { --line: var(--input); --fork-gap: clamp(.5rem, 2vw, 1.5rem); display: grid; grid-template: auto auto 1fr / repeat(2, minmax(0, 1fr)); column-gap: var(--fork-gap); margin: 0 }

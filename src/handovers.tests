@@ -1,5 +1,6 @@
 import calls { Edit }
-import server/scenarios { TestClient, kill, start }
+import test_tabs { BrowserTab, css }
+import server/scenarios { TestClient, becomes_true, kill, start, wait }
 import ./crew { Card }
 import ./film { Film, on_set }
 import ./people { invitation }
@@ -78,5 +79,27 @@ test "a move and its line are saved together and once, even if the server crashe
     expect lines(film.anna, id).size == if film.deciders() == ["Ilona"] { 0 } else { 1 }
     film.producer.send(moving)
     expect lines(film.anna, id) == ["From Ilona to Producer, by Producer"]
+  })
+}
+
+fn on_screen(tab: BrowserTab) -> List<Text> { tab.texts(css(".handovers li")) }
+
+test "a conflict's screen gains each line with its time, and keeps them after the ruling"
+    with test_tabs {
+  on_set(film => {
+    id = dusk_or_noon(film)
+    anna = film.anna.open_tab("/conflicts/{id}")
+    expect anna.count(css(".handovers")) == 0
+
+    film.move("Greta", "Producer")
+    first = "From Ilona to Producer Producer changed the crew on Mar 1, 2027, 9:00 AM"
+    expect becomes_true(15s, () => on_screen(anna) == [first])
+
+    wait(5m)
+    film.move("Greta", "Marton")
+    film.settle(film.marton, id, :both_stand)
+    film.move("Greta", "Ilona")
+    second = "From Producer to Marton Producer changed the crew on Mar 1, 2027, 9:05 AM"
+    expect on_screen(film.ilona.open_tab("/conflicts/{id}")) == [first, second]
   })
 }

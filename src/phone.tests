@@ -2,10 +2,12 @@
 import calls { Edit }
 import test_tabs { BrowserTab, css }
 import server/scenarios { TestClient }
+import ./account
 import ./crew { Card }
 import ./conflicts
 import ./film { Film, on_set }
 import ./notes
+import ./people
 import ./scenes { Slate }
 
 with scenarios, test_tabs
@@ -53,7 +55,11 @@ test "every screen fits, with each name and text as long as it may be" {
 
     for id in ids { film.anna.send(Server.notes.set_built(id, true)) }
     settled = film.pair(ids[0], ids[1])
-    film.settle(film.ilona, settled, :pick(ids[0]))
+    for has_left in [true, false] {
+      film.producer.send(Server.people.set_left(film.id_of("Ilona"), has_left))
+    }
+
+    film.settle(account.signed_in("Ilona"), settled, :pick(ids[0]))
     open = film.anna.send(Server.conflicts.pair(ids[2], ids[3], longest(500, word)))
 
     screens: List<Text> = [

@@ -2,14 +2,17 @@
 import icons { Icon }
 import widgets/relative_time { RelativeTime }
 import ../../src/conflicts
+import ../../src/handovers
 import ../../src/shown { ShownConflict, ShownNote, ShownRuling }
 import ./fork { Fork, SettledFork }
+import ./handover_list { HandoverList }
 import ./layout { Shell }
 import ./note_card { BuiltBadge, NoteCard, StatusBadge }
 import ./ruling_form { RulingForm }
 
 view ConflictScreen(id: Text) at "/conflicts/{id}" in Shell {
   live conflict = await Server.conflicts.one(id)
+  live passed = await Server.handovers.of_conflict(id)
 
   <title>"A conflict on scene {@conflict.slate.number}"</title>
   <div class="stack conflict">
@@ -49,6 +52,7 @@ view ConflictScreen(id: Text) at "/conflicts/{id}" in Shell {
         <RulingSummary ruling={ruling}/>
       }
     }
+    if not @passed.is_empty() { <HandoverList handovers={@passed}/> }
   </div>
 }
 
