@@ -112,8 +112,9 @@
 .answers label:has(:checked) { border-color: var(--primary); background: var(--selected) }
 .ruling-form { max-width: none }
 .ruling-form > footer { justify-content: space-between; align-items: center }
-.ruling { padding: 0; border: 0 }
+.ruling, .handovers { padding: 0; border: 0 }
 .handovers { --gap: .25rem }
+.invitee-notice { max-width: none; margin: 0 }
 
 /* The fork from a decider down to two notes. Its lines are borders and backgrounds. */
 .fork { --line: var(--input); --fork-gap: clamp(.5rem, 2vw, 1.5rem); display: grid; grid-template: auto auto 1fr / repeat(2, minmax(0, 1fr)); column-gap: var(--fork-gap); margin: 0 }

@@ -1,8 +1,12 @@
 import test_tabs { BrowserTab, css }
 import time
-import server/scenarios { becomes_true, wait }
+import server/scenarios { anonymous, becomes_true, checkpoint, wait }
+import ./account { mailed_code }
 import ./film { Film, on_set }
+import ./handovers
 import ./notes
+import ./people { invitation }
+import ./reset
 import ./scenes { Slate }
 
 with scenarios, test_tabs
@@ -61,5 +65,32 @@ test "the latest ruling comes first, whenever its conflict was raised" {
     wait(1m)
     film.settle(film.marton, older, :pick(ids[0]))
     expect listed(film.greta.open_tab("/conflicts?show=settled")) == ["Dusk", "Noon", "Wet", "Dry"]
+  })
+}
+
+fn notices(tab: BrowserTab) -> List<Text> { tab.texts(css(".alert")) }
+
+test "a conflict that waits for an invitee says so, here and on its screen, until they accept" {
+  on_set(film => {
+    id = film.pair(film.post(film.marton, "Dusk"), film.post(film.greta, "Noon"))
+    _ = film.pair(film.post(film.marton, "Wet"), film.post(film.marton, "Dry"))
+    since = checkpoint()
+    film.producer.send(Server.people.invite(invitation(film.producer, "Zsofi", boss: "Ilona")))
+    code = mailed_code("Zsofi", since)
+    tabs = [film.anna.open_tab("/conflicts"), film.anna.open_tab("/conflicts/{id}")]
+
+    // Until a conflict is hers, only a producer is told that she hasn't accepted.
+    film.move("Marton", "Zsofi")
+    expect film.anna.send(Server.inbox.awaited_invitees()).is_empty()
+
+    film.move("Greta", "Zsofi")
+    notice = "Zsofi hasn't accepted their invitation yet."
+    expect becomes_true(15s, () => tabs.all(tab => notices(tab) == [notice]))
+    expect tabs.all(tab => not tab.received_text().contains("zsofi@"))
+
+    anonymous().send(Server.reset.set_password(code, "a-password"))
+    expect becomes_true(15s, () => tabs.all(tab => notices(tab).is_empty()))
+    expect film.deciders() == ["Zsofi", "Marton"]
+    expect film.anna.send(Server.handovers.of_conflict(id)).size == 1
   })
 }

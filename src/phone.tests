@@ -79,3 +79,18 @@ test "every screen fits, with each name and text as long as it may be" {
     expect too_wide == []
   })
 }
+
+test "the notice about an invitee fits, with their name as long as it may be" {
+  set_time_limit(2m)
+  on_set(film => {
+    id = film.pair(film.post(film.marton, "Dusk"), film.post(film.greta, "Noon"))
+    film.producer.send(Server.people.invite(people.invitation(film.producer, "Zsofi")))
+    rename(film, "Zsofi", Card { name: longest(100, "W"), job: "" })
+    for head in ["Marton", "Greta"] { film.move(head, "Zsofi") }
+    for address in ["/conflicts", "/conflicts/{id}"] {
+      tab = on_phone(film.anna, address)
+      expect tab.count(css(".alert")) == 1
+      expect not tab.overflows_horizontally(css("html, .card, .alert"))
+    }
+  })
+}

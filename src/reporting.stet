@@ -18,7 +18,7 @@ pub fn top(crew: Crew) -> Text? {
   crew.all_with_key(it => it.boss, "").keys().first_where(id => crew.get(id)?.boss is none)
 }
 
-fn has_reports(crew: Crew, id: Str) -> Bool {
+pub fn has_reports(crew: Crew, id: Str) -> Bool {
   claim result or every other: Text { crew.row(other)?.boss != id }
 
   crew.count_by(it => it.boss, id) > 0

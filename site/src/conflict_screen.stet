@@ -3,6 +3,7 @@ import icons { Icon }
 import widgets/relative_time { RelativeTime }
 import ../../src/conflicts
 import ../../src/handovers
+import ../../src/inbox
 import ../../src/shown { ShownConflict, ShownNote, ShownRuling }
 import ./fork { Fork, SettledFork }
 import ./handover_list { HandoverList }
@@ -13,6 +14,7 @@ import ./ruling_form { RulingForm }
 view ConflictScreen(id: Text) at "/conflicts/{id}" in Shell {
   live conflict = await Server.conflicts.one(id)
   live passed = await Server.handovers.of_conflict(id)
+  live invitees = await Server.inbox.awaited_invitees()
 
   <title>"A conflict on scene {@conflict.slate.number}"</title>
   <div class="stack conflict">
@@ -27,6 +29,7 @@ view ConflictScreen(id: Text) at "/conflicts/{id}" in Shell {
         <RelativeTime at={@conflict.raised_at} is_past={true}/>
       </p>
     </hgroup>
+    <InviteeNotice conflict={@conflict} invitees={@invitees}/>
     if not @conflict.reason.is_blank() { <blockquote>{@conflict.reason}</blockquote> }
     match @conflict.progress {
       :open(route) => {
@@ -67,6 +70,15 @@ pub fn headline(conflict: ShownConflict) -> Text {
       :both_stand => "{ruling.by.name} ruled that both stand"
       :closed => "{ruling.by.name} closed it, with both notes gone"
     }
+  }
+}
+
+// Says why a conflict is waiting, if its decider can't sign in yet.
+pub view InviteeNotice(conflict: ShownConflict, invitees: List<Text>) {
+  if conflict.progress is :open(route) and invitees.has(route.decider.id) {
+    <p class="alert warning invitee-notice">
+      "{route.decider.name} hasn't accepted their invitation yet."
+    </p>
   }
 }
 

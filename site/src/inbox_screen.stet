@@ -4,7 +4,7 @@ import widgets/relative_time { RelativeTime }
 import widgets/tabs
 import ../../src/inbox { Inbox }
 import ../../src/shown { ShownConflict, ShownNote }
-import ./conflict_screen { headline }
+import ./conflict_screen { InviteeNotice, headline }
 import ./layout { Shell }
 import ./note_card { words }
 
@@ -24,6 +24,7 @@ fn in_pile(everything: Inbox, pile: Pile) -> List<ShownConflict> {
 
 view InboxScreen(edit show: Pile? = none) at "/conflicts" in Shell {
   live everything = await Server.inbox.all()
+  live invitees = await Server.inbox.awaited_invitees()
   live usual: Pile = if in_pile(@everything, :mine).is_empty() { :open } else { :mine }
   live pile = @show else @usual
   live listed = in_pile(@everything, @pile)
@@ -43,20 +44,21 @@ view InboxScreen(edit show: Pile? = none) at "/conflicts" in Shell {
   </tabs.Tabs>
   <tabs.Panel id="piles" class="stack">
     if @listed.is_empty() { <p class="empty">{@pile.when_empty}</p> }
-    for conflict in @listed { <ConflictCard conflict={conflict}/> }
+    for conflict in @listed { <ConflictCard conflict={conflict} invitees={@invitees}/> }
     if @pile is :settled and not @listed.is_empty() {
       <p class="muted">"These are the latest rulings. Each scene's board has all of its own."</p>
     }
   </tabs.Panel>
 }
 
-view ConflictCard(conflict: ShownConflict) {
+view ConflictCard(conflict: ShownConflict, invitees: List<Text>) {
   <a class="card conflict-card" class.mine={conflict.may_settle} href="/conflicts/{conflict.id}">
     <div class="row">
       <span class="scene-tag">{conflict.slate.number}</span>
       <h2>{conflict.slate.title}</h2>
       <span class="badge end" class.primary={conflict.may_settle}>{headline(conflict)}</span>
     </div>
+    <InviteeNotice conflict={conflict} invitees={invitees}/>
     <div class="versus">
       <Excerpt note={conflict.first}/>
       <Excerpt note={conflict.second}/>
