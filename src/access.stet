@@ -50,6 +50,15 @@ pub fn words_of(db: State, rank: Int, note_id: Str) -> Text? {
 pub fn note_saying(db: State, scene_id: Str, text: Str) -> (Text, Note)? {
   claim (result is not none) == any id: Text { rules.says(db, id, scene_id, same_words.key(text)) }
 
+  // It's the oldest such note, so no other note's words have a bearing on which is found.
+  claim if result is some((id, note)) {
+    db.notes.row(id) == note
+      and rules.says(db, id, scene_id, same_words.key(text))
+      and every other_id: Text {
+        if rules.says(db, other_id, scene_id, same_words.key(text)) { id <= other_id }
+      }
+  }
+
   key = same_words.key(text)
   db.notes.all_with_key(it => it.scene, scene_id).to_list().first_where(((id, note)) => {
     note.fate is not :withdrawn

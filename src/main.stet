@@ -36,7 +36,8 @@ claim never uses private_rows.read_as except [
 // Only these queries get the words, and privacy.stet has a proof for each.
 claim never uses access.words_of except [boards.of_scene, conflicts.one, inbox.all]
 
-// Only these mutations compare new words with saved ones, and each claims for whom.
+// Only these mutations compare new words with saved ones. `post` claims that it does so for no
+// artist, and privacy.stet has the proof for `settle`.
 claim never uses access.note_saying except [notes.post, rulings.settle]
 
 // Only one mutation shuts an account or opens it again, and it also says so in the crew.

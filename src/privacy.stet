@@ -1,13 +1,20 @@
 // Proves that nothing an artist is sent depends on the words of a note that's out. Nothing calls
-// this code. main.stet lists the only exports that read any words, and each query there needs a
-// proof here.
-import server/backend { User }
+// this code. main.stet lists the only exports that read any words, and each that an artist can use
+// needs a proof here.
+import calls { CallError, Seen }
+import error
+import server/backend { Tx, User }
 import server/private_rows { Private }
 import ../share/roles { Role }
+import ./access
 import ./boards
 import ./conflicts
 import ./inbox
-import ./rows { Wording }
+import ./rows { Remark, Wording }
+import ./rules
+import ./rulings
+import ./rulings { Choice, Question }
+import ./same_words
 import ./shown
 import ./state { State }
 
@@ -23,7 +30,7 @@ pub fn board_hides_words(
 ) -> ProofOnly<Bool> fails nothing {
   claim result
 
-  if not is_hidden_from(db, user, rewrite.note_id) { return proof_only(true) }
+  if not is_hidden_from(db, user.role, rewrite.note_id) { return proof_only(true) }
   note_ids = db.notes.all_with_key(it => it.scene, scene_id).reversed().keys()
   conflict_ids = db.conflicts.all_with_key(it => it.scene, scene_id).keys()
   lists = (shown.each_note(db, user, note_ids), shown.each_conflict(db, user, conflict_ids))
@@ -43,7 +50,7 @@ pub fn conflict_hides_words(
 ) -> ProofOnly<Bool> fails nothing {
   claim result
 
-  if not is_hidden_from(db, user, rewrite.note_id) { return proof_only(true) }
+  if not is_hidden_from(db, user.role, rewrite.note_id) { return proof_only(true) }
   before = outcome(() => conflicts.one(user, db, id))
   db.wordings.put(rewrite.note_id, rewrite.words)
   after = outcome(() => conflicts.one(user, db, id))
@@ -54,7 +61,7 @@ pub fn inbox_hides_words(edit db: State, user: User, rewrite: Rewrite) -> ProofO
     fails nothing {
   claim result
 
-  if not is_hidden_from(db, user, rewrite.note_id) { return proof_only(true) }
+  if not is_hidden_from(db, user.role, rewrite.note_id) { return proof_only(true) }
   open = db.conflicts.all_by(it => it.open_since).keys()
   settled = db.conflicts.all_by(it => it.settled_at).reversed().limit(inbox.recent_rulings).keys()
   lists = (shown.each_conflict(db, user, open), shown.each_conflict(db, user, settled))
@@ -67,9 +74,104 @@ pub fn inbox_hides_words(edit db: State, user: User, rewrite: Rewrite) -> ProofO
   proof_only(identical(before, after))
 }
 
+// A decider may be an artist. Their ruling gets the same reply, and saves the same rows, whatever a
+// note that's out said. That covers its remark, and every kind of answer.
+pub fn ruling_hides_words(
+  edit db: State,
+  edit tx: Tx,
+  rewrite: Rewrite,
+  seen: Seen<Question>,
+  choice: Choice,
+  remark: Remark,
+) -> ProofOnly<Bool> fails nothing {
+  claim result
+
+  if not is_hidden_from(db, tx.role, rewrite.note_id) { return proof_only(true) }
+  var other_db = copy db, other_tx = copy tx
+
+  // allow(lost-edit): The copies are only compared.
+  other_db.wordings.put(rewrite.note_id, rewrite.words)
+  if would_return(db, tx, seen.value.id, choice, rewrite.note_id)
+      or would_return(other_db, tx, seen.value.id, choice, rewrite.note_id) {
+    return proof_only(true)
+  }
+
+  // A replacement is found to copy the same note in both, or none.
+  if choice is :replace(text)
+      and db.conflicts.get(seen.value.id) is some(conflict)
+      and access.may_settle(db, tx.user_id, conflict) {
+    (scene_id, key) = (conflict.scene_id, same_words.key(text))
+    prove every id: Text {
+      if id != rewrite.note_id { rules.words_key(db, id) == rules.words_key(other_db, id) }
+    }
+
+    prove not rules.says(db, rewrite.note_id, scene_id, key)
+    prove not rules.says(other_db, rewrite.note_id, scene_id, key)
+    prove every id: Text {
+      rules.says(db, id, scene_id, key) == rules.says(other_db, id, scene_id, key)
+    }
+
+    found = access.note_saying(db, scene_id, text)
+    other_found = access.note_saying(other_db, scene_id, text)
+    prove (found is none) == (other_found is none)
+    prove found == other_found
+  }
+
+  before = try_ruling(edit db, edit tx, seen, choice, remark)
+
+  // allow(lost-edit): The copies are only compared.
+  after = try_ruling(edit other_db, edit other_tx, seen, choice, remark)
+  prove identical(before, after)
+  prove identical(tx, other_tx)
+  prove identical(db.conflicts, other_db.conflicts)
+  prove identical(db.notes, other_db.notes)
+  proof_only(
+    identical((before, tx), (after, other_tx))
+      and differ_only_in_words(db, other_db, rewrite.note_id)
+  )
+}
+
+spec fn differ_only_in_words(one: State, other: State, note_id: Str) -> Bool {
+  identical(one, State { ..other, wordings: one.wordings }) and every id: Text {
+    id == note_id or one.wordings.row(id) == other.wordings.row(id)
+  }
+}
+
+fn try_ruling(
+  edit db: State,
+  edit tx: Tx,
+  seen: Seen<Question>,
+  choice: Choice,
+  remark: Remark,
+) -> Reply {
+  rulings.settle(edit db, edit tx, seen, choice, remark) catch refusal {
+    return match refusal {
+      CallError(e) => :refused(e)
+      error.Error(e) => :failed(e)
+    }
+  }
+
+  :saved
+}
+
+type Reply = saved | refused(CallError) | failed(error.Error)
+
+// The one exception. The decider of an open conflict offers an overruled note's words as their
+// replacement, on that note's own scene. Accepting it would bring the note back.
+fn would_return(db: State, tx: Tx, conflict_id: Str, choice: Choice, note_id: Str) -> Bool {
+  choice is :replace(text)
+    and db.conflicts.get(conflict_id) is some(conflict)
+    and conflict.ruling is none
+    and db.decider(conflict.first, conflict.second) == tx.user_id
+    and db.notes.get(note_id) is some(note)
+    and note.fate is :overruled(_)
+    and note.scene_id == conflict.scene_id
+    and rules.words_key(db, note_id) == same_words.key(text)
+}
+
 // This doesn't ask access.stet, or a mistake there would change the rule along with the code.
-fn is_hidden_from(db: State, user: User, note_id: Str) -> Bool {
-  user.role <= Role.artist.rank and db.notes.get(note_id)?.fate is some(:overruled(_) | :withdrawn)
+fn is_hidden_from(db: State, rank: Int, note_id: Str) -> Bool {
+  rank <= Role.artist.rank and db.notes.get(note_id)?.fate is some(:overruled(_) | :withdrawn)
 }
 
 type Outcome<T, E> = replied(T) | refused(E)

@@ -6,7 +6,7 @@ import ./conflicts
 import ./notes
 import ./rules
 import ./rows { Conflict, Note, Outcome, Ruling }
-import ./state { State }
+import ./state { Notes, State }
 
 pub type NoteText = rows.NoteText
 pub type Remark = rows.Remark
@@ -32,9 +32,12 @@ export mutation settle(
   choice: Choice,
   remark: Remark,
 ) {
-  // A decider may be an artist, and no other artist can use this to check a guess at a note.
-  claim before access.note_saying(_, _, _) {
+  // A decider may be an artist. Only their replacement is compared with the saved notes, and no
+  // other artist gets that far. privacy.stet proves that nothing else depends on an overruled one.
+  claim before access.note_saying(_, _, compared) {
     access.permit_ruling(_, (old tx).user_id, _) returned _
+      and choice is :replace(text)
+      and compared == text
   }
 
   // "Both stand" changes no note's fate or tick.
@@ -73,13 +76,13 @@ fn carry_out(edit db: State, edit tx: Tx, id: Str, conflict: Conflict, choice: C
         fail calls.invalid("That note was overruled, and can't return.")
       }
 
-      overrule(edit db, conflict.other_than(note_id), id)
+      overrule(edit db.notes, conflict.other_than(note_id), id)
       :picked(note_id)
     }
     :replace(text) => {
       note_id = notes.add(edit db, edit tx, conflict.scene_id, text, settles: id)
-      overrule(edit db, conflict.first, id)
-      overrule(edit db, conflict.second, id)
+      overrule(edit db.notes, conflict.first, id)
+      overrule(edit db.notes, conflict.second, id)
       prove db.notes.row(note_id) is some(note) and rules.has_fresh_words(db, note_id, note)
       :replaced(note_id)
     }
@@ -101,12 +104,9 @@ fn carry_out(edit db: State, edit tx: Tx, id: Str, conflict: Conflict, choice: C
 }
 
 // A note that's already out keeps the ruling that put it out.
-fn overrule(edit db: State, note_id: Str, conflict_id: Str) {
-  claim identical(db.wordings, (old db).wordings)
-  claim if rules.has_no_copies(old db) { rules.has_no_copies(db) }
-
-  note = notes.note(db, note_id)
+fn overrule(edit saved: Notes, note_id: Str, conflict_id: Str) {
+  note = saved.get(note_id) else panic("a conflict's notes exist")
   if note.fate is :live {
-    db.notes.put(note_id, Note { ..note, fate: :overruled(conflict_id) })
+    saved.put(note_id, Note { ..note, fate: :overruled(conflict_id) })
   }
 }

@@ -3,6 +3,7 @@ import server/scenarios { anonymous }
 import ./crew
 import ./film { Film, on_set }
 import ./boards
+import ./people
 import ./scenes { Slate }
 import ./schedule
 
@@ -214,6 +215,23 @@ test "an overruled note doesn't return with a full stop, other spacing or an inv
     new_notes: List<Text> = ["Dusk sky?", "Dusky sky", "Wall 1.5 m", "Wall 15 m", "Kör", "Kor"]
     for text in new_notes { _ = film.post(film.marton, text) }
     expect film.notes_seen(film.anna, :stands) == new_notes.reversed() + ["Noon sky"]
+  })
+}
+
+test "a decider who is an artist is refused overruled words as a replacement, but not as a remark" {
+  on_set(film => {
+    (dusk, noon) = (film.post(film.marton, "Dusk sky"), film.post(film.greta, "Noon sky"))
+    film.settle(film.ilona, film.pair(dusk, noon), :pick(noon))
+    film.producer.send(Server.people.set_role(film.id_of("Ilona"), :artist))
+
+    wet = film.post(film.marton, "Wet")
+    id = film.pair(wet, film.post(film.greta, "Dry"))
+    expect film.settle(film.ilona, id, :replace("Dusk sky")) fails e
+      and e.message == "That note was overruled on this scene, and can't return."
+    expect film.deciders() == ["Ilona"]
+
+    film.ilona.send(Server.rulings.settle(Seen.of(film.question(id)), :pick(wet), "Dusk sky"))
+    expect film.notes_seen(film.anna, :stands) == ["Wet", "Noon sky"]
   })
 }
 

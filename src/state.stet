@@ -14,10 +14,12 @@ import ./rows {
 import ./rules
 import ./summons
 
+pub type Notes = store.Table<Text, Note, store.InMemory, NoteIndexes>
+
 pub type State {
   pub crew: Crew = store.Table(),
   pub scenes: store.Table<Text, Scene, store.InMemory, SceneIndexes> = store.Table(),
-  pub notes: store.Table<Text, Note, store.InMemory, NoteIndexes> = store.Table(),
+  pub notes: Notes = store.Table(),
   pub wordings: store.Table<Text, Private<Wording>> = store.Table(),  // by the note's id
   pub builders: store.Table<Text, Text> = store.Table(),  // The artist who built each note, if any.
   pub conflicts: store.Table<Text, Conflict, store.InMemory, ConflictIndexes> = store.Table(),
