@@ -120,6 +120,11 @@ def shoot(folder):
             artist.call("notes/set_built", id=notes[4], is_built=is_built)
         head.call("notes/withdraw", id=head.call("notes/post", scene_id=scene_id, text="A slip"))
 
+    # Every open conflict passes to an invitee, and then back.
+    for new_top in [line_end, top]:
+        timed(producer, "crew/put_at_top", id=new_top)
+        assert timed(artist, "inbox/awaited_invitees") == ([] if new_top == top else [line_end])
+
 
 def late_ms(export):
     """Returns what a call usually took in the last quarter of the film."""
@@ -140,9 +145,9 @@ def check_speed():
     assert not too_slow, too_slow
 
 
-def timed(client, export):
+def timed(client, export, **arguments):
     started = time.monotonic()
-    result = client.call(export)
+    result = client.call(export, **arguments)
     print(f"{export}: {(time.monotonic() - started) * 1000:.0f} ms")
     return result
 
@@ -156,6 +161,12 @@ def check_totals():
     inbox = timed(producer, "inbox/all")
     assert (len(inbox["open"]), len(inbox["settled"])) == (SCENES, 50)
     assert len(timed(producer, "crew/chart")) == CREW
+
+    invitee = f"crew{CREW - 4}"
+    for pile, expected in [("open", [("Producer", invitee), (invitee, "Producer")]), ("settled", [])]:
+        for conflict in inbox[pile]:
+            lines = producer.call("handovers/of_conflict", id=conflict["id"])
+            assert [(line["from"], line["to"]) for line in lines] == expected
 
 
 with tempfile.TemporaryDirectory() as folder:
