@@ -64,6 +64,7 @@ Someone who hasn't been invited, or who has left, sees nothing and can do nothin
   Until then, its screen and the list of conflicts tell everyone so.
 - Saved notes that have since come to count as copies stay as they are, and can still be paired,
   picked and withdrawn.
+- Notes that have nothing but ignored characters, such as "..." and "!", are copies of each other.
 - A note can't be edited. Its author withdraws it and posts another, even after it has been picked.
 - The notes of someone who has left, or who has become an artist, stand until they're overruled.
 - An invitee has their place in the tree at once. Their invitation can't be withdrawn while anyone

@@ -1,6 +1,6 @@
 # When Two Notes Disagree
 
-A film crew's notes board. Department heads and their assistants post notes on each scene. An artist who can't build two of them pairs them, which puts both on hold and mails the lowest person who is at or above both authors. That person picks one, writes a replacement or rules that both stand, and artists build what stands. NOTES.md has the rules, and the questions that the brief left open.
+A film crew's notes board. Department heads and their assistants post notes on each scene. An artist who can't build two of them pairs them, which puts both on hold and mails the lowest person who is at or above both authors. That person picks one, writes a replacement or rules that both stand, and artists build what stands. If a producer's change to the crew passes a conflict to someone else, its screen says so from then on. NOTES.md has the rules, and the question that's still open.
 
 ## Starting it
 It's written in Stet. Its tests and `stet run --watch` need Node 22.15 or later, and some tests need Chromium.
@@ -26,6 +26,7 @@ For every mutation, including any that's added later (src/state.stet):
 - Only an artist pairs or ticks notes, and one artist's tick isn't overwritten by another's.
 - A pair is two different notes on one scene, neither of which is out, and which aren't already in an open conflict together.
 - Artists post nothing but a replacement in a conflict that's theirs. Only heads and producers change scenes, and only producers change the reporting tree.
+- A change to the crew that passes an open conflict to another decider saves a line for it. Each line has the right two deciders, the producer and the time, and is never changed or removed. Telling that the crew has changed (`reporting.is_unchanged`), and showing the lines, are only tested.
 - The crew stays one tree, with one person at the top who hasn't left, and nobody above themselves. Each note's author stays on the crew list, and each conflict's notes exist. A release doesn't start on saved rows of which that's false.
 
 For the functions that decide:
@@ -39,12 +40,13 @@ For the functions that decide:
 
 For an artist's replies (src/privacy.stet):
 - A board, a conflict and the inbox are the same, and so is any refusal of them, whatever an overruled or withdrawn note said.
-- No other export can get a note's words. Posting and settling compare new words with them, but only for someone who isn't an artist, or who has passed the check before a ruling.
+- So are the reply to a ruling and all that it saves, whatever its answer and its remark. The one exception is a decider's replacement that repeats overruled words on their own scene, which is refused.
+- No other export can get a note's words. Posting compares new words with them, but never for an artist.
 
 ### Where the proofs stop
 - They trust Stet's store and its sign-in, and so that a caller's id and role are really theirs.
 - They're about calls that return, and most would hold of a server that refused everything. That a fair request succeeds is tested.
-- They don't cover how long a reply takes, or new code that compares two notes' saved words without opening them.
+- They don't cover how long a reply takes, or new code in some other export that compares saved words without opening them. The store's rules can read the words too, so a new rule that's only checked could give them away.
 - A decider who is an artist learns from its refusal that their replacement repeats an overruled note. A wrong guess settles the conflict.
 - The check for copies ignores only capitals, spacing, the invisible characters that NOTES.md lists, and full stops and exclamation marks at the end. Anything reworded further is a new note, even "Dusk sky?" after "Dusk sky" was overruled, and artists then have to pair it again.
 - People can still quote a note in a reason, a remark or a replacement, and an artist may have read it before it went out.
@@ -57,10 +59,11 @@ A change that breaks one of these saves nothing. They aren't proved, since a pro
 The store also refuses two scenes with the same number.
 
 ## What's only tested
-- That a fair request succeeds, and saves the words or the pick that were sent. src/replay.tests compares random days with the plain model in src/model.tests. They have two scenes, ticks, changes of role, and people who leave, come back and are put at the top. They have no invitations, and no scene is edited.
+- That a fair request succeeds, and saves the words or the pick that were sent. src/replay.tests compares random days with the plain model in src/model.tests. They have two scenes, near copies, ticks, every kind of ruling, changes of role, and people who leave, come back and are put at the top, with the lines that this leaves. They have no invitations, and no scene is edited.
 - That people who act at once get what they would have one at a time. src/races.tests races up to four tabs against that model, and `--thorough` runs each race test about 200 times, in orders drawn at random.
+- Which words are the same. src/rules.tests compares that with the model, on drawn texts and on every character below U+10000.
 - That someone who has left can't sign in, and that nobody changes their own role or marks themselves as left.
-- Every screen, count, list and drawing, the mail, signing in, and who may see email addresses.
+- Every screen, count, list and drawing, the notice about an invitee, the mail, signing in, and who may see email addresses.
 - That the screens fit a phone with the longest names and texts (src/phone.tests). The dialogs aren't measured.
 - Lost replies, crashes, and a film of 150 people and 2,000 notes, late in which a change to a scene is still quick (test/whole_film.py). A new note is compared with each one on its scene, and the list of open conflicts isn't paged.
 
@@ -68,7 +71,7 @@ The store also refuses two scenes with the same number.
 The page uses the starter's look, extra/data_table, extra/tree_view, and the dialogs, tabs and toasts. It leaves out:
 - combobox, since a plain select of the crew is quicker on a phone, and a producer can also drag in the tree.
 - extra/panes, since the side column has to drop below the notes on a phone, and needs no resizing.
-- extra/data_table for the conflicts, each of which is two notes side by side and not a row of fields.
+- extra/data_table for the conflicts, each of which is two notes side by side and not a row of fields. A conflict's changes of hands are a plain list too, since they have to stay oldest first.
 - extra/tree_view for a conflict's fork, which is a fixed drawing that ends in the two notes.
 
 ## Putting it online

@@ -72,7 +72,7 @@ pub NoteIndexes is store.Indexes<Text, Note> {
 pub type Remark = Text where it.char_count() <= 500, "Keep this to 500 characters."
 
 // The first two have the id of the note that's left. A conflict is just closed if both of its notes
-// were overruled in others.
+// were overruled in others. `both_stand` overrules neither.
 pub type Outcome = picked(Text) | replaced(Text) | closed | both_stand
 
 pub data Ruling { by: Text, at: Moment, outcome: Outcome, remark: Remark }
