@@ -18,10 +18,10 @@ Someone who hasn't been invited, or who has left, sees nothing and can do nothin
 
 - A conflict goes to the lowest person who is at or above both authors. That can be one of the two.
   If they've left the film, it goes to the next person up who hasn't.
+- Only that person can settle it, whatever their role. Not even a producer can do it for them.
 - An open conflict follows the tree as it is now. Whenever a change to the crew passes it to someone
   else, its screen gains a line: from whom, to whom, when, and which producer made the change.
   Everyone can read those lines, oldest first. They never change, and they stay after the ruling.
-- Only that person can settle it, whatever their role. Not even a producer can do it for them.
 - A conflict is settled once, and its ruling never changes.
 - Picking a note overrules the other. A replacement overrules both, and is in the decider's name.
 - "Both stand" changes no note's fate or tick, and is refused if either note has been overruled.
