@@ -1,15 +1,15 @@
 # Notes
 
 ## Open questions about the spec
-1. **Who tells an artist to take something down?** Nobody. A note that they've ticked as built just
-   leaves their board when it's withdrawn or overruled. The owner has left this for a later ticket.
+None.
 
 ## Rules that must always hold
 | | Artist | Assistant | Department head | Producer |
 |-|-|-|-|-|
-| See the scenes, the crew, the conflicts, and notes that stand or are on hold | yes | yes | yes | yes |
+| See the scenes, the crew, the conflicts, the take-downs, and notes that stand or are on hold | yes | yes | yes | yes |
 | Read a note that was overruled or withdrawn | | yes | yes | yes |
 | Pair two notes as a conflict, or tick a note as built | yes | | | |
+| Label a tick, or close or reopen a take-down | yes | | | |
 | Post a note, or withdraw their own | | yes | yes | yes |
 | Add or edit a scene | | | yes | yes |
 | Invite people, see their email addresses, give roles, record who reports to whom | | | | yes |
@@ -43,6 +43,12 @@ Someone who hasn't been invited, or who has left, sees nothing and can do nothin
 - Only its author can withdraw a note, and not while it's on hold.
 - A conflict is between two different notes on one scene, neither of them overruled or withdrawn.
 - Two notes can't be paired again while their conflict is open.
+- A note that went out while it was ticked as built has exactly one take-down, even if that was
+  before there were take-downs. Nothing else makes one. Only an artist can close it, and its scene
+  is never Ready while it's open.
+- A take-down never brings a note back, or changes a hold or a ruling.
+- Nothing that an artist is shown, refused or mailed about a take-down depends on the words of a note
+  that's out. A label is never filled in from its note.
 - The crew is one tree. Nobody is above themselves, and one person who hasn't left is at the top. So
   every conflict has someone to settle it.
 - Whoever has posted a note stays on the crew list.
@@ -53,6 +59,30 @@ Someone who hasn't been invited, or who has left, sees nothing and can do nothin
   their working list and folded away under "On hold", and the screens for conflicts show it openly.
 - A note can be ticked as built only while it stands. The first artist to tick it is named, and any
   artist can untick it.
+- A tick may have a label of up to 100 characters, which everyone sees. Any artist can set, change or
+  clear it while the note stands or is on hold, and that doesn't change who built it. Unticking
+  removes it. A label of nothing but spaces is no label.
+- Ticking takes one press, and then invites a label.
+- A board has its open take-downs above what stands, oldest note first. Each shows its label, who
+  built it, the note's author and time, and "Withdrawn" or a link to the ruling that overruled it.
+  Those who may read the note's words see them too. Closed ones are folded away, with how, by whom
+  and when.
+- Any artist can close a take-down as "Taken down", and any artist can undo that.
+- Or they can keep it for an unticked note that stands on the same scene, which is then ticked in
+  their name, with the take-down's label. Unticking that note reopens the take-down, with the label
+  that it had, and nothing else does. If that note goes out while it's ticked, it gets its own
+  take-down, and the first stays closed.
+- Closing a take-down that's closed changes nothing, and the artist is told so. Undoing one that's
+  open changes nothing either.
+- Posting a withdrawn note's words again neither closes its take-down nor ticks the new note.
+- The decider's form says which answers would leave something to take down, and who built it. So
+  does the question before a withdrawal. Neither stops them.
+- For each new take-down, its builder is mailed a link to the scene, with no note's words and no
+  label. If they've left or are no longer an artist by the time that it's sent, it goes to every
+  artist who has accepted their invitation and hasn't left, which may be nobody. It's sent even if
+  the take-down has been closed meanwhile. Reopening one sends nothing, nor does starting on old data.
+- A scene is Ready exactly when at least one note stands, all that stand are built, none is on hold,
+  and no take-down is open. An open conflict whose notes are both out holds nothing, so doesn't count.
 - No two scenes have the same number, whatever its capitals, and a scene can't be deleted.
 - A scene moves to "Past days" once its shooting day has ended in Budapest. It still takes notes.
 - The list of conflicts has every open one, soonest shooting day first, and the last 50 rulings.

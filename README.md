@@ -1,6 +1,6 @@
 # When Two Notes Disagree
 
-A film crew's notes board. Department heads and their assistants post notes on each scene. An artist who can't build two of them pairs them, which puts both on hold and mails the lowest person who is at or above both authors. That person picks one, writes a replacement or rules that both stand, and artists build what stands. If a producer's change to the crew passes a conflict to someone else, its screen says so from then on. NOTES.md has the rules, and the question that's still open.
+A film crew's notes board. Department heads and their assistants post notes on each scene. An artist who can't build two of them pairs them, which puts both on hold and mails the lowest person who is at or above both authors. That person picks one, writes a replacement or rules that both stand, and artists build what stands. If a producer's change to the crew passes a conflict to someone else, its screen says so from then on. NOTES.md has the rules.
 
 ## Starting it
 It's written in Stet. Its tests and `stet run --watch` need Node 22.15 or later, and some tests need Chromium.
@@ -49,7 +49,8 @@ For an artist's replies (src/privacy.stet):
 - They don't cover how long a reply takes, or new code in some other export that compares saved words without opening them. The store's rules can read the words too, so a new rule that's only checked could give them away.
 - A decider who is an artist learns from its refusal that their replacement repeats an overruled note. A wrong guess settles the conflict.
 - The check for copies ignores only capitals, spacing, the invisible characters that NOTES.md lists, and full stops and exclamation marks at the end. Anything reworded further is a new note, even "Dusk sky?" after "Dusk sky" was overruled, and artists then have to pair it again.
-- People can still quote a note in a reason, a remark or a replacement, and an artist may have read it before it went out.
+- People can still quote a note in a reason, a remark, a replacement or a label, and an artist may have read it before it went out.
+- A producer can rename people just before a move, and the line about that change of hands then shows those names.
 
 ## What's checked on every change
 A change that breaks one of these saves nothing. They aren't proved, since a proof can't see into the accounts.
