@@ -58,7 +58,7 @@ test "an artist can't tell what an overruled note said" with scenarios {
     (dusk, noon) = (film.post(film.marton, "Dusk"), film.post(film.greta, "Noon"))
     (lost, _) = (film.pair(secret, dusk), film.pair(secret, noon))
     settle(film.marton, lost, :pick(dusk), "")
-    try_editing_scene(film)
+    try_editing(film, secret)
   })
 }
 
@@ -71,7 +71,7 @@ test "an artist can't tell what a withdrawn note said" with scenarios {
     film.anna.send(Server.notes.set_built(secret, true))
     settle(film.marton, film.pair(secret, film.post(film.marton, "Dusk")), :pick(secret), "")
     film.bence.send(Server.notes.withdraw(secret))
-    try_editing_scene(film)
+    try_editing(film, secret)
   })
 }
 
@@ -88,16 +88,18 @@ fn post_secretly(edit worlds: two_worlds.Worlds, film: Film) -> Text {
 }
 
 // two_worlds can't make up an Edit.
-fn try_editing_scene(film: Film) {
+fn try_editing(film: Film, note_id: Str) {
+  _ = film.build(film.anna, film.post(film.marton, "Wet"), "puddles")
   slate = Slate { number: "14", title: "Market", shoots_on: none }
   for outsider in [film.anna, anonymous()] {
     _ = outsider.post_call(Server.scenes.change(film.scene_id, Edit.of(slate, slate)))
+    _ = outsider.post_call(Server.notes.set_label(note_id, Edit.of("", "Fog")))
   }
 }
 
 const open_to_visitors = "/_calls/account/sign_in /_calls/reset/* /_calls/session /_calls/sign_out"
 
-const only_for_artists = "/_calls/conflicts/pair /_calls/notes/set_built"
+const only_for_artists = "/_calls/conflicts/pair /_calls/notes/set_built /_calls/notes/set_label"
 const open_to_crew = "{open_to_visitors} /_calls/account/* /_calls/boards/* /_calls/conflicts/one /_calls/conflicts/route /_calls/crew/chart /_calls/handovers/* /_calls/inbox/* /_calls/schedule/all"
 
 fn settle(decider: TestClient, conflict_id: Str, choice: Choice, remark: Str) {
@@ -119,6 +121,7 @@ fn set_up_roles(name: Str) -> Customer {
   )
   wet = head.send(Server.notes.post(scene_id, "Wet, {name}"))
   artist.send(Server.notes.set_built(wet, true))
+  _ = artist.send(Server.notes.set_label(wet, Edit.of("", name)))
   _ = artist.send(Server.conflicts.route(ids[0], ids[1]))
   _ = artist.send(Server.conflicts.pair(ids[0], ids[1], name))
   settle(head, artist.send(Server.conflicts.pair(ids[0], ids[2], name)), :pick(ids[0]), name)

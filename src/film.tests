@@ -6,7 +6,7 @@
 //           Bence, his assistant
 //         Greta, who heads design
 //       Anna, an artist
-import calls { Seen }
+import calls { Edit, Seen }
 import server/scenarios { TestClient }
 import ./account { signed_in }
 import ./boards
@@ -15,8 +15,10 @@ import ./crew
 import ./main { play }
 import ./notes
 import ./people { id_of, invited }
+import ./rows { Label }
 import ./rulings { Choice, Question }
 import ./scenes { Slate }
+import ./shown { ShownNote }
 import ./state { Status }
 
 pub data Film {
@@ -64,6 +66,22 @@ pub fn Film.post(self, author: TestClient, text: Str) -> Text {
 pub fn Film.notes_seen(self, reader: TestClient, status: Status) -> List<Text> {
   board = reader.send(Server.boards.of_scene(@scene_id))
   board.notes.filter(note => note.status == status).map(note => note.text else "(hidden)")
+}
+
+pub fn Film.note(self, id: Str) -> ShownNote {
+  notes = @producer.send(Server.boards.of_scene(@scene_id)).notes
+  copy (notes.first_where(note => note.id == id) else panic("that note isn't on the board"))
+}
+
+pub fn Film.label(self, artist: TestClient, id: Str, label: Label) {
+  _ = artist.send(Server.notes.set_label(id, Edit.of(@note(id).label, label)))
+}
+
+// Ticks a note and labels it. Returns its id.
+pub fn Film.build(self, artist: TestClient, id: Str, label: Label = "") -> Text {
+  artist.send(Server.notes.set_built(id, true))
+  if not label.is_empty() { @label(artist, id, label) }
+  id
 }
 
 pub fn Film.pair(self, first: Str, second: Str) -> Text {

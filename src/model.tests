@@ -14,6 +14,7 @@ pub type Act =
   | post(scene: Int, words: Text)
   | withdraw(note: Int)
   | tick(note: Int, is_built: Bool)
+  | label(note: Int, was: Text, label: Text)
   | pair(first: Int, second: Int)
   | settle(conflict: Int, verdict: Verdict, seen: (Bool, Bool))
   | move(person: Int, boss: Int)
@@ -24,7 +25,16 @@ pub type Act =
 pub type Answer = done | signed_out | forbidden | invalid
 
 pub data Person { role: Role, boss: Int?, has_left: Bool = false, is_signed_in: Bool = true }
-pub data Note { scene: Int, author: Int, words: Text, out_as: Status? = none, builder: Int? = none }
+
+pub data Note {
+  scene: Int,
+  author: Int,
+  words: Text,
+  out_as: Status? = none,
+  builder: Int? = none,
+  label: Text = "",
+}
+
 pub data Conflict { first: Int, second: Int, settled_by: Int? = none, handovers: List<Line> = [] }
 
 // From whom, to whom and by whom, by their names.
@@ -76,7 +86,7 @@ pub fn Model.is_entitled(self, caller: Int, act: Act) -> Bool {
   match act {
     :post(_, _) => role != :artist
     :withdraw(note) => role != :artist and @notes[note].author == caller
-    :tick(_, _) | :pair(_, _) => role == :artist
+    :tick(_, _) | :label(_, _, _) | :pair(_, _) => role == :artist
     :settle(conflict, _, _) => caller == @decider(@conflicts[conflict])
     :move(_, _) | :put_at_top(_) => role == :producer
     :set_role(person, _) | :set_left(person, _) => role == :producer and person != caller
@@ -116,6 +126,12 @@ fn Model.carry_out(edit self, caller: Int, act: Act) -> Answer {
     :tick(note, is_built) => {
       if @status(note) != :stands { return :invalid }
       @notes[note].builder = if is_built { some(@notes[note].builder else caller) } else { none }
+      if not is_built { @notes[note].label = "" }
+    }
+    :label(note, was, label) => {
+      if @notes[note].out_as is not none or @notes[note].builder is none { return :invalid }
+      if @notes[note].label != was { return :invalid }
+      @notes[note].label = label
     }
     :pair(first, second) => return @pair(Conflict { first, second })
     :settle(conflict, verdict, seen) => return @settle(caller, conflict, verdict, seen)
@@ -205,7 +221,7 @@ fn Model.settle(
 
 // ## What someone is shown
 
-pub data NoteView { words: Text?, author: Text, status: Status, builder: Text? }
+pub data NoteView { words: Text?, author: Text, status: Status, builder: Text?, label: Text }
 
 // `person` is whom it's waiting for, or who settled it.
 pub data ConflictView {
@@ -264,5 +280,6 @@ fn Model.note_view(self, viewer: Int, place: Int) -> NoteView {
     author: names[note.author],
     status: @status(place),
     builder: note.builder.map(artist => Text(names[artist])),
+    label: note.label,
   }
 }

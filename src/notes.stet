@@ -1,12 +1,13 @@
-// Posting, withdrawing and building notes. A note can't be edited, since artists build from its
-// exact words.
-import calls
+// Posting, withdrawing, building and labelling notes. A note can't be edited, since artists build
+// from its exact words.
+import calls { Edit }
+import unicode
 import server/backend { Tx }
 import server/private_rows { Private }
 import ../share/roles { Role }
 import ./access
 import ./crew
-import ./rows { Note, NoteText, Wording }
+import ./rows { Label, Note, NoteText, Wording }
 import ./rules
 import ./same_words
 import ./scenes
@@ -40,9 +41,21 @@ export mutation set_built(edit db: State, edit tx: Tx, id: Text, is_built: Bool)
 
   if not is_built {
     db.builders.remove(id)
+    db.labels.remove(id)
   } else if not db.builders.has(id) {
     db.builders.insert(id, tx.user_id)
   }
+}
+
+// A blank label clears it.
+export mutation set_label(edit db: State, edit tx: Tx, id: Text, change: Edit<Label>) -> Label {
+  access.permit(tx.role, :label)
+  if note(db, id).fate is not :live { fail calls.invalid("That note no longer stands.") }
+  if not db.builders.has(id) { fail calls.invalid("That note isn't ticked as built.") }
+
+  label = change.over(db.label(id))
+  if unicode.trim(label).is_empty() { db.labels.remove(id) } else { db.labels.put(id, label) }
+  db.label(id)
 }
 
 // Saves a note in the caller's name, and returns its id. A copy of another note is refused, since

@@ -1,6 +1,7 @@
 import server/scenarios { anonymous, kill, start }
 import ./film { on_set }
 import ./boards
+import ./people { invited }
 
 with scenarios
 
@@ -48,5 +49,55 @@ test "a note is shown as it was typed, whatever its comparison ignores" {
     text = " Du\u{ad}sk \n sky!."
     _ = film.post(film.marton, text)
     expect film.notes_seen(film.anna, :stands) == [text]
+  })
+}
+
+// ## Labels
+
+test "a label has up to 100 characters, and a blank one is none" {
+  on_set(film => {
+    id = film.build(film.anna, film.post(film.marton, "Dusk"), "é".repeat(100))
+    call = film.anna.new_call(Server.notes.set_label(id, Edit.of(film.note(id).label, "MARK")))
+    too_long = film.anna.post(call.path, call.body.replace("MARK", "x".repeat(101)))
+    expect too_long.status() == 400 and too_long.contains("Keep the label to 100 characters.")
+    expect film.note(id).label == "é".repeat(100)
+
+    film.label(film.anna, id, each("", " \u{a0}"))
+    expect (film.note(id).built_by, film.note(id).label) == (some("Anna"), "")
+  })
+}
+
+test "a label is refused from a head, on an unticked note, and on a note that's out" {
+  on_set(film => {
+    (dusk, fog) = (film.post(film.marton, "Dusk"), film.post(film.marton, "Fog"))
+    _ = film.build(film.anna, dusk, "sky dome")
+    expect film.label(film.marton, dusk, "mine") fails e and e.kind is :forbidden
+    expect film.label(film.anna, fog, "mist") fails e
+      and e.message == "That note isn't ticked as built."
+
+    film.marton.send(Server.notes.withdraw(dusk))
+    expect film.label(film.anna, dusk, each("", "other")) fails e
+      and e.message == "That note no longer stands."
+    expect (film.note(dusk).label, film.note(fog).label) == ("sky dome", "")
+  })
+}
+
+test "another artist changes a held note's label, and it keeps its builder" {
+  on_set(film => {
+    dusk = film.build(film.anna, film.post(film.marton, "Dusk"), "sky dome")
+    _ = film.pair(dusk, film.post(film.greta, "Noon"))
+    film.label(invited("Dora").0, dusk, "sky dome v3")
+    expect film.anna.send(Server.notes.set_label(dusk, Edit.of("sky dome", "dome"))) fails _
+    expect (film.note(dusk).built_by, film.note(dusk).label) == (some("Anna"), "sky dome v3")
+  })
+}
+
+test "unticking removes a label, and ticking again doesn't bring it back" {
+  on_set(film => {
+    dusk = film.build(film.anna, film.post(film.marton, "Dusk"), "sky dome")
+    for is_built in [false, true] {
+      film.anna.send(Server.notes.set_built(dusk, is_built))
+      expect film.note(dusk).label == ""
+    }
   })
 }

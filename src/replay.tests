@@ -1,6 +1,6 @@
 // Plays random days on the real server, and beside it on model.tests. They have to agree on what's
 // refused, and on all that each person is shown.
-import calls { Seen }
+import calls { Edit, Seen }
 import server/scenarios { TestClient, anonymous }
 import ../share/roles { Role }
 import ./account { address_of, signed_in }
@@ -15,6 +15,7 @@ import ./model {
 }
 import ./notes
 import ./people { invited }
+import ./rows { Label }
 import ./rulings { Choice, Question }
 import ./scenes { Slate }
 import ./schedule
@@ -55,6 +56,9 @@ fn Stage.call(self, client: TestClient, model: Model, act: Act) {
     :post(scene, words) => { _ = client.send(Server.notes.post(@scenes[scene], words)) }
     :withdraw(note) => client.send(Server.notes.withdraw(@notes[note]))
     :tick(note, is_built) => client.send(Server.notes.set_built(@notes[note], is_built))
+    :label(note, was, label) => {
+      _ = client.send(Server.notes.set_label(@notes[note], Edit<Label>.of(was, label)))
+    }
     :pair(first, second) => {
       _ = client.send(Server.conflicts.pair(@notes[first], @notes[second], ""))
     }
@@ -115,6 +119,7 @@ fn note_view(note: ShownNote) -> NoteView {
     author: note.author.name,
     status: note.status,
     builder: note.built_by,
+    label: note.label,
   }
 }
 
@@ -185,6 +190,7 @@ pub type Wish =
   | post(is_on_roof: Bool, words: Word)
   | withdraw(note: u8)
   | tick(note: u8, is_built: Bool)
+  | label(note: u8, version: u8)
   | pair(first: u8, second: u8)
   | pick(conflict: u8, is_first: Bool)
   | replace(conflict: u8, words: Word)
@@ -215,6 +221,10 @@ fn act_for(model: Model, wish: Wish) -> Act {
     :post(is_on_roof, words) => :post(if is_on_roof { 1 } else { 0 }, all_words[words])
     :withdraw(note) => :withdraw(Int(note) % count)
     :tick(note, is_built) => :tick(Int(note) % count, is_built)
+    :label(note, version) => {
+      place = Int(note) % count
+      :label(place, model.notes[place].label, if version == 0 { "" } else { "v{version}" })
+    }
     :pair(first, second) => :pair(Int(first) % count, Int(second) % count)
     :pick(conflict, is_first) => ruling(model, conflict, if is_first { :first } else { :second })
     :replace(conflict, words) => ruling(model, conflict, :replace(all_words[words]))

@@ -5,7 +5,7 @@ import server/private_rows { Private }
 import server/saved_state { Tx }
 import ../share/roles { Role }
 import ./reporting
-import ./rows { Conflict, Handover, Note, Outcome, Wording }
+import ./rows { Conflict, Handover, Label, Note, Outcome, Wording }
 import ./same_words
 import ./state { State }
 
@@ -99,6 +99,12 @@ pub fn is_fair_tick(after: State, tx: Tx, note_id: Str, builder: Text?) -> Bool 
     and (builder is none or builder == tx.user_id)
     and after.is_live(note_id)
     and not after.is_in_open_conflict(note_id)
+}
+
+pub fn is_fair_label(after: State, tx: Tx, note_id: Str, label: Label?) -> Bool {
+  tx.role < Role.assistant.rank
+    and after.is_live(note_id)
+    and (label is none or after.builders.has(note_id))
 }
 
 pub fn is_fair_pair(after: State, tx: Tx, conflict: Conflict) -> Bool {

@@ -5,7 +5,7 @@ import ./conflicts
 import ./crew
 import ./notes
 import ./reporting
-import ./rows { Ruling }
+import ./rows { Label, Ruling }
 import ./rulings
 import ./rulings { Question }
 import ./scenes
@@ -28,6 +28,7 @@ pub data ShownNote {
   status: Status,
   open_conflicts: Int,
   built_by: Text?,
+  label: Label,
   may_withdraw: Bool,
 }
 
@@ -42,6 +43,7 @@ pub fn note(db: State, user: User, id: Str) -> ShownNote {
     status,
     open_conflicts: db.conflicts.count_by(it => it.holds, id),
     built_by: db.builders.get(id).map(artist_id => copy crew.member(db, artist_id).name),
+    label: db.label(id),
     may_withdraw: access.withdrawal_refusal(user.id, user.role, saved, status) is none,
   }
 }

@@ -9,7 +9,7 @@ import ./handovers
 import ./reporting
 import ./reporting { Crew }
 import ./rows {
-  Conflict, ConflictIndexes, Handover, Note, NoteIndexes, Scene, SceneIndexes, Wording,
+  Conflict, ConflictIndexes, Handover, Label, Note, NoteIndexes, Scene, SceneIndexes, Wording,
 }
 import ./rules
 import ./summons
@@ -22,6 +22,7 @@ pub type State {
   pub notes: Notes = store.Table(),
   pub wordings: store.Table<Text, Private<Wording>> = store.Table(),  // by the note's id
   pub builders: store.Table<Text, Text> = store.Table(),  // The artist who built each note, if any.
+  pub labels: store.Table<Text, Label> = store.Table(),  // by the id of a ticked note
   pub conflicts: store.Table<Text, Conflict, store.InMemory, ConflictIndexes> = store.Table(),
 
   // The key is the conflict's id, and how many it had before this one.
@@ -57,6 +58,9 @@ pub fn State.is_in_open_conflict(self, note_id: Str) -> Bool {
 
   @conflicts.count_by(it => it.holds, note_id) > 0
 }
+
+// This is "" if the note has none.
+pub fn State.label(self, note_id: Str) -> Label { @labels.get(note_id) else "" }
 
 pub fn State.has_posted(self, id: Str) -> Bool {
   claim result == any note_id: Text { @notes.row(note_id)?.author_id == id }
@@ -141,7 +145,7 @@ pub State is saved_state.Stored {
   // This runs after every change, whichever mutation or job made it. If a rule is broken, nothing
   // is saved. `stet prove` also shows that no mutation breaks one that has a `proved require`.
   fn rules(before: State, after: State, edit tx: saved_state.Tx) {
-    State { crew, scenes, notes, wordings, builders, conflicts, handovers: history } = after
+    State { crew, scenes, notes, wordings, builders, labels, conflicts, handovers: history } = after
 
     crew_kept = tx.keeps_rule(
       "only a producer changes the crew",
@@ -206,6 +210,16 @@ pub State is saved_state.Stored {
       builders.all_changes(before.builders, (_, first, second) => first is none or second is none),
     )
     proved require credits_kept
+
+    labels_kept = tx.keeps_rule(
+      "only an artist changes a label, on a ticked note that isn't out, and it goes with its tick",
+      labels.all_changes(before.labels, (id, _, label) => rules.is_fair_label(after, tx, id, label))
+        and builders.all_changes(
+          before.builders,
+          (id, _, builder) => builder is not none or not labels.has(id),
+        ),
+    )
+    proved require labels_kept
 
     pairs_kept = tx.keeps_rule(
       "a conflict is raised by an artist, between two live notes on one scene",

@@ -312,6 +312,24 @@ test "the first artist to tick a note keeps the credit" {
     == "the first artist to tick a note keeps the credit"
 }
 
+test "only an artist changes a label, on a ticked note that isn't out, and it goes with its tick" {
+  rule =
+    "only an artist changes a label, on a ticked note that isn't out, and it goes with its tick"
+  var before = sample_state()
+  for id in ["dusk", "fog", "rain"] {
+    before.builders.put(id, id_of("gil"))
+    before.labels.put(id, "rig")
+  }
+
+  expect broken_after(before, "ann", :artist, db => db.labels.put(each("dusk", "fog"), "v2"))
+    is none
+  expect broken_after(before, "ann", :head, db => db.labels.put("dusk", "v2")) == rule
+  expect broken_after(before, "ann", :artist, db => db.labels.put(each("noon", "rain"), "v2"))
+    == rule
+  expect broken_after(before, "ann", :artist, db => db.labels.remove("rain")) == rule
+  expect broken_after(before, "ann", :artist, db => db.builders.remove("dusk")) == rule
+}
+
 test "a conflict is raised by an artist, between two live notes on one scene" {
   rule = "a conflict is raised by an artist, between two live notes on one scene"
   expect broken("ann", :artist, db => pair(edit db, "new", "dusk", each("noon", "fog"))) is none
