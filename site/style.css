@@ -82,6 +82,10 @@
 .note > footer > .row:empty { display: none }
 .built { display: inline-flex; align-items: center; gap: .375rem; padding-inline: .25rem; font-size: inherit; color: var(--foreground) }
 .built input { margin: 0; align-self: center }
+.note .badge svg { flex: none }
+/* An open form takes a line of its own, below the note's buttons. */
+.note > footer > .row:has(.label-form) { flex: 1 1 100%; justify-content: end }
+.label-form { order: 1; flex: 1 1 100%; gap: .5rem; min-width: 0; max-width: none }
 .note a.badge { text-decoration: none }
 .author { display: inline-flex; flex-wrap: wrap; align-items: center; gap: .125rem .375rem }
 .author strong { color: var(--foreground); font-weight: 600 }

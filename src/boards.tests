@@ -158,6 +158,47 @@ test "an artist ticks a note as built, and its decider can see that work was don
   })
 }
 
+test "a tick takes one press and then invites a label, which starts blank and which everyone sees" {
+  on_set(film => {
+    fog = film.post(film.bence, "Fog")
+    (anna, bence) =
+      (film.anna.open_tab(film.board_address()), film.bence.open_tab(film.board_address()))
+    expect not anna.is_visible("Label Fog")
+    anna.click("Built: Fog")
+    expect film.note(fog).built_by == "Anna" and anna.value("Label for Fog") == ""
+
+    anna.type("Label for Fog", "x".repeat(101))
+    anna.click("Save label")
+    expect anna.is_visible("Keep the label to 100 characters.")
+    anna.type("Label for Fog", "haze pass")
+    anna.click("Save label")
+    expect anna.texts(css(".tick-label")) == ["haze pass"] and not anna.is_visible("Save label")
+    expect becomes_true(
+      15s,
+      () => bence.texts(css(".note .badge")) == ["Built by Anna", "haze pass"],
+    )
+    expect not bence.is_visible("Label Fog")
+  })
+}
+
+test "an artist changes or clears the label of a note that's on hold" {
+  on_set(film => {
+    fog = film.build(film.anna, film.post(film.bence, "Fog"), "haze pass")
+    id = film.pair(fog, film.post(film.greta, "Noon"))
+    tab = people.invited("Dora").0.open_tab(film.board_address())
+    for target in ["Don't build these yet", "Label Fog"] { tab.click(target) }
+    expect tab.value("Label for Fog") == "haze pass" and not tab.is_visible("Built: Fog")
+
+    (typed, badges): (Str, List<Text>) =
+      each(("haze v2", ["Built by Anna", "haze v2"]), ("", ["Built by Anna"]))
+    tab.type("Label for Fog", typed)
+    tab.click("Save label")
+    expect tab.texts(css(".note .badge")) == badges
+    tab.visit("/conflicts/{id}")
+    expect tab.texts(css(".note .badge")) == badges + ["On hold", "On hold"]
+  })
+}
+
 test "an artist whose tick arrives after a hold is told" {
   on_set(film => {
     (fog, noon) = (film.post(film.bence, "Fog"), film.post(film.greta, "Noon"))

@@ -9,9 +9,10 @@ import ../../src/scenes { Slate }
 import ../../src/shown { ShownConflict, ShownNote }
 import ./board_aside { OnHold, PastNotes, Rulings }
 import ./layout { Shell }
-import ./note_card { BuiltBadge, NoteCard, words }
+import ./note_card { NoteCard, words }
 import ./pairing { PairButton, Pairing }
 import ./scene_forms { EditSceneDialog }
+import ./tick { Tick }
 
 view BoardScreen(id: Text) at "/scenes/{id}" in Shell {
   live me = await Server.account.me()
@@ -38,7 +39,7 @@ view BoardScreen(id: Text) at "/scenes/{id}" in Shell {
         for note in @standing {
           <NoteCard note={note}>
             <RulingBadge note_id={note.id} settled={@settled}/>
-            if @me.may.has(:build) { <BuiltBox note={note}/> } else { <BuiltBadge note={note}/> }
+            <Tick note={note} may={@me.may}/>
             if note.may_withdraw { <WithdrawButton note={note}/> }
             if @is_artist { <PairButton note={note} chosen={edit @chosen}/> }
           </NoteCard>
@@ -48,6 +49,7 @@ view BoardScreen(id: Text) at "/scenes/{id}" in Shell {
     <aside class="board-aside">
       <OnHold notes={@held} conflicts={@open} is_folded={@is_artist}>
         view buttons(note) {
+          <Tick note={note} may={@me.may}/>
           if @is_artist { <PairButton note={note} chosen={edit @chosen}/> }
         }
       </OnHold>
@@ -101,22 +103,6 @@ view PostForm(scene_id: Text) {
     </div>
     <button class="primary">"Post note"</button>
   </form>
-}
-
-view BuiltBox(note: ShownNote) {
-  // The box shows what's being saved until the server replies. If that refuses, the box goes back.
-  live is_built =
-    Server.notes.set_built.pending_for(note.id)?.is_built else (note.built_by is not none)
-
-  <label class="built">
-    <input
-      type="checkbox"
-      aria-label="Built: {words(note)}"
-      checked={@is_built}
-      on.change={Server.notes.set_built(note.id, checked)}
-    />
-    if note.built_by is some(name) { "Built by {name}" } else { "Built" }
-  </label>
 }
 
 view WithdrawButton(note: ShownNote) {

@@ -40,5 +40,10 @@ pub view StatusBadge(status: Status) {
 pub view BuiltBadge(note: ShownNote) {
   if note.built_by is some(name) {
     <span class="badge"><Icon name={icons.check}/>"Built by {name}"</span>
+    <LabelBadge label={note.label}/>
   }
+}
+
+pub view LabelBadge(label: Str) {
+  if not label.is_empty() { <span class="badge tick-label"><Icon name={icons.tag}/>{label}</span> }
 }
