@@ -44,7 +44,7 @@
 @media (max-width: 40rem) { .post { grid-template-columns: minmax(0, 1fr) } }
 
 .board-aside { display: grid; grid-template-columns: minmax(0, 1fr); gap: 1.75rem }
-.standing, .on-hold, .rulings, .board-aside details > .stack { --gap: .625rem }
+.standing, .to-take-down, .on-hold, .rulings, .board-aside details > .stack { --gap: .625rem }
 .board-aside .words { font-size: 1rem }
 .conflict-link {
   display: flex; align-items: center; gap: .75rem; padding: .625rem .75rem; color: inherit; text-decoration: none;
@@ -90,6 +90,13 @@
 .author { display: inline-flex; flex-wrap: wrap; align-items: center; gap: .125rem .375rem }
 .author strong { color: var(--foreground); font-weight: 600 }
 .author .avatar { width: 1.5rem; height: 1.5rem; font-size: .625rem }
+
+/* A take-down */
+.to-take-down { margin-bottom: .75rem }
+.to-take-down .take-down { --edge: var(--danger) }
+.take-down .work { display: flex; flex-wrap: wrap; align-items: baseline; gap: .125rem .75rem; max-width: none; font-size: 1.05rem }
+.take-down .work span { font-size: .8125rem }
+.take-down .words { font-size: 1rem; color: var(--muted-foreground); text-decoration: line-through }
 
 /* The list of conflicts */
 .shell nav .badge { background: var(--primary); color: var(--primary-foreground) }

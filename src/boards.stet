@@ -3,16 +3,27 @@ import server/backend { User }
 import ./scenes
 import ./scenes { Slate }
 import ./shown
-import ./shown { ShownConflict, ShownNote }
+import ./shown { ShownConflict, ShownNote, ShownTakeDown }
 import ./state { State }
+import ./take_downs
 
 // The newest notes come first. An artist's board has none that were overruled or withdrawn.
-pub data Board { slate: Slate, notes: List<ShownNote>, conflicts: List<ShownConflict> }
+pub data Board {
+  slate: Slate,
+  notes: List<ShownNote>,
+  conflicts: List<ShownConflict>,
+  take_downs: List<ShownTakeDown>,
+}
 
 export query of_scene(user: User, db: State, scene_id: Text) -> Board {
   slate = scenes.slate_of(scenes.scene(db, scene_id))
   note_ids = db.notes.all_with_key(it => it.scene, scene_id).reversed().keys()
   notes = shown.each_note(db, user, note_ids).filter(note => note.text is not none)
   conflict_ids = db.conflicts.all_with_key(it => it.scene, scene_id).keys()
-  Board { slate, notes, conflicts: shown.each_conflict(db, user, conflict_ids) }
+  Board {
+    slate,
+    notes,
+    conflicts: shown.each_conflict(db, user, conflict_ids),
+    take_downs: shown.each_take_down(db, user, take_downs.on_scene(db, scene_id)),
+  }
 }

@@ -18,7 +18,8 @@ import ./people { id_of, invited }
 import ./rows { Label }
 import ./rulings { Choice, Question }
 import ./scenes { Slate }
-import ./shown { ShownNote }
+import ./schedule
+import ./shown { ShownNote, ShownTakeDown }
 import ./state { Status }
 
 pub data Film {
@@ -82,6 +83,17 @@ pub fn Film.build(self, artist: TestClient, id: Str, label: Label = "") -> Text 
   artist.send(Server.notes.set_built(id, true))
   if not label.is_empty() { @label(artist, id, label) }
   id
+}
+
+pub fn Film.take_downs(self, reader: TestClient) -> List<ShownTakeDown> {
+  reader.send(Server.boards.of_scene(@scene_id)).take_downs
+}
+
+// To build, built, on hold and to take down.
+pub fn Film.counts(self) -> (Int, Int, Int, Int) {
+  scenes = @producer.send(Server.schedule.all()).scenes
+  row = scenes.first_where(it => it.id == @scene_id) else panic("the scene isn't listed")
+  (row.to_build, row.built, row.on_hold, row.to_take_down)
 }
 
 pub fn Film.pair(self, first: Str, second: Str) -> Text {

@@ -26,6 +26,8 @@ pub type Answer = done | signed_out | forbidden | invalid
 
 pub data Person { role: Role, boss: Int?, has_left: Bool = false, is_signed_in: Bool = true }
 
+pub type TakeDown = open
+
 pub data Note {
   scene: Int,
   author: Int,
@@ -33,6 +35,7 @@ pub data Note {
   out_as: Status? = none,
   builder: Int? = none,
   label: Text = "",
+  take_down: TakeDown? = none,
 }
 
 pub data Conflict { first: Int, second: Int, settled_by: Int? = none, handovers: List<Line> = [] }
@@ -121,7 +124,7 @@ fn Model.carry_out(edit self, caller: Int, act: Act) -> Answer {
     }
     :withdraw(note) => {
       if @status(note) != :stands { return :forbidden }
-      @notes[note].out_as = :withdrawn
+      @put_out(note, :withdrawn)
     }
     :tick(note, is_built) => {
       if @status(note) != :stands { return :invalid }
@@ -153,6 +156,11 @@ fn Model.carry_out(edit self, caller: Int, act: Act) -> Answer {
   }
 
   :done
+}
+
+fn Model.put_out(edit self, note: Int, status: Status) {
+  @notes[note].out_as = status
+  if @notes[note].builder is not none { @notes[note].take_down = :open }
 }
 
 fn Model.has_words(self, scene: Int, words: Str) -> Bool {
@@ -210,8 +218,8 @@ fn Model.settle(
   if not is_possible or seen != (is_first_live, is_second_live) { return :invalid }
   @conflicts[place].settled_by = caller
   if verdict == :both_stand { return :done }
-  if verdict != :first and is_first_live { @notes[conflict.first].out_as = :overruled }
-  if verdict != :second and is_second_live { @notes[conflict.second].out_as = :overruled }
+  if verdict != :first and is_first_live { @put_out(conflict.first, :overruled) }
+  if verdict != :second and is_second_live { @put_out(conflict.second, :overruled) }
   if verdict is :replace(words) {
     @notes.push(Note { scene: @notes[conflict.first].scene, author: caller, words })
   }
@@ -232,12 +240,16 @@ pub data ConflictView {
   handovers: List<Line>,
 }
 
-pub data BoardView { notes: List<NoteView>, conflicts: List<ConflictView> }
+pub data BoardView {
+  notes: List<NoteView>,
+  conflicts: List<ConflictView>,
+  take_downs: List<NoteView>,
+}
 
-// `counts` has each scene's notes to build, built and on hold.
+// `counts` has each scene's notes to build, built and on hold, and its open take-downs.
 pub data View {
   boards: List<BoardView>,
-  counts: List<(Int, Int, Int)>,
+  counts: List<(Int, Int, Int, Int)>,
   crew: List<(Text?, Role, Bool)>,
   waiting_for_me: Int,
 }
@@ -247,7 +259,8 @@ pub fn Model.view(self, viewer: Int) -> View {
   counts = boards.map(board => {
     standing = board.notes.filter(it => it.status == :stands)
     built: Int = standing.count(it => it.builder is not none)
-    (Int(standing.size) - built, built, Int(board.notes.count(it => it.status == :on_hold)))
+    held: Int = board.notes.count(it => it.status == :on_hold)
+    (Int(standing.size) - built, built, held, Int(board.take_downs.size))
   })
 
   View {
@@ -269,7 +282,10 @@ fn Model.board(self, viewer: Int, scene: Int) -> BoardView {
     handovers: it.handovers,
   })
 
-  BoardView { notes, conflicts }
+  take_downs = newest_first.reversed()
+    .filter_map(note => { @notes[note].take_down.map(_ => @note_view(viewer, note)) })
+
+  BoardView { notes, conflicts, take_downs }
 }
 
 fn Model.note_view(self, viewer: Int, place: Int) -> NoteView {

@@ -87,7 +87,7 @@ pub fn Stage.view(self, viewer: Int) -> View {
   View {
     boards: @scenes.map(id => board_view(client, id)),
     counts: client.send(Server.schedule.all()).scenes
-      .map(it => (it.to_build, it.built, it.on_hold)),
+      .map(it => (it.to_build, it.built, it.on_hold, it.to_take_down)),
     crew: @people.flat_map(id => chart.filter(it => it.id == id)).map(person => {
       boss = chart.first_where(it => person.boss == it.id).map(it => Text(it.card.name))
       (boss, person.role, person.has_left)
@@ -110,7 +110,11 @@ fn board_view(client: TestClient, scene_id: Str) -> BoardView {
       .map(line => (copy line.from, copy line.to, copy line.by)),
   })
 
-  BoardView { notes: board.notes.map(note_view), conflicts }
+  BoardView {
+    notes: board.notes.map(note_view),
+    conflicts,
+    take_downs: board.take_downs.map(it => note_view(it.note)),
+  }
 }
 
 fn note_view(note: ShownNote) -> NoteView {

@@ -26,9 +26,11 @@ test "a scene's row counts the notes that stand and are held, and names each dec
     film.settle(film.producer, film.pair(dry, film.post(film.producer, "Rain")), :replace("Sun"))
     _ = (film.pair(fog, noon), film.pair(fog, dusk), film.pair(fog, clear), wet)
 
-    // Wet and Sun are to build, Neon is built, and Fog and its three rivals are on hold.
+    // Wet and Sun are to build, Neon is built, and Fog and its three rivals are on hold. Dry was
+    // built, and is to take down.
     tab = film.ilona.open_tab("/")
-    expect tab.texts(css("tbody td")) == ["14 Market", "Not set", "2", "1", "4", "Ilona, Bence"]
+    expect tab.texts(css("tbody td"))
+      == ["14 Market", "Not set", "2", "1", "4", "1", "Ilona, Bence"]
     expect tab.is_visible("2 conflicts are waiting for you")
   })
 }

@@ -54,8 +54,25 @@ pub fn each_note(db: State, user: User, ids: [Text]) -> List<ShownNote> {
   ids.map(id => note(db, user, id) catch _ { panic("a note names a row that's missing") })
 }
 
+pub fn each_take_down(db: State, user: User, ids: [Text]) -> List<ShownTakeDown> {
+  ids.map(id => take_down(db, user, id) catch _ { panic("a take-down names a row that's missing") })
+}
+
 pub fn each_conflict(db: State, user: User, ids: [Text]) -> List<ShownConflict> {
   ids.map(id => conflict(db, user, id) catch _ { panic("a conflict names a row that's missing") })
+}
+
+// `overruled_in` is the id of the conflict that the note lost, or none if it was withdrawn.
+pub data ShownTakeDown { key id: Text, note: ShownNote, overruled_in: Text? }
+
+fn take_down(db: State, user: User, id: Str) -> ShownTakeDown {
+  overruled_in: Text? = if notes.note(db, id).fate is :overruled(conflict_id) {
+    conflict_id
+  } else {
+    none
+  }
+
+  ShownTakeDown { id, note: note(db, user, id), overruled_in }
 }
 
 // The way up from each note's author to the decider. A line starts at its author and stops below

@@ -59,6 +59,16 @@ pub fn State.is_in_open_conflict(self, note_id: Str) -> Bool {
   @conflicts.count_by(it => it.holds, note_id) > 0
 }
 
+// A take-down is the tick that a note took out with it, and goes by that note's id. It isn't saved
+// apart from those, so it can't be missed or made twice.
+pub fn State.has_take_down(self, note_id: Str) -> Bool {
+  claim result
+    == (@notes.row(note_id)?.fate is some(:overruled(_) | :withdrawn)
+      and @builders.row(note_id) is not none)
+
+  @builders.has(note_id) and @notes.get(note_id) is some(note) and note.fate is not :live
+}
+
 // This is "" if the note has none.
 pub fn State.label(self, note_id: Str) -> Label { @labels.get(note_id) else "" }
 

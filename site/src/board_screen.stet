@@ -12,6 +12,7 @@ import ./layout { Shell }
 import ./note_card { NoteCard, words }
 import ./pairing { PairButton, Pairing }
 import ./scene_forms { EditSceneDialog }
+import ./take_down_list { OpenTakeDowns }
 import ./tick { Tick }
 
 view BoardScreen(id: Text) at "/scenes/{id}" in Shell {
@@ -30,6 +31,7 @@ view BoardScreen(id: Text) at "/scenes/{id}" in Shell {
   <div class="with-aside">
     <div class="stack">
       if @me.may.has(:post_notes) { <PostForm scene_id={id}/> }
+      if not @board.take_downs.is_empty() { <OpenTakeDowns take_downs={@board.take_downs}/> }
       <section class="stack standing" tabindex="-1">
         <h2>"What stands " <span class="badge success">"{@standing.size}"</span></h2>
         if @standing.is_empty() { <p class="empty">"No notes stand on this scene."</p> }

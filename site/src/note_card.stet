@@ -45,5 +45,7 @@ pub view BuiltBadge(note: ShownNote) {
 }
 
 pub view LabelBadge(label: Str) {
-  if not label.is_empty() { <span class="badge tick-label"><Icon name={icons.tag}/>{label}</span> }
+  if not label.is_empty() {
+    <span class="badge tick-label"><Icon name={icons.tag}/>{label}</span>
+  }
 }

@@ -79,6 +79,7 @@ view SceneTable(everything: Schedule, period: Period) {
     data_table.column("to_build", "To build", searchable: false),
     data_table.column("built", "Built", searchable: false),
     data_table.column("on_hold", "On hold", searchable: false),
+    data_table.column("to_take_down", "To take down", searchable: false),
     data_table.column("waiting_for", "Waiting for", cell_class: "wrap"),
   ]
   live table = data_table.table(
@@ -96,6 +97,9 @@ view SceneTable(everything: Schedule, period: Period) {
           "number" => <SceneLink scene={scene}/>
           "shoots_on" => <ShootingDay day={scene.shoots_on} today={everything.today}/>
           "on_hold" if scene.on_hold > 0 => <span class="badge warning">"{scene.on_hold}"</span>
+          "to_take_down" if scene.to_take_down > 0 => {
+            <span class="badge danger">"{scene.to_take_down}"</span>
+          }
           else => "{@table.cell_text(scene, field)}"
         }
       }

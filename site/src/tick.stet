@@ -23,7 +23,9 @@ pub view Tick(note: ShownNote, may: List<Action>) {
     >
       "Label"
     </button>
-    if @is_labelling { <LabelForm note={note} on.close={@is_labelling = false}/> }
+    if @is_labelling {
+      <LabelForm note={note} on.close={@is_labelling = false}/>
+    }
   }
 }
 
