@@ -9,19 +9,20 @@ import ./rules
 import ./same_words
 import ./state { State, Status }
 
-pub type Action = pair_notes | build | label | post_notes | edit_scenes | manage_crew
+pub type Action = pair_notes | build | label | take_down | post_notes | edit_scenes | manage_crew
 
 table role_may(role: Role, action: Action) -> Bool {
-  :artist                          | :pair_notes or :build or :label => true
-  :assistant or :head or :producer | :post_notes                     => true
-  :head or :producer               | :edit_scenes                    => true
-  :producer                        | :manage_crew                    => true
-  _                                | _                               => false
+  :artist                          | :pair_notes or :build or :label or :take_down => true
+  :assistant or :head or :producer | :post_notes  => true
+  :head or :producer               | :edit_scenes => true
+  :producer                        | :manage_crew => true
+  _                                | _            => false
 }
 
 table refusal(action: Action) -> Str {
   :build       => "Only an artist can tick a note as built."
   :label       => "Only an artist can label what's built."
+  :take_down   => "Only an artist can close or reopen a take-down."
   :pair_notes  => "Only an artist can pair notes."
   :post_notes  => "Artists can't post notes."
   :edit_scenes => "Only a department head or a producer can add or edit a scene."

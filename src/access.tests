@@ -13,6 +13,7 @@ import ./people { Invitation, invitation, invited }
 import ./boards
 import ./reset
 import ./rulings { Choice }
+import ./take_downs
 
 // The whole crew works on the same board, so this is a test of the roles. It finds each export by
 // itself, and fails if someone can use one that isn't listed for them.
@@ -99,7 +100,9 @@ fn try_editing(film: Film, note_id: Str) {
 
 const open_to_visitors = "/_calls/account/sign_in /_calls/reset/* /_calls/session /_calls/sign_out"
 
-const only_for_artists = "/_calls/conflicts/pair /_calls/notes/set_built /_calls/notes/set_label"
+const only_for_artists =
+  "/_calls/conflicts/pair /_calls/notes/set_built /_calls/notes/set_label /_calls/take_downs/*"
+
 const open_to_crew = "{open_to_visitors} /_calls/account/* /_calls/boards/* /_calls/conflicts/one /_calls/conflicts/route /_calls/crew/chart /_calls/handovers/* /_calls/inbox/* /_calls/schedule/all"
 
 fn settle(decider: TestClient, conflict_id: Str, choice: Choice, remark: Str) {
@@ -135,6 +138,16 @@ fn set_up_roles(name: Str) -> Customer {
 
   settle(head, emptied, :close, name)
   settle(head, artist.send(Server.conflicts.pair(ids[1], wet, name)), :both_stand, name)
+
+  // This leaves one take-down closed, and one open.
+  unwanted = ["Tram", "Cart"].map(word => head.send(Server.notes.post(scene_id, "{word}, {name}")))
+  for id in unwanted {
+    artist.send(Server.notes.set_built(id, true))
+    head.send(Server.notes.withdraw(id))
+    _ = artist.send(Server.take_downs.mark_down(id))
+  }
+
+  artist.send(Server.take_downs.reopen(unwanted[1]))
 
   // The search can withdraw this invitation, or accept it with the code that's tried here.
   since = checkpoint()

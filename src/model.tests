@@ -15,6 +15,8 @@ pub type Act =
   | withdraw(note: Int)
   | tick(note: Int, is_built: Bool)
   | label(note: Int, was: Text, label: Text)
+  | mark_down(note: Int)
+  | reopen(note: Int)
   | pair(first: Int, second: Int)
   | settle(conflict: Int, verdict: Verdict, seen: (Bool, Bool))
   | move(person: Int, boss: Int)
@@ -22,11 +24,11 @@ pub type Act =
   | set_role(person: Int, role: Role)
   | set_left(person: Int, has_left: Bool)
 
-pub type Answer = done | signed_out | forbidden | invalid
+pub type Answer = done | signed_out | forbidden | invalid | not_found
 
 pub data Person { role: Role, boss: Int?, has_left: Bool = false, is_signed_in: Bool = true }
 
-pub type TakeDown = open
+pub type TakeDown = open | taken_down(by: Int)
 
 pub data Note {
   scene: Int,
@@ -89,7 +91,7 @@ pub fn Model.is_entitled(self, caller: Int, act: Act) -> Bool {
   match act {
     :post(_, _) => role != :artist
     :withdraw(note) => role != :artist and @notes[note].author == caller
-    :tick(_, _) | :label(_, _, _) | :pair(_, _) => role == :artist
+    :tick(_, _) | :label(_, _, _) | :mark_down(_) | :reopen(_) | :pair(_, _) => role == :artist
     :settle(conflict, _, _) => caller == @decider(@conflicts[conflict])
     :move(_, _) | :put_at_top(_) => role == :producer
     :set_role(person, _) | :set_left(person, _) => role == :producer and person != caller
@@ -135,6 +137,15 @@ fn Model.carry_out(edit self, caller: Int, act: Act) -> Answer {
       if @notes[note].out_as is not none or @notes[note].builder is none { return :invalid }
       if @notes[note].label != was { return :invalid }
       @notes[note].label = label
+    }
+    :mark_down(note) => match @notes[note].take_down {
+      none => return :not_found
+      some(:open) => @notes[note].take_down = :taken_down(caller)
+      else => {}
+    }
+    :reopen(note) => match @notes[note].take_down {
+      none => return :not_found
+      else => @notes[note].take_down = :open
     }
     :pair(first, second) => return @pair(Conflict { first, second })
     :settle(conflict, verdict, seen) => return @settle(caller, conflict, verdict, seen)
@@ -240,10 +251,12 @@ pub data ConflictView {
   handovers: List<Line>,
 }
 
+pub data TakeDownView { note: NoteView, closed_by: Text? = none }
+
 pub data BoardView {
   notes: List<NoteView>,
   conflicts: List<ConflictView>,
-  take_downs: List<NoteView>,
+  take_downs: List<TakeDownView>,
 }
 
 // `counts` has each scene's notes to build, built and on hold, and its open take-downs.
@@ -260,7 +273,12 @@ pub fn Model.view(self, viewer: Int) -> View {
     standing = board.notes.filter(it => it.status == :stands)
     built: Int = standing.count(it => it.builder is not none)
     held: Int = board.notes.count(it => it.status == :on_hold)
-    (Int(standing.size) - built, built, held, Int(board.take_downs.size))
+    (
+      Int(standing.size) - built,
+      built,
+      held,
+      Int(board.take_downs.count(it => it.closed_by is none)),
+    )
   })
 
   View {
@@ -282,10 +300,16 @@ fn Model.board(self, viewer: Int, scene: Int) -> BoardView {
     handovers: it.handovers,
   })
 
-  take_downs = newest_first.reversed()
-    .filter_map(note => { @notes[note].take_down.map(_ => @note_view(viewer, note)) })
-
+  take_downs = newest_first.reversed().filter_map(note => @take_down_view(viewer, note))
   BoardView { notes, conflicts, take_downs }
+}
+
+fn Model.take_down_view(self, viewer: Int, place: Int) -> TakeDownView? {
+  note = @note_view(viewer, place)
+  match try @notes[place].take_down {
+    :open => TakeDownView { note }
+    :taken_down(by) => TakeDownView { note, closed_by: names[by] }
+  }
 }
 
 fn Model.note_view(self, viewer: Int, place: Int) -> NoteView {

@@ -11,7 +11,7 @@ import ./film { Film, on_set }
 import ./handovers
 import ./inbox
 import ./model {
-  Act, Answer, BoardView, ConflictView, Model, NoteView, Verdict, View, names, places,
+  Act, Answer, BoardView, ConflictView, Model, NoteView, TakeDownView, Verdict, View, names, places,
 }
 import ./notes
 import ./people { invited }
@@ -20,6 +20,7 @@ import ./rulings { Choice, Question }
 import ./scenes { Slate }
 import ./schedule
 import ./shown { ShownNote }
+import ./take_downs
 
 // ## The server's side
 
@@ -59,6 +60,8 @@ fn Stage.call(self, client: TestClient, model: Model, act: Act) {
     :label(note, was, label) => {
       _ = client.send(Server.notes.set_label(@notes[note], Edit<Label>.of(was, label)))
     }
+    :mark_down(note) => { _ = client.send(Server.take_downs.mark_down(@notes[note])) }
+    :reopen(note) => client.send(Server.take_downs.reopen(@notes[note]))
     :pair(first, second) => {
       _ = client.send(Server.conflicts.pair(@notes[first], @notes[second], ""))
     }
@@ -113,7 +116,10 @@ fn board_view(client: TestClient, scene_id: Str) -> BoardView {
   BoardView {
     notes: board.notes.map(note_view),
     conflicts,
-    take_downs: board.take_downs.map(it => note_view(it.note)),
+    take_downs: board.take_downs.map(it => TakeDownView {
+      note: note_view(it.note),
+      closed_by: it.closing?.by,
+    }),
   }
 }
 
@@ -163,6 +169,7 @@ fn Stage.sign_in_again(edit self, edit model: Model, person: Int) {
 }
 
 // Every day starts with three notes that all conflict, two more on their scene, and two on another.
+// Two further notes on the first scene were built and withdrawn, and one of those has a label.
 pub fn after_morning(scene: fn(edit Stage, edit Model)) {
   on_set(film => {
     var stage = new_stage(film), model = Model {}
@@ -174,6 +181,12 @@ pub fn after_morning(scene: fn(edit Stage, edit Model)) {
       expect stage.play(edit model, 5, :pair(first, (first + 1) % 3)) == :done
     }
 
+    built_in_vain: List<(Int, Act)> = [
+      (2, :post(0, "Tram")), (5, :tick(7, true)), (5, :label(7, "", "tram rig")), (2, :withdraw(7)),
+      (4, :post(0, "Cart")), (6, :tick(8, true)), (4, :withdraw(8)),
+    ]
+
+    for (caller, act) in built_in_vain { expect stage.play(edit model, caller, act) == :done }
     scene(edit stage, edit model)
   })
 }
@@ -189,12 +202,14 @@ const all_words: [Str] = [
 type Word = Int where 0 <= it < 20
 type Someone = Int where 0 <= it < 7
 
-// A note, a conflict or a caller is counted round those that there are by then.
+// A note, a take-down, a conflict or a caller is counted round those that there are by then.
 pub type Wish =
   | post(is_on_roof: Bool, words: Word)
   | withdraw(note: u8)
   | tick(note: u8, is_built: Bool)
   | label(note: u8, version: u8)
+  | mark_down(take_down: u8)
+  | reopen(take_down: u8)
   | pair(first: u8, second: u8)
   | pick(conflict: u8, is_first: Bool)
   | replace(conflict: u8, words: Word)
@@ -229,6 +244,8 @@ fn act_for(model: Model, wish: Wish) -> Act {
       place = Int(note) % count
       :label(place, model.notes[place].label, if version == 0 { "" } else { "v{version}" })
     }
+    :mark_down(take_down) => :mark_down(note_that_is_out(model, take_down))
+    :reopen(take_down) => :reopen(note_that_is_out(model, take_down))
     :pair(first, second) => :pair(Int(first) % count, Int(second) % count)
     :pick(conflict, is_first) => ruling(model, conflict, if is_first { :first } else { :second })
     :replace(conflict, words) => ruling(model, conflict, :replace(all_words[words]))
@@ -239,6 +256,12 @@ fn act_for(model: Model, wish: Wish) -> Act {
     :set_role(person, role) => :set_role(person, role)
     :set_left(person, has_left) => :set_left(person, has_left)
   }
+}
+
+// It may have gone out unticked, and so have no take-down.
+fn note_that_is_out(model: Model, number: u8) -> Int {
+  out = places(model.notes.size).filter(it => model.notes[it].out_as is not none)
+  out[Int(number) % out.size]
 }
 
 fn ruling(model: Model, conflict: u8, verdict: Verdict) -> Act {

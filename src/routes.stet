@@ -16,6 +16,7 @@ import ./scenes
 import ./schedule
 import ./state { database }
 import ./summons
+import ./take_downs
 
 // To keep one user from filling the server, add `calls_per_tenant` (`stet doc OVERLOAD`).
 pub fn config() -> http.Config {
@@ -38,6 +39,7 @@ pub fn add(edit router: backend.Router) {
   rulings.add_routes(edit router)
   scenes.add_routes(edit router)
   schedule.add_routes(edit router)
+  take_downs.add_routes(edit router)
   backend.add_sign_out(edit router, database)
   router.background(() => account_mail.send_links(database))
   router.background(() => summons.send_queued())

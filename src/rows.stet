@@ -70,6 +70,9 @@ pub NoteIndexes is store.Indexes<Text, Note> {
 // An artist's own name for what they've built, since they can't read its note once that's out.
 pub type Label = Text where it.char_count() <= 100, "Keep the label to 100 characters."
 
+// How a take-down was closed.
+pub data Closing { by: Text, at: Moment }
+
 // ## Conflicts
 
 pub type Remark = Text where it.char_count() <= 500, "Keep this to 500 characters."

@@ -5,7 +5,7 @@ import server/private_rows { Private }
 import server/saved_state { Tx }
 import ../share/roles { Role }
 import ./reporting
-import ./rows { Conflict, Handover, Label, Note, Outcome, Wording }
+import ./rows { Closing, Conflict, Handover, Label, Note, Outcome, Wording }
 import ./same_words
 import ./state { State }
 
@@ -105,6 +105,10 @@ pub fn is_fair_label(after: State, tx: Tx, note_id: Str, label: Label?) -> Bool 
   tx.role < Role.assistant.rank
     and after.is_live(note_id)
     and (label is none or after.builders.has(note_id))
+}
+
+pub fn is_fair_closing(before: State, tx: Tx, id: Str, closing: Closing) -> Bool {
+  before.has_take_down(id) and closing.by == tx.user_id and closing.at == tx.now
 }
 
 pub fn is_fair_pair(after: State, tx: Tx, conflict: Conflict) -> Bool {

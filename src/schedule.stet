@@ -44,7 +44,7 @@ fn scene_row(db: State, id: Str, scene: Scene) -> SceneRow {
       :stands if db.builders.has(note_id) => row.built += 1
       :stands => row.to_build += 1
       :on_hold => row.on_hold += 1
-      :overruled | :withdrawn => if db.has_take_down(note_id) { row.to_take_down += 1 }
+      :overruled | :withdrawn => if db.has_open_take_down(note_id) { row.to_take_down += 1 }
     }
   }
 

@@ -62,8 +62,15 @@ pub fn each_conflict(db: State, user: User, ids: [Text]) -> List<ShownConflict> 
   ids.map(id => conflict(db, user, id) catch _ { panic("a conflict names a row that's missing") })
 }
 
+pub data ShownClosing { by: Text, at: Moment }
+
 // `overruled_in` is the id of the conflict that the note lost, or none if it was withdrawn.
-pub data ShownTakeDown { key id: Text, note: ShownNote, overruled_in: Text? }
+pub data ShownTakeDown {
+  key id: Text,
+  note: ShownNote,
+  overruled_in: Text?,
+  closing: ShownClosing?,
+}
 
 fn take_down(db: State, user: User, id: Str) -> ShownTakeDown {
   overruled_in: Text? = if notes.note(db, id).fate is :overruled(conflict_id) {
@@ -72,7 +79,9 @@ fn take_down(db: State, user: User, id: Str) -> ShownTakeDown {
     none
   }
 
-  ShownTakeDown { id, note: note(db, user, id), overruled_in }
+  closing =
+    db.closings.get(id).map(it => ShownClosing { by: crew.member(db, it.by).name, at: it.at })
+  ShownTakeDown { id, note: note(db, user, id), overruled_in, closing }
 }
 
 // The way up from each note's author to the decider. A line starts at its author and stops below

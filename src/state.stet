@@ -9,7 +9,8 @@ import ./handovers
 import ./reporting
 import ./reporting { Crew }
 import ./rows {
-  Conflict, ConflictIndexes, Handover, Label, Note, NoteIndexes, Scene, SceneIndexes, Wording,
+  Closing, Conflict, ConflictIndexes, Handover, Label, Note, NoteIndexes, Scene, SceneIndexes,
+  Wording,
 }
 import ./rules
 import ./summons
@@ -23,6 +24,7 @@ pub type State {
   pub wordings: store.Table<Text, Private<Wording>> = store.Table(),  // by the note's id
   pub builders: store.Table<Text, Text> = store.Table(),  // The artist who built each note, if any.
   pub labels: store.Table<Text, Label> = store.Table(),  // by the id of a ticked note
+  pub closings: store.Table<Text, Closing> = store.Table(),  // by the take-down's id
   pub conflicts: store.Table<Text, Conflict, store.InMemory, ConflictIndexes> = store.Table(),
 
   // The key is the conflict's id, and how many it had before this one.
@@ -67,6 +69,10 @@ pub fn State.has_take_down(self, note_id: Str) -> Bool {
       and @builders.row(note_id) is not none)
 
   @builders.has(note_id) and @notes.get(note_id) is some(note) and note.fate is not :live
+}
+
+pub fn State.has_open_take_down(self, note_id: Str) -> Bool {
+  @has_take_down(note_id) and not @closings.has(note_id)
 }
 
 // This is "" if the note has none.
@@ -155,7 +161,17 @@ pub State is saved_state.Stored {
   // This runs after every change, whichever mutation or job made it. If a rule is broken, nothing
   // is saved. `stet prove` also shows that no mutation breaks one that has a `proved require`.
   fn rules(before: State, after: State, edit tx: saved_state.Tx) {
-    State { crew, scenes, notes, wordings, builders, labels, conflicts, handovers: history } = after
+    State {
+      crew,
+      scenes,
+      notes,
+      wordings,
+      builders,
+      labels,
+      closings,
+      conflicts,
+      handovers: history,
+    } = after
 
     crew_kept = tx.keeps_rule(
       "only a producer changes the crew",
@@ -230,6 +246,18 @@ pub State is saved_state.Stored {
         ),
     )
     proved require labels_kept
+
+    closings_kept = tx.keeps_rule(
+      "only an artist closes an open take-down, in their own name, or reopens a closed one",
+      closings.all_changes(before.closings, (id, old_closing, new_closing) => {
+        tx.role < Role.assistant.rank and match (old_closing, new_closing) {
+          (none, some(closing)) => rules.is_fair_closing(before, tx, id, closing)
+          (some(_), none) => true
+          else => false
+        }
+      }),
+    )
+    proved require closings_kept
 
     pairs_kept = tx.keeps_rule(
       "a conflict is raised by an artist, between two live notes on one scene",

@@ -330,6 +330,34 @@ test "only an artist changes a label, on a ticked note that isn't out, and it go
   expect broken_after(before, "ann", :artist, db => db.builders.remove("dusk")) == rule
 }
 
+// Gil built the rain before it was withdrawn, and has built the noon.
+fn state_with_take_down() -> State {
+  var db = sample_state()
+  for id in ["rain", "noon"] { db.builders.put(id, id_of("gil")) }
+  db.labels.put("rain", "rain pass")
+  db
+}
+
+fn closed_by(name: Str) -> Closing { Closing { by: id_of(name), at: Moment.epoch() } }
+
+test "only an artist closes an open take-down, in their own name, or reopens a closed one" {
+  rule = "only an artist closes an open take-down, in their own name, or reopens a closed one"
+  (open, anns) = (state_with_take_down(), closed_by("ann"))
+  expect broken_after(open, "ann", :artist, db => db.closings.put("rain", anns)) is none
+  expect broken_after(open, "ann", :assistant, db => db.closings.put("rain", anns)) == rule
+  expect broken_after(open, "gil", :artist, db => db.closings.put("rain", anns)) == rule
+  expect broken_after(open, "ann", :artist, db => db.closings.put("noon", anns)) == rule
+  expect broken("ann", :artist, db => db.closings.put("rain", anns)) == rule
+  later = Closing { ..anns, at: anns.at + 1s }
+  expect broken_after(open, "ann", :artist, db => db.closings.put("rain", later)) == rule
+
+  var closed = copy open
+  closed.closings.put("rain", closed_by("gil"))
+  expect broken_after(closed, "ann", :artist, db => db.closings.remove("rain")) is none
+  expect broken_after(closed, "ann", :assistant, db => db.closings.remove("rain")) == rule
+  expect broken_after(closed, "ann", :artist, db => db.closings.put("rain", anns)) == rule
+}
+
 test "a conflict is raised by an artist, between two live notes on one scene" {
   rule = "a conflict is raised by an artist, between two live notes on one scene"
   expect broken("ann", :artist, db => pair(edit db, "new", "dusk", each("noon", "fog"))) is none

@@ -1,7 +1,32 @@
 // Scenery that's still on the wall after its note was overruled or withdrawn.
+import calls
+import server/backend { Tx }
+import ./access
+import ./rows { Closing }
 import ./state { State }
 
 // Gives the ids of a scene's take-downs, oldest note first.
 pub fn on_scene(db: State, scene_id: Str) -> List<Text> {
   db.notes.all_with_key(it => it.scene, scene_id).keys().filter(id => db.has_take_down(id))
+}
+
+// Returns false if it was already closed, and so nothing has changed.
+export mutation mark_down(edit db: State, edit tx: Tx, id: Text) -> Bool {
+  access.permit(tx.role, :take_down)
+  if closing_of(db, id) is not none { return false }
+  db.closings.insert(id, Closing { by: tx.user_id, at: tx.now })
+  true
+}
+
+// Undoes `mark_down`.
+export mutation reopen(edit db: State, edit tx: Tx, id: Text) {
+  access.permit(tx.role, :take_down)
+  if closing_of(db, id) is none { return }
+  db.closings.remove(id)
+}
+
+// Returns none if the take-down is open.
+fn closing_of(db: State, id: Str) -> Closing? {
+  if not db.has_take_down(id) { fail calls.not_found("There's no such take-down.") }
+  db.closings.get(id)
 }

@@ -1,7 +1,8 @@
 import test_tabs { BrowserTab, css }
 import server/scenarios { becomes_true, wait }
-import ./film { on_set }
+import ./film { Film, on_set }
 import ./notes
+import ./people { invited }
 
 with scenarios, test_tabs
 
@@ -40,5 +41,64 @@ test "a note that's unticked before it's withdrawn leaves nothing to take down" 
     film.anna.send(Server.notes.set_built(id, false))
     film.marton.send(Server.notes.withdraw(id))
     expect film.take_downs(film.anna).is_empty() and film.counts() == (0, 0, 0, 0)
+  })
+}
+
+// ## Taking down
+
+// Anna builds a note of Marton's, which he withdraws. Returns the take-down's id.
+pub fn left_up(film: Film, text: Str, label: Str = "") -> Text {
+  id = film.build(film.anna, film.post(film.marton, text), label)
+  film.marton.send(Server.notes.withdraw(id))
+  id
+}
+
+fn closings(tab: BrowserTab) -> List<Text> { tab.texts(css(".closing")) }
+
+test "any artist takes it down, which folds it away, and any artist undoes that" {
+  on_set(film => {
+    _ = (left_up(film, "Dusk", "sky dome"), left_up(film, "Red tram", "tram rig"))
+    [dora, anna, marton] = [invited("Dora").0, copy film.anna, copy film.marton].map(
+      client => client.open_tab(film.board_address())
+    ) else panic("three were opened")
+    expect marton.count(css(".take-down button")) == 0
+    dora.click("Taken down: sky dome")
+    expect open_work(dora) == ["tram rig Built by Anna"] and not dora.is_visible("sky dome")
+    expect film.counts() == (0, 0, 0, 1)
+
+    wait(3m + 15s)
+    for tab in [anna, marton] {
+      tab.click("Closed take-downs (1)")
+      expect closings(tab) == ["Taken down by Dora, 3 minutes ago"]
+    }
+
+    expect marton.count(css(".take-down button")) == 0
+    anna.click("Undo: sky dome")
+    expect open_work(anna) == ["sky dome Built by Anna", "tram rig Built by Anna"]
+    expect anna.count(css(".closed-take-downs")) == 0 and film.counts() == (0, 0, 0, 2)
+  })
+}
+
+test "an artist whose press comes second is told, and the first is still named" {
+  on_set(film => {
+    (id, dora) = (left_up(film, "Dusk", "sky dome"), invited("Dora").0)
+    tab = film.anna.open_tab(film.board_address())
+    tab.set_network(:late_request(2s))
+    tab.click("Taken down: sky dome")
+    expect dora.send(Server.take_downs.mark_down(id))
+    expect becomes_true(15s, () => tab.has_text(css("body"), "That take-down was already closed"))
+    expect film.take_downs(dora)[0].closing?.by == "Dora"
+  })
+}
+
+test "there's nothing to take down for a note that stands, or that went out unticked" {
+  on_set(film => {
+    (dusk, fog) =
+      (film.build(film.anna, film.post(film.marton, "Dusk")), film.post(film.marton, "Fog"))
+    film.marton.send(Server.notes.withdraw(fog))
+    for id in [dusk, fog, "no-note"] {
+      expect film.anna.send(Server.take_downs.mark_down(id)) fails e and e.kind is :not_found
+      expect film.anna.send(Server.take_downs.reopen(id)) fails e and e.kind is :not_found
+    }
   })
 }

@@ -12,7 +12,7 @@ import ./layout { Shell }
 import ./note_card { NoteCard, words }
 import ./pairing { PairButton, Pairing }
 import ./scene_forms { EditSceneDialog }
-import ./take_down_list { OpenTakeDowns }
+import ./take_down_list { ClosedTakeDowns, OpenTakeDowns }
 import ./tick { Tick }
 
 view BoardScreen(id: Text) at "/scenes/{id}" in Shell {
@@ -23,6 +23,8 @@ view BoardScreen(id: Text) at "/scenes/{id}" in Shell {
   live past = @board.notes.filter(note => note.status is :overruled | :withdrawn)
   live open = @board.conflicts.filter(conflict => conflict.progress is :open(_))
   live settled = @board.conflicts.filter(conflict => conflict.progress is :settled(_))
+  live to_take_down = @board.take_downs.filter(it => it.closing is none)
+  live closed = @board.take_downs.filter(it => it.closing is not none)
   live is_artist = @me.may.has(:pair_notes)
   var chosen = List<Text>()
 
@@ -31,7 +33,9 @@ view BoardScreen(id: Text) at "/scenes/{id}" in Shell {
   <div class="with-aside">
     <div class="stack">
       if @me.may.has(:post_notes) { <PostForm scene_id={id}/> }
-      if not @board.take_downs.is_empty() { <OpenTakeDowns take_downs={@board.take_downs}/> }
+      if not @to_take_down.is_empty() {
+        <OpenTakeDowns open={@to_take_down} may_close={@me.may.has(:take_down)}/>
+      }
       <section class="stack standing" tabindex="-1">
         <h2>"What stands " <span class="badge success">"{@standing.size}"</span></h2>
         if @standing.is_empty() { <p class="empty">"No notes stand on this scene."</p> }
@@ -56,6 +60,9 @@ view BoardScreen(id: Text) at "/scenes/{id}" in Shell {
         }
       </OnHold>
       if not @settled.is_empty() { <Rulings conflicts={@settled}/> }
+      if not @closed.is_empty() {
+        <ClosedTakeDowns closed={@closed} may_reopen={@me.may.has(:take_down)}/>
+      }
       if not @past.is_empty() { <PastNotes notes={@past}/> }
     </aside>
   </div>
