@@ -97,6 +97,7 @@
 .take-down .work { display: flex; flex-wrap: wrap; align-items: baseline; gap: .125rem .75rem; max-width: none; font-size: 1.05rem }
 .take-down .work span, .take-down .closing { font-size: .8125rem }
 .take-down .words { font-size: 1rem; color: var(--muted-foreground); text-decoration: line-through }
+.keep-dialog .answers label { flex-basis: 100%; min-width: 0 }
 
 /* The list of conflicts */
 .shell nav .badge { background: var(--primary); color: var(--primary-foreground) }

@@ -139,15 +139,18 @@ fn set_up_roles(name: Str) -> Customer {
   settle(head, emptied, :close, name)
   settle(head, artist.send(Server.conflicts.pair(ids[1], wet, name)), :both_stand, name)
 
-  // This leaves one take-down closed, and one open.
-  unwanted = ["Tram", "Cart"].map(word => head.send(Server.notes.post(scene_id, "{word}, {name}")))
+  // This leaves one take-down taken down, one open and one kept.
+  unwanted =
+    ["Tram", "Cart", "Bus"].map(word => head.send(Server.notes.post(scene_id, "{word}, {name}")))
   for id in unwanted {
     artist.send(Server.notes.set_built(id, true))
     head.send(Server.notes.withdraw(id))
     _ = artist.send(Server.take_downs.mark_down(id))
   }
 
-  artist.send(Server.take_downs.reopen(unwanted[1]))
+  for id in unwanted[1..] { artist.send(Server.take_downs.reopen(id)) }
+  coach = head.send(Server.notes.post(scene_id, "Coach, {name}"))
+  _ = artist.send(Server.take_downs.keep(unwanted[2], coach))
 
   // The search can withdraw this invitation, or accept it with the code that's tried here.
   since = checkpoint()

@@ -16,6 +16,7 @@ pub type Act =
   | tick(note: Int, is_built: Bool)
   | label(note: Int, was: Text, label: Text)
   | mark_down(note: Int)
+  | keep(note: Int, for_note: Int)
   | reopen(note: Int)
   | pair(first: Int, second: Int)
   | settle(conflict: Int, verdict: Verdict, seen: (Bool, Bool))
@@ -28,7 +29,7 @@ pub type Answer = done | signed_out | forbidden | invalid | not_found
 
 pub data Person { role: Role, boss: Int?, has_left: Bool = false, is_signed_in: Bool = true }
 
-pub type TakeDown = open | taken_down(by: Int)
+pub type TakeDown = open | taken_down(by: Int) | kept(by: Int, for_note: Int)
 
 pub data Note {
   scene: Int,
@@ -91,7 +92,8 @@ pub fn Model.is_entitled(self, caller: Int, act: Act) -> Bool {
   match act {
     :post(_, _) => role != :artist
     :withdraw(note) => role != :artist and @notes[note].author == caller
-    :tick(_, _) | :label(_, _, _) | :mark_down(_) | :reopen(_) | :pair(_, _) => role == :artist
+    :tick(_, _) | :label(_, _, _) | :mark_down(_) | :keep(_, _) | :reopen(_) | :pair(_, _) =>
+      role == :artist
     :settle(conflict, _, _) => caller == @decider(@conflicts[conflict])
     :move(_, _) | :put_at_top(_) => role == :producer
     :set_role(person, _) | :set_left(person, _) => role == :producer and person != caller
@@ -131,7 +133,13 @@ fn Model.carry_out(edit self, caller: Int, act: Act) -> Answer {
     :tick(note, is_built) => {
       if @status(note) != :stands { return :invalid }
       @notes[note].builder = if is_built { some(@notes[note].builder else caller) } else { none }
-      if not is_built { @notes[note].label = "" }
+      if is_built { return :done }
+      @notes[note].label = ""
+      for edit other in @notes {
+        if other.take_down is some(:kept(_, kept_for)) and kept_for == note {
+          other.take_down = :open
+        }
+      }
     }
     :label(note, was, label) => {
       if @notes[note].out_as is not none or @notes[note].builder is none { return :invalid }
@@ -143,8 +151,14 @@ fn Model.carry_out(edit self, caller: Int, act: Act) -> Answer {
       some(:open) => @notes[note].take_down = :taken_down(caller)
       else => {}
     }
+    :keep(note, for_note) => match @notes[note].take_down {
+      none => return :not_found
+      some(:open) => return @keep(caller, note, for_note)
+      else => {}
+    }
     :reopen(note) => match @notes[note].take_down {
       none => return :not_found
+      some(:kept(_, _)) => return :invalid
       else => @notes[note].take_down = :open
     }
     :pair(first, second) => return @pair(Conflict { first, second })
@@ -172,6 +186,15 @@ fn Model.carry_out(edit self, caller: Int, act: Act) -> Answer {
 fn Model.put_out(edit self, note: Int, status: Status) {
   @notes[note].out_as = status
   if @notes[note].builder is not none { @notes[note].take_down = :open }
+}
+
+fn Model.keep(edit self, caller: Int, note: Int, for_note: Int) -> Answer {
+  if @status(for_note) != :stands or @notes[for_note].builder is not none { return :invalid }
+  if @notes[for_note].scene != @notes[note].scene { return :invalid }
+  @notes[note].take_down = :kept(caller, for_note)
+  @notes[for_note].builder = caller
+  @notes[for_note].label = copy @notes[note].label
+  :done
 }
 
 fn Model.has_words(self, scene: Int, words: Str) -> Bool {
@@ -251,7 +274,7 @@ pub data ConflictView {
   handovers: List<Line>,
 }
 
-pub data TakeDownView { note: NoteView, closed_by: Text? = none }
+pub data TakeDownView { note: NoteView, closed_by: Text? = none, is_kept: Bool = false }
 
 pub data BoardView {
   notes: List<NoteView>,
@@ -309,6 +332,7 @@ fn Model.take_down_view(self, viewer: Int, place: Int) -> TakeDownView? {
   match try @notes[place].take_down {
     :open => TakeDownView { note }
     :taken_down(by) => TakeDownView { note, closed_by: names[by] }
+    :kept(by, _) => TakeDownView { note, closed_by: names[by], is_kept: true }
   }
 }
 

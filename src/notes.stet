@@ -30,20 +30,27 @@ export mutation withdraw(edit db: State, edit tx: Tx, id: Text) {
   db.notes.put(id, Note { ..saved, fate: :withdrawn })
 }
 
-// The first artist to tick a note keeps the credit, and any artist can untick it.
+// The first artist to tick a note keeps the credit, and any artist can untick it. That reopens a
+// take-down that was kept for it.
 export mutation set_built(edit db: State, edit tx: Tx, id: Text, is_built: Bool) {
   access.permit(tx.role, :build)
+  check_stands(db, id)
+  if not is_built {
+    db.builders.remove(id)
+    db.labels.remove(id)
+    if db.closings.find(it => it.kept_for, id) is some((take_down_id, _)) {
+      db.closings.remove(take_down_id)
+    }
+  } else if not db.builders.has(id) {
+    db.builders.insert(id, tx.user_id)
+  }
+}
+
+pub fn check_stands(db: State, id: Str) {
   match db.status(id, note(db, id)) {
     :stands => {}
     :on_hold => fail calls.invalid("That note has been put on hold.")
     else => fail calls.invalid("That note no longer stands.")
-  }
-
-  if not is_built {
-    db.builders.remove(id)
-    db.labels.remove(id)
-  } else if not db.builders.has(id) {
-    db.builders.insert(id, tx.user_id)
   }
 }
 

@@ -138,6 +138,14 @@ const clashes: List<List<Request>> = [
   [:send(5, :pair(3, 4)), :send(6, :pair(4, 3)), :send(3, :withdraw(3))],
   // Two ticks, as the note is paired
   [:send(5, :tick(3, true)), :send(6, :tick(3, true)), :send(6, :pair(3, 4))],
+  // A tick, as its note is withdrawn and what that may leave is taken down
+  [:send(6, :tick(3, true)), :send(3, :withdraw(3)), :send(5, :mark_down(3))],
+  // One take-down, closed in three ways
+  [:send(5, :mark_down(7)), :send(6, :keep(7, 3)), :send(5, :keep(7, 4))],
+  // Two take-downs kept for one note, as it's ticked
+  [:send(5, :keep(7, 3)), :send(6, :keep(8, 3)), :send(6, :tick(3, true))],
+  // A take-down is kept for a note, as that's unticked and withdrawn
+  [:send(5, :keep(7, 3)), :send(6, :tick(3, false)), :send(3, :withdraw(3))],
   // Moves that would make a circle between them
   [:send(0, :move(2, 4)), :send(0, :move(4, 5)), :send(0, :move(5, 3))],
   // Someone leaves as they're put at the top, and so is another

@@ -61,6 +61,9 @@ fn Stage.call(self, client: TestClient, model: Model, act: Act) {
       _ = client.send(Server.notes.set_label(@notes[note], Edit<Label>.of(was, label)))
     }
     :mark_down(note) => { _ = client.send(Server.take_downs.mark_down(@notes[note])) }
+    :keep(note, for_note) => {
+      _ = client.send(Server.take_downs.keep(@notes[note], @notes[for_note]))
+    }
     :reopen(note) => client.send(Server.take_downs.reopen(@notes[note]))
     :pair(first, second) => {
       _ = client.send(Server.conflicts.pair(@notes[first], @notes[second], ""))
@@ -119,6 +122,7 @@ fn board_view(client: TestClient, scene_id: Str) -> BoardView {
     take_downs: board.take_downs.map(it => TakeDownView {
       note: note_view(it.note),
       closed_by: it.closing?.by,
+      is_kept: it.closing?.kept_for is not none,
     }),
   }
 }
@@ -209,6 +213,7 @@ pub type Wish =
   | tick(note: u8, is_built: Bool)
   | label(note: u8, version: u8)
   | mark_down(take_down: u8)
+  | keep(take_down: u8, for_note: u8)
   | reopen(take_down: u8)
   | pair(first: u8, second: u8)
   | pick(conflict: u8, is_first: Bool)
@@ -245,6 +250,7 @@ fn act_for(model: Model, wish: Wish) -> Act {
       :label(place, model.notes[place].label, if version == 0 { "" } else { "v{version}" })
     }
     :mark_down(take_down) => :mark_down(note_that_is_out(model, take_down))
+    :keep(take_down, for_note) => :keep(note_that_is_out(model, take_down), Int(for_note) % count)
     :reopen(take_down) => :reopen(note_that_is_out(model, take_down))
     :pair(first, second) => :pair(Int(first) % count, Int(second) % count)
     :pick(conflict, is_first) => ruling(model, conflict, if is_first { :first } else { :second })

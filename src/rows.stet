@@ -70,8 +70,16 @@ pub NoteIndexes is store.Indexes<Text, Note> {
 // An artist's own name for what they've built, since they can't read its note once that's out.
 pub type Label = Text where it.char_count() <= 100, "Keep the label to 100 characters."
 
-// How a take-down was closed.
-pub data Closing { by: Text, at: Moment }
+// How a take-down was closed. Its scenery was kept for the note with that id, or else taken down.
+pub data Closing { by: Text, at: Moment, kept_for: Text? = none }
+
+pub data ClosingIndexes { kept_for: store.Index<Text> }
+
+pub ClosingIndexes is store.Indexes<Text, Closing> {
+  fn add_keys(edit self, _id: Text, closing: Closing) {
+    if closing.kept_for is some(note_id) { @kept_for.add_unique(note_id) }
+  }
+}
 
 // ## Conflicts
 

@@ -111,6 +111,15 @@ pub fn is_fair_closing(before: State, tx: Tx, id: Str, closing: Closing) -> Bool
   before.has_take_down(id) and closing.by == tx.user_id and closing.at == tx.now
 }
 
+// The rule about ticks sees to it that the note stands, and is ticked in the caller's name.
+pub fn is_fair_keeping(before: State, after: State, id: Str, note_id: Str) -> Bool {
+  before.notes.get(id) is some(out)
+    and is_live_on(after, out.scene_id, note_id)
+    and not before.builders.has(note_id)
+    and after.builders.has(note_id)
+    and after.labels.get(note_id) == before.labels.get(id)
+}
+
 pub fn is_fair_pair(after: State, tx: Tx, conflict: Conflict) -> Bool {
   conflict.raised_by == tx.user_id
     and conflict.ruling is none

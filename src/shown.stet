@@ -62,7 +62,7 @@ pub fn each_conflict(db: State, user: User, ids: [Text]) -> List<ShownConflict> 
   ids.map(id => conflict(db, user, id) catch _ { panic("a conflict names a row that's missing") })
 }
 
-pub data ShownClosing { by: Text, at: Moment }
+pub data ShownClosing { by: Text, at: Moment, kept_for: Text? }
 
 // `overruled_in` is the id of the conflict that the note lost, or none if it was withdrawn.
 pub data ShownTakeDown {
@@ -79,8 +79,8 @@ fn take_down(db: State, user: User, id: Str) -> ShownTakeDown {
     none
   }
 
-  closing =
-    db.closings.get(id).map(it => ShownClosing { by: crew.member(db, it.by).name, at: it.at })
+  closing = db.closings.get(id)
+    .map(it => ShownClosing { by: crew.member(db, it.by).name, at: it.at, kept_for: it.kept_for })
   ShownTakeDown { id, note: note(db, user, id), overruled_in, closing }
 }
 

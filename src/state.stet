@@ -9,8 +9,8 @@ import ./handovers
 import ./reporting
 import ./reporting { Crew }
 import ./rows {
-  Closing, Conflict, ConflictIndexes, Handover, Label, Note, NoteIndexes, Scene, SceneIndexes,
-  Wording,
+  Closing, ClosingIndexes, Conflict, ConflictIndexes, Handover, Label, Note, NoteIndexes, Scene,
+  SceneIndexes, Wording,
 }
 import ./rules
 import ./summons
@@ -24,8 +24,10 @@ pub type State {
   pub wordings: store.Table<Text, Private<Wording>> = store.Table(),  // by the note's id
   pub builders: store.Table<Text, Text> = store.Table(),  // The artist who built each note, if any.
   pub labels: store.Table<Text, Label> = store.Table(),  // by the id of a ticked note
-  pub closings: store.Table<Text, Closing> = store.Table(),  // by the take-down's id
   pub conflicts: store.Table<Text, Conflict, store.InMemory, ConflictIndexes> = store.Table(),
+
+  // The key is the take-down's id. One that has no row here is open.
+  pub closings: store.Table<Text, Closing, store.InMemory, ClosingIndexes> = store.Table(),
 
   // The key is the conflict's id, and how many it had before this one.
   pub handovers: store.Table<(Text, Int), Handover> = store.Table(),
@@ -258,6 +260,18 @@ pub State is saved_state.Stored {
       }),
     )
     proved require closings_kept
+
+    keepings_kept = tx.keeps_rule(
+      "a take-down is kept for a note on its scene as that's ticked, and reopens as it's unticked",
+      closings.all_changes(before.closings, (id, old_closing, new_closing) => {
+        if old_closing?.kept_for is some(note_id) { return not builders.has(note_id) }
+        rules.is_fair_keeping(before, after, id, new_closing?.kept_for else return true)
+      })
+        and builders.all_changes(before.builders, (id, _, builder) => {
+          builder is not none or closings.find(it => it.kept_for, id) is none
+        }),
+    )
+    proved require keepings_kept
 
     pairs_kept = tx.keeps_rule(
       "a conflict is raised by an artist, between two live notes on one scene",

@@ -358,6 +358,40 @@ test "only an artist closes an open take-down, in their own name, or reopens a c
   expect broken_after(closed, "ann", :artist, db => db.closings.put("rain", anns)) == rule
 }
 
+fn keep_rain_for(edit db: State, note_id: Str) {
+  db.closings.put("rain", Closing { ..closed_by("ann"), kept_for: note_id })
+  if not db.builders.has(note_id) { db.builders.put(note_id, id_of("ann")) }
+  db.labels.put(note_id, "rain pass")
+}
+
+fn untick(edit db: State, note_id: Str) {
+  db.builders.remove(note_id)
+  db.labels.remove(note_id)
+}
+
+test "a take-down is kept for a note on its scene as that's ticked, and reopens as it's unticked" {
+  rule =
+    "a take-down is kept for a note on its scene as that's ticked, and reopens as it's unticked"
+  var open = state_with_take_down()
+  post(edit open, "hail", "gil", scene_id: "roof")
+  expect broken_after(open, "ann", :artist, db => keep_rain_for(edit db, "dusk")) is none
+  expect broken_after(open, "ann", :artist, db => keep_rain_for(edit db, each("noon", "hail")))
+    == rule
+  expect broken_after(open, "ann", :artist, db => {
+    keep_rain_for(edit db, "dusk")
+    if each(true, false) { untick(edit db, "dusk") } else { db.labels.remove("dusk") }
+  }) == rule
+
+  var kept = copy open
+  keep_rain_for(edit kept, "dusk")
+  expect broken_after(kept, "ann", :artist, db => db.closings.remove("rain")) == rule
+  expect broken_after(kept, "ann", :artist, db => untick(edit db, "dusk")) == rule
+  expect broken_after(kept, "ann", :artist, db => {
+    untick(edit db, "dusk")
+    db.closings.remove("rain")
+  }) is none
+}
+
 test "a conflict is raised by an artist, between two live notes on one scene" {
   rule = "a conflict is raised by an artist, between two live notes on one scene"
   expect broken("ann", :artist, db => pair(edit db, "new", "dusk", each("noon", "fog"))) is none

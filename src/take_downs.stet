@@ -2,6 +2,7 @@
 import calls
 import server/backend { Tx }
 import ./access
+import ./notes
 import ./rows { Closing }
 import ./state { State }
 
@@ -18,10 +19,35 @@ export mutation mark_down(edit db: State, edit tx: Tx, id: Text) -> Bool {
   true
 }
 
+// Keeps the scenery for another note, and ticks that. This returns what `mark_down` does.
+export mutation keep(edit db: State, edit tx: Tx, id: Text, note_id: Text) -> Bool {
+  access.permit(tx.role, :take_down)
+  if closing_of(db, id) is not none { return false }
+  if notes.note(db, note_id).scene_id != notes.note(db, id).scene_id {
+    fail calls.invalid("That note is on another scene.")
+  }
+
+  notes.check_stands(db, note_id)
+  if db.builders.has(note_id) { fail calls.invalid("That note is already ticked as built.") }
+
+  db.builders.insert(note_id, tx.user_id)
+  match db.labels.get(id) {
+    some(label) => db.labels.put(note_id, label)
+    none => db.labels.remove(note_id)
+  }
+
+  db.closings.insert(id, Closing { by: tx.user_id, at: tx.now, kept_for: note_id })
+  true
+}
+
 // Undoes `mark_down`.
 export mutation reopen(edit db: State, edit tx: Tx, id: Text) {
   access.permit(tx.role, :take_down)
-  if closing_of(db, id) is none { return }
+  closing = closing_of(db, id) else return
+  if closing.kept_for is not none {
+    fail calls.invalid("That was kept for another note, and only unticking that note reopens it.")
+  }
+
   db.closings.remove(id)
 }
 

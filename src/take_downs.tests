@@ -102,3 +102,53 @@ test "there's nothing to take down for a note that stands, or that went out unti
     }
   })
 }
+
+// ## Keeping
+
+test "an artist keeps scenery for an unticked note that stands, and unticking that reopens it" {
+  on_set(film => {
+    _ = left_up(film, "Rain", "rain pass")
+    _ = (film.post(film.greta, "Drizzle"), film.post(film.greta, "Puddles"))
+    _ = film.build(film.anna, film.post(film.greta, "Neon"))
+    _ = film.pair(film.post(film.marton, "Dusk"), film.post(film.greta, "Noon"))
+    tab = invited("Dora").0.open_tab(film.board_address())
+    tab.click("Kept for another note: rain pass")
+    expect tab.texts(css("dialog label")) == ["Puddles", "Drizzle"]
+    tab.click("Keep it")
+    expect film.counts() == (2, 1, 2, 1)
+
+    for target in [css("dialog label", text: "Drizzle"), "Keep it"] { tab.click(target) }
+    tab.click("Closed take-downs (1)")
+    expect tab.texts(css(".built")) == ["Built by Anna", "Built", "Built by Dora"]
+    expect tab.texts(css(".tick-label")) == ["rain pass"] and open_work(tab).is_empty()
+    expect closings(tab) == ["Kept for another note by Dora, now"]
+    expect tab.is_visible("To undo this, untick “Drizzle”.")
+      and not tab.is_visible("Undo: rain pass")
+
+    tab.click("Built: Drizzle")
+    expect open_work(tab) == ["rain pass Built by Anna"] and tab.count(css(".tick-label")) == 0
+  })
+}
+
+test "an artist is told if there's no note to keep it for" {
+  on_set(film => {
+    _ = left_up(film, "Rain", "rain pass")
+    tab = film.anna.open_tab(film.board_address())
+    tab.click("Kept for another note: rain pass")
+    expect tab.is_visible("No unticked note stands on this scene.") and tab.is_disabled("Keep it")
+  })
+}
+
+test "only unticking undoes a keeping, and the take-down then has the label that it had" {
+  on_set(film => {
+    (id, drizzle) = (left_up(film, "Rain", "rain pass"), film.post(film.greta, "Drizzle"))
+    expect film.anna.send(Server.take_downs.keep(id, drizzle))
+    expect film.anna.send(Server.take_downs.reopen(id)) fails e and e.kind is :invalid
+    expect not film.anna.send(Server.take_downs.mark_down(id))
+    film.label(film.anna, drizzle, "rain pass v2")
+    expect film.counts() == (0, 1, 0, 0)
+
+    film.anna.send(Server.notes.set_built(drizzle, false))
+    expect film.counts() == (1, 0, 0, 1) and film.take_downs(film.anna)[0].note.label == "rain pass"
+  })
+}

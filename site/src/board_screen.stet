@@ -34,7 +34,11 @@ view BoardScreen(id: Text) at "/scenes/{id}" in Shell {
     <div class="stack">
       if @me.may.has(:post_notes) { <PostForm scene_id={id}/> }
       if not @to_take_down.is_empty() {
-        <OpenTakeDowns open={@to_take_down} may_close={@me.may.has(:take_down)}/>
+        <OpenTakeDowns
+          open={@to_take_down}
+          standing={@standing}
+          may_close={@me.may.has(:take_down)}
+        />
       }
       <section class="stack standing" tabindex="-1">
         <h2>"What stands " <span class="badge success">"{@standing.size}"</span></h2>
@@ -61,7 +65,11 @@ view BoardScreen(id: Text) at "/scenes/{id}" in Shell {
       </OnHold>
       if not @settled.is_empty() { <Rulings conflicts={@settled}/> }
       if not @closed.is_empty() {
-        <ClosedTakeDowns closed={@closed} may_reopen={@me.may.has(:take_down)}/>
+        <ClosedTakeDowns
+          closed={@closed}
+          standing={@standing}
+          may_reopen={@me.may.has(:take_down)}
+        />
       }
       if not @past.is_empty() { <PastNotes notes={@past}/> }
     </aside>
