@@ -27,7 +27,7 @@
 /* The list of scenes */
 .scene-table > :first-child { max-width: 24rem }
 .scene-link { display: flex; align-items: center; gap: .75rem; padding-block: .25rem; font-weight: 600 }
-.scene-link .scene-tag { flex: none }
+.scene-link :is(.scene-tag, .ready) { flex: none }
 
 /* A scene's board */
 .slate {
@@ -36,6 +36,7 @@
   background: var(--sticks) top / 100% 1rem no-repeat, #24242c;
 }
 .slate hgroup { flex: 1 1 12rem; min-width: 0; overflow-wrap: anywhere }
+.slate .ready { padding: .25rem .75rem; font-size: 1rem }
 .slate-number { display: grid; padding-inline-end: 1.5rem; border-inline-end: 1px solid #ffffff40; font-size: 2.25rem; font-weight: 700; line-height: 1 }
 .slate-number small { font-size: .7rem; letter-spacing: .12em; text-transform: uppercase }
 .post { display: grid; grid-template-columns: minmax(0, 1fr) auto; gap: .75rem; margin-bottom: .5rem }

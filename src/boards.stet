@@ -6,6 +6,7 @@ import ./shown
 import ./shown { ShownConflict, ShownNote, ShownTakeDown }
 import ./state { State }
 import ./take_downs
+import ./tallies
 
 // The newest notes come first. An artist's board has none that were overruled or withdrawn.
 pub data Board {
@@ -13,6 +14,7 @@ pub data Board {
   notes: List<ShownNote>,
   conflicts: List<ShownConflict>,
   take_downs: List<ShownTakeDown>,
+  is_ready: Bool,
 }
 
 export query of_scene(user: User, db: State, scene_id: Text) -> Board {
@@ -25,5 +27,6 @@ export query of_scene(user: User, db: State, scene_id: Text) -> Board {
     notes,
     conflicts: shown.each_conflict(db, user, conflict_ids),
     take_downs: shown.each_take_down(db, user, take_downs.on_scene(db, scene_id)),
+    is_ready: tallies.of_scene(db, scene_id).is_ready(),
   }
 }

@@ -18,7 +18,7 @@ import ./people { id_of, invited }
 import ./rows { Label }
 import ./rulings { Choice, Question }
 import ./scenes { Slate }
-import ./schedule
+import ./schedule { SceneRow }
 import ./shown { ShownNote, ShownTakeDown }
 import ./state { Status }
 
@@ -89,11 +89,22 @@ pub fn Film.take_downs(self, reader: TestClient) -> List<ShownTakeDown> {
   reader.send(Server.boards.of_scene(@scene_id)).take_downs
 }
 
+fn Film.row(self) -> SceneRow {
+  scenes = @producer.send(Server.schedule.all()).scenes
+  copy (scenes.first_where(it => it.id == @scene_id) else panic("the scene isn't listed"))
+}
+
 // To build, built, on hold and to take down.
 pub fn Film.counts(self) -> (Int, Int, Int, Int) {
-  scenes = @producer.send(Server.schedule.all()).scenes
-  row = scenes.first_where(it => it.id == @scene_id) else panic("the scene isn't listed")
+  row = @row()
   (row.to_build, row.built, row.on_hold, row.to_take_down)
+}
+
+// The list of scenes has to agree with the board.
+pub fn Film.is_ready(self) -> Bool {
+  is_ready = @producer.send(Server.boards.of_scene(@scene_id)).is_ready
+  expect @row().is_ready == is_ready
+  is_ready
 }
 
 pub fn Film.pair(self, first: Str, second: Str) -> Text {

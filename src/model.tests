@@ -280,12 +280,14 @@ pub data BoardView {
   notes: List<NoteView>,
   conflicts: List<ConflictView>,
   take_downs: List<TakeDownView>,
+  is_ready: Bool,
 }
 
 // `counts` has each scene's notes to build, built and on hold, and its open take-downs.
 pub data View {
   boards: List<BoardView>,
   counts: List<(Int, Int, Int, Int)>,
+  listed_as_ready: List<Bool>,
   crew: List<(Text?, Role, Bool)>,
   waiting_for_me: Int,
 }
@@ -307,6 +309,7 @@ pub fn Model.view(self, viewer: Int) -> View {
   View {
     crew: @people.map(it => (it.boss.map(boss => Text(names[boss])), it.role, it.has_left)),
     waiting_for_me: boards.sum(board => board.conflicts.count(it => it.may_settle)),
+    listed_as_ready: boards.map(board => board.is_ready),
     boards,
     counts,
   }
@@ -324,7 +327,12 @@ fn Model.board(self, viewer: Int, scene: Int) -> BoardView {
   })
 
   take_downs = newest_first.reversed().filter_map(note => @take_down_view(viewer, note))
-  BoardView { notes, conflicts, take_downs }
+  standing = notes.filter(it => it.status == :stands)
+  is_ready = not standing.is_empty()
+    and standing.all(it => it.builder is not none)
+    and notes.all(it => it.status != :on_hold)
+    and take_downs.all(it => it.closed_by is not none)
+  BoardView { notes, conflicts, take_downs, is_ready }
 }
 
 fn Model.take_down_view(self, viewer: Int, place: Int) -> TakeDownView? {

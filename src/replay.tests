@@ -89,11 +89,11 @@ fn Stage.call(self, client: TestClient, model: Model, act: Act) {
 
 pub fn Stage.view(self, viewer: Int) -> View {
   client = @clients[viewer]
-  chart = client.send(Server.crew.chart())
+  (chart, rows) = (client.send(Server.crew.chart()), client.send(Server.schedule.all()).scenes)
   View {
     boards: @scenes.map(id => board_view(client, id)),
-    counts: client.send(Server.schedule.all()).scenes
-      .map(it => (it.to_build, it.built, it.on_hold, it.to_take_down)),
+    listed_as_ready: rows.map(it => it.is_ready),
+    counts: rows.map(it => (it.to_build, it.built, it.on_hold, it.to_take_down)),
     crew: @people.flat_map(id => chart.filter(it => it.id == id)).map(person => {
       boss = chart.first_where(it => person.boss == it.id).map(it => Text(it.card.name))
       (boss, person.role, person.has_left)
@@ -119,6 +119,7 @@ fn board_view(client: TestClient, scene_id: Str) -> BoardView {
   BoardView {
     notes: board.notes.map(note_view),
     conflicts,
+    is_ready: board.is_ready,
     take_downs: board.take_downs.map(it => TakeDownView {
       note: note_view(it.note),
       closed_by: it.closing?.by,

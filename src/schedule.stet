@@ -7,20 +7,22 @@ import server/backend { Now, User }
 import ./crew
 import ./rows { Scene }
 import ./state { State }
+import ./tallies
+import ./tallies { Tally }
 
 const stage_zone = "Europe/Budapest"
 
-// `to_build` and `built` together are the notes that stand. `waiting_for` names the deciders of the
-// scene's open conflicts.
+// `waiting_for` names the deciders of the scene's open conflicts.
 pub data SceneRow {
   key id: Text,
   number: Text,
   title: Text,
   shoots_on: time.Date?,
-  to_build: Int = 0,
-  built: Int = 0,
-  on_hold: Int = 0,
-  to_take_down: Int = 0,
+  to_build: Int,
+  built: Int,
+  on_hold: Int,
+  to_take_down: Int,
+  is_ready: Bool,
   waiting_for: Text,
 }
 
@@ -38,17 +40,20 @@ export query all(_user: User, db: State, now: Now) -> Schedule {
 
 fn scene_row(db: State, id: Str, scene: Scene) -> SceneRow {
   Scene { number, title, shoots_on } = scene
-  var row = SceneRow { id, number, title, shoots_on, waiting_for: deciders(db, id).join(", ") }
-  for (note_id, note) in db.notes.all_with_key(it => it.scene, id).to_list() {
-    match db.status(note_id, note) {
-      :stands if db.builders.has(note_id) => row.built += 1
-      :stands => row.to_build += 1
-      :on_hold => row.on_hold += 1
-      :overruled | :withdrawn => if db.has_open_take_down(note_id) { row.to_take_down += 1 }
-    }
+  tally = tallies.of_scene(db, id)
+  Tally { to_build, built, on_hold, to_take_down } = tally
+  SceneRow {
+    id,
+    number,
+    title,
+    shoots_on,
+    to_build,
+    built,
+    on_hold,
+    to_take_down,
+    is_ready: tally.is_ready(),
+    waiting_for: deciders(db, id).join(", "),
   }
-
-  row
 }
 
 // Names each of them once.

@@ -11,6 +11,7 @@ import ./board_aside { OnHold, PastNotes, Rulings }
 import ./layout { Shell }
 import ./note_card { NoteCard, words }
 import ./pairing { PairButton, Pairing }
+import ./ready_badge { ReadyBadge }
 import ./scene_forms { EditSceneDialog }
 import ./take_down_list { ClosedTakeDowns, OpenTakeDowns }
 import ./tick { Tick }
@@ -29,7 +30,12 @@ view BoardScreen(id: Text) at "/scenes/{id}" in Shell {
   var chosen = List<Text>()
 
   <title>"Scene {@board.slate.number}"</title>
-  <SlateHeader id={id} slate={@board.slate} may_edit={@me.may.has(:edit_scenes)}/>
+  <SlateHeader
+    id={id}
+    slate={@board.slate}
+    is_ready={@board.is_ready}
+    may_edit={@me.may.has(:edit_scenes)}
+  />
   <div class="with-aside">
     <div class="stack">
       if @me.may.has(:post_notes) { <PostForm scene_id={id}/> }
@@ -77,7 +83,7 @@ view BoardScreen(id: Text) at "/scenes/{id}" in Shell {
   <Pairing notes={@standing + @held} chosen={edit @chosen}/>
 }
 
-view SlateHeader(id: Text, slate: Slate, may_edit: Bool) {
+view SlateHeader(id: Text, slate: Slate, is_ready: Bool, may_edit: Bool) {
   var is_editing = false
 
   <header class="slate dark">
@@ -92,6 +98,7 @@ view SlateHeader(id: Text, slate: Slate, may_edit: Bool) {
         }
       </p>
     </hgroup>
+    if is_ready { <ReadyBadge/> }
     if may_edit {
       <button on.click={@is_editing = true}><Icon name={icons.pencil}/>"Edit scene"</button>
     }

@@ -8,6 +8,7 @@ import ../../src/account
 import ../../src/inbox
 import ../../src/schedule { SceneRow, Schedule }
 import ./layout { Shell }
+import ./ready_badge { ReadyBadge }
 import ./scene_forms { NewSceneDialog }
 
 const usual_page_size = data_table.Query {}.page_size
@@ -112,6 +113,7 @@ view SceneLink(scene: SceneRow) {
   <a class="row-link scene-link" href="/scenes/{scene.id}">
     <span class="scene-tag">{scene.number}</span>
     <span>{scene.title}</span>
+    if scene.is_ready { <ReadyBadge/> }
   </a>
 }
 
