@@ -123,6 +123,7 @@
 .answers { display: flex; flex-flow: row wrap; gap: .5rem }
 .answers label { flex: 1 1 11rem; padding: .75rem; border: 1px solid var(--border); border-radius: var(--radius); cursor: pointer }
 .answers label:has(:checked) { border-color: var(--primary); background: var(--selected) }
+.answers small { display: block }
 .ruling-form { max-width: none }
 .ruling-form > footer { justify-content: space-between; align-items: center }
 .ruling, .handovers { padding: 0; border: 0 }

@@ -58,6 +58,35 @@ test "an author withdraws their own note, which moves out of what stands" {
   })
 }
 
+test "the question before a withdrawal says who has built the note, even as it's being asked" {
+  on_set(film => {
+    dusk = film.post(film.marton, "Dusk")
+    tab = film.marton.open_tab(film.board_address())
+    tab.click("Withdraw Dusk")
+    expect tab.count(css("dialog .warning")) == 0
+    _ = film.build(film.anna, dusk)
+    warning = "Anna has built it, so that will have to be taken down."
+    expect becomes_true(15s, () => tab.is_visible(warning))
+    tab.click("Cancel")
+    expect standing(tab) == ["Dusk"] and not tab.is_visible(warning)
+
+    for target in ["Withdraw Dusk", "Withdraw it"] { tab.click(target) }
+    expect film.counts() == (0, 0, 0, 1)
+  })
+}
+
+test "an author whose note is put on hold while they're asked is told why it wasn't withdrawn" {
+  on_set(film => {
+    (dusk, noon) = (film.post(film.marton, "Dusk"), film.post(film.greta, "Noon"))
+    tab = film.marton.open_tab(film.board_address())
+    tab.click("Withdraw Dusk")
+    _ = film.pair(dusk, noon)
+    wait(15s)
+    tab.click("Withdraw it")
+    expect tab.has_text(css("body"), "That note is on hold, so it can't be withdrawn")
+  })
+}
+
 // ## Conflicts
 
 fn held(tab: BrowserTab) -> List<Text> { tab.texts(css(".on-hold .words")) }

@@ -125,6 +125,25 @@ test "a replacement that's too long, and was given up, doesn't stop a pick" {
   })
 }
 
+test "the decider's form says whose work each answer would leave to take down" {
+  on_set(film => {
+    (rain, sun) = (film.post(film.marton, "Rain"), film.post(film.greta, "Sun"))
+    _ = film.build(film.anna, rain)
+    (builder, name, both) =
+      each((film.anna, "Anna", "Anna"), (people.invited("Dora").0, "Dora", "Anna and Dora"))
+    tab = film.ilona.open_tab("/conflicts/{film.pair(rain, film.build(builder, sun))}")
+    expect tab.texts(css(".answers label")) == [
+      "Pick note A Leaves work by {name} to take down.",
+      "Pick note B Leaves work by Anna to take down.",
+      "Both stand",
+      "Write a replacement Leaves work by {both} to take down.",
+    ]
+
+    for target in [css(".answers label", showing: "Pick note B"), "Settle it"] { tab.click(target) }
+    expect film.counts() == (0, 1, 0, 1)
+  })
+}
+
 table Answer | label: Str {
   first      | "Pick note A"
   second     | "Pick note B"

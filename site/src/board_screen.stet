@@ -28,6 +28,7 @@ view BoardScreen(id: Text) at "/scenes/{id}" in Shell {
   live closed = @board.take_downs.filter(it => it.closing is not none)
   live is_artist = @me.may.has(:pair_notes)
   var chosen = List<Text>()
+  var withdrawing: Text? = none  // the id of the note whose author is being asked
 
   <title>"Scene {@board.slate.number}"</title>
   <SlateHeader
@@ -56,7 +57,15 @@ view BoardScreen(id: Text) at "/scenes/{id}" in Shell {
           <NoteCard note={note}>
             <RulingBadge note_id={note.id} settled={@settled}/>
             <Tick note={note} may={@me.may}/>
-            if note.may_withdraw { <WithdrawButton note={note}/> }
+            if note.may_withdraw {
+              <button
+                class="ghost small"
+                aria-label="Withdraw {words(note)}"
+                on.click={@withdrawing = note.id}
+              >
+                "Withdraw"
+              </button>
+            }
             if @is_artist { <PairButton note={note} chosen={edit @chosen}/> }
           </NoteCard>
         }
@@ -81,6 +90,15 @@ view BoardScreen(id: Text) at "/scenes/{id}" in Shell {
     </aside>
   </div>
   <Pairing notes={@standing + @held} chosen={edit @chosen}/>
+  if @board.notes.first_where(note => @withdrawing == note.id) is some(note) {
+    <WithdrawQuestion
+      note={note}
+      on.answer={
+        @withdrawing = none
+        if value { await Server.notes.withdraw(note.id) }
+      }
+    />
+  }
 }
 
 view SlateHeader(id: Text, slate: Slate, is_ready: Bool, may_edit: Bool) {
@@ -129,17 +147,21 @@ view PostForm(scene_id: Text) {
   </form>
 }
 
-view WithdrawButton(note: ShownNote) {
-  fn withdraw() {
-    detail = "Artists will stop seeing “{words(note)}”, and it can't be brought back."
-    if await dialog.confirm("Withdraw this note?", detail: detail, accept: "Withdraw it") {
-      await Server.notes.withdraw(note.id)
+// This isn't `dialog.confirm`, whose words would miss a tick that's made while it's open.
+view WithdrawQuestion(note: ShownNote, on.answer: Bool) {
+  <dialog.AlertDialog class="confirm" aria-label="Withdraw this note?" on.close={on.answer(false)}>
+    <h2>"Withdraw this note?"</h2>
+    <p>"Artists will stop seeing “{words(note)}”, and it can't be brought back."</p>
+    if note.built_by is some(name) {
+      <p class="alert warning" role="status">
+        "{name} has built it, so that will have to be taken down."
+      </p>
     }
-  }
-
-  <button class="ghost small" aria-label="Withdraw {words(note)}" on.click={await withdraw()}>
-    "Withdraw"
-  </button>
+    <div class="confirm-buttons">
+      <button on.click={on.answer(false)}>"Cancel"</button>
+      <button class="primary" on.click={on.answer(true)}>"Withdraw it"</button>
+    </div>
+  </dialog.AlertDialog>
 }
 
 // Links to the last ruling that picked this note, wrote it or let it stand, if there is one.

@@ -2,7 +2,7 @@
 import calls
 import icons { Icon }
 import ../../src/rulings { Choice }
-import ../../src/shown { ShownConflict }
+import ../../src/shown { ShownConflict, ShownNote }
 
 type Answer = first | second | both_stand | replace | close
 
@@ -39,7 +39,10 @@ pub view RulingForm(conflict: ShownConflict) {
             checked={@answer == some(option)}
             on.change={@answer = option}
           />
-          {label(option)}
+          <span>
+            {label(option)}
+            if warning(conflict, option) is some(text) { <small class="warning">{text}</small> }
+          </span>
         </label>
       }
     </fieldset>
@@ -67,6 +70,23 @@ fn answers(question: rulings.Question) -> List<Answer> {
     :replace => true
     :close => not question.is_first_live and not question.is_second_live
   })
+}
+
+// Says whose work an answer would leave to take down. A note that's already out has left its own.
+fn warning(conflict: ShownConflict, answer: Answer) -> Text? {
+  losers: List<ShownNote> = match answer {
+    :first => [conflict.second]
+    :second => [conflict.first]
+    :replace => [conflict.first, conflict.second]
+    :both_stand | :close => []
+  }
+
+  builders = losers.filter(note => note.status is :on_hold).filter_map(note => note.built_by)
+  match builders {
+    [] => none
+    [one, other] if one != other => "Leaves work by {one} and {other} to take down."
+    [one, ..] => "Leaves work by {one} to take down."
+  }
 }
 
 table label(answer: Answer) -> Str {
