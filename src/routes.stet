@@ -16,6 +16,7 @@ import ./scenes
 import ./schedule
 import ./state { database }
 import ./summons
+import ./take_down_mail
 import ./take_downs
 
 // To keep one user from filling the server, add `calls_per_tenant` (`stet doc OVERLOAD`).
@@ -43,6 +44,7 @@ pub fn add(edit router: backend.Router) {
   backend.add_sign_out(edit router, database)
   router.background(() => account_mail.send_links(database))
   router.background(() => summons.send_queued())
+  router.background(() => take_down_mail.send_queued())
 }
 
 // Says who sent each request.

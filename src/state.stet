@@ -14,6 +14,7 @@ import ./rows {
 }
 import ./rules
 import ./summons
+import ./take_down_mail
 
 pub type Notes = store.Table<Text, Note, store.InMemory, NoteIndexes>
 
@@ -158,6 +159,7 @@ pub State is saved_state.Stored {
 
     handovers.record(before, edit after, tx)
     summons.queue_for_change(before, after, edit tx)
+    take_down_mail.queue_for_change(before, after, edit tx)
   }
 
   // This runs after every change, whichever mutation or job made it. If a rule is broken, nothing

@@ -1,12 +1,10 @@
 // The mail that tells someone a conflict has come to them, since they're usually on the stage and
 // not at the board. It has a link and no note's words, as a mail can't be taken back.
-import error
 import json { Json }
-import smtp
 import server/jobs
-import server/mail
 import server/saved_state { Tx }
 import ./access
+import ./job_mail
 import ./mail_settings
 import ./mail_settings { Mailer }
 import ./state { database, State }
@@ -59,15 +57,7 @@ fn send(mailer: Mailer, site_url: Href, summons: Summons) {
 
   scene = db.scenes.get(conflict.scene_id) else panic("no scene is ever removed")
   account = database.members().get(summons.decider_id) else return
-  address = smtp.Address.parse_international(account.name)
-    else fail jobs.give_up(error.other("the decider's address can't be mailed"))
   link: Href = "{site_url}/conflicts/{summons.conflict_id}"
-  message = smtp.Mail {
-    sender: smtp.Mailbox { name: "", address: mailer.sender },
-    to: [smtp.Mailbox { name: "", address }],
-    subject: "Two notes disagree, and you decide",
-    text: "{link}\n\nTwo notes on scene {scene.number} ({scene.title}) are on hold until you pick one, write a replacement or rule that both stand.\n",
-  }
-
-  with mail.Transport = mailer.relay { jobs.require_sent(mail.try_send("", message)) }
+  text = "{link}\n\nTwo notes on scene {scene.number} ({scene.title}) are on hold until you pick one, write a replacement or rule that both stand.\n"
+  job_mail.send(mailer, account.name, "Two notes disagree, and you decide", text)
 }

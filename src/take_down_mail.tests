@@ -1,0 +1,84 @@
+import server/scenarios { Checkpoint, checkpoint, kill, last_as_reply, set_peer, start, wait }
+import ./account { address_of }
+import ./film { on_set }
+import ./notes
+import ./people { invitation, invited }
+import ./take_downs { left_up }
+
+with scenarios
+
+// Names someone once for each mail about a take-down that they've been sent.
+pub fn told(since: Checkpoint) -> List<Text> {
+  wait(20s)
+  ["Producer", "Ilona", "Marton", "Bence", "Greta", "Anna", "Dora", "Zoli", "Zsofi"].flat_map(
+    name => {
+      mails = since.outgoing_calls("MAIL {address_of(name)}")
+      mails.filter(mail => mail.contains("/scenes/")).map(_ => Text(name))
+    }
+  )
+}
+
+test "a take-down is mailed to its builder alone, with a link and without the words or the label" {
+  on_set(film => {
+    _ = invited("Dora")
+    since = checkpoint()
+    _ = left_up(film, "Dusk", "sky dome")
+    expect told(since) == ["Anna"]
+    body = last_as_reply(since.outgoing_calls("MAIL anna@example.com")).body
+    expect body.lines()[0] == "https://app.example/scenes/{film.scene_id}"
+    expect body.contains("scene 14 (Market)")
+    expect since.places_reached("Market") == [:mail("anna@example.com")]
+    expect ["Dusk", "sky dome"].all(secret => since.places_reached(secret).is_empty())
+  })
+}
+
+test "a builder of both replaced notes gets a mail for each" {
+  on_set(film => {
+    (fog, noon) = (film.post(film.bence, "Fog"), film.post(film.greta, "Noon"))
+    id = film.pair(film.build(film.anna, fog), film.build(film.anna, noon))
+    since = checkpoint()
+    film.settle(film.ilona, id, :replace("Haze"))
+    expect told(since) == ["Anna", "Anna"]
+  })
+}
+
+test "if its builder has gone, it goes to each artist who has accepted and hasn't left" {
+  on_set(film => {
+    _ = (invited("Dora"), invited("Zoli"))
+    film.producer.send(Server.people.invite(invitation(film.producer, "Zsofi")))
+    id = film.build(film.anna, film.post(film.marton, "Fog"))
+    film.producer.send(Server.people.set_role(film.id_of("Bence"), :artist))
+    for name in ["Anna", "Zoli"] {
+      film.producer.send(Server.people.set_left(film.id_of(name), true))
+    }
+
+    since = checkpoint()
+    film.marton.send(Server.notes.withdraw(id))
+    expect told(since) == ["Bence", "Dora"]
+  })
+}
+
+test "a mail that waits out a restart goes to the others if its builder has left by then" {
+  on_set(film => {
+    _ = invited("Dora")
+    since = checkpoint()
+    set_peer("smtp", :down)
+    _ = left_up(film, "Fog")
+    film.producer.send(Server.people.set_left(film.id_of("Anna"), true))
+    kill()
+    set_peer("smtp", :ok)
+    start([])
+    wait(15m)
+    expect told(since) == ["Dora"]
+  })
+}
+
+test "with no artist to tell, a note is still withdrawn" {
+  on_set(film => {
+    id = film.build(film.anna, film.post(film.marton, "Fog"))
+    film.producer.send(Server.people.set_role(film.id_of("Anna"), :head))
+    since = checkpoint()
+    film.marton.send(Server.notes.withdraw(id))
+    expect told(since).is_empty() and film.counts() == (0, 0, 0, 1)
+  })
+}
