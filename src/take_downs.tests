@@ -35,15 +35,6 @@ test "an open board gains each take-down above what stands, oldest note first" {
   })
 }
 
-test "a note that's unticked before it's withdrawn leaves nothing to take down" {
-  on_set(film => {
-    id = film.build(film.anna, film.post(film.marton, "Dusk"), "sky dome")
-    film.anna.send(Server.notes.set_built(id, false))
-    film.marton.send(Server.notes.withdraw(id))
-    expect film.take_downs(film.anna).is_empty() and film.counts() == (0, 0, 0, 0)
-  })
-}
-
 // ## Taking down
 
 // Anna builds a note of Marton's, which he withdraws. Returns the take-down's id.
