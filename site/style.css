@@ -14,7 +14,7 @@
 :is(.slate, .pairing-bar) button { background: #ffffff24 }
 .me { display: flex; align-items: center; gap: .5rem; color: inherit; text-decoration: none }
 /* Names and titles can be long, and wrap wherever they're shown, even in a badge. */
-.note, .conflict, .conflict-card, .conflict-link, .person, .facts dd { overflow-wrap: anywhere }
+.note, .conflict, .conflict-card, .conflict-link, .person, .facts dd, .confirm { overflow-wrap: anywhere }
 :is(.note, .conflict-card) .badge { white-space: normal; max-width: 100% }
 .note, .conflict-card { grid-template-columns: minmax(0, 1fr) }
 .account { max-width: 26rem }
@@ -94,7 +94,8 @@
 
 /* A take-down */
 .to-take-down { margin-bottom: .75rem }
-.to-take-down .take-down { --edge: var(--danger) }
+.to-take-down .take-down { --edge: var(--destructive) }
+.take-down > * { margin: 0 }
 .take-down .work { display: flex; flex-wrap: wrap; align-items: baseline; gap: .125rem .75rem; max-width: none; font-size: 1.05rem }
 .take-down .work span, .take-down .closing { font-size: .8125rem }
 .take-down .words { font-size: 1rem; color: var(--muted-foreground); text-decoration: line-through }

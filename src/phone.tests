@@ -9,6 +9,7 @@ import ./film { Film, on_set }
 import ./notes
 import ./people
 import ./scenes { Slate }
+import ./take_downs { left_up }
 
 with scenarios, test_tabs
 
@@ -91,6 +92,57 @@ test "the notice about an invitee fits, with their name as long as it may be" {
       tab = on_phone(film.anna, address)
       expect tab.count(css(".alert")) == 1
       expect not tab.overflows_horizontally(css("html, .card, .alert"))
+    }
+  })
+}
+
+test "labels, take-downs, warnings and Ready fit, with each name and text as long as it may be" {
+  set_time_limit(5m)
+  word = each("Hohenzollern ", "W")
+  on_set(film => {
+    for name in ["Marton", "Anna"] {
+      rename(film, name, Card { name: longest(100, word), job: "" })
+    }
+
+    (text, label) = (longest(999, word), longest(100, word))
+    [_, down, kept] = ["1", "2", "3"].map(start => left_up(film, start + text, label))
+      else panic("three were withdrawn")
+    [_, heir, held] = ["4", "5", "6"].map(start => film.post(film.marton, start + text))
+      else panic("three were posted")
+    expect film.anna.send(Server.take_downs.mark_down(down))
+    expect film.anna.send(Server.take_downs.keep(kept, heir))
+    conflict = film.pair(film.build(film.anna, held, label), film.post(film.greta, "Noon"))
+
+    slate = Slate { number: longest(8, "W"), title: longest(120, word), shoots_on: none }
+    ready = film.ilona.send(Server.scenes.add(slate))
+    _ = film.build(film.anna, film.ilona.send(Server.notes.post(ready, "Pigeons")))
+
+    boxes = css("html, .card, .note, .slate, dialog, .answers label")
+    anna = on_phone(film.anna, film.board_address())
+    for target in [
+      "Closed take-downs (2)",
+      "Don't build these yet",
+      "Label 5{text}",
+      "Label 6{text}",
+      css(".to-take-down button", text: "Kept for another note"),
+    ] {
+      anna.click(target)
+      expect not anna.overflows_horizontally(boxes)
+    }
+
+    marton = on_phone(film.marton, film.board_address())
+    for target in ["Closed take-downs (2)", "Withdraw 5{text}"] {
+      marton.click(target)
+      expect not marton.overflows_horizontally(boxes)
+    }
+
+    for (address, mark) in [
+      ("/", ".ready"),
+      ("/scenes/{ready}", ".ready"),
+      ("/conflicts/{conflict}", ".answers small"),
+    ] {
+      ilona = on_phone(film.ilona, address)
+      expect ilona.count(css(mark)) > 0 and not ilona.overflows_horizontally(boxes)
     }
   })
 }

@@ -65,7 +65,7 @@ view LabelForm(note: ShownNote, on.close) {
       <input
         aria-label="Label for {words(note)}"
         value={edit @draft}
-        placeholder="sky dome v3"
+        placeholder="Such as sky dome v3"
         autocomplete="off"
       />
     </label>
