@@ -9,6 +9,17 @@ from built_server import SECONDS_TAKEN, hire, invite, server, signed_in
 CREW, SCENES, NOTES_PER_SCENE = 150, 200, 10
 
 
+def build_in_vain(head, artist, two_notes, heir):
+    """Leaves two take-downs: one that's open, and one that's kept for `heir`."""
+    for note_id in two_notes:
+        artist.call("notes/set_built", id=note_id, is_built=True)
+        artist.call("notes/set_label", id=note_id, change={"was": "", "now": "é" * 100})
+        head.call("notes/withdraw", id=note_id)
+        assert artist.call("take_downs/mark_down", id=note_id)
+        artist.call("take_downs/reopen", id=note_id)
+    assert artist.call("take_downs/keep", id=note_id, note_id=heir)
+
+
 def shoot(folder):
     producer = signed_in("producer")
     top = producer.call("account/me")["id"]
@@ -35,6 +46,7 @@ def shoot(folder):
         for is_built in [True, False]:
             artist.call("notes/set_built", id=notes[4], is_built=is_built)
         head.call("notes/withdraw", id=head.call("notes/post", scene_id=scene_id, text="A slip"))
+        build_in_vain(head, artist, [notes[6], notes[8]], heir=notes[5])
 
     # Every open conflict passes to an invitee, and then back.
     for new_top in [line_end, top]:
@@ -55,6 +67,7 @@ def check_speed():
     """
     yardstick = late_ms("scenes/add")
     changes = ["notes/post", "notes/set_built", "notes/withdraw", "conflicts/pair", "rulings/settle"]
+    changes += ["notes/set_label", "take_downs/mark_down", "take_downs/reopen", "take_downs/keep"]
     for export in ["scenes/add", *changes]:
         print(f"{export}: {late_ms(export):.1f} ms")
     too_slow = [export for export in changes if late_ms(export) > 5 * yardstick]
@@ -71,8 +84,9 @@ def timed(client, export, **arguments):
 def check_totals():
     producer = signed_in("producer")
     scenes = timed(producer, "schedule/all")["scenes"]
-    rows = [(scene["to_build"], scene["on_hold"], scene["waiting_for"]) for scene in scenes]
-    assert rows == [(NOTES_PER_SCENE - 3, 2, "Producer")] * SCENES
+    columns = ["to_build", "built", "on_hold", "to_take_down", "waiting_for"]
+    rows = [tuple(scene[column] for column in columns) for scene in scenes]
+    assert rows == [(NOTES_PER_SCENE - 6, 1, 2, 1, "Producer")] * SCENES
     assert timed(producer, "inbox/waiting_for_me") == SCENES
     inbox = timed(producer, "inbox/all")
     assert (len(inbox["open"]), len(inbox["settled"])) == (SCENES, 50)
