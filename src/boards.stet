@@ -18,6 +18,8 @@ pub data Board {
 }
 
 export query of_scene(user: User, db: State, scene_id: Text) -> Board {
+  claim if succeeds { result.is_ready == tallies.is_ready_to_shoot(db, scene_id) }
+
   slate = scenes.slate_of(scenes.scene(db, scene_id))
   note_ids = db.notes.all_with_key(it => it.scene, scene_id).reversed().keys()
   notes = shown.each_note(db, user, note_ids).filter(note => note.text is not none)

@@ -1,7 +1,7 @@
 // Proves that nothing an artist is sent depends on the words of a note that's out. Nothing calls
 // this code. main.stet lists the only exports that read any words, and each that an artist can use
 // needs a proof here.
-import calls { CallError, Seen }
+import calls { CallError, Edit, Seen }
 import error
 import server/backend { Tx, User }
 import server/private_rows { Private }
@@ -10,13 +10,15 @@ import ./access
 import ./boards
 import ./conflicts
 import ./inbox
-import ./rows { Remark, Wording }
+import ./notes
+import ./rows { Label, Remark, Wording }
 import ./rules
 import ./rulings
 import ./rulings { Choice, Question }
 import ./same_words
 import ./shown
 import ./state { State }
+import ./take_downs
 
 pub data Rewrite { note_id: Text, words: Private<Wording> }
 
@@ -34,10 +36,15 @@ pub fn board_hides_words(
   note_ids = db.notes.all_with_key(it => it.scene, scene_id).reversed().keys()
   conflict_ids = db.conflicts.all_with_key(it => it.scene, scene_id).keys()
   lists = (shown.each_note(db, user, note_ids), shown.each_conflict(db, user, conflict_ids))
+  take_down_ids = take_downs.on_scene(db, scene_id)
+  work = shown.each_take_down(db, user, take_down_ids)
   before = outcome(() => boards.of_scene(user, db, scene_id))
   db.wordings.put(rewrite.note_id, rewrite.words)
   new_lists = (shown.each_note(db, user, note_ids), shown.each_conflict(db, user, conflict_ids))
+  new_work = shown.each_take_down(db, user, take_down_ids)
   prove identical(lists, new_lists)
+  prove identical(work, new_work)
+  prove identical(take_down_ids, take_downs.on_scene(db, scene_id))
   after = outcome(() => boards.of_scene(user, db, scene_id))
   proof_only(identical(before, after))
 }
@@ -129,6 +136,51 @@ pub fn ruling_hides_words(
     identical((before, tx), (after, other_tx))
       and differ_only_in_words(db, other_db, rewrite.note_id)
   )
+}
+
+// All that an artist can do to a tick or a take-down.
+pub type Work =
+  | tick(id: Text, is_built: Bool)
+  | label(id: Text, change: Edit<Label>)
+  | mark_down(id: Text)
+  | keep(id: Text, note_id: Text)
+  | reopen(id: Text)
+
+// Each of those gets the same reply, and saves the same rows, whatever any note said.
+pub fn work_hides_words(
+  edit db: State,
+  edit tx: Tx,
+  rewrite: Rewrite,
+  work: Work,
+) -> ProofOnly<Bool> fails nothing {
+  claim result
+
+  var other_db = copy db, other_tx = copy tx
+
+  // allow(lost-edit): The copies are only compared.
+  other_db.wordings.put(rewrite.note_id, rewrite.words)
+  before = outcome(() => do_work(edit db, edit tx, work))
+
+  // allow(lost-edit): The copies are only compared.
+  after = outcome(() => do_work(edit other_db, edit other_tx, work))
+  proof_only(
+    identical((before, tx), (after, other_tx))
+      and differ_only_in_words(db, other_db, rewrite.note_id)
+  )
+}
+
+type WorkReply = done | labelled(Label) | closed(was_open: Bool)
+
+fn do_work(edit db: State, edit tx: Tx, work: Work) -> WorkReply {
+  match work {
+    :tick(id, is_built) => notes.set_built(edit db, edit tx, id, is_built)
+    :label(id, change) => return :labelled(notes.set_label(edit db, edit tx, id, change))
+    :mark_down(id) => return :closed(take_downs.mark_down(edit db, edit tx, id))
+    :keep(id, note_id) => return :closed(take_downs.keep(edit db, edit tx, id, note_id))
+    :reopen(id) => take_downs.reopen(edit db, edit tx, id)
+  }
+
+  :done
 }
 
 spec fn differ_only_in_words(one: State, other: State, note_id: Str) -> Bool {

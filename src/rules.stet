@@ -120,6 +120,27 @@ pub fn is_fair_keeping(before: State, after: State, id: Str, note_id: Str) -> Bo
     and after.labels.get(note_id) == before.labels.get(id)
 }
 
+// A take-down lasts for good, with its builder and its label. The only way to gain one is for a
+// ticked note to go out, and that always makes one.
+pub spec fn has_the_right_take_downs(before: State, after: State) -> Bool {
+  every id: Text {
+    if before.has_take_down(id)
+        or (before.is_live(id) and before.builders.row(id) is not none and not after.is_live(id)) {
+      after.has_take_down(id)
+        and after.builders.row(id) == before.builders.row(id)
+        and after.labels.row(id) == before.labels.row(id)
+    } else {
+      not after.has_take_down(id)
+    }
+  }
+}
+
+// A change that closes or reopens a take-down changes no note and no conflict, and so no hold.
+pub spec fn take_downs_decide_nothing(before: State, after: State) -> Bool {
+  identical(before.closings, after.closings)
+    or (identical(before.notes, after.notes) and identical(before.conflicts, after.conflicts))
+}
+
 pub fn is_fair_pair(after: State, tx: Tx, conflict: Conflict) -> Bool {
   conflict.raised_by == tx.user_id
     and conflict.ruling is none

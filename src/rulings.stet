@@ -59,6 +59,7 @@ export mutation settle(
 fn carry_out(edit db: State, edit tx: Tx, id: Str, conflict: Conflict, choice: Choice) -> Outcome {
   proved require db.notes.has(conflict.first) and db.notes.has(conflict.second)
   claim if succeeds { rules.leaves_what_it_says(old db, db, id, conflict, result) }
+  claim if succeeds { rules.has_the_right_take_downs(old db, db) }
 
   // A replacement still isn't a copy once the two notes have been overruled.
   claim if succeeds {

@@ -39,6 +39,8 @@ export query all(_user: User, db: State, now: Now) -> Schedule {
 }
 
 fn scene_row(db: State, id: Str, scene: Scene) -> SceneRow {
+  claim if succeeds { result.is_ready == tallies.is_ready_to_shoot(db, id) }
+
   Scene { number, title, shoots_on } = scene
   tally = tallies.of_scene(db, id)
   Tally { to_build, built, on_hold, to_take_down } = tally

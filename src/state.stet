@@ -75,6 +75,8 @@ pub fn State.has_take_down(self, note_id: Str) -> Bool {
 }
 
 pub fn State.has_open_take_down(self, note_id: Str) -> Bool {
+  claim result == (@has_take_down(note_id) and @closings.row(note_id) is none)
+
   @has_take_down(note_id) and not @closings.has(note_id)
 }
 
@@ -348,6 +350,9 @@ pub State is saved_state.Stored {
 
       // This isn't part of `is_valid`, so that a copy in older rows doesn't stop a start.
       proved require if rules.has_no_copies(before) { rules.has_no_copies(after) }
+
+      proved require rules.has_the_right_take_downs(before, after)
+      proved require rules.take_downs_decide_nothing(before, after)
     }
   }
 

@@ -5,7 +5,6 @@ import sim
 import tasks
 import test_tabs { css }
 import server/scenarios { TestClient, becomes_true, checkpoint, wait }
-import ./account { signed_in }
 import ./boards
 import ./film { Film, on_set }
 import ./notes

@@ -1,6 +1,7 @@
 // Scenery that's still on the wall after its note was overruled or withdrawn.
 import calls
 import server/backend { Tx }
+import ../share/roles { Role }
 import ./access
 import ./notes
 import ./rows { Closing }
@@ -8,11 +9,19 @@ import ./state { State }
 
 // Gives the ids of a scene's take-downs, oldest note first.
 pub fn on_scene(db: State, scene_id: Str) -> List<Text> {
+  claim every id: Text {
+    result.has(id) == (db.has_take_down(id) and db.notes.row(id)?.scene_id == scene_id)
+  }
+
   db.notes.all_with_key(it => it.scene, scene_id).keys().filter(id => db.has_take_down(id))
 }
 
 // Returns false if it was already closed, and so nothing has changed.
 export mutation mark_down(edit db: State, edit tx: Tx, id: Text) -> Bool {
+  claim succeeds == ((old tx).role <= Role.artist.rank and (old db).has_take_down(id))
+  claim if succeeds { not db.has_open_take_down(id) }
+  claim if not (old db).has_open_take_down(id) { identical(db, old db) }
+
   access.permit(tx.role, :take_down)
   if closing_of(db, id) is not none { return false }
   db.closings.insert(id, Closing { by: tx.user_id, at: tx.now })
@@ -21,6 +30,8 @@ export mutation mark_down(edit db: State, edit tx: Tx, id: Text) -> Bool {
 
 // Keeps the scenery for another note, and ticks that. This returns what `mark_down` does.
 export mutation keep(edit db: State, edit tx: Tx, id: Text, note_id: Text) -> Bool {
+  claim if fails or not (old db).has_open_take_down(id) { identical(db, old db) }
+
   access.permit(tx.role, :take_down)
   if closing_of(db, id) is not none { return false }
   if notes.note(db, note_id).scene_id != notes.note(db, id).scene_id {
