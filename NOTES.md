@@ -47,8 +47,8 @@ Someone who hasn't been invited, or who has left, sees nothing and can do nothin
   before there were take-downs. Nothing else makes one. Only an artist can close it, and its scene
   is never Ready while it's open.
 - A take-down never brings a note back, or changes a hold or a ruling.
-- Nothing that an artist is shown, refused or mailed about a take-down depends on the words of a note
-  that's out. A label is never filled in from its note.
+- Nothing that an artist is shown, refused or mailed about a take-down depends on the words of a
+  note that's out. A label is never filled in from its note.
 - The crew is one tree. Nobody is above themselves, and one person who hasn't left is at the top. So
   every conflict has someone to settle it.
 - Whoever has posted a note stays on the crew list.
@@ -59,8 +59,8 @@ Someone who hasn't been invited, or who has left, sees nothing and can do nothin
   their working list and folded away under "On hold", and the screens for conflicts show it openly.
 - A note can be ticked as built only while it stands. The first artist to tick it is named, and any
   artist can untick it.
-- A tick may have a label of up to 100 characters, which everyone sees. Any artist can set, change or
-  clear it while the note stands or is on hold, and that doesn't change who built it. Unticking
+- A tick may have a label of up to 100 characters, which everyone sees. Any artist can set, change
+  or clear it while the note stands or is on hold, and that doesn't change who built it. Unticking
   removes it. A label of nothing but spaces is no label.
 - Ticking takes one press, and then invites a label.
 - A board has its open take-downs above what stands, oldest note first. Each shows its label, who
@@ -80,9 +80,11 @@ Someone who hasn't been invited, or who has left, sees nothing and can do nothin
 - For each new take-down, its builder is mailed a link to the scene, with no note's words and no
   label. If they've left or are no longer an artist by the time that it's sent, it goes to every
   artist who has accepted their invitation and hasn't left, which may be nobody. It's sent even if
-  the take-down has been closed meanwhile. Reopening one sends nothing, nor does starting on old data.
+  the take-down has been closed meanwhile. Reopening one sends nothing, nor does starting on old
+  data.
 - A scene is Ready exactly when at least one note stands, all that stand are built, none is on hold,
-  and no take-down is open. An open conflict whose notes are both out holds nothing, so doesn't count.
+  and no take-down is open. An open conflict whose notes are both out holds nothing, so doesn't
+  count.
 - No two scenes have the same number, whatever its capitals, and a scene can't be deleted.
 - A scene moves to "Past days" once its shooting day has ended in Budapest. It still takes notes.
 - The list of conflicts has every open one, soonest shooting day first, and the last 50 rulings.

@@ -12,11 +12,12 @@ import ./state { State, Status }
 pub type Action = pair_notes | build | label | take_down | post_notes | edit_scenes | manage_crew
 
 table role_may(role: Role, action: Action) -> Bool {
-  :artist                          | :pair_notes or :build or :label or :take_down => true
-  :assistant or :head or :producer | :post_notes  => true
-  :head or :producer               | :edit_scenes => true
-  :producer                        | :manage_crew => true
-  _                                | _            => false
+  :artist                          | :pair_notes or :build => true
+  :artist                          | :label or :take_down  => true
+  :assistant or :head or :producer | :post_notes           => true
+  :head or :producer               | :edit_scenes          => true
+  :producer                        | :manage_crew          => true
+  _                                | _                     => false
 }
 
 table refusal(action: Action) -> Str {
