@@ -10,7 +10,7 @@ None.
 | Read a note that was overruled or withdrawn | | yes | yes | yes |
 | Pair two notes as a conflict, or tick a note as built | yes | | | |
 | Label a tick, or close or reopen a take-down | yes | | | |
-| Post a note, or withdraw their own | | yes | yes | yes |
+| Post a note, or withdraw or move their own | | yes | yes | yes |
 | Add or edit a scene | | | yes | yes |
 | Invite people, see their email addresses, give roles, record who reports to whom | | | | yes |
 
@@ -34,13 +34,16 @@ Someone who hasn't been invited, or who has left, sees nothing and can do nothin
   that an artist is told depends on those words, except that a decider's replacement is refused if
   it repeats overruled ones.
 - A new note never has the same words as another on its scene, unless that one was withdrawn. That
-  goes for a replacement too. So no new copy stands while a note is held or overruled.
+  goes for a replacement too, and for a note that's moved there. So no new copy stands while a note
+  is held or overruled.
 - Words are the same whatever their capitals, and however an accent was typed. U+00AD, U+200B to
   U+200F, U+2060 and U+FEFF are ignored. Any run of white space counts as one space, and as nothing
   at the start. Full stops, exclamation marks and white space at the end are ignored. Accents and all
   other punctuation count. A note is shown as it was typed.
 - Nobody posts in another's name, and a note's words never change.
 - Only its author can withdraw a note, and not while it's on hold.
+- Only its author moves a note, only while it stands, and never while it's ticked.
+- A move never loses or doubles a note, or changes its words, author or time of posting.
 - A conflict is between two different notes on one scene, neither of them overruled or withdrawn.
 - Two notes can't be paired again while their conflict is open.
 - A note that went out while it was ticked as built has exactly one take-down, even if that was
@@ -71,7 +74,8 @@ Someone who hasn't been invited, or who has left, sees nothing and can do nothin
 - Or they can keep it for an unticked note that stands on the same scene, which is then ticked in
   their name, with the take-down's label. Unticking that note reopens the take-down, with the label
   that it had, and nothing else does. If that note goes out while it's ticked, it gets its own
-  take-down, and the first stays closed.
+  take-down, and the first stays closed. The dialog for this shows the take-down's label, or
+  "No label", and who built it.
 - Closing a take-down that's closed changes nothing, and the artist is told so. Undoing one that's
   open changes nothing either.
 - Posting a withdrawn note's words again neither closes its take-down nor ticks the new note.
@@ -85,6 +89,16 @@ Someone who hasn't been invited, or who has left, sees nothing and can do nothin
 - A scene is Ready exactly when at least one note stands, all that stand are built, none is on hold,
   and no take-down is open. An open conflict whose notes are both out holds nothing, so doesn't
   count.
+- A note can be moved to any other scene, past days included, and then again or back. It takes its
+  place there by its time of posting, and isn't listed on the old board. Nobody is mailed.
+- Everyone sees the scene that a note was last moved from, by that scene's number as it is now.
+- Moving a note to the scene that it's on changes nothing. A move that can't be made is refused with
+  the reason, so a ticked note's author is offered "Move" and then told to have it unticked.
+- An author who is an artist can't move their note, since a refusal could tell them what an
+  overruled one said.
+- A note that was picked, written or left standing by a ruling can be moved. The ruling stays on the
+  scene that it was made for, and the note only has its badge, such as "Picked by Ilona", there.
+- Ticking or unticking a note from a board that it has since left is refused, and the artist is told.
 - No two scenes have the same number, whatever its capitals, and a scene can't be deleted.
 - A scene moves to "Past days" once its shooting day has ended in Budapest. It still takes notes.
 - The list of conflicts has every open one, soonest shooting day first, and the last 50 rulings.
