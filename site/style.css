@@ -95,7 +95,8 @@
 /* A take-down */
 .to-take-down { margin-bottom: .75rem }
 .to-take-down .take-down { --edge: var(--destructive) }
-.take-down > * { margin: 0 }
+/* A dialog is centered by its margins. */
+.take-down > :not(dialog) { margin: 0 }
 .take-down .work { display: flex; flex-wrap: wrap; align-items: baseline; gap: .125rem .75rem; max-width: none; font-size: 1.05rem }
 .take-down .work span, .take-down .closing { font-size: .8125rem }
 .take-down .words { font-size: 1rem; color: var(--muted-foreground); text-decoration: line-through }

@@ -121,6 +121,37 @@ test "an artist keeps scenery for an unticked note that stands, and unticking th
   })
 }
 
+test "the dialog for keeping is placed like the others, and says which take-down it's for" {
+  set_time_limit(2m)
+  width = each(1280, 390)
+  on_set(film => {
+    _ = left_up(film, "Red tram", "tram rig")
+    cart = film.build(invited("Dora").0, film.post(film.marton, "Cart"))
+    film.marton.send(Server.notes.withdraw(cart))
+    _ = (film.post(film.greta, "Fog"), film.post(film.greta, "Noon"))
+    tab = film.anna.open_tab(film.board_address())
+    tab.resize(width, 800)
+    for target in ["Pair Fog", "Pair Noon"] { tab.click(target) }
+    wait(1s)
+    usual = tab.bounding_box(css("dialog"))
+    tab.click("Cancel")
+
+    for (name, work) in [
+      ("tram rig", "tram rig Built by Anna"),
+      ("the work for Marton's note", "No label Built by Dora"),
+    ] {
+      tab.click("Kept for another note: {name}")
+      wait(1s)
+      box = tab.bounding_box(css("dialog"))
+      (left, right) = (box.x, F64(width) - box.x - box.width)
+      expect left > 0.0 and (left - right).abs() < 1.0
+      expect (box.y + box.height / 2.0 - usual.y - usual.height / 2.0).abs() < 1.0
+      expect tab.texts(css("dialog .work")) == [work]
+      tab.click("Cancel")
+    }
+  })
+}
+
 test "an artist is told if there's no note to keep it for" {
   on_set(film => {
     _ = left_up(film, "Rain", "rain pass")

@@ -51,6 +51,7 @@ view KeepDialog(take_down: ShownTakeDown, standing: List<ShownNote>, on.close) {
   <dialog.Dialog class="keep-dialog" aria-label="Keep it for another note" on.close={on.close()}>
     <form on.submit={tell_if_late(await Server.take_downs.keep(take_down.id, form))}>
       <h2>"Which note is it kept for?"</h2>
+      <Work note={take_down.note}/>
       if @unticked.is_empty() {
         <p>"No unticked note stands on this scene."</p>
       } else {
@@ -112,14 +113,18 @@ fn work_name(take_down: ShownTakeDown) -> Text {
   if note.label.is_empty() { "the work for {note.author.name}'s note" } else { note.label }
 }
 
+view Work(note: ShownNote) {
+  <p class="work">
+    if note.label.is_empty() { <em>"No label"</em> } else { <strong>{note.label}</strong> }
+    if note.built_by is some(name) { <span>"Built by {name}"</span> }
+  </p>
+}
+
 view TakeDownCard(take_down: ShownTakeDown, children: view()) {
   live note = take_down.note
 
   <article class="note take-down" tabindex="-1">
-    <p class="work">
-      if @note.label.is_empty() { <em>"No label"</em> } else { <strong>{@note.label}</strong> }
-      if @note.built_by is some(name) { <span>"Built by {name}"</span> }
-    </p>
+    <Work note={@note}/>
     if @note.text is some(text) { <p class="words">{text}</p> }
     <footer>
       <span>
