@@ -49,7 +49,7 @@ pub fn words_of(db: State, rank: Int, note_id: Str) -> Text? {
 }
 
 // Finds a note on a scene that has the same words, and wasn't withdrawn. This can confirm a guess
-// at an overruled note, so only ask it for someone who is about to post one.
+// at an overruled note, so only ask it for someone who is about to post or move one.
 pub fn note_saying(db: State, scene_id: Str, text: Str) -> (Text, Note)? {
   claim (result is not none) == any id: Text { rules.says(db, id, scene_id, same_words.key(text)) }
 
@@ -78,6 +78,17 @@ pub fn withdrawal_refusal(user_id: Str, rank: Int, note: Note, status: Status) -
   match status {
     :stands => none
     :on_hold => "That note is on hold, so it can't be withdrawn until its conflicts are settled."
+    else => "That note no longer stands."
+  }
+}
+
+// Returns why a note isn't someone's to move, or none if it is. It may still have to be unticked.
+pub fn move_refusal(user_id: Str, rank: Int, note: Note, status: Status) -> Str? {
+  if note.author_id != user_id { return "Only its author can move a note." }
+  if not may(rank, :post_notes) { return "Artists can't move notes." }
+  match status {
+    :stands => none
+    :on_hold => "That note is on hold, so it can't be moved until its conflicts are settled."
     else => "That note no longer stands."
   }
 }

@@ -152,6 +152,10 @@ fn set_up_roles(name: Str) -> Customer {
   coach = head.send(Server.notes.post(scene_id, "Coach, {name}"))
   _ = artist.send(Server.take_downs.keep(unwanted[2], coach))
 
+  other_slate = Slate { ..slate, number: "{name.first_bytes(7)}+" }
+  stray = head.send(Server.notes.post(head.send(Server.scenes.add(other_slate)), "Stray, {name}"))
+  head.send(Server.notes.move(stray, scene_id))
+
   // The search can withdraw this invitation, or accept it with the code that's tried here.
   since = checkpoint()
   producer.send(Server.people.invite(invitation(producer, "invitee-{name}")))

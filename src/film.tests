@@ -7,6 +7,7 @@
 //         Greta, who heads design
 //       Anna, an artist
 import calls { Edit, Seen }
+import time
 import server/scenarios { TestClient }
 import ./account { signed_in }
 import ./boards
@@ -55,6 +56,15 @@ pub fn Film.id_of(self, name: Str) -> Text { id_of(@producer, name) }
 
 pub fn Film.move(self, name: Str, boss: Str) {
   @producer.send(Server.crew.move(@id_of(name), @id_of(boss)))
+}
+
+// Adds a scene, and gives the same crew at work on that one.
+pub fn Film.on_new_scene(self, number: Str, title: Str, shoots_on: time.Date? = none) -> Film {
+  Film { ..self, scene_id: @producer.send(Server.scenes.add(Slate { number, title, shoots_on })) }
+}
+
+pub fn Film.move_here(self, author: TestClient, note_id: Str) {
+  author.send(Server.notes.move(note_id, @scene_id))
 }
 
 pub fn Film.board_address(self) -> Text { "/scenes/{@scene_id}" }

@@ -33,12 +33,13 @@ claim never uses private_rows.read_as except [
   state.State.rules,
 ]
 
-// Only these queries get the words, and privacy.stet has a proof for each.
-claim never uses access.words_of except [boards.of_scene, conflicts.one, inbox.all]
+// Only these exports get the words. `move` claims that it does so for no artist, and privacy.stet
+// has a proof for each query.
+claim never uses access.words_of except [boards.of_scene, conflicts.one, inbox.all, notes.move]
 
-// Only these mutations compare new words with saved ones. `post` claims that it does so for no
-// artist, and privacy.stet has the proof for `settle`.
-claim never uses access.note_saying except [notes.post, rulings.settle]
+// Only these mutations compare words with those on a scene. `post` and `move` claim that they do so
+// for no artist, and privacy.stet has the proof for `settle`.
+claim never uses access.note_saying except [notes.post, notes.move, rulings.settle]
 
 // Only one mutation shuts an account or opens it again, and it also says so in the crew.
 claim never uses members.disable except [people.set_left]

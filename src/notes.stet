@@ -1,5 +1,5 @@
-// Posting, withdrawing, building and labelling notes. A note can't be edited, since artists build
-// from its exact words.
+// Posting, withdrawing, moving, building and labelling notes. A note can't be edited, since artists
+// build from its exact words.
 import calls { Edit }
 import unicode
 import server/backend { Tx }
@@ -28,6 +28,43 @@ export mutation withdraw(edit db: State, edit tx: Tx, id: Text) {
   }
 
   db.notes.put(id, Note { ..saved, fate: :withdrawn })
+}
+
+// The note keeps its id, and with that its place among the others by time of posting.
+export mutation move(edit db: State, edit tx: Tx, id: Text, scene_id: Text) {
+  // As with `post`, an artist is refused before any words are read.
+  claim before access.words_of(_, _, _) { (old tx).role > Role.artist.rank }
+  claim before access.note_saying(_, _, _) { (old tx).role > Role.artist.rank }
+
+  saved = note(db, id)
+  if access.move_refusal(tx.user_id, tx.role, saved, db.status(id, saved)) is some(reason) {
+    fail calls.forbidden(reason)
+  }
+
+  if db.builders.has(id) {
+    fail calls.invalid(
+      "That note is ticked as built, so it can't be moved until an artist unticks it."
+    )
+  }
+
+  if scene_id == saved.scene_id { return }
+  scene = scenes.scene(db, scene_id)
+
+  // Otherwise a held or overruled note could be posted on another scene, and moved back.
+  text = access.words_of(db, tx.role, id) else panic("every note has words")
+  if access.note_saying(db, scene_id, text) is some((other_id, other)) {
+    fail calls.invalid(why_not_there(db.status(other_id, other), scene.number))
+  }
+
+  db.notes.put(id, Note { ..saved, scene_id, moved_from: saved.scene_id })
+}
+
+fn why_not_there(status: Status, number: Str) -> Text {
+  match status {
+    :stands => "A note with the same words already stands on scene {number}."
+    :on_hold => "A note with the same words is on hold on scene {number}."
+    else => "A note with the same words was overruled on scene {number}, and can't return."
+  }
 }
 
 // The first artist to tick a note keeps the credit, and any artist can untick it. That reopens a

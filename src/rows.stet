@@ -55,7 +55,8 @@ pub data Note {
   author_id: Text,
   posted_at: Moment,
   fate: Fate = :live,
-  settles: Text? = none,  // A replacement has the id of the conflict that it was written for.
+  settles: Text? = none,     // A replacement has the id of the conflict that it was written for.
+  moved_from: Text? = none,  // The id of the scene that it was on before its last move.
 }
 
 pub data NoteIndexes { scene: store.Index<Text>, author: store.Index<Text> }

@@ -19,6 +19,7 @@ pub fn accounts_match_crew(after: State, tx: Tx) -> Bool {
 pub fn is_fair_new_note(before: State, after: State, tx: Tx, id: Str, note: Note) -> Bool {
   note.author_id == tx.user_id
     and note.fate is :live
+    and note.moved_from is none
     and after.scenes.has(note.scene_id)
     and after.wordings.has(id)
     and match note.settles {
@@ -83,9 +84,25 @@ pub fn words_key(db: State, note_id: Str) -> Text? {
   same_words.key(try stored.read(private_rows.read_as(stored.owner))?.text)
 }
 
-// All that can happen to a note is that it goes out, once.
-pub fn only_goes_out(old_note: Note, new_note: Note?) -> Bool {
-  old_note.fate is :live and new_note is some(note) and note == Note { ..old_note, fate: note.fate }
+// All that can happen to a note is that it moves, or that it goes out, once.
+pub fn only_moves_or_goes_out(old_note: Note, new_note: Note?) -> Bool {
+  note = new_note else return false
+  moved = Note { ..old_note, scene_id: note.scene_id, moved_from: old_note.scene_id }
+  old_note.fate is :live
+    and note
+      == if note.scene_id == old_note.scene_id {
+        Note { ..old_note, fate: note.fate }
+      } else {
+        moved
+      }
+}
+
+pub fn is_fair_move(before: State, after: State, tx: Tx, id: Str, note: Note) -> Bool {
+  note.author_id == tx.user_id
+    and tx.role >= Role.assistant.rank
+    and not before.is_in_open_conflict(id)
+    and not before.builders.has(id)
+    and after.scenes.has(note.scene_id)
 }
 
 pub fn is_fair_withdrawal(before: State, tx: Tx, id: Str, note: Note) -> Bool {

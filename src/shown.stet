@@ -19,12 +19,13 @@ pub fn byline(db: State, id: Str) -> Byline {
   Byline { id, name: member.name, job: if member.has_left { "Has left" } else { member.job } }
 }
 
-// `text` is none if the person may no longer read it.
+// `text` is none if the person may no longer read it. `moved_from` is a scene's number.
 pub data ShownNote {
   key id: Text,
   text: Text?,
   author: Byline,
   posted_at: Moment,
+  moved_from: Text?,
   status: Status,
   open_conflicts: Int,
   built_by: Text?,
@@ -40,6 +41,7 @@ pub fn note(db: State, user: User, id: Str) -> ShownNote {
     text: access.words_of(db, user.role, id),
     author: byline(db, saved.author_id),
     posted_at: saved.posted_at,
+    moved_from: saved.moved_from.map(scene_id => copy scenes.scene(db, scene_id).number),
     status,
     open_conflicts: db.conflicts.count_by(it => it.holds, id),
     built_by: db.builders.get(id).map(artist_id => copy crew.member(db, artist_id).name),

@@ -203,21 +203,31 @@ pub State is saved_state.Stored {
     proved require posts_kept
 
     reposts_kept = tx.keeps_rule(
-      "a new note isn't a copy of one on its scene, unless that was withdrawn",
+      "a new or moved note isn't a copy of one on its scene, unless that was withdrawn",
       notes.all_changes(before.notes, (id, old_note, new_note) => {
-        old_note is not none or rules.has_fresh_words(after, id, new_note else return true)
+        note = new_note else return true
+        old_note?.scene_id == note.scene_id or rules.has_fresh_words(after, id, note)
       }),
     )
     proved require reposts_kept
 
     notes_kept = tx.keeps_rule(
-      "a note never changes, and once it's out it never returns",
+      "a note only moves or goes out, and once it's out it never returns",
       wordings.all_old_rows(before.wordings, _ => false)
         and notes.all_changes(before.notes, (_, old_note, new_note) => {
-          rules.only_goes_out(old_note else return true, new_note)
+          rules.only_moves_or_goes_out(old_note else return true, new_note)
         }),
     )
     proved require notes_kept
+
+    moves_kept = tx.keeps_rule(
+      "only its author moves a note, to a scene that exists, and not while it's ticked or on hold",
+      notes.all_changes(before.notes, (id, old_note, new_note) => {
+        (some(earlier), some(note)) = (old_note, new_note) else return true
+        note.scene_id == earlier.scene_id or rules.is_fair_move(before, after, tx, id, note)
+      }),
+    )
+    proved require moves_kept
 
     withdrawals_kept = tx.keeps_rule(
       "only its author withdraws a note, and not while it's on hold",

@@ -205,8 +205,8 @@ test "a note is posted in its author's own name, by someone who may post it" {
   }) == rule
 }
 
-test "a new note isn't a copy of one on its scene, unless that was withdrawn" {
-  rule = "a new note isn't a copy of one on its scene, unless that was withdrawn"
+test "a new or moved note isn't a copy of one on its scene, unless that was withdrawn" {
+  rule = "a new or moved note isn't a copy of one on its scene, unless that was withdrawn"
 
   // The snow is on hold in the one, and overruled in the other. The dusk stands in both.
   var before = each(sample_state(), settled_state())
@@ -223,7 +223,7 @@ test "a new note isn't a copy of one on its scene, unless that was withdrawn" {
 }
 
 test "a replacement isn't a copy either, and nor are two notes that are posted together" {
-  rule = "a new note isn't a copy of one on its scene, unless that was withdrawn"
+  rule = "a new or moved note isn't a copy of one on its scene, unless that was withdrawn"
   expect broken("dan", :head, db => {
     post_replacement(edit db, "dan", text: each("fog", "snow", "dusk"))
     settle(edit db, "dan", :replaced("new"), ["fog", "snow"])
@@ -274,8 +274,8 @@ test "near copies that an earlier release saved can still be paired, picked and 
   expect statuses(db, ["Mist", "Mist."]) == [:withdrawn, :overruled]
 }
 
-test "a note never changes, and once it's out it never returns" {
-  rule = "a note never changes, and once it's out it never returns"
+test "a note only moves or goes out, and once it's out it never returns" {
+  rule = "a note only moves or goes out, and once it's out it never returns"
   expect broken("gil", :producer, db => set_fate(edit db, "rain", :live)) == rule
   expect broken_after(settled_state(), "dan", :head, db => set_fate(edit db, "snow", :live)) == rule
   expect broken("gil", :producer, db => db.notes.remove(each("fog", "rain"))) == rule
@@ -294,6 +294,66 @@ test "only its author withdraws a note, and not while it's on hold" {
   expect broken("pia", :producer, db => set_fate(edit db, "noon", :withdrawn)) == rule
   expect broken("dee", :artist, db => set_fate(edit db, "noon", :withdrawn)) == rule
   expect broken("dee", :head, db => set_fate(edit db, "snow", :withdrawn)) == rule
+}
+
+fn state_with_roof() -> State {
+  var db = sample_state()
+  db.scenes.insert("roof", Scene { ..market, number: "15" })
+  db
+}
+
+fn move(edit db: State, id: Str, scene_id: Str = "roof") {
+  expect db.notes.update(id, note => {
+    note.moved_from = copy note.scene_id
+    note.scene_id = scene_id
+  })
+}
+
+test "only its author moves a note, to a scene that exists, and not while it's ticked or on hold" {
+  rule =
+    "only its author moves a note, to a scene that exists, and not while it's ticked or on hold"
+  var before = state_with_roof()
+  expect broken_after(before, "dee", :assistant, db => move(edit db, "noon")) is none
+  expect broken_after(before, "pia", :producer, db => move(edit db, "noon")) == rule
+  expect broken_after(before, "dee", :artist, db => move(edit db, "noon")) == rule
+  expect broken_after(before, "dee", :head, db => move(edit db, "noon", "nowhere")) == rule
+  expect broken_after(before, "dee", :head, db => move(edit db, "snow")) == rule
+  before.builders.put("noon", id_of("ann"))
+  expect broken_after(before, "dee", :head, db => move(edit db, "noon")) == rule
+}
+
+test "a move changes nothing else about a note, and only a move says where it came from" {
+  rule = "a note only moves or goes out, and once it's out it never returns"
+  before = state_with_roof()
+  expect broken_after(before, "gil", :head, db => move(edit db, "rain")) == rule
+  expect broken_after(before, "dee", :head, db => move(edit db, "noon", "market")) == rule
+  expect broken_after(before, "dee", :head, db => {
+    move(edit db, "noon")
+    _ = db.notes.update("noon", note => match each(0..4) {
+      0 => note.posted_at = note.posted_at + 1s
+      1 => note.author_id = id_of("gil")
+      2 => note.fate = :withdrawn
+      else => note.moved_from = none
+    })
+  }) == rule
+
+  expect broken_after(before, "dee", :head, db => {
+    post(edit db, "new", "dee")
+    move(edit db, "new")
+  }) == "a note is posted in its author's own name, by someone who may post it"
+}
+
+test "a note isn't moved to a scene that has its words, unless they were withdrawn there" {
+  var before = each(sample_state(), settled_state())
+  text = each("dusk", "SNOW.", "rain")
+  post(edit before, "stray", "dee", "roof", text)
+  verdict = broken_after(before, "dee", :head, db => move(edit db, "stray", "market"))
+  if text == "rain" {
+    expect verdict is none
+  } else {
+    expect verdict
+      == "a new or moved note isn't a copy of one on its scene, unless that was withdrawn"
+  }
 }
 
 test "only an artist ticks a note as built, in their own name, and only while it stands" {
