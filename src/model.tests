@@ -7,12 +7,15 @@ import ./state { Status }
 // This is film.tests's crew, and Zoli, who is a second artist.
 pub const names: [Str] = ["Producer", "Ilona", "Marton", "Bence", "Greta", "Anna", "Zoli"]
 
+const scene_numbers: [Str] = ["14", "15"]
+
 pub type Verdict = first | second | replace(Text) | both_stand | close
 
 // `seen` says which of a conflict's notes were live on the caller's screen.
 pub type Act =
   | post(scene: Int, words: Text)
   | withdraw(note: Int)
+  | move_note(note: Int, scene: Int)
   | tick(note: Int, is_built: Bool)
   | label(note: Int, was: Text, label: Text)
   | mark_down(note: Int)
@@ -35,13 +38,20 @@ pub data Note {
   scene: Int,
   author: Int,
   words: Text,
+  moved_from: Int? = none,
   out_as: Status? = none,
   builder: Int? = none,
   label: Text = "",
   take_down: TakeDown? = none,
 }
 
-pub data Conflict { first: Int, second: Int, settled_by: Int? = none, handovers: List<Line> = [] }
+pub data Conflict {
+  scene: Int,
+  first: Int,
+  second: Int,
+  settled_by: Int? = none,
+  handovers: List<Line> = [],
+}
 
 // From whom, to whom and by whom, by their names.
 pub type Line = (Text, Text, Text)
@@ -91,7 +101,7 @@ pub fn Model.is_entitled(self, caller: Int, act: Act) -> Bool {
   role = @people[caller].role
   match act {
     :post(_, _) => role != :artist
-    :withdraw(note) => role != :artist and @notes[note].author == caller
+    :withdraw(note) | :move_note(note, _) => role != :artist and @notes[note].author == caller
     :tick(_, _) | :label(_, _, _) | :mark_down(_) | :keep(_, _) | :reopen(_) | :pair(_, _) =>
       role == :artist
     :settle(conflict, _, _) => caller == @decider(@conflicts[conflict])
@@ -130,6 +140,14 @@ fn Model.carry_out(edit self, caller: Int, act: Act) -> Answer {
       if @status(note) != :stands { return :forbidden }
       @put_out(note, :withdrawn)
     }
+    :move_note(note, scene) => {
+      if @status(note) != :stands { return :forbidden }
+      if @notes[note].builder is not none { return :invalid }
+      if @notes[note].scene == scene { return :done }
+      if @has_words(scene, @notes[note].words) { return :invalid }
+      @notes[note].moved_from = @notes[note].scene
+      @notes[note].scene = scene
+    }
     :tick(note, is_built) => {
       if @status(note) != :stands { return :invalid }
       @notes[note].builder = if is_built { some(@notes[note].builder else caller) } else { none }
@@ -161,7 +179,7 @@ fn Model.carry_out(edit self, caller: Int, act: Act) -> Answer {
       some(:kept(_, _)) => return :invalid
       else => @notes[note].take_down = :open
     }
-    :pair(first, second) => return @pair(Conflict { first, second })
+    :pair(first, second) => return @pair(Conflict { scene: @notes[first].scene, first, second })
     :settle(conflict, verdict, seen) => return @settle(caller, conflict, verdict, seen)
     :move(person, boss) => {
       if @leads(person, boss) { return :invalid }
@@ -244,7 +262,7 @@ fn Model.settle(
   is_possible = match verdict {
     :first => is_first_live
     :second => is_second_live
-    :replace(words) => not @has_words(@notes[conflict.first].scene, words)
+    :replace(words) => not @has_words(conflict.scene, words)
     :both_stand => is_first_live and is_second_live
     :close => not is_first_live and not is_second_live
   }
@@ -255,7 +273,7 @@ fn Model.settle(
   if verdict != :first and is_first_live { @put_out(conflict.first, :overruled) }
   if verdict != :second and is_second_live { @put_out(conflict.second, :overruled) }
   if verdict is :replace(words) {
-    @notes.push(Note { scene: @notes[conflict.first].scene, author: caller, words })
+    @notes.push(Note { scene: conflict.scene, author: caller, words })
   }
 
   :done
@@ -263,7 +281,7 @@ fn Model.settle(
 
 // ## What someone is shown
 
-pub data NoteView { words: Text?, author: Text, status: Status, builder: Text?, label: Text }
+pub data NoteView { words: Text?, author: Text, status: Status, builder: Text?, label: Text, moved_from: Text? }
 
 // `person` is whom it's waiting for, or who settled it.
 pub data ConflictView {
@@ -318,7 +336,7 @@ pub fn Model.view(self, viewer: Int) -> View {
 fn Model.board(self, viewer: Int, scene: Int) -> BoardView {
   newest_first = places(@notes.size).filter(note => @notes[note].scene == scene).reversed()
   notes = newest_first.map(note => @note_view(viewer, note)).filter(it => it.words is not none)
-  conflicts = @conflicts.filter(it => @notes[it.first].scene == scene).map(it => ConflictView {
+  conflicts = @conflicts.filter(it => it.scene == scene).map(it => ConflictView {
     notes: (@note_view(viewer, it.first), @note_view(viewer, it.second)),
     person: names[it.settled_by else @decider(it)],
     is_open: it.settled_by is none,
@@ -353,5 +371,6 @@ fn Model.note_view(self, viewer: Int, place: Int) -> NoteView {
     status: @status(place),
     builder: note.builder.map(artist => Text(names[artist])),
     label: note.label,
+    moved_from: note.moved_from.map(scene => Text(scene_numbers[scene])),
   }
 }

@@ -146,6 +146,12 @@ const clashes: List<List<Request>> = [
   [:send(5, :keep(7, 3)), :send(6, :keep(8, 3)), :send(6, :tick(3, true))],
   // A take-down is kept for a note, as that's unticked and withdrawn
   [:send(5, :keep(7, 3)), :send(6, :tick(3, false)), :send(3, :withdraw(3))],
+  // A note is moved, as it's ticked and paired
+  [:send(3, :move_note(3, 1)), :send(5, :tick(3, true)), :send(6, :pair(3, 4))],
+  // A note is moved, as its words are posted there and a take-down is kept for it
+  [:send(3, :move_note(3, 1)), :send(4, :post(1, "RAIN")), :send(5, :keep(7, 3))],
+  // A note is moved there and back, as it's withdrawn
+  [:send(3, :move_note(3, 1)), :send(3, :move_note(3, 0)), :send(3, :withdraw(3))],
   // Moves that would make a circle between them
   [:send(0, :move(2, 4)), :send(0, :move(4, 5)), :send(0, :move(5, 3))],
   // Someone leaves as they're put at the top, and so is another

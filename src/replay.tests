@@ -56,6 +56,7 @@ fn Stage.call(self, client: TestClient, model: Model, act: Act) {
   match act {
     :post(scene, words) => { _ = client.send(Server.notes.post(@scenes[scene], words)) }
     :withdraw(note) => client.send(Server.notes.withdraw(@notes[note]))
+    :move_note(note, scene) => client.send(Server.notes.move(@notes[note], @scenes[scene]))
     :tick(note, is_built) => client.send(Server.notes.set_built(@notes[note], is_built))
     :label(note, was, label) => {
       _ = client.send(Server.notes.set_label(@notes[note], Edit<Label>.of(was, label)))
@@ -135,6 +136,7 @@ fn note_view(note: ShownNote) -> NoteView {
     status: note.status,
     builder: note.built_by,
     label: note.label,
+    moved_from: note.moved_from,
   }
 }
 
@@ -151,7 +153,7 @@ pub fn Stage.play(edit self, edit model: Model, caller: Int, act: Act) -> Answer
   }
 
   if @conflicts.size < model.conflicts.size {
-    scene_id = copy @scenes[model.notes[model.conflicts[@conflicts.size].first].scene]
+    scene_id = copy @scenes[model.conflicts[@conflicts.size].scene]
     @conflicts.push(client.send(Server.boards.of_scene(scene_id)).conflicts.reversed()[0].id)
   }
 
@@ -211,6 +213,7 @@ type Someone = Int where 0 <= it < 7
 pub type Wish =
   | post(is_on_roof: Bool, words: Word)
   | withdraw(note: u8)
+  | move_note(note: u8, is_to_roof: Bool)
   | tick(note: u8, is_built: Bool)
   | label(note: u8, version: u8)
   | mark_down(take_down: u8)
@@ -245,6 +248,7 @@ fn act_for(model: Model, wish: Wish) -> Act {
   match wish {
     :post(is_on_roof, words) => :post(if is_on_roof { 1 } else { 0 }, all_words[words])
     :withdraw(note) => :withdraw(Int(note) % count)
+    :move_note(note, is_to_roof) => :move_note(Int(note) % count, if is_to_roof { 1 } else { 0 })
     :tick(note, is_built) => :tick(Int(note) % count, is_built)
     :label(note, version) => {
       place = Int(note) % count
@@ -326,6 +330,39 @@ test "a day on which people change roles, leave, come back and take over" with s
     (5, :settle(1, :close, (false, false)), :done),
   ]
 
+  play_day(day)
+}
+
+test "a day on which notes move between scenes" with scenarios {
+  play_day([
+    // Scenery is kept for Bence's rain, which can't move until that's undone.
+    (5, :keep(7, 3), :done),
+    (3, :move_note(3, 1), :invalid),
+    (6, :tick(3, false), :done),
+    (3, :move_note(3, 1), :done),
+    (5, :keep(7, 3), :invalid),
+
+    // Its words are free on the first scene, and it can't go back while another note has them.
+    (4, :post(0, "RAIN!"), :done),
+    (3, :move_note(3, 0), :invalid),
+
+    // It wins a conflict on the roof, whose ruling stays there when it goes back.
+    (5, :pair(3, 5), :done),
+    (3, :move_note(3, 0), :forbidden),
+    (2, :settle(3, :first, (true, true)), :done),
+    (4, :withdraw(9), :done),
+    (3, :move_note(3, 0), :done),
+
+    // A replacement moves too. The words that lost on the roof can't be moved there.
+    (5, :pair(3, 4), :done),
+    (1, :settle(4, :replace("Haze"), (true, true)), :done),
+    (1, :move_note(10, 1), :done),
+    (2, :post(0, "Dawn"), :done),
+    (2, :move_note(11, 1), :invalid),
+  ])
+}
+
+fn play_day(day: [(Int, Act, Answer)]) {
   after_morning((edit stage, edit model) => {
     for (caller, act, answer) in day {
       expect stage.play(edit model, caller, act) == answer
