@@ -92,6 +92,13 @@
 .author strong { color: var(--foreground); font-weight: 600 }
 .author .avatar { width: 1.5rem; height: 1.5rem; font-size: .625rem }
 
+/* Moving a note. A long one is cut short, so that the scenes stay in sight. */
+.move-dialog blockquote { display: -webkit-box; overflow: hidden; -webkit-box-orient: vertical; -webkit-line-clamp: 3; margin: 0 }
+.move-dialog { overflow-wrap: anywhere }
+.move-dialog input { width: 100% }
+.move-dialog [role=listbox] { max-height: 13rem; overflow-y: auto }
+.move-dialog [role=option] { padding-block: .375rem; white-space: normal }
+
 /* A take-down */
 .to-take-down { margin-bottom: .75rem }
 .to-take-down .take-down { --edge: var(--destructive) }

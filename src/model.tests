@@ -281,7 +281,14 @@ fn Model.settle(
 
 // ## What someone is shown
 
-pub data NoteView { words: Text?, author: Text, status: Status, builder: Text?, label: Text, moved_from: Text? }
+pub data NoteView {
+  words: Text?,
+  author: Text,
+  status: Status,
+  builder: Text?,
+  label: Text,
+  moved_from: Text?,
+}
 
 // `person` is whom it's waiting for, or who settled it.
 pub data ConflictView {

@@ -146,3 +146,28 @@ test "labels, take-downs, warnings and Ready fit, with each name and text as lon
     }
   })
 }
+
+test "a moved note and the dialog for moving it fit, with each text as long as it may be" {
+  set_time_limit(5m)
+  word = each("Hohenzollern ", "W")
+  on_set(film => {
+    rename(film, "Marton", Card { name: longest(100, word), job: longest(60, word) })
+    (text, other) = (longest(1000, word), film.on_new_scene(longest(8, "W"), longest(120, word)))
+    for number in 1..=12 { _ = film.on_new_scene("{number}", longest(120, word)) }
+    id = other.post(film.marton, text)
+    film.move_here(film.marton, id)
+    _ = film.build(film.anna, id)
+
+    tab = on_phone(film.marton, film.board_address())
+    expect tab.is_visible("Moved from scene WWWWWWWW")
+    for target in ["Move {text}", css("[role=option]:last-child"), "Move it"] {
+      tab.click(target)
+      expect not tab.overflows_horizontally(css("html, .note, dialog, [role=listbox]"))
+    }
+
+    // It's all in sight, even with a refusal in it.
+    expect tab.has_text(css("dialog"), "That note is ticked as built")
+    box = tab.bounding_box(css("dialog"))
+    expect box.x > 0.0 and box.x + box.width < 360.0 and box.height < 640.0
+  })
+}

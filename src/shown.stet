@@ -31,6 +31,7 @@ pub data ShownNote {
   built_by: Text?,
   label: Label,
   may_withdraw: Bool,
+  may_move: Bool,
 }
 
 pub fn note(db: State, user: User, id: Str) -> ShownNote {
@@ -47,6 +48,7 @@ pub fn note(db: State, user: User, id: Str) -> ShownNote {
     built_by: db.builders.get(id).map(artist_id => copy crew.member(db, artist_id).name),
     label: db.label(id),
     may_withdraw: access.withdrawal_refusal(user.id, user.role, saved, status) is none,
+    may_move: access.move_refusal(user.id, user.role, saved, status) is none,
   }
 }
 

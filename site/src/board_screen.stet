@@ -9,6 +9,7 @@ import ../../src/scenes { Slate }
 import ../../src/shown { ShownConflict, ShownNote }
 import ./board_aside { OnHold, PastNotes, Rulings }
 import ./layout { Shell }
+import ./move_dialog { MoveDialog }
 import ./note_card { NoteCard, words }
 import ./pairing { PairButton, Pairing }
 import ./ready_badge { ReadyBadge }
@@ -29,6 +30,7 @@ view BoardScreen(id: Text) at "/scenes/{id}" in Shell {
   live is_artist = @me.may.has(:pair_notes)
   var chosen = List<Text>()
   var withdrawing: Text? = none  // the id of the note whose author is being asked
+  var moving: Text? = none       // the id of the note whose author is choosing a scene
 
   <title>"Scene {@board.slate.number}"</title>
   <SlateHeader
@@ -57,15 +59,11 @@ view BoardScreen(id: Text) at "/scenes/{id}" in Shell {
           <NoteCard note={note}>
             <RulingBadge note_id={note.id} settled={@settled}/>
             <Tick note={note} may={@me.may}/>
-            if note.may_withdraw {
-              <button
-                class="ghost small"
-                aria-label="Withdraw {words(note)}"
-                on.click={@withdrawing = note.id}
-              >
-                "Withdraw"
-              </button>
-            }
+            <AuthorButtons
+              note={note}
+              on.move={@moving = note.id}
+              on.withdraw={@withdrawing = note.id}
+            />
             if @is_artist { <PairButton note={note} chosen={edit @chosen}/> }
           </NoteCard>
         }
@@ -90,6 +88,9 @@ view BoardScreen(id: Text) at "/scenes/{id}" in Shell {
     </aside>
   </div>
   <Pairing notes={@standing + @held} chosen={edit @chosen}/>
+  if @board.notes.first_where(note => @moving == note.id) is some(note) {
+    <MoveDialog note={note} from={id} on.close={@moving = none}/>
+  }
   if @board.notes.first_where(note => @withdrawing == note.id) is some(note) {
     <WithdrawQuestion
       note={note}
@@ -145,6 +146,24 @@ view PostForm(scene_id: Text) {
     </div>
     <button class="primary">"Post note"</button>
   </form>
+}
+
+// These share a row, so that they stay side by side on a phone.
+view AuthorButtons(note: ShownNote, on.move, on.withdraw) {
+  if note.may_move or note.may_withdraw {
+    <div class="row">
+      if note.may_move {
+        <button class="ghost small" aria-label="Move {words(note)}" on.click={on.move()}>
+          "Move"
+        </button>
+      }
+      if note.may_withdraw {
+        <button class="ghost small" aria-label="Withdraw {words(note)}" on.click={on.withdraw()}>
+          "Withdraw"
+        </button>
+      }
+    </div>
+  }
 }
 
 // This isn't `dialog.confirm`, whose words would miss a tick that's made while it's open.

@@ -15,6 +15,7 @@ pub view NoteCard(note: ShownNote, heading: Str = "", children: view(), ...artic
     <footer>
       <Author person={note.author}/>
       <RelativeTime at={note.posted_at} is_past={true}/>
+      if note.moved_from is some(number) { <span class="moved">"Moved from scene {number}"</span> }
       <div class="row end">children()</div>
     </footer>
   </article>

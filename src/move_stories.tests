@@ -1,0 +1,202 @@
+// The owner's cases for moving a note. Counts are to build, built, on hold and to take down. The
+// case about the dialog for keeping a take-down is in take_downs.tests.
+import calls { Edit }
+import test_tabs { BrowserTab, css, role }
+import time
+import server/scenarios { becomes_true, checkpoint, kill, last_as_reply, start, wait }
+import ./boards { standing }
+import ./film { Film, on_set }
+import ./notes
+import ./people { invited }
+import ./scenes { Slate }
+
+with scenarios, test_tabs
+
+// The first is scene 14, and the second is 14A.
+fn on_two_scenes(scene: fn(Film, Film)) {
+  on_set(market => scene(market, market.on_new_scene("14A", "Tram stop")))
+}
+
+fn choose(tab: BrowserTab, scene: Str) {
+  for target in [role(:option, scene), "Move it"] { tab.click(target) }
+}
+
+fn moves(tab: BrowserTab) -> List<Text> { tab.texts(css(".moved")) }
+
+test "a note leaves one open board for another, and says where it came from" {
+  on_two_scenes((market, stop) => {
+    since = checkpoint()
+    id = market.post(market.marton, "Red tram")
+    posted_at = market.note(id).posted_at
+    wait(5m)
+    [old_board, new_board] =
+      [market, stop].map(it => it.anna.open_tab(it.board_address())) else panic("two were opened")
+    marton = market.marton.open_tab(market.board_address())
+    marton.click("Move Red tram")
+    choose(marton, "14A: Tram stop")
+    expect marton.is_visible("The note has been moved.") and marton.count(css("dialog[open]")) == 0
+
+    expect becomes_true(15s, () => standing(old_board).is_empty() and moves(new_board).size == 1)
+    expect standing(new_board) == ["Red tram"] and moves(new_board) == ["Moved from scene 14"]
+    expect new_board.texts(css(".author strong")) == ["Marton"]
+    expect new_board.texts(css(".note time")) == ["5 minutes ago"]
+
+    for is_restarted in [false, true] {
+      if is_restarted {
+        kill()
+        start([])
+      }
+
+      expect (market.counts(), stop.counts()) == ((0, 0, 0, 0), (1, 0, 0, 0))
+      expect (stop.note(id).posted_at, stop.note(id).moved_from) == (posted_at, some("14"))
+      ilona = market.ilona.open_tab(market.board_address())
+      expect ilona.is_visible("No notes stand on this scene.") and ilona.count(css(".past")) == 0
+      expect not ilona.received_text().contains("Red tram")
+      wait(20s)
+    }
+
+    expect since.outgoing_calls("MAIL").is_empty()
+    slate = Slate { number: "14", title: "Market", shoots_on: none }
+    renumbering = Edit.of(slate, Slate { ..slate, number: "15" })
+    _ = market.ilona.send(Server.scenes.change(market.scene_id, renumbering))
+    expect becomes_true(30s, () => moves(new_board) == ["Moved from scene 15"])
+  })
+}
+
+test "it takes its place by the time that it was posted" {
+  on_two_scenes((market, stop) => {
+    _ = stop.post(stop.greta, "Fog")
+    id = market.post(market.marton, "Red tram")
+    _ = stop.post(stop.greta, "Shop signs")
+    stop.move_here(stop.marton, id)
+    expect standing(stop.anna.open_tab(stop.board_address())) == ["Shop signs", "Red tram", "Fog"]
+  })
+}
+
+test "counts and Ready follow it there and back, in a list that's open" {
+  on_two_scenes((market, stop) => {
+    _ = market.build(market.anna, market.post(market.greta, "Fog"))
+    _ = stop.build(stop.anna, stop.post(stop.greta, "Shop signs"))
+    id = market.post(market.marton, "Red tram")
+    list = market.anna.open_tab("/")
+    links = css(".scene-link")
+    expect list.texts(links) == ["14 Market", "14A Tram stop Ready"]
+
+    stop.move_here(stop.marton, id)
+    expect (market.counts(), stop.counts()) == ((0, 1, 0, 0), (1, 1, 0, 0))
+    expect market.is_ready() and not stop.is_ready()
+    expect becomes_true(15s, () => list.texts(links) == ["14 Market Ready", "14A Tram stop"])
+
+    market.move_here(market.marton, id)
+    expect stop.is_ready() and not market.is_ready()
+    expect becomes_true(15s, () => list.texts(links) == ["14 Market", "14A Tram stop Ready"])
+    expect moves(market.greta.open_tab(market.board_address())) == ["Moved from scene 14A"]
+  })
+}
+
+test "only its author moves it, to a scene that exists, and not once it's withdrawn" {
+  on_two_scenes((market, stop) => {
+    id = market.post(market.marton, "Red tram")
+    posted = market.note(id)
+    for other in [market.greta, market.ilona, market.producer, market.anna] {
+      tab = other.open_tab(market.board_address())
+      expect standing(tab) == ["Red tram"] and not tab.is_visible("Move Red tram")
+      expect stop.move_here(other, id) fails e and e.message == "Only its author can move a note."
+    }
+
+    expect market.marton.send(Server.notes.move(id, "nowhere")) fails e
+      and e.message == "There's no such scene."
+    market.move_here(market.marton, id)
+    expect market.note(id) == posted and posted.moved_from is none
+
+    market.marton.send(Server.notes.withdraw(id))
+    expect stop.move_here(market.marton, id) fails e and e.message == "That note no longer stands."
+    expect stop.notes_seen(stop.ilona, :withdrawn).is_empty()
+  })
+}
+
+test "a note that's ticked while its author chooses stays, until it's unticked" {
+  on_two_scenes((market, stop) => {
+    id = market.post(market.marton, "Red tram")
+    tab = market.marton.open_tab(market.board_address())
+    tab.click("Move Red tram")
+    _ = market.build(market.anna, id, "tram rig")
+    wait(15s)
+    choose(tab, "14A: Tram stop")
+    expect tab.is_visible(
+      "That note is ticked as built, so it can't be moved until an artist unticks it."
+    )
+    expect (market.note(id).built_by, market.note(id).label) == (some("Anna"), "tram rig")
+
+    invited("Dora").0.send(Server.notes.set_built(id, false))
+    tab.click("Move it")
+    expect (stop.note(id).built_by, stop.note(id).label) == (none, "")
+    expect market.take_downs(market.anna).is_empty() and stop.take_downs(stop.anna).is_empty()
+  })
+}
+
+test "its conflicts, its take-down and the mail about that belong to its new scene" {
+  on_two_scenes((market, stop) => {
+    (fog, street) = (market.post(market.greta, "Fog"), stop.post(stop.greta, "Empty street"))
+    id = market.post(market.marton, "Red tram")
+    stop.move_here(stop.marton, id)
+    expect market.pair(id, fog) fails e and e.message == "Those notes are on different scenes."
+
+    conflict = stop.pair(stop.build(stop.anna, id), street)
+    expect stop.deciders() == ["Ilona"] and stop.counts() == (0, 0, 2, 0)
+    since = checkpoint()
+    stop.settle(stop.ilona, conflict, :pick(street))
+    expect (market.counts(), stop.counts()) == ((1, 0, 0, 0), (1, 0, 0, 1))
+    wait(20s)
+    mail = last_as_reply(since.outgoing_calls("MAIL anna@example.com")).body
+    expect mail.lines()[0] == "https://app.example{stop.board_address()}"
+  })
+}
+
+// ## The dialog
+
+test "every other scene is offered, past days included, and is found by its number or title" {
+  on_two_scenes((market, _) => {
+    bridge = market.on_new_scene("9", "Chain Bridge", shoots_on: time.Date.parse("2027-02-01"))
+    _ = market.post(market.marton, "Red tram")
+    tab = market.marton.open_tab(market.board_address())
+    tab.click("Move Red tram")
+    expect tab.texts(role(:option)) == ["9: Chain Bridge", "14A: Tram stop"]
+    tab.type("Move it to", "14")
+    expect tab.texts(role(:option)) == ["14A: Tram stop"]
+    tab.type("Move it to", "market")
+    expect tab.is_visible("There's no other scene like that.")
+    tab.type("Move it to", "bridge")
+    for target in [role(:option), "Move it"] { tab.click(target) }
+    expect bridge.notes_seen(bridge.anna, :stands) == ["Red tram"]
+  })
+}
+
+test "a scene can be chosen however its title is spaced" {
+  on_set(market => {
+    other = market.on_new_scene(" 14A", each(" Tram  stop ", "Tram\nstop"))
+    _ = market.post(market.marton, "Red tram")
+    tab = market.marton.open_tab(market.board_address())
+    for target in ["Move Red tram", role(:option), "Move it"] { tab.click(target) }
+    expect other.notes_seen(other.anna, :stands) == ["Red tram"]
+  })
+}
+
+test "a note is moved once whatever the network does, and the dialog doesn't return with it" {
+  on_two_scenes((market, stop) => {
+    id = market.post(market.marton, "Red tram")
+    tab = market.marton.open_tab(market.board_address())
+    tab.click("Move Red tram")
+    tab.set_network(
+      each(:ok, :lost_request(1), :lost_reply(1), :repeat(5s)),
+      only: "/_calls/notes/move",
+    )
+    choose(tab, "14A: Tram stop")
+    wait(45s)
+    expect standing(tab).is_empty() and stop.note(id).moved_from == "14"
+
+    market.move_here(market.marton, id)
+    expect becomes_true(15s, () => standing(tab) == ["Red tram"])
+    expect not tab.is_visible("Move it")
+  })
+}
