@@ -128,13 +128,19 @@ test "an artist pairs a held note with a third, but not twice with the same one"
   })
 }
 
-test "an artist is told if the note that they've chosen is withdrawn" {
+test "an artist is told if the note that they've chosen is withdrawn or moved" {
   on_set(film => {
     fog = film.post(film.bence, "Fog")
     tab = film.anna.open_tab(film.board_address())
     tab.click("Pair Fog")
-    film.bence.send(Server.notes.withdraw(fog))
-    expect becomes_true(15s, () => tab.is_visible("The note that you chose no longer stands."))
+    if each(true, false) {
+      film.bence.send(Server.notes.withdraw(fog))
+    } else {
+      film.on_new_scene("15", "Roof").move_here(film.bence, fog)
+    }
+
+    notice = "The note that you chose no longer stands on this scene."
+    expect becomes_true(15s, () => tab.is_visible(notice))
   })
 }
 
@@ -236,6 +242,22 @@ test "an artist whose tick arrives after a hold is told" {
     tab.click("Built: Fog")
     _ = film.pair(fog, noon)
     expect becomes_true(15s, () => tab.has_text(css("body"), "That note has been put on hold."))
+  })
+}
+
+test "a tick that arrives after its note has moved isn't counted on the other scene" {
+  on_set(film => {
+    (fog, roof) = (film.post(film.bence, "Fog"), film.on_new_scene("15", "Roof"))
+    tab = film.anna.open_tab(film.board_address())
+    tab.set_network(:late_request(2s))
+    tab.click("Built: Fog")
+    roof.move_here(film.bence, fog)
+    refusal = "That note has been moved to another scene."
+    expect becomes_true(15s, () => tab.has_text(css("body"), refusal))
+    expect roof.counts() == (1, 0, 0, 0) and not roof.is_ready()
+
+    film.anna.open_tab(roof.board_address()).click("Built: Fog")
+    expect roof.is_ready()
   })
 }
 

@@ -68,10 +68,22 @@ fn why_not_there(status: Status, number: Str) -> Text {
 }
 
 // The first artist to tick a note keeps the credit, and any artist can untick it. That reopens a
-// take-down that was kept for it.
-export mutation set_built(edit db: State, edit tx: Tx, id: Text, is_built: Bool) {
+// take-down that was kept for it. `seen_on` is the scene whose board the artist is looking at.
+export mutation set_built(
+  edit db: State,
+  edit tx: Tx,
+  id: Text,
+  is_built: Bool,
+  seen_on: Text? = none,
+) {
   access.permit(tx.role, :build)
   check_stands(db, id)
+
+  // Scenery that was built for one scene mustn't count toward another's being Ready.
+  if seen_on is some(scene_id) and note(db, id).scene_id != scene_id {
+    fail calls.invalid("That note has been moved to another scene.")
+  }
+
   if not is_built {
     db.builders.remove(id)
     db.labels.remove(id)

@@ -58,7 +58,7 @@ view BoardScreen(id: Text) at "/scenes/{id}" in Shell {
         for note in @standing {
           <NoteCard note={note}>
             <RulingBadge note_id={note.id} settled={@settled}/>
-            <Tick note={note} may={@me.may}/>
+            <Tick note={note} scene_id={id} may={@me.may}/>
             <AuthorButtons
               note={note}
               on.move={@moving = note.id}
@@ -72,7 +72,7 @@ view BoardScreen(id: Text) at "/scenes/{id}" in Shell {
     <aside class="board-aside">
       <OnHold notes={@held} conflicts={@open} is_folded={@is_artist}>
         view buttons(note) {
-          <Tick note={note} may={@me.may}/>
+          <Tick note={note} scene_id={id} may={@me.may}/>
           if @is_artist { <PairButton note={note} chosen={edit @chosen}/> }
         }
       </OnHold>

@@ -23,7 +23,8 @@ pub view PairButton(note: ShownNote, edit chosen: List<Text>) {
 }
 
 pub view Pairing(notes: List<ShownNote>, edit chosen: List<Text>) {
-  // A chosen note may be withdrawn or overruled meanwhile, and is then no longer on the board.
+  // A chosen note may be withdrawn, overruled or moved meanwhile, and is then no longer on the
+  // board.
   live still_there = @chosen.filter_map(id => notes.first_where(note => note.id == id))
 
   if @still_there is [first, second, ..] {
@@ -33,7 +34,7 @@ pub view Pairing(notes: List<ShownNote>, edit chosen: List<Text>) {
       if @still_there is [first] {
         <p>"Now choose the note that conflicts with “{words(first)}”"</p>
       } else {
-        <p>"The note that you chose no longer stands."</p>
+        <p>"The note that you chose no longer stands on this scene."</p>
       }
       <button on.click={@chosen.clear()}>"Cancel"</button>
     </div>

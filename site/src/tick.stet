@@ -5,11 +5,11 @@ import ../../src/notes
 import ../../src/shown { ShownNote }
 import ./note_card { BuiltBadge, LabelBadge, words }
 
-pub view Tick(note: ShownNote, may: List<Action>) {
+pub view Tick(note: ShownNote, scene_id: Text, may: List<Action>) {
   var is_labelling = false
 
   if may.has(:build) and note.status is :stands {
-    <BuiltBox note={note} on.tick={@is_labelling = value}/>
+    <BuiltBox note={note} scene_id={scene_id} on.tick={@is_labelling = value}/>
     <LabelBadge label={note.label}/>
   } else {
     <BuiltBadge note={note}/>
@@ -29,7 +29,7 @@ pub view Tick(note: ShownNote, may: List<Action>) {
   }
 }
 
-view BuiltBox(note: ShownNote, on.tick: Bool) {
+view BuiltBox(note: ShownNote, scene_id: Text, on.tick: Bool) {
   // The box shows what's being saved until the server replies. If that refuses, the box goes back.
   live is_built =
     Server.notes.set_built.pending_for(note.id)?.is_built else (note.built_by is not none)
@@ -40,7 +40,7 @@ view BuiltBox(note: ShownNote, on.tick: Bool) {
       aria-label="Built: {words(note)}"
       checked={@is_built}
       on.change={
-        Server.notes.set_built(note.id, checked)
+        Server.notes.set_built(note.id, checked, seen_on: scene_id)
         on.tick(checked)
       }
     />
