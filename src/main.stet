@@ -33,12 +33,11 @@ claim never uses private_rows.read_as except [
   state.State.rules,
 ]
 
-// Only these exports get the words. `move` claims that it does so for no artist, and privacy.stet
-// has a proof for each query.
+// Only these exports get the words, and privacy.stet has a proof for each.
 claim never uses access.words_of except [boards.of_scene, conflicts.one, inbox.all, notes.move]
 
-// Only these mutations compare words with those on a scene. `post` and `move` claim that they do so
-// for no artist, and privacy.stet has the proof for `settle`.
+// Only these mutations compare words with those on a scene. `post` claims that it does so for no
+// artist, and privacy.stet has the proofs for the others.
 claim never uses access.note_saying except [notes.post, notes.move, rulings.settle]
 
 // Only one mutation shuts an account or opens it again, and it also says so in the crew.

@@ -138,6 +138,24 @@ pub fn ruling_hides_words(
   )
 }
 
+// An artist may be a note's author. Moving it would compare its words with another scene's, so
+// they get the same refusal whatever any note said.
+pub fn move_hides_words(
+  edit db: State,
+  edit tx: Tx,
+  rewrite: Rewrite,
+  id: Text,
+  scene_id: Text,
+) -> ProofOnly<Bool> fails nothing {
+  claim result
+
+  if tx.role > Role.artist.rank { return proof_only(true) }
+  before = outcome(() => notes.move(edit db, edit tx, id, scene_id))
+  db.wordings.put(rewrite.note_id, rewrite.words)
+  after = outcome(() => notes.move(edit db, edit tx, id, scene_id))
+  proof_only(before is :refused(_) and identical(before, after))
+}
+
 // All that an artist can do to a tick or a take-down.
 pub type Work =
   | tick(id: Text, is_built: Bool, seen_on: Text?)

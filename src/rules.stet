@@ -74,6 +74,32 @@ pub spec fn has_no_copies(db: State) -> Bool {
   }
 }
 
+pub spec fn has_exactly(db: State, note_id: Str, scene_id: Str, text: Str) -> Bool {
+  db.notes.row(note_id) is some(note)
+    and note.scene_id == scene_id
+    and note.fate is not :withdrawn
+    and db.wordings.row(note_id) is some(words)
+    and opened(words) == text
+}
+
+pub proof fn new_words_make_no_copies(
+  before: State,
+  after: State,
+  id: Text,
+  scene_id: Str,
+  text: Str,
+) {
+  require has_exactly(after, id, scene_id, text)
+  require every other_id: Text { not has_exactly(before, other_id, scene_id, text) }
+  require every other_id: Text {
+    other_id == id
+      or (after.notes.row(other_id) == before.notes.row(other_id)
+        and after.wordings.row(other_id) == before.wordings.row(other_id))
+  }
+
+  claim if has_no_copies(before) { has_no_copies(after) }
+}
+
 spec fn opened(stored: Private<Wording>) -> Text? {
   stored.read(private_rows.read_as(stored.owner))?.text
 }
@@ -87,14 +113,9 @@ pub fn words_key(db: State, note_id: Str) -> Text? {
 // All that can happen to a note is that it moves, or that it goes out, once.
 pub fn only_moves_or_goes_out(old_note: Note, new_note: Note?) -> Bool {
   note = new_note else return false
-  moved = Note { ..old_note, scene_id: note.scene_id, moved_from: old_note.scene_id }
-  old_note.fate is :live
-    and note
-      == if note.scene_id == old_note.scene_id {
-        Note { ..old_note, fate: note.fate }
-      } else {
-        moved
-      }
+  if old_note.fate is not :live { return false }
+  if note.scene_id == old_note.scene_id { return note == Note { ..old_note, fate: note.fate } }
+  note == Note { ..old_note, scene_id: note.scene_id, moved_from: old_note.scene_id }
 }
 
 pub fn is_fair_move(before: State, after: State, tx: Tx, id: Str, note: Note) -> Bool {
