@@ -49,3 +49,13 @@ with tempfile.TemporaryDirectory() as folder:
         assert mails(folder) == 0
         marton.call("notes/withdraw", id=fog["id"])
         assert eventually(lambda: mails(folder)) == 1
+
+        # A note from then has never moved, and can, even though it was picked.
+        [noon] = [note for note in board(marton)["notes"] if note["text"] == "Noon"]
+        assert noon.get("moved_from") is None
+        number = the_scene(marton)["number"]
+        roof = marton.call("scenes/add", slate={"number": "99", "title": "Roof", "shoots_on": None})
+        marton.call("notes/move", id=noon["id"], scene_id=roof)
+
+    with server(folder):
+        assert marton.call("boards/of_scene", scene_id=roof)["notes"] == [{**noon, "moved_from": number}]

@@ -32,6 +32,7 @@ def shoot(folder):
         line_end = invite(producer, f"crew{number}", "assistant", line_end)
     producer.call("crew/move", id=head_id, boss_id=line_end)
 
+    last_scene_id = None
     for number in range(SCENES):
         slate = {"number": str(number), "title": "A scene", "shoots_on": None}
         scene_id = head.call("scenes/add", slate=slate)
@@ -47,6 +48,14 @@ def shoot(folder):
             artist.call("notes/set_built", id=notes[4], is_built=is_built)
         head.call("notes/withdraw", id=head.call("notes/post", scene_id=scene_id, text="A slip"))
         build_in_vain(head, artist, [notes[6], notes[8]], heir=notes[5])
+
+        # A note goes to the scene before this one, and comes back.
+        if last_scene_id:
+            stray = head.call("notes/post", scene_id=scene_id, text=f"For {number}".ljust(1000, "é"))
+            for destination in [last_scene_id, scene_id]:
+                head.call("notes/move", id=stray, scene_id=destination)
+            head.call("notes/withdraw", id=stray)
+        last_scene_id = scene_id
 
     # Every open conflict passes to an invitee, and then back.
     for new_top in [line_end, top]:
@@ -68,6 +77,7 @@ def check_speed():
     yardstick = late_ms("scenes/add")
     changes = ["notes/post", "notes/set_built", "notes/withdraw", "conflicts/pair", "rulings/settle"]
     changes += ["notes/set_label", "take_downs/mark_down", "take_downs/reopen", "take_downs/keep"]
+    changes += ["notes/move"]
     for export in ["scenes/add", *changes]:
         print(f"{export}: {late_ms(export):.1f} ms")
     too_slow = [export for export in changes if late_ms(export) > 5 * yardstick]
