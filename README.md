@@ -1,6 +1,6 @@
 # When Two Notes Disagree
 
-A film crew's notes board. Department heads and their assistants post notes on each scene. An artist who can't build two of them pairs them, which puts both on hold and mails the lowest person who is at or above both authors. That person picks one, writes a replacement or rules that both stand, and artists build what stands. A built note that's overruled or withdrawn leaves a take-down, which an artist closes, and a scene is marked Ready once nothing is left to do. If a producer's change to the crew passes a conflict to someone else, its screen says so from then on. NOTES.md has the rules.
+A film crew's notes board. Department heads and their assistants post notes on each scene. An artist who can't build two of them pairs them, which puts both on hold and mails the lowest person who is at or above both authors. That person picks one, writes a replacement or rules that both stand, and artists build what stands. An author can move a note that they posted on the wrong scene, until it's built. A built note that's overruled or withdrawn leaves a take-down, which an artist closes, and a scene is marked Ready once nothing is left to do. If a producer's change to the crew passes a conflict to someone else, its screen says so from then on. NOTES.md has the rules.
 
 ## Starting it
 It's written in Stet. Its tests and `stet run --watch` need Node 22.15 or later, and some tests need Chromium.
@@ -20,15 +20,16 @@ For every mutation, including any that's added later (src/state.stet):
 - A conflict is settled only by its decider, once, and its ruling never changes.
 - A ruling overrules the note that wasn't picked, or both if they're replaced. Nothing else overrules a note.
 - "Both stand" overrules neither note, and is never saved if one of them is already out.
-- An overruled or withdrawn note never returns, and a note's words and author never change.
-- No new note or replacement has the words of another on its scene that stands, is on hold or was overruled. So words that are held or overruled never also stand in a copy, unless an earlier release saved that copy. Which words count as the same is up to src/same_words.stet, and that it follows NOTES.md is only tested.
+- An overruled or withdrawn note never returns, and a note's words, author and time of posting never change. No note is ever removed.
+- No new note, replacement or moved note has the words of another on its scene that stands, is on hold or was overruled. So words that are held or overruled never also stand in a copy, unless an earlier release saved that copy. Which words count as the same is up to src/same_words.stet, and that it follows NOTES.md is only tested.
 - Only its author withdraws a note, not while it's on hold, and not once they've become an artist.
+- Only its author moves a note, only while it stands, never while it's ticked, and not once they've become an artist. It then records the scene that it left, and nothing else changes that record. Showing that scene's number is only tested.
 - Only an artist pairs or ticks notes, and one artist's tick isn't overwritten by another's.
 - Only an artist changes a label, and only on a ticked note that isn't out. Unticking removes it.
 - A ticked note that goes out leaves one take-down, and nothing else makes one. It's never removed, and keeps its builder and its label.
 - Only an artist closes or reopens a take-down. A closing has their name and the time, and is never overwritten. A change that does either leaves every note and every conflict as it was, and so every hold.
 - A take-down is only kept for an unticked note that stands on its scene, which is ticked in the same step, in that artist's name and with its label. It reopens exactly when that note is unticked.
-- A pair is two different notes on one scene, neither of which is out, and which aren't already in an open conflict together.
+- A new pair is two different notes on one scene, neither of which is out, and which aren't already in an open conflict together.
 - Artists post nothing but a replacement in a conflict that's theirs. Only heads and producers change scenes, and only producers change the reporting tree.
 - A change to the crew that passes an open conflict to another decider saves a line for it. Each line has the right two deciders, the producer and the time, and is never changed or removed. Telling that the crew has changed (`reporting.is_unchanged`), and showing the lines, are only tested.
 - The crew stays one tree, with one person at the top who hasn't left, and nobody above themselves. Each note's author stays on the crew list, and each conflict's notes exist. A release doesn't start on saved rows of which that's false.
@@ -38,6 +39,7 @@ For the functions that decide:
 - The decider is at or above both authors and hasn't left, and anyone else like that is above them.
 - A note that isn't out is on hold exactly when one of its conflicts is open.
 - The check before a ruling lets the decider of an open conflict through, and nobody else.
+- A move is accepted exactly when the note is the caller's, stands and is unticked, the caller isn't an artist, and the scene is either its own or one that exists and doesn't have its words (src/notes.stet). It then changes that note's scene and its record of the last move, and no other row, so it never loses or doubles a note. A move that's refused, or is to the same scene, changes nothing. Its place on the new board, and that nobody is mailed, are only tested.
 - Settling with "Both stand" leaves every note and every tick as it was.
 - A board and a row in the list of scenes say Ready exactly when a note stands, all that stand are built, none is on hold and no take-down is open (src/tallies.stet). The counts beside that, and drawing the mark, are only tested.
 - Looking up a scene's take-downs finds all of them and no others. Their order, and what's shown of each, are only tested.
@@ -49,6 +51,7 @@ For an artist's replies (src/privacy.stet):
 - A board with its take-downs, a conflict and the inbox are the same, and so is any refusal of them, whatever an overruled or withdrawn note said.
 - So are the reply to a ruling and all that it saves, whatever its answer and its remark. The one exception is a decider's replacement that repeats overruled words on their own scene, which is refused.
 - So are the reply and all that's saved when they tick, untick or label a note, or close or reopen a take-down.
+- An artist's move is always refused, in the same way whatever any note said.
 - No other export can get a note's words, and nor can the code that sends mail. Posting compares new words with them, but never for an artist.
 
 ### Where the proofs stop
@@ -68,18 +71,19 @@ A change that breaks one of these saves nothing. They aren't proved, since a pro
 The store also refuses two scenes with the same number.
 
 ## What's only tested
-- That a fair request succeeds, and saves the words or the pick that were sent. src/replay.tests compares random days with the plain model in src/model.tests. They have two scenes, near copies, ticks, labels, take-downs, every kind of ruling, changes of role, and people who leave, come back and are put at the top, with the lines that this leaves. They have no invitations, and no scene is edited.
+- That a fair request succeeds, and saves the words or the pick that were sent. src/replay.tests compares random days with the plain model in src/model.tests. They have two scenes, near copies, moved notes, ticks, labels, take-downs, every kind of ruling, changes of role, and people who leave, come back and are put at the top, with the lines that this leaves. They have no invitations, and no scene is edited.
 - That people who act at once get what they would have one at a time. src/races.tests races up to four tabs against that model, and `--thorough` runs each race test about 200 times, in orders drawn at random.
 - Which words are the same. src/rules.tests compares that with the model, on drawn texts and on every character below U+10000.
+- That a tick is refused if its note has left the board that the artist was looking at. The page says which board that was, and a call that names none isn't checked.
 - That someone who has left can't sign in, and that nobody changes their own role or marks themselves as left.
 - Every screen, count, list and drawing, the notice about an invitee, the warnings about take-downs, the mail and whom it goes to, signing in, and who may see email addresses.
-- That data from before there were take-downs opens with the right ones, and mails nobody (test/earlier_data.py).
-- That the screens fit a phone with the longest names and texts (src/phone.tests). Of the dialogs, only those for withdrawing a note and keeping a take-down are measured.
-- Lost replies, crashes, and a film of 150 people and 2,000 notes, late in which a change to a scene is still quick (test/whole_film.py). A new note is compared with each one on its scene, and neither the list of open conflicts nor a board's take-downs is paged.
+- That data from before there were take-downs opens with the right ones and mails nobody, and that its notes can be moved (test/earlier_data.py).
+- That the screens fit a phone with the longest names and texts (src/phone.tests). Of the dialogs, only those for withdrawing or moving a note and for keeping a take-down are measured.
+- Lost replies, crashes, and a film of 150 people and 2,000 notes, late in which a change to a scene is still quick (test/whole_film.py). A new or moved note is compared with each one on its scene, and neither the list of open conflicts nor a board's take-downs is paged.
 
 ## Stet's parts
-The page uses the starter's look, extra/data_table, extra/tree_view, and the dialogs, tabs and toasts. It leaves out:
-- combobox, since a plain select of the crew is quicker on a phone, and a producer can also drag in the tree. The note that a take-down is kept for is chosen by radio buttons, so that each can be read in full.
+The page uses the starter's look, extra/data_table, extra/tree_view, the dialogs, tabs and toasts, and a combobox for the scene that a note moves to. It leaves out:
+- combobox for the crew, since a plain select is quicker on a phone, and a producer can also drag in the tree. The note that a take-down is kept for is chosen by radio buttons, so that each can be read in full.
 - `dialog.confirm` for the question before a withdrawal, since its warning has to follow a tick that's made while it's open. That's a `dialog.AlertDialog`.
 - extra/panes, since the side column has to drop below the notes on a phone, and needs no resizing.
 - extra/data_table for the conflicts, each of which is two notes side by side and not a row of fields. A conflict's changes of hands are a plain list too, since they have to stay oldest first, and take-downs are cards like the notes below them.
