@@ -39,7 +39,7 @@ For the functions that decide:
 - The decider is at or above both authors and hasn't left, and anyone else like that is above them.
 - A note that isn't out is on hold exactly when one of its conflicts is open.
 - The check before a ruling lets the decider of an open conflict through, and nobody else.
-- A move is accepted exactly when the note is the caller's, stands and is unticked, the caller isn't an artist, and the scene is either its own or one that exists and doesn't have its words (src/notes.stet). It then changes that note's scene and its record of the last move, and no other row, so it never loses or doubles a note. A move that's refused, or is to the same scene, changes nothing. Its place on the new board, and that nobody is mailed, are only tested.
+- A move is accepted exactly when the note is the caller's, stands and is unticked, the caller isn't an artist, and the scene is either its own or one that exists and has no note with its words, other than a withdrawn one (src/notes.stet). It then changes that note's scene and its record of the last move, and no other row, so it never loses or doubles a note. A move that's refused, or is to the same scene, changes nothing. Its place on the new board, and that nobody is mailed, are only tested.
 - Settling with "Both stand" leaves every note and every tick as it was.
 - A board and a row in the list of scenes say Ready exactly when a note stands, all that stand are built, none is on hold and no take-down is open (src/tallies.stet). The counts beside that, and drawing the mark, are only tested.
 - Looking up a scene's take-downs finds all of them and no others. Their order, and what's shown of each, are only tested.

@@ -15,8 +15,9 @@ pub view MoveDialog(note: ShownNote, from: Text, on.close) {
   live options = @everything.map(it => matching(it.scenes, from, @typed))
 
   <dialog.Dialog class="move-dialog" aria-label="Move this note" on.close={on.close()}>
-    // allow(unchecked-edit): The field starts blank, and only the note's author can change its scene.
+    // allow(unchecked-edit): The field starts blank, and only a note's author can move it.
     <form
+      key={note.id}
       on.submit={
         await Server.notes.move(note.id, form)
         toasts.show("The note has been moved.", kind: :success)
