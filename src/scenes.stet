@@ -5,7 +5,7 @@ import unicode
 import server/backend { Tx }
 import ./access
 import ./rows { Scene, SceneNumber, SceneTitle }
-import ./state { State }
+import ./state { Scenes, State }
 
 // What's written on a scene's slate.
 pub data Slate { number: SceneNumber, title: SceneTitle, shoots_on: time.Date? }
@@ -26,6 +26,11 @@ export mutation change(edit db: State, edit tx: Tx, id: Text, edited: Edit<Slate
 
 pub fn scene(db: State, id: Str) -> Scene {
   db.scenes.get(id) else fail calls.not_found("There's no such scene.")
+}
+
+// This takes only the one table, so that the proofs in privacy.stet needn't look inside it.
+pub fn number_of(saved: Scenes, id: Str) -> Text {
+  saved.get(id)?.number else panic("no scene is ever removed")
 }
 
 pub fn slate_of(saved: Scene) -> Slate {

@@ -42,7 +42,7 @@ pub fn note(db: State, user: User, id: Str) -> ShownNote {
     text: access.words_of(db, user.role, id),
     author: byline(db, saved.author_id),
     posted_at: saved.posted_at,
-    moved_from: saved.moved_from.map(scene_id => copy scenes.scene(db, scene_id).number),
+    moved_from: saved.moved_from.map(scene_id => scenes.number_of(db.scenes, scene_id)),
     status,
     open_conflicts: db.conflicts.count_by(it => it.holds, id),
     built_by: db.builders.get(id).map(artist_id => copy crew.member(db, artist_id).name),

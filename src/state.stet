@@ -16,11 +16,12 @@ import ./rules
 import ./summons
 import ./take_down_mail
 
+pub type Scenes = store.Table<Text, Scene, store.InMemory, SceneIndexes>
 pub type Notes = store.Table<Text, Note, store.InMemory, NoteIndexes>
 
 pub type State {
   pub crew: Crew = store.Table(),
-  pub scenes: store.Table<Text, Scene, store.InMemory, SceneIndexes> = store.Table(),
+  pub scenes: Scenes = store.Table(),
   pub notes: Notes = store.Table(),
   pub wordings: store.Table<Text, Private<Wording>> = store.Table(),  // by the note's id
   pub builders: store.Table<Text, Text> = store.Table(),  // The artist who built each note, if any.
