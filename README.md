@@ -16,52 +16,67 @@ Open http://127.0.0.1:8081 and sign in with those, as the first producer. On the
 Start reading at src/rows.stet and src/state.stet, which have the data and its rules. src/reporting.stet finds the decider, and src/access.stet says who may see and do what. The page is in site/src/.
 
 ## What's proved
-For every mutation, including any that's added later (src/state.stet):
+A note is *out* once it's overruled or withdrawn. A *tick* marks it as built. A conflict's *decider* is the one person who can settle it.
+
+### Every change that's saved
+These hold for every request, including any that's added later (src/state.stet).
+
+Notes:
+- A note is never removed, and its words, author and time of posting never change. One that's out never returns.
+- Only its author withdraws a note, and not while it's on hold.
+- Only its author moves a note, only while it stands, and never while it's ticked. The note records the scene that it left, and only another move changes that.
+- An artist can't withdraw or move a note, even their own. All that they can post is a replacement, in a conflict that they decide.
+- A new note, a replacement or a moved note never has the words of another on that scene, unless that one was withdrawn. The same words can stand on another scene, and copies that an earlier release saved are left alone.
+
+Conflicts:
+- Only an artist pairs notes. They're two different notes on one scene, neither is out, and they aren't already in an open conflict together.
 - A conflict is settled only by its decider, once, and its ruling never changes.
 - A ruling overrules the note that wasn't picked, or both if they're replaced. Nothing else overrules a note.
 - "Both stand" overrules neither note, and is never saved if one of them is already out.
-- An overruled or withdrawn note never returns, and a note's words, author and time of posting never change. No note is ever removed.
-- No new note, replacement or moved note has the words of another on its scene that stands, is on hold or was overruled. So words that are held or overruled never also stand in a copy, unless an earlier release saved that copy. Which words count as the same is up to src/same_words.stet, and that it follows NOTES.md is only tested.
-- Only its author withdraws a note, not while it's on hold, and not once they've become an artist.
-- Only its author moves a note, only while it stands, never while it's ticked, and not once they've become an artist. It then records the scene that it left, and nothing else changes that record. Showing that scene's number is only tested.
-- Only an artist pairs or ticks notes, and one artist's tick isn't overwritten by another's.
+
+Ticks and take-downs:
+- Only an artist ticks or unticks a note, and one artist's tick isn't overwritten by another's.
 - Only an artist changes a label, and only on a ticked note that isn't out. Unticking removes it.
 - A ticked note that goes out leaves one take-down, and nothing else makes one. It's never removed, and keeps its builder and its label.
-- Only an artist closes or reopens a take-down. A closing has their name and the time, and is never overwritten. A change that does either leaves every note and every conflict as it was, and so every hold.
-- A take-down is only kept for an unticked note that stands on its scene, which is ticked in the same step, in that artist's name and with its label. It reopens exactly when that note is unticked.
-- A new pair is two different notes on one scene, neither of which is out, and which aren't already in an open conflict together.
-- Artists post nothing but a replacement in a conflict that's theirs. Only heads and producers change scenes, and only producers change the reporting tree.
-- A change to the crew that passes an open conflict to another decider saves a line for it. Each line has the right two deciders, the producer and the time, and is never changed or removed. Telling that the crew has changed (`reporting.is_unchanged`), and showing the lines, are only tested.
-- The crew stays one tree, with one person at the top who hasn't left, and nobody above themselves. Each note's author stays on the crew list, and each conflict's notes exist. A release doesn't start on saved rows of which that's false.
+- Only an artist closes or reopens a take-down, and that changes no note's fate, no hold and no ruling. A closing has their name and the time, and is never overwritten.
+- A take-down can only be kept for an unticked note that stands on its scene. That note is then ticked in the artist's name, with the take-down's label. Unticking it reopens the take-down, and nothing else does.
 
-For the functions that decide:
-- Every conflict has a decider who hasn't left, and finding them doesn't panic (src/deciders.stet). That the rest of a board never panics is only tested.
-- The decider is at or above both authors and hasn't left, and anyone else like that is above them.
-- A note that isn't out is on hold exactly when one of its conflicts is open.
+Scenes and the crew:
+- Only heads and producers change scenes, and only producers change the reporting tree.
+- The crew stays one tree, with one person at the top who hasn't left, and nobody above themselves. Each note's author stays on the crew list, and each conflict's notes exist. A new release won't start on data that breaks these.
+- When a change to the crew passes an open conflict to another decider, a line records both deciders, the producer and the time. It's never changed or removed. Noticing that the crew has changed at all (`reporting.is_unchanged`) is only tested.
+
+### The answers that the server works out
+- Every conflict has a decider, and finding them can't crash (src/deciders.stet). They're the lowest person who is at or above both authors and hasn't left.
 - The check before a ruling lets the decider of an open conflict through, and nobody else.
-- A move is accepted exactly when the note is the caller's, stands and is unticked, the caller isn't an artist, and the scene is either its own or one that exists and has no note with its words, other than a withdrawn one (src/notes.stet). It then changes that note's scene and its record of the last move, and no other row, so it never loses or doubles a note. A move that's refused, or is to the same scene, changes nothing. Its place on the new board, and that nobody is mailed, are only tested.
+- A note that isn't out is on hold exactly when one of its conflicts is open.
 - Settling with "Both stand" leaves every note and every tick as it was.
-- A board and a row in the list of scenes say Ready exactly when a note stands, all that stand are built, none is on hold and no take-down is open (src/tallies.stet). The counts beside that, and drawing the mark, are only tested.
-- Looking up a scene's take-downs finds all of them and no others. Their order, and what's shown of each, are only tested.
-- "Taken down" is accepted from any artist, for any take-down. Closing one that's already closed changes nothing, in either way.
-- Giving someone a new boss is refused exactly when it would make a circle. Putting someone at the top changes nobody else's boss but the old top's.
+- An author who isn't an artist can move their standing, unticked note to any other scene, unless that would make a copy there. Every other move is refused, apart from moving such a note to the scene that it's on (src/notes.stet).
+- A move changes only that note's scene and where it came from, so it never loses or doubles a note. One that's refused, or is to the same scene, changes nothing.
+- A scene is Ready, on its board and in the list, exactly when a note stands, all that stand are built, none is on hold and no take-down is open (src/tallies.stet).
+- Looking up a scene's take-downs finds all of them and no others.
+- "Taken down" is accepted from any artist, for any take-down. Closing one that's already closed changes nothing, whether it's taken down or kept.
+- The check on a new boss refuses exactly those that would make a circle. Putting someone at the top changes nobody else's boss but the old top's.
 - Marking someone as left, or as back, tells the crew list and their account the same thing. No other code of ours disables or enables an account.
 
-For an artist's replies (src/privacy.stet):
-- A board with its take-downs, a conflict and the inbox are the same, and so is any refusal of them, whatever an overruled or withdrawn note said.
-- So are the reply to a ruling and all that it saves, whatever its answer and its remark. The one exception is a decider's replacement that repeats overruled words on their own scene, which is refused.
-- So are the reply and all that's saved when they tick, untick or label a note, or close or reopen a take-down.
-- An artist's move is always refused, in the same way whatever any note said.
-- No other export can get a note's words, and nor can the code that sends mail. Posting compares new words with them, but never for an artist.
+### What artists can't learn
+Whatever a note that's out said, an artist gets the same reply, or the same refusal, when they do any of these (src/privacy.stet). The same things are saved too.
+- Open a board with its take-downs, a conflict, or the list of conflicts.
+- Tick, untick or label a note, or close or reopen a take-down.
+- Try to move a note, which is always refused.
+- Settle a conflict. The one exception is a replacement that repeats words overruled on that scene, which is refused. So an artist who is a decider can confirm a guess, though a wrong one settles the conflict.
+
+No other request can read a saved note's words, and nor can the code that sends mail. Posting compares new words with them, but never for an artist.
 
 ### Where the proofs stop
 - They trust Stet's store and its sign-in, and so that a caller's id and role are really theirs.
-- They're about calls that return, and most would hold of a server that refused everything. That a fair request succeeds is tested.
-- They don't cover how long a reply takes, or new code in some other export that compares saved words without opening them. The store's rules can read the words too, so a new rule that's only checked could give them away.
-- A decider who is an artist learns from its refusal that their replacement repeats an overruled note. A wrong guess settles the conflict.
-- The check for copies ignores only capitals, spacing, the invisible characters that NOTES.md lists, and full stops and exclamation marks at the end. Anything reworded further is a new note, even "Dusk sky?" after "Dusk sky" was overruled, and artists then have to pair it again.
+- They're about the server, and not the screens. That a board lists the right notes, in order and with the right counts, is only tested, as is all that's drawn.
+- Most would hold of a server that refused everything or crashed. Unless a rule above says otherwise, it's only tested that a fair request succeeds, and that it saves what was asked for, such as the decider's pick or the new boss.
+- They don't say who is mailed, or what a mail says. That mail has no note's words, and that a move sends none, are only tested.
+- They guard a note's saved words, and not copies of them. Posting or settling could put the typed words somewhere that artists see, and no proof would fail. Nor do they cover how long a reply takes, a new request that compares saved words without opening them, or a new store rule that's only checked, which can read them.
 - People can still quote a note in a reason, a remark, a replacement or a label, and an artist may have read it before it went out.
-- A producer can rename people just before a move, and the line about that change of hands then shows those names.
+- Which words count as the same (src/same_words.stet) is only tested. It ignores just capitals, spacing, the invisible characters that NOTES.md lists, and full stops and exclamation marks at the end. Anything reworded further is a new note, even "Dusk sky?" after "Dusk sky" was overruled, and artists then have to pair it again.
+- A producer can rename people just before changing the crew, and the line about that change of hands then shows those names.
 
 ## What's checked on every change
 A change that breaks one of these saves nothing. They aren't proved, since a proof can't see into the accounts.
