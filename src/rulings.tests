@@ -218,6 +218,34 @@ test "an overruled note doesn't return with a full stop, other spacing or an inv
   })
 }
 
+test "an overruled note doesn't return with another of I, i, İ and ı" {
+  on_set(film => {
+    river = film.post(film.greta, "Empty river")
+    for text in ["Kadıköy ferry", "İstanbul skyline"] {
+      film.settle(film.ilona, film.pair(film.post(film.marton, text), river), :pick(river))
+    }
+
+    for text in [
+      "KADIKÖY FERRY",
+      "kadiköy ferry",
+      "istanbul skyline",
+      "ISTANBUL SKYLINE",
+      "I\u{307}stanbul skyline",
+    ] {
+      expect film.post(film.marton, text) fails e
+        and e.message == "That note was overruled on this scene, and can't return."
+    }
+
+    elsewhere = film.on_new_scene("15", "Quay").post(film.marton, "KADIKÖY FERRY")
+    expect film.move_here(film.marton, elsewhere) fails e
+      and e.message == "A note with the same words was overruled on scene 14, and can't return."
+
+    new_notes: List<Text> = ["Kadikoy ferry", "Lánchíd", "Lánchid", "Żuraw", "Zuraw"]
+    for text in new_notes { _ = film.post(film.marton, text) }
+    expect film.notes_seen(film.anna, :stands) == new_notes.reversed() + ["Empty river"]
+  })
+}
+
 test "a decider who is an artist is refused overruled words as a replacement, but not as a remark" {
   on_set(film => {
     (dusk, noon) = (film.post(film.marton, "Dusk sky"), film.post(film.greta, "Noon sky"))
