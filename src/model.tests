@@ -236,7 +236,14 @@ fn bare_words(text: Str) -> Text {
   }
 
   while kept.last() is some('.' | '!' | ' ') { _ = kept.pop() }
-  unicode.name_key(kept.map(char => "{char}").join(""))
+  folded = unicode.nfd(unicode.name_key(kept.map(char => "{char}").join("")))
+  var bare = ""
+  for letter in unicode.graphemes(folded) {
+    accents = letter.strip_prefix("i") else letter.strip_prefix("ı")
+    bare.add(accents.map(it => "i" + it.replace("\u{307}", "")) else letter)
+  }
+
+  bare
 }
 
 fn Model.pair(edit self, pair: Conflict) -> Answer {

@@ -12,11 +12,15 @@ fn agrees_with_model(one: Str, other: Str) -> Bool {
   (key_of(one) == key_of(other)) == are_same_words(one, other)
 }
 
-// The last of these is an accent that's typed apart from its letter.
+// The last three of these are accents that are typed apart from their letters.
 const pieces: [Str] = [
   "o",
   "O",
   "ö",
+  "i",
+  "I",
+  "ı",
+  "İ",
   "5",
   ".",
   "!",
@@ -28,10 +32,12 @@ const pieces: [Str] = [
   "\u{ad}",
   "\u{200b}",
   "\u{feff}",
+  "\u{307}",
   "\u{308}",
+  "\u{323}",
 ]
 
-type Piece = Int where 0 <= it < 15
+type Piece = Int where 0 <= it < 21
 type Typing = List<Piece> where it.size <= 4
 
 fn typed(typing: Typing) -> Text { typing.map(piece => Text(pieces[piece])).join("") }
@@ -45,6 +51,15 @@ test "two notes are the same exactly when the model says so, wherever they diffe
   notes = texts.filter(text => not text.is_blank())
   for one in notes {
     for other in notes { expect agrees_with_model(one, other) }
+  }
+}
+
+// Drawn texts seldom differ in just one letter.
+test "any two pieces are the same as one exactly when the model says so" {
+  for first in pieces {
+    for second in pieces {
+      for other in pieces { expect agrees_with_model("a{first}{second}", "a{other}") }
+    }
   }
 }
 
