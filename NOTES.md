@@ -36,10 +36,11 @@ Someone who hasn't been invited, or who has left, sees nothing and can do nothin
 - A new note never has the same words as another on its scene, unless that one was withdrawn. That
   goes for a replacement too, and for a note that's moved there. So no new copy stands while a note
   is held or overruled.
-- Words are the same whatever their capitals, and however an accent was typed. U+00AD, U+200B to
-  U+200F, U+2060 and U+FEFF are ignored. Any run of white space counts as one space, and as nothing
-  at the start. Full stops, exclamation marks and white space at the end are ignored. Accents and all
-  other punctuation count. A note is shown as it was typed.
+- Words are the same whatever their capitals, and however an accent was typed. I, i, İ and ı are one
+  letter, however the dot was typed. U+00AD, U+200B to U+200F, U+2060 and U+FEFF are ignored. Any run
+  of white space counts as one space, and as nothing at the start. Full stops, exclamation marks and
+  white space at the end are ignored. Other accents and all other punctuation count. A note is shown
+  as it was typed.
 - Nobody posts in another's name, and a note's words never change.
 - Only its author can withdraw a note, and not while it's on hold.
 - Only its author moves a note, only while it stands, and never while it's ticked.

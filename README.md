@@ -75,7 +75,8 @@ No other request can read a saved note's words, and nor can the code that sends 
 - They don't say who is mailed, or what a mail says. That mail has no note's words, and that a move sends none, are only tested.
 - They guard a note's saved words, and not copies of them. Posting or settling could put the typed words somewhere that artists see, and no proof would fail. Nor do they cover how long a reply takes, a new request that compares saved words without opening them, or a new store rule that's only checked, which can read them.
 - People can still quote a note in a reason, a remark, a replacement or a label, and an artist may have read it before it went out.
-- Which words count as the same (src/same_words.stet) is only tested. It ignores just capitals, spacing, the invisible characters that NOTES.md lists, and full stops and exclamation marks at the end. Anything reworded further is a new note, even "Dusk sky?" after "Dusk sky" was overruled, and artists then have to pair it again.
+- Which words count as the same (src/same_words.stet) is only tested. It ignores just capitals, the dot of an i, spacing, the invisible characters that NOTES.md lists, and full stops and exclamation marks at the end. Anything reworded further is a new note, even "Dusk sky?" after "Dusk sky" was overruled, and artists then have to pair it again.
+- A note doesn't say what language it's in, so I, i, İ and ı are one letter. Turkish words that differ only in those letters, such as "kır" and "kir", therefore count as the same.
 - A producer can rename people just before changing the crew, and the line about that change of hands then shows those names.
 
 ## What's checked on every change
@@ -88,7 +89,7 @@ The store also refuses two scenes with the same number.
 ## What's only tested
 - That a fair request succeeds, and saves the words or the pick that were sent. src/replay.tests compares random days with the plain model in src/model.tests. They have two scenes, near copies, moved notes, ticks, labels, take-downs, every kind of ruling, changes of role, and people who leave, come back and are put at the top, with the lines that this leaves. They have no invitations, and no scene is edited.
 - That people who act at once get what they would have one at a time. src/races.tests races up to four tabs against that model, and `--thorough` runs each race test about 200 times, in orders drawn at random.
-- Which words are the same. src/rules.tests compares that with the model, on drawn texts and on every character below U+10000.
+- Which words are the same. src/rules.tests compares that with the model, on drawn texts and on every character below U+10000. src/same_words.tests retypes every letter in other capitals, by the usual rules and by Turkish ones.
 - That a tick is refused if its note has left the board that the artist was looking at. The page says which board that was, and a call that names none isn't checked.
 - That someone who has left can't sign in, and that nobody changes their own role or marks themselves as left.
 - Every screen, count, list and drawing, the notice about an invitee, the warnings about take-downs, the mail and whom it goes to, signing in, and who may see email addresses.
