@@ -93,7 +93,7 @@ The store also refuses two scenes with the same number.
 - That a tick is refused if its note has left the board that the artist was looking at. The page says which board that was, and a call that names none isn't checked.
 - That someone who has left can't sign in, and that nobody changes their own role or marks themselves as left.
 - Every screen, count, list and drawing, the notice about an invitee, the warnings about take-downs, the mail and whom it goes to, signing in, and who may see email addresses.
-- That data from before there were take-downs opens with the right ones and mails nobody, and that its notes can be moved (test/earlier_data.py).
+- That data from before there were take-downs opens with the right ones and mails nobody, and that its notes can be moved (test/earlier_data.py). Saved notes that differ only in I, i, İ and ı both still stand, and can be paired and picked (test/earlier_copies.py).
 - That the screens fit a phone with the longest names and texts (src/phone.tests). Of the dialogs, only those for withdrawing or moving a note and for keeping a take-down are measured.
 - Lost replies, crashes, and a film of 150 people and 2,000 notes, late in which a change to a scene is still quick (test/whole_film.py). A new or moved note is compared with each one on its scene, and neither the list of open conflicts nor a board's take-downs is paged.
 
