@@ -153,6 +153,52 @@ test "its conflicts, its take-down and the mail about that belong to its new sce
   })
 }
 
+// ## Rulings
+
+test "a ruling says which scene its note is on now, until the note comes back" {
+  on_two_scenes((market, stop) => {
+    quay = market.on_new_scene("15", "Quay")
+    tram = market.post(market.marton, "Red tram")
+    id = market.pair(tram, market.post(market.greta, "Empty street"))
+    market.settle(market.ilona, id, :pick(tram))
+    for scene in [stop, quay] { scene.move_here(market.marton, tram) }
+
+    (ruling, list) =
+      (market.anna.open_tab("/conflicts/{id}"), market.anna.open_tab("/conflicts?show=settled"))
+    expect moves(ruling) == ["Now on scene 15"] and moves(list) == ["Now on scene 15"]
+    ruling.click("Now on scene 15")
+    expect ruling.address() == quay.board_address() and moves(ruling) == ["Moved from scene 14A"]
+    ruling.back()
+
+    slate = Slate { number: "15", title: "Quay", shoots_on: none }
+    renumbering = Edit.of(slate, Slate { ..slate, number: "16" })
+    _ = market.ilona.send(Server.scenes.change(quay.scene_id, renumbering))
+    expect becomes_true(30s, () => [ruling, list].all(tab => moves(tab) == ["Now on scene 16"]))
+
+    market.move_here(market.marton, tram)
+    expect becomes_true(30s, () => moves(ruling) == ["Moved from scene 16"])
+    expect becomes_true(30s, () => moves(list).is_empty())
+  })
+}
+
+test "a ruling says where its replacement went, even once that's withdrawn" {
+  on_set(market => {
+    quay = market.on_new_scene("15", "Quay")
+    id = market.pair(market.post(market.marton, "Dusk"), market.post(market.greta, "Noon"))
+    market.settle(market.ilona, id, :replace("Golden hour"))
+    golden = market.anna.send(Server.boards.of_scene(market.scene_id)).notes[0].id
+    quay.move_here(market.ilona, golden)
+    replacement = css(".ruling :is(.words, .moved, .badge)")
+    expect market.anna.open_tab("/conflicts/{id}").texts(replacement)
+      == ["Golden hour", "Now on scene 15", "Stands"]
+
+    market.ilona.send(Server.notes.withdraw(golden))
+    tab = market.anna.open_tab("/conflicts/{id}")
+    expect tab.texts(replacement) == ["This note no longer stands.", "Now on scene 15", "Withdrawn"]
+    expect not tab.received_text().contains("Golden hour")
+  })
+}
+
 // ## The dialog
 
 test "every other scene is offered, past days included, and is found by its number or title" {
