@@ -295,6 +295,7 @@ pub data NoteView {
   builder: Text?,
   label: Text,
   moved_from: Text?,
+  now_on: Text?,
 }
 
 // `person` is whom it's waiting for, or who settled it.
@@ -349,16 +350,16 @@ pub fn Model.view(self, viewer: Int) -> View {
 
 fn Model.board(self, viewer: Int, scene: Int) -> BoardView {
   newest_first = places(@notes.size).filter(note => @notes[note].scene == scene).reversed()
-  notes = newest_first.map(note => @note_view(viewer, note)).filter(it => it.words is not none)
+  notes = newest_first.map(note => @note_view(viewer, scene, note)).filter(it => it.words is not none)
   conflicts = @conflicts.filter(it => it.scene == scene).map(it => ConflictView {
-    notes: (@note_view(viewer, it.first), @note_view(viewer, it.second)),
+    notes: (@note_view(viewer, scene, it.first), @note_view(viewer, scene, it.second)),
     person: names[it.settled_by else @decider(it)],
     is_open: it.settled_by is none,
     may_settle: it.settled_by is none and @decider(it) == viewer,
     handovers: it.handovers,
   })
 
-  take_downs = newest_first.reversed().filter_map(note => @take_down_view(viewer, note))
+  take_downs = newest_first.reversed().filter_map(note => @take_down_view(viewer, scene, note))
   standing = notes.filter(it => it.status == :stands)
   is_ready = not standing.is_empty()
     and standing.all(it => it.builder is not none)
@@ -367,8 +368,8 @@ fn Model.board(self, viewer: Int, scene: Int) -> BoardView {
   BoardView { notes, conflicts, take_downs, is_ready }
 }
 
-fn Model.take_down_view(self, viewer: Int, place: Int) -> TakeDownView? {
-  note = @note_view(viewer, place)
+fn Model.take_down_view(self, viewer: Int, scene: Int, place: Int) -> TakeDownView? {
+  note = @note_view(viewer, scene, place)
   match try @notes[place].take_down {
     :open => TakeDownView { note }
     :taken_down(by) => TakeDownView { note, closed_by: names[by] }
@@ -376,7 +377,7 @@ fn Model.take_down_view(self, viewer: Int, place: Int) -> TakeDownView? {
   }
 }
 
-fn Model.note_view(self, viewer: Int, place: Int) -> NoteView {
+fn Model.note_view(self, viewer: Int, under: Int, place: Int) -> NoteView {
   note = @notes[place]
   is_hidden = note.out_as is not none and @people[viewer].role == :artist
   NoteView {
@@ -386,5 +387,6 @@ fn Model.note_view(self, viewer: Int, place: Int) -> NoteView {
     builder: note.builder.map(artist => Text(names[artist])),
     label: note.label,
     moved_from: note.moved_from.map(scene => Text(scene_numbers[scene])),
+    now_on: if note.scene == under { none } else { some(Text(scene_numbers[note.scene])) },
   }
 }

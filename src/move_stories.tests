@@ -199,6 +199,76 @@ test "a ruling says where its replacement went, even once that's withdrawn" {
   })
 }
 
+type Answer = first | second | both_stand | replace
+type Afterward = stands | built | held | overruled | withdrawn
+type Stop = Int where 0 <= it < 3
+type Journey = List<Stop> where it.size <= 3
+
+const stops: [Str] = ["14", "14A", "15"]
+
+// Ilona writes and decides everything here, so she can move whatever her ruling leaves standing.
+test "a ruling places each note on the scene that has it, whatever has become of it" (
+  answer: Answer,
+  journeys: (Journey, Journey),
+  afterward: Afterward,
+) {
+  set_time_limit(5m)
+  on_two_scenes((market, stop) => {
+    scenes = [market, stop, market.on_new_scene("15", "Quay")]
+    var ids = ["Dusk", "Noon"].map(text => market.post(market.ilona, text))
+    id = market.pair(ids[0], ids[1])
+    market.settle(market.ilona, id, match answer {
+      :first => :pick(ids[0])
+      :second => :pick(ids[1])
+      :both_stand => :both_stand
+      :replace => :replace("Haze")
+    })
+
+    left = market.anna.send(Server.boards.of_scene(market.scene_id)).notes
+    if answer is :replace { ids.push(left[0].id) }
+    var paths = Map.of(ids, note_id => (copy note_id, List.filled(1, Int(0))))
+    for i, note in left {
+      edit path = paths.get_or_insert(note.id, [])
+      for next in if i == 0 { journeys.0 } else { journeys.1 } {
+        scenes[next].move_here(market.ilona, note.id)
+        if path[path.size - 1] != next { path.push(next) }
+      }
+
+      befall(scenes[path[path.size - 1]], note.id, afterward)
+    }
+
+    (ruling, list) =
+      (market.anna.open_tab("/conflicts/{id}"), market.anna.open_tab("/conflicts?show=settled"))
+    cards = [".branch:nth-child(2)", ".branch:nth-child(3)", ".ruling"]
+    for i, path in paths.values() {
+      (line, links): (List<Text>, List<Text>) = match path {
+        [.., from, 0] => (["Moved from scene {stops[from]}"], [])
+        [.., _, now] => (["Now on scene {stops[now]}"], [scenes[now].board_address()])
+        else => ([], [])
+      }
+
+      expect ruling.texts(css("{cards[i]} .moved")) == line
+      expect ruling.count(css("{cards[i]} a")) == links.size
+      for link in links { expect ruling.attribute(css("{cards[i]} a"), "href") == link }
+      listed = list.texts(css("[href='/conflicts/{id}'] .note:nth-child({i + 1}) .moved"))
+      expect listed == if i < 2 and not links.is_empty() { line } else { [] }
+    }
+  })
+}
+
+fn befall(film: Film, id: Str, afterward: Afterward) {
+  match afterward {
+    :stands => {}
+    :built => { _ = film.build(film.anna, id) }
+    :withdrawn => film.ilona.send(Server.notes.withdraw(id))
+    :held | :overruled => {
+      rival = film.post(film.greta, "Not {id}")
+      conflict = film.pair(id, rival)
+      if afterward is :overruled { film.settle(film.ilona, conflict, :pick(rival)) }
+    }
+  }
+}
+
 // ## The dialog
 
 test "every other scene is offered, past days included, and is found by its number or title" {

@@ -137,6 +137,7 @@ fn note_view(note: ShownNote) -> NoteView {
     builder: note.built_by,
     label: note.label,
     moved_from: note.moved_from,
+    now_on: note.now_on?.number,
   }
 }
 

@@ -19,13 +19,17 @@ pub fn byline(db: State, id: Str) -> Byline {
   Byline { id, name: member.name, job: if member.has_left { "Has left" } else { member.job } }
 }
 
-// `text` is none if the person may no longer read it. `moved_from` is a scene's number.
+pub data SceneLink { id: Text, number: Text }
+
+// `text` is none if the person may no longer read it. `moved_from` is a scene's number. `now_on` is
+// the note's scene, if it's shown under another.
 pub data ShownNote {
   key id: Text,
   text: Text?,
   author: Byline,
   posted_at: Moment,
   moved_from: Text?,
+  now_on: SceneLink? = none,
   status: Status,
   open_conflicts: Int,
   built_by: Text?,
@@ -140,6 +144,18 @@ pub data ShownConflict {
 }
 
 pub fn conflict(db: State, user: User, id: Str) -> ShownConflict {
+  // A ruling never shows a note as being on a scene that it has left.
+  claim if succeeds {
+    says_where_it_is(db, result.scene_id, result.first)
+      and says_where_it_is(db, result.scene_id, result.second)
+  }
+
+  claim if succeeds
+      and result.progress is :settled(made)
+      and made.outcome is :picked(winner) | :replaced(winner) {
+    says_where_it_is(db, result.scene_id, winner)
+  }
+
   saved = conflicts.conflict(db, id)
   ShownConflict {
     id,
@@ -156,6 +172,18 @@ pub fn conflict(db: State, user: User, id: Str) -> ShownConflict {
     },
     question: rulings.question(db, id, saved),
     may_settle: access.may_settle(db, user.id, saved),
+  }
+}
+
+// A reader takes a note to be on the scene that it's shown under, unless it names another.
+spec fn says_where_it_is(db: State, under: Str, shown: ShownNote) -> Bool {
+  db.notes.row(shown.id) is some(saved) and match shown.now_on {
+    none => saved.scene_id == under
+    some(scene) => {
+      scene.id == saved.scene_id
+        and scene.id != under
+        and db.scenes.row(scene.id)?.number == scene.number
+    }
   }
 }
 
