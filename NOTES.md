@@ -45,6 +45,7 @@ Someone who hasn't been invited, or who has left, sees nothing and can do nothin
 - Only its author can withdraw a note, and not while it's on hold.
 - Only its author moves a note, only while it stands, and never while it's ticked.
 - A move never loses or doubles a note, or changes its words, author or time of posting.
+- A ruling never shows a note as being on a scene that it has left.
 - A conflict is between two different notes on one scene, neither of them overruled or withdrawn.
 - Two notes can't be paired again while their conflict is open.
 - A note that went out while it was ticked as built has exactly one take-down, even if that was
@@ -93,6 +94,9 @@ Someone who hasn't been invited, or who has left, sees nothing and can do nothin
 - A note can be moved to any other scene, past days included, and then again or back. It takes its
   place there by its time of posting, and isn't listed on the old board. Nobody is mailed.
 - Everyone sees the scene that a note was last moved from, by that scene's number as it is now.
+- On a ruling's screen and in the list of conflicts, a note that's on another scene says "Now on
+  scene 15", by that scene's number as it is now, whatever has become of the note. On the ruling's
+  screen, which also has any replacement, that links to the board and takes the place of "Moved from".
 - Moving a note to the scene that it's on changes nothing. A move that can't be made is refused with
   the reason, so a ticked note's author is offered "Move" and then told to have it unticked.
 - An author who is an artist can't move their note, since a refusal could tell them what an

@@ -53,6 +53,7 @@ Scenes and the crew:
 - Settling with "Both stand" leaves every note and every tick as it was.
 - An author who isn't an artist can move their standing, unticked note to any other scene, unless that would make a copy there. Every other move is refused, apart from moving such a note to the scene that it's on (src/notes.stet).
 - A move changes only that note's scene and where it came from, so it never loses or doubles a note. One that's refused, or is to the same scene, changes nothing.
+- Each note that's sent with a conflict, a replacement included, names the scene that it's on now exactly when that isn't the conflict's, and by that scene's present number (src/shown.stet). Drawing that as "Now on scene 15" is only tested.
 - A scene is Ready, on its board and in the list, exactly when a note stands, all that stand are built, none is on hold and no take-down is open (src/tallies.stet).
 - Looking up a scene's take-downs finds all of them and no others.
 - "Taken down" is accepted from any artist, for any take-down. Closing one that's already closed changes nothing, whether it's taken down or kept.

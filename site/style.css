@@ -88,6 +88,7 @@
 .note > footer > .row:has(.label-form) { flex: 1 1 100%; justify-content: end }
 .label-form { order: 1; flex: 1 1 100%; gap: .5rem; min-width: 0; max-width: none }
 .note a.badge { text-decoration: none }
+.note a.moved { font-weight: 600 }
 .author { display: inline-flex; flex-wrap: wrap; align-items: center; gap: .125rem .375rem }
 .author strong { color: var(--foreground); font-weight: 600 }
 .author .avatar { width: 1.5rem; height: 1.5rem; font-size: .625rem }

@@ -350,7 +350,8 @@ pub fn Model.view(self, viewer: Int) -> View {
 
 fn Model.board(self, viewer: Int, scene: Int) -> BoardView {
   newest_first = places(@notes.size).filter(note => @notes[note].scene == scene).reversed()
-  notes = newest_first.map(note => @note_view(viewer, scene, note)).filter(it => it.words is not none)
+  notes =
+    newest_first.map(note => @note_view(viewer, scene, note)).filter(it => it.words is not none)
   conflicts = @conflicts.filter(it => it.scene == scene).map(it => ConflictView {
     notes: (@note_view(viewer, scene, it.first), @note_view(viewer, scene, it.second)),
     person: names[it.settled_by else @decider(it)],

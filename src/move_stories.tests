@@ -192,8 +192,9 @@ test "a ruling says where its replacement went, even once that's withdrawn" {
     expect market.anna.open_tab("/conflicts/{id}").texts(replacement)
       == ["Golden hour", "Now on scene 15", "Stands"]
 
+    // Her first browser was sent the words while they stood.
     market.ilona.send(Server.notes.withdraw(golden))
-    tab = market.anna.open_tab("/conflicts/{id}")
+    tab = market.anna.open_tab("/conflicts/{id}", browser: "phone")
     expect tab.texts(replacement) == ["This note no longer stands.", "Now on scene 15", "Withdrawn"]
     expect not tab.received_text().contains("Golden hour")
   })

@@ -147,6 +147,23 @@ test "labels, take-downs, warnings and Ready fit, with each name and text as lon
   })
 }
 
+test "a ruling whose notes have moved fits, with their scene's number as long as it may be" {
+  set_time_limit(2m)
+  on_set(film => {
+    rename(film, "Marton", Card { name: longest(100, "W"), job: "" })
+    (dusk, noon) = (film.post(film.marton, "Dusk"), film.post(film.marton, "Noon"))
+    id = film.pair(dusk, noon)
+    film.settle(film.marton, id, :both_stand)
+    other = film.on_new_scene(longest(8, "W"), "Quay")
+    for note in [dusk, noon] { other.move_here(film.marton, note) }
+    for address in ["/conflicts?show=settled", "/conflicts/{id}"] {
+      tab = on_phone(film.anna, address)
+      expect tab.count(css(".moved", text: "Now on scene WWWWWWWW")) == 2
+      expect not tab.overflows_horizontally(css("html, .card, .note"))
+    }
+  })
+}
+
 test "a moved note and the dialog for moving it fit, with each text as long as it may be" {
   set_time_limit(5m)
   word = each("Hohenzollern ", "W")

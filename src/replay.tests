@@ -204,7 +204,8 @@ pub fn after_morning(scene: fn(edit Stage, edit Model)) {
 // With so few, about half of the new notes repeat one that's already on their scene.
 const all_words: [Str] = [
   "Dusk", "Fog", "Noon", "Rain", "Snow", "Dawn", "Wind", "FOG", "dusk", "Haze", "Hail", "Frost",
-  "Smoke", "Night", "HAZE", "Fog.", "No\u{200b}on !", "Low sun", "Low\n sun", "Fog?", "RAİN", "wınd",
+  "Smoke", "Night", "HAZE", "Fog.", "No\u{200b}on !", "Low sun", "Low\n sun", "Fog?", "RAİN",
+  "wınd",
 ]
 
 type Word = Int where 0 <= it < 22

@@ -10,7 +10,7 @@ import ./rulings
 import ./rulings { Question }
 import ./scenes
 import ./scenes { Slate }
-import ./state { State, Status }
+import ./state { Scenes, State, Status }
 
 pub data Byline { id: Text, name: Text, job: Text }
 
@@ -161,14 +161,14 @@ pub fn conflict(db: State, user: User, id: Str) -> ShownConflict {
     id,
     scene_id: saved.scene_id,
     slate: scenes.slate_of(scenes.scene(db, saved.scene_id)),
-    first: note(db, user, saved.first),
-    second: note(db, user, saved.second),
+    first: note_under(db, user, saved.scene_id, saved.first),
+    second: note_under(db, user, saved.scene_id, saved.second),
     raised_by: byline(db, saved.raised_by),
     raised_at: saved.raised_at,
     reason: saved.reason,
     progress: match saved.ruling {
       none => :open(route(db, saved.first, saved.second))
-      some(made) => :settled(ruling(db, user, made))
+      some(made) => :settled(ruling(db, user, saved.scene_id, made))
     },
     question: rulings.question(db, id, saved),
     may_settle: access.may_settle(db, user.id, saved),
@@ -187,13 +187,24 @@ spec fn says_where_it_is(db: State, under: Str, shown: ShownNote) -> Bool {
   }
 }
 
-fn ruling(db: State, user: User, saved: Ruling) -> ShownRuling {
+fn ruling(db: State, user: User, scene_id: Str, saved: Ruling) -> ShownRuling {
   outcome: ShownOutcome = match saved.outcome {
-    :picked(id) => :picked(note(db, user, id))
-    :replaced(id) => :replaced(note(db, user, id))
+    :picked(id) => :picked(note_under(db, user, scene_id, id))
+    :replaced(id) => :replaced(note_under(db, user, scene_id, id))
     :both_stand => :both_stand
     :closed => :closed
   }
 
   ShownRuling { by: byline(db, saved.by), at: saved.at, outcome, remark: saved.remark }
+}
+
+// A ruling stays on the scene that it was made for, and its notes may not.
+fn note_under(db: State, user: User, scene_id: Str, id: Str) -> ShownNote {
+  now_on = link_if_other(db.scenes, scene_id, notes.note(db, id).scene_id)
+  ShownNote { ..note(db, user, id), now_on }
+}
+
+fn link_if_other(saved: Scenes, under: Str, id: Str) -> SceneLink? {
+  if id == under { return none }
+  SceneLink { id, number: scenes.number_of(saved, id) }
 }

@@ -79,6 +79,11 @@ view ConflictCard(conflict: ShownConflict, invitees: List<Text>) {
 view Excerpt(note: ShownNote) {
   <div class="note note-{note.status.name}">
     <p class="words" class.gone={note.text is none}>{words(note)}</p>
-    <small class="muted">{note.author.name}</small>
+    <small class="muted">
+      {note.author.name}
+      if note.now_on is some(scene) {
+        " · " <strong class="moved">"Now on scene {scene.number}"</strong>
+      }
+    </small>
   </div>
 }

@@ -15,7 +15,11 @@ pub view NoteCard(note: ShownNote, heading: Str = "", children: view(), ...artic
     <footer>
       <Author person={note.author}/>
       <RelativeTime at={note.posted_at} is_past={true}/>
-      if note.moved_from is some(number) { <span class="moved">"Moved from scene {number}"</span> }
+      if note.now_on is some(scene) {
+        <a class="moved" href="/scenes/{scene.id}">"Now on scene {scene.number}"</a>
+      } else if note.moved_from is some(number) {
+        <span class="moved">"Moved from scene {number}"</span>
+      }
       <div class="row end">children()</div>
     </footer>
   </article>
