@@ -234,6 +234,30 @@ test "an artist changes or clears the label of a note that's on hold" {
   })
 }
 
+test "any artist is asked before unticking a label, and cancelling changes nothing" {
+  on_set(film => {
+    id = film.build(film.anna, film.post(film.marton, "Dusk sky"), "sky dome v3")
+    (built, box) = (film.note(id), "Built: Dusk sky")
+    anna = film.anna.open_tab(film.board_address())
+    dora = people.invited("Dora").0.open_tab(film.board_address())
+    for tab in [dora, anna] {
+      tab.click(box)
+      expect tab.texts(css("dialog[open] p"))
+        == ["Anna built it, and it's labelled “sky dome v3”. That label will be lost."]
+      tab.click("Cancel")
+      expect tab.is_checked(box) and film.note(id) == built and film.is_ready()
+    }
+
+    for target in [box, "Untick it"] { dora.click(target) }
+    expect (film.note(id).built_by, film.note(id).label) == (none, "") and not dora.is_checked(box)
+
+    dora.click(box)
+    expect becomes_true(15s, () => anna.texts(css(".built")) == ["Built by Dora"])
+    anna.click(box)
+    expect film.note(id).built_by is none
+  })
+}
+
 test "an artist whose tick arrives after a hold is told" {
   on_set(film => {
     (fog, noon) = (film.post(film.bence, "Fog"), film.post(film.greta, "Noon"))
