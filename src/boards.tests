@@ -258,6 +258,56 @@ test "any artist is asked before unticking a label, and cancelling changes nothi
   })
 }
 
+table Naming | label: Str {
+  blank      | ""
+  dome       | "sky dome"
+  rig        | "light rig"
+}
+
+// Anna may label the tick before Dora's press, and again while that's on its way.
+data Press { before: Naming?, agrees: Bool, meanwhile: Naming? }
+type Presses = List<Press> where it.size <= 5
+
+test "a press only ever removes a label that the artist was asked about, and agreed to lose" (
+  presses: Presses,
+) {
+  set_time_limit(5m)
+  on_set(film => {
+    id = film.build(film.anna, film.post(film.marton, "Dusk"), "sky dome")
+    tab = people.invited("Dora").0.open_tab(film.board_address())
+    for press in presses {
+      was_built = film.note(id).built_by is not none
+      if was_built and press.before is some(naming) { film.label(film.anna, id, naming.label) }
+      wait(15s)
+      shown = film.note(id)
+      tab.set_network(:late_request(2s), only: "/_calls/notes/set_built")
+      tab.click("Built: Dusk")
+
+      is_asked = tab.is_visible("Untick it")
+      expect is_asked == not shown.label.is_empty()
+      if is_asked {
+        expect [shown.label, shown.built_by else panic("a label is on a tick")].all(
+          part => tab.has_text(css("dialog[open]"), part)
+        )
+        tab.click(if press.agrees { "Untick it" } else { "Cancel" })
+      }
+
+      if was_built and press.meanwhile is some(naming) { film.label(film.anna, id, naming.label) }
+      at_stake = film.note(id)
+      wait(15s)
+      is_meant = (press.agrees or not is_asked) and [shown.label, ""].has(at_stake.label)
+      now = film.note(id)
+      if was_built and not is_meant {
+        expect now == at_stake
+      } else {
+        expect (now.built_by, now.label) == (if was_built { none } else { some("Dora") }, "")
+      }
+
+      expect tab.is_checked("Built: Dusk") == (now.built_by is not none)
+    }
+  })
+}
+
 test "an artist whose tick arrives after a hold is told" {
   on_set(film => {
     (fog, noon) = (film.post(film.bence, "Fog"), film.post(film.greta, "Noon"))

@@ -104,14 +104,21 @@ fn why_not_there(status: Status, number: Str) -> Text {
 }
 
 // The first artist to tick a note keeps the credit, and any artist can untick it. That reopens a
-// take-down that was kept for it. `seen_on` is the scene whose board the artist is looking at.
+// take-down that was kept for it. `seen_on` is the scene whose board the artist is looking at, and
+// `seen_label` is the label that it shows.
 export mutation set_built(
   edit db: State,
   edit tx: Tx,
   id: Text,
   is_built: Bool,
   seen_on: Text? = none,
+  seen_label: Label? = none,
 ) {
+  // An artist never removes a label that they weren't shown, and so weren't asked about.
+  claim if seen_label is some(seen) and (old db).label(id) != seen {
+    db.label(id) == (old db).label(id)
+  }
+
   access.permit(tx.role, :build)
   check_stands(db, id)
 

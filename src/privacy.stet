@@ -158,7 +158,7 @@ pub fn move_hides_words(
 
 // All that an artist can do to a tick or a take-down.
 pub type Work =
-  | tick(id: Text, is_built: Bool, seen_on: Text?)
+  | tick(id: Text, is_built: Bool, seen_on: Text?, seen_label: Label?)
   | label(id: Text, change: Edit<Label>)
   | mark_down(id: Text)
   | keep(id: Text, note_id: Text)
@@ -191,8 +191,8 @@ type WorkReply = done | labelled(Label) | closed(was_open: Bool)
 
 fn do_work(edit db: State, edit tx: Tx, work: Work) -> WorkReply {
   match work {
-    :tick(id, is_built, seen_on) =>
-      notes.set_built(edit db, edit tx, id, is_built, seen_on: seen_on)
+    :tick(id, is_built, seen_on, seen_label) =>
+      notes.set_built(edit db, edit tx, id, is_built, seen_on: seen_on, seen_label: seen_label)
     :label(id, change) => return :labelled(notes.set_label(edit db, edit tx, id, change))
     :mark_down(id) => return :closed(take_downs.mark_down(edit db, edit tx, id))
     :keep(id, note_id) => return :closed(take_downs.keep(edit db, edit tx, id, note_id))
