@@ -67,7 +67,9 @@ Someone who hasn't been invited, or who has left, sees nothing and can do nothin
 - A tick may have a label of up to 100 characters, which everyone sees. Any artist can set, change
   or clear it while the note stands or is on hold, and that doesn't change who built it. Unticking
   removes it. A label of nothing but spaces is no label.
-- Ticking takes one press, and then invites a label.
+- Ticking takes one press, and then invites a label. Unticking takes one too, unless the tick shows a
+  label. Then any artist is asked first, with the label and who built it, and cancelling changes
+  nothing. An untick that would remove a label which its artist wasn't shown is refused.
 - A board has its open take-downs above what stands, oldest note first. Each shows its label, who
   built it, the note's author and time, and "Withdrawn" or a link to the ruling that overruled it.
   Those who may read the note's words see them too. Closed ones are folded away, with how, by whom

@@ -56,6 +56,7 @@ Scenes and the crew:
 - Each note that's sent with a conflict, a replacement included, names the scene that it's on now exactly when that isn't the conflict's, and by that scene's present number (src/shown.stet). Drawing that as "Now on scene 15" is only tested.
 - A scene is Ready, on its board and in the list, exactly when a note stands, all that stand are built, none is on hold and no take-down is open (src/tallies.stet).
 - Looking up a scene's take-downs finds all of them and no others.
+- An untick that says which label its artist was shown removes no other (src/notes.stet). That the page says so, and asks them first, is only tested.
 - "Taken down" is accepted from any artist, for any take-down. Closing one that's already closed changes nothing, whether it's taken down or kept.
 - The check on a new boss refuses exactly those that would make a circle. Putting someone at the top changes nobody else's boss but the old top's.
 - Marking someone as left, or as back, tells the crew list and their account the same thing. No other code of ours disables or enables an account.
@@ -95,7 +96,7 @@ The store also refuses two scenes with the same number.
 - That someone who has left can't sign in, and that nobody changes their own role or marks themselves as left.
 - Every screen, count, list and drawing, the notice about an invitee, the warnings about take-downs, the mail and whom it goes to, signing in, and who may see email addresses.
 - That data from before there were take-downs opens with the right ones and mails nobody, and that its notes can be moved (test/earlier_data.py). Saved notes that differ only in I, i, İ and ı both still stand, and can be paired and picked (test/earlier_copies.py).
-- That the screens fit a phone with the longest names and texts (src/phone.tests). Of the dialogs, only those for withdrawing or moving a note and for keeping a take-down are measured.
+- That the screens fit a phone with the longest names and texts (src/phone.tests). Of the dialogs, only those for withdrawing, moving or unticking a note and for keeping a take-down are measured.
 - Lost replies, crashes, and a film of 150 people and 2,000 notes, late in which a change to a scene is still quick (test/whole_film.py). A new or moved note is compared with each one on its scene, and neither the list of open conflicts nor a board's take-downs is paged.
 
 ## Stet's parts

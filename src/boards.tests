@@ -243,7 +243,7 @@ test "any artist is asked before unticking a label, and cancelling changes nothi
     for tab in [dora, anna] {
       tab.click(box)
       expect tab.texts(css("dialog[open] p"))
-        == ["Anna built it, and it's labelled “sky dome v3”. That label will be lost."]
+        == ["Anna built it, and it's labelled “sky dome v3”. Unticking removes the label."]
       tab.click("Cancel")
       expect tab.is_checked(box) and film.note(id) == built and film.is_ready()
     }
@@ -305,6 +305,19 @@ test "a press only ever removes a label that the artist was asked about, and agr
 
       expect tab.is_checked("Built: Dusk") == (now.built_by is not none)
     }
+  })
+}
+
+test "an artist who agrees to lose one label is told if the tick has another by then" {
+  on_set(film => {
+    id = film.build(film.anna, film.post(film.marton, "Dusk"), "sky dome")
+    tab = people.invited("Dora").0.open_tab(film.board_address())
+    tab.click("Built: Dusk")
+    film.label(film.anna, id, "light rig")
+    wait(15s)
+    tab.click("Untick it")
+    expect tab.has_text(css("body"), "That tick has just been given a new label.")
+    expect tab.is_checked("Built: Dusk") and film.note(id).label == "light rig"
   })
 }
 

@@ -128,6 +128,12 @@ export mutation set_built(
   }
 
   if not is_built {
+    if seen_label is some(seen) and db.labels.get(id) is some(label) and label != seen {
+      fail calls.invalid(
+        "That tick has just been given a new label. Look again before you untick it."
+      )
+    }
+
     db.builders.remove(id)
     db.labels.remove(id)
     if db.closings.find(it => it.kept_for, id) is some((take_down_id, _)) {

@@ -147,6 +147,23 @@ test "labels, take-downs, warnings and Ready fit, with each name and text as lon
   })
 }
 
+test "the question before unticking fits, and the box is still ticked once it's cancelled" {
+  set_time_limit(2m)
+  word = each("Hohenzollern ", "W")
+  on_set(film => {
+    rename(film, "Anna", Card { name: longest(100, word), job: "" })
+    _ = film.build(film.anna, film.post(film.marton, "Dusk"), longest(100, word))
+    tab = on_phone(film.anna, film.board_address())
+    tab.click("Built: Dusk")
+    expect not tab.overflows_horizontally(css("html, dialog[open]"))
+    box = tab.bounding_box(css("dialog[open]"))
+    expect box.x > 0.0 and box.x + box.width < 360.0 and box.height < 640.0
+
+    if each(true, false) { tab.click("Cancel") } else { tab.press("escape") }
+    expect tab.is_checked("Built: Dusk") and tab.is_focused("Built: Dusk") and film.is_ready()
+  })
+}
+
 test "a ruling whose notes have moved fits, with their scene's number as long as it may be" {
   set_time_limit(2m)
   on_set(film => {

@@ -116,7 +116,7 @@ test "an artist keeps scenery for an unticked note that stands, and unticking th
     expect tab.is_visible("To undo this, untick “Drizzle”.")
       and not tab.is_visible("Undo: rain pass")
 
-    tab.click("Built: Drizzle")
+    for target in ["Built: Drizzle", "Untick it"] { tab.click(target) }
     expect open_work(tab) == ["rain pass Built by Anna"] and tab.count(css(".tick-label")) == 0
   })
 }

@@ -1,5 +1,6 @@
 // Whether a note is built, and what the artists call their work.
 import editing { Draft }
+import widgets/dialog
 import ../../src/access { Action }
 import ../../src/notes
 import ../../src/shown { ShownNote }
@@ -34,15 +35,29 @@ view BuiltBox(note: ShownNote, scene_id: Text, on.tick: Bool) {
   live is_built =
     Server.notes.set_built.pending_for(note.id)?.is_built else (note.built_by is not none)
 
+  fn press(is_ticking: Bool) {
+    // The note may be labelled again while the question is open.
+    seen_label = copy note.label
+    if not is_ticking and not seen_label.is_empty() and note.built_by is some(name) {
+      is_agreed = await dialog.confirm(
+        "Untick this note?",
+        detail: "{name} built it, and it's labelled “{seen_label}”. Unticking removes the label.",
+        accept: "Untick it",
+        is_destructive: true,
+      )
+      if not is_agreed { return }
+    }
+
+    Server.notes.set_built(note.id, is_ticking, seen_on: scene_id, seen_label: seen_label)
+    await on.tick(is_ticking)
+  }
+
   <label class="built">
     <input
       type="checkbox"
       aria-label="Built: {words(note)}"
       checked={@is_built}
-      on.change={
-        Server.notes.set_built(note.id, checked, seen_on: scene_id)
-        on.tick(checked)
-      }
+      on.change={await press(checked)}
     />
     if note.built_by is some(name) { "Built by {name}" } else { "Built" }
   </label>
