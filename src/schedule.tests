@@ -63,3 +63,40 @@ test "scenes come in shooting order, and one is past once its day has ended in B
     expect numbers(night) == ["30", "1"]
   })
 }
+
+// ## Finding a scene
+
+fn elsewhere(tab: BrowserTab) -> List<Text> { tab.texts(css(".elsewhere p")) }
+
+test "a search passes over shooting days, stays with the tab, and counts what the other has" {
+  on_set(film => {
+    for (number, title, day) in [
+      ("14A", "Stop", ""),
+      ("15", "Quay", ""),
+      ("8", "Roof", "2027-03-04"),
+      ("9", "Yard", "2027-03-27"),
+      ("27", "Bridge", "2027-04-05"),
+      ("127", "Cellar", "2027-02-05"),
+    ] {
+      _ = film.on_new_scene(number, title, shoots_on: time.Date.parse(day))
+    }
+
+    _ = film.pair(film.post(film.marton, "Dusk"), film.post(film.greta, "Noon"))
+    tab = film.anna.open_tab("/")
+    one_past = "1 scene matches under “Past days”."
+    tab.type("Find a scene", "27")
+    expect numbers(tab) == ["27"] and elsewhere(tab) == [one_past]
+    tab.type("Find a scene", "Cellar")
+    expect numbers(tab).is_empty() and elsewhere(tab) == [one_past]
+
+    tab.click("Past days (1)")
+    expect tab.value("Find a scene") == "Cellar"
+    expect numbers(tab) == ["127"] and elsewhere(tab).is_empty()
+    tab.type("Find a scene", "2027")
+    expect numbers(tab).is_empty() and elsewhere(tab).is_empty()
+    tab.click("Coming up (6)")
+    expect numbers(tab).is_empty() and elsewhere(tab).is_empty()
+    tab.type("Find a scene", "Ilona")
+    expect numbers(tab) == ["14"]
+  })
+}
