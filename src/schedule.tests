@@ -100,3 +100,61 @@ test "a search passes over shooting days, stays with the tab, and counts what th
     expect numbers(tab) == ["14"]
   })
 }
+
+table Day | date: Str    | is_past: Bool {
+  unset   | ""           | false
+  january | "2027-01-27" | true
+  today   | "2027-03-01" | false
+  march   | "2027-03-27" | false
+}
+
+type Title = market | cellar | roof
+data Planned { title: Title, day: Day, is_disputed: Bool }
+type Plan = List<Planned> where it.size <= 5
+
+const planned_numbers: [Str] = ["27", "2", "127", "7a", "30"]
+
+// Many of these are also in a shooting day or a count, as it's saved or as it's shown.
+const searches: [Str] = [
+  "", " ", "27", "2", "0", "2027", "03", "mar", "JAN", "today", "Not set", "7A", "cellar", "ilona",
+  "roof 27",
+]
+
+// The list starts with scene 14, Market, which has no day.
+test "each scene whose number, title or decider matches is listed or counted, and no other" (
+  plan: Plan,
+) {
+  set_time_limit(5m)
+  on_set(film => {
+    var rows: List<(Text, Text, Bool)> = [("14", "14 market", false)]
+    for i, planned in plan {
+      (number, title) = (planned_numbers[i], planned.title.name)
+      scene = film.on_new_scene(number, title, shoots_on: time.Date.parse(planned.day.date))
+      if planned.is_disputed {
+        _ = scene.pair(scene.post(film.marton, "Dusk"), scene.post(film.greta, "Noon"))
+      }
+
+      decider = if planned.is_disputed { "ilona" } else { "" }
+      rows.push((number, "{number} {title} {decider}", planned.day.is_past))
+    }
+
+    tab = film.anna.open_tab("/")
+    for search in searches {
+      tab.type("Find a scene", search)
+      words = search.lower_ascii().words().list().map(word => Text(word))
+      found = rows.filter(row => words.all(word => row.1.contains(word)))
+      for (is_past, other) in [(true, "Coming up"), (false, "Past days")] {
+        tab.click(css("[role=tab]", showing: if is_past { "Past days" } else { "Coming up" }))
+        here = found.filter(row => row.2 == is_past).map(row => copy row.0)
+        told: List<Text> = match if words.is_empty() { 0 } else { found.size - here.size } {
+          0 => []
+          1 => ["1 scene matches under “{other}”."]
+          count => ["{count} scenes match under “{other}”."]
+        }
+
+        expect (tab.value("Find a scene"), numbers(tab).sorted(), elsewhere(tab))
+          == (search, here.sorted(), told)
+      }
+    }
+  })
+}
