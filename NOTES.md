@@ -108,6 +108,9 @@ Someone who hasn't been invited, or who has left, sees nothing and can do nothin
 - Ticking or unticking a note from a board that it has since left is refused, and the artist is told.
 - No two scenes have the same number, whatever its capitals, and a scene can't be deleted.
 - A scene moves to "Past days" once its shooting day has ended in Budapest. It still takes notes.
+- "Find a scene" searches a scene's number, its title and whom it's waiting for, and not its shooting
+  day. What's typed stays when the tab changes. If a search has matches under the other tab, the
+  screen says how many, and under which.
 - The list of conflicts has every open one, soonest shooting day first, and the last 50 rulings.
 - A decider is mailed a link when a conflict is raised, or passes to them. It has no note's words.
 - An artist may make any number of pairs, and may pair two notes again after "Both stand".

@@ -25,7 +25,8 @@
 @media (max-width: 60rem) { .with-aside { grid-template-columns: minmax(0, 1fr) } }
 
 /* The list of scenes */
-.scene-table > :first-child { max-width: 24rem }
+.scene-table > :first-child { display: grid; max-width: 24rem }
+.elsewhere p { margin: .5rem 0 0 }
 .scene-link { display: flex; align-items: center; gap: .75rem; padding-block: .25rem; font-weight: 600 }
 .scene-link :is(.scene-tag, .ready) { flex: none }
 

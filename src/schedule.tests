@@ -158,3 +158,24 @@ test "each scene whose number, title or decider matches is listed or counted, an
     }
   })
 }
+
+test "matches on every page are counted, and each tab starts on its first page, in its own order" {
+  on_set(film => {
+    for number in 101..=130 {
+      for (suffix, month) in [("", "01"), ("A", "05")] {
+        day = time.Date.parse("2027-{month}-{(number - 100).zero_pad(2)}")
+        _ = film.on_new_scene("{number}{suffix}", "Tram stop", shoots_on: day)
+      }
+    }
+
+    tab = film.anna.open_tab("/")
+    tab.type("Find a scene", "tram")
+    expect elsewhere(tab) == ["30 scenes match under “Past days”."]
+    tab.click("Next page")
+    expect numbers(tab) == ["126A", "127A", "128A", "129A", "130A"]
+    tab.click(css("th button", showing: "Scene"))
+    tab.click("Past days (30)")
+    expect numbers(tab)[..2] == ["130", "129"]
+    expect elsewhere(tab) == ["30 scenes match under “Coming up”."]
+  })
+}

@@ -2,7 +2,7 @@
 import icons { Icon }
 import locale
 import time
-import extra/data_table
+import extra/data_table { Query }
 import widgets/tabs
 import ../../src/account
 import ../../src/inbox
@@ -11,7 +11,7 @@ import ./layout { Shell }
 import ./ready_badge { ReadyBadge }
 import ./scene_forms { NewSceneDialog }
 
-const usual_page_size = data_table.Query {}.page_size
+const usual_page_size = Query {}.page_size
 
 table Period | label: Str  | when_empty: Str {
   coming     | "Coming up" | "No scenes are coming up."
@@ -29,6 +29,7 @@ view ScenesScreen(edit period: Period = :coming) at "/" in Shell {
   live waiting = await Server.inbox.waiting_for_me()
   live everything = await Server.schedule.all()
   var is_adding = false
+  var search = ""
 
   <title>"Scenes"</title>
   <header>
@@ -67,16 +68,18 @@ view ScenesScreen(edit period: Period = :coming) at "/" in Shell {
       view label(tab) { "{tab.label} ({scenes_in(@everything, tab).size})" }
     </tabs.Tabs>
     <tabs.Panel id="periods">
-      <SceneTable key={@period} everything={@everything} period={@period}/>
+      <SceneTable key={@period} everything={@everything} period={@period} search={edit @search}/>
     </tabs.Panel>
   }
   if @is_adding { <NewSceneDialog on.close={@is_adding = false}/> }
 }
 
-view SceneTable(everything: Schedule, period: Period) {
+// Each tab starts in its own order and on its first page, and only the search carries over.
+view SceneTable(everything: Schedule, period: Period, edit search: Text) {
+  var query = Query {}
   live columns = [
     data_table.column("number", "Scene", cell_class: "wrap", also_shows: ["title"]),
-    data_table.column("shoots_on", "Shooting day"),
+    data_table.column("shoots_on", "Shooting day", searchable: false),
     data_table.column("to_build", "To build", searchable: false),
     data_table.column("built", "Built", searchable: false),
     data_table.column("on_hold", "On hold", searchable: false),
@@ -87,11 +90,30 @@ view SceneTable(everything: Schedule, period: Period) {
     scenes_in(everything, period),
     scene => scene.id,
     @columns,
+    Query { ..@query, search: @search },
     default_sort: if period is :past { "-shoots_on" } else { "shoots_on" },
+    on.query: (@query, @search) = (value, value.search),
   )
 
+  // This table is never drawn. It counts the matches just as the other tab would find them.
+  live other: Period = if period is :past { :coming } else { :past }
+  live other_table = data_table.table(
+    scenes_in(everything, @other),
+    scene => scene.id,
+    @columns,
+    Query { search: @search },
+  )
+  live is_searching = not @table.shown_query.search_words().is_empty()
+
   <div class="stack scene-table">
-    <data_table.Search table={@table} label="Find a scene"/>
+    <div>
+      <data_table.Search table={@table} label="Find a scene"/>
+      <div class="elsewhere" role="status">
+        if @is_searching and @other_table.total is some(count) and count > 0 {
+          <p>"{count.with_noun("scene matches", "scenes match")} under “{@other.label}”."</p>
+        }
+      </div>
+    </div>
     <data_table.Table table={@table} label="Scenes" empty={period.when_empty}>
       view cell(scene, field) {
         match field {
