@@ -1,10 +1,11 @@
-import server/scenarios { Checkpoint, checkpoint, last_as_reply, wait }
+import test_tabs { css }
+import server/scenarios { Checkpoint, checkpoint, last_as_reply, set_peer, wait }
 import ./account { address_of }
 import ./crew
 import ./film { Film, on_set }
 import ./people
 
-with scenarios
+with scenarios, test_tabs
 
 // Names someone once for each mail that they've been sent.
 fn mailed(since: Checkpoint) -> List<Text> {
@@ -71,5 +72,44 @@ test "a decider is told of one note on hold, or of none, if the others have been
     for id in losers { overrule(film, id, night) }
     film.move("Bence", "Greta")
     expect last_mail("Greta", since).lines() == [link, "", expected]
+  })
+}
+
+type Overruled = not_at_all | before_it_passes | while_the_mail_waits
+
+test "a mail has the holds and the choices that its screen has as it's sent, and no note's words" {
+  set_time_limit(2m)
+  on_set(film => {
+    since = checkpoint()
+    (fog, noon) = (film.post(film.bence, "Fog"), film.post(film.greta, "Noon"))
+    (id, night) = (film.pair(fog, noon), film.post(film.ilona, "Night"))
+    fates = [(fog, each(Overruled.all)), (noon, each(Overruled.all))]
+    for (note, fate) in fates {
+      if fate is :before_it_passes { overrule(film, note, night) }
+    }
+
+    wait(20s)
+    set_peer("smtp", :down)
+    film.move("Bence", "Greta")
+    wait(20s)
+    for (note, fate) in fates {
+      if fate is :while_the_mail_waits { overrule(film, note, night) }
+    }
+
+    set_peer("smtp", :ok)
+    wait(15m)
+    mail = last_mail("Greta", since).lower_ascii()
+    tab = film.greta.open_tab("/conflicts/{id}")
+    held = tab.count(css(".note-on_hold"))
+    expect (mail.contains("on hold"), mail.contains("one note"), mail.contains("two notes"))
+      == (held > 0, held == 1, held == 2)
+
+    offered = tab.texts(css(".answers label")).join(" ").lower_ascii()
+    for choice in ["pick", "write a replacement", "both stand", "close it"] {
+      expect (choice, mail.contains(choice)) == (choice, offered.contains(choice))
+    }
+
+    mails = since.outgoing_calls("MAIL")
+    expect ["Fog", "Noon", "Night"].all(words => not mails.any(it => it.contains(words)))
   })
 }
