@@ -33,6 +33,7 @@ Someone who hasn't been invited, or who has left, sees nothing and can do nothin
 - An overruled or withdrawn note never returns, and no artist is sent its words. Nothing else
   that an artist is told depends on those words, except that a decider's replacement is refused if
   it repeats overruled ones.
+- No mail has a note's words.
 - A new note never has the same words as another on its scene, unless that one was withdrawn. That
   goes for a replacement too, and for a note that's moved there. So no new copy stands while a note
   is held or overruled.
@@ -112,7 +113,9 @@ Someone who hasn't been invited, or who has left, sees nothing and can do nothin
   day. What's typed stays when the tab changes. If a search has matches under the other tab, the
   screen says how many, and under which.
 - The list of conflicts has every open one, soonest shooting day first, and the last 50 rulings.
-- A decider is mailed a link when a conflict is raised, or passes to them. It has no note's words.
+- A decider is mailed a link when a conflict is raised, or passes to them. It says whether two
+  notes are on hold, or one, or both have been overruled, as they are when it's sent, and offers
+  only the choices that are left.
 - An artist may make any number of pairs, and may pair two notes again after "Both stand".
 - A line about a change of hands gives each name as it was then, even after the person is renamed or
   their invitation is withdrawn. Changes from before these lines were kept have none.

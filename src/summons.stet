@@ -7,6 +7,7 @@ import ./access
 import ./job_mail
 import ./mail_settings
 import ./mail_settings { Mailer }
+import ./rows { Conflict }
 import ./state { database, State }
 
 data Summons { conflict_id: Text, decider_id: Text }
@@ -49,7 +50,8 @@ pub fn send_queued() {
   Outbox {}.run_calls(database, :one_peer, job => send(mailer, site_url, job.value))
 }
 
-// If this fails, it's called again later. By then the conflict may no longer be theirs.
+// If this fails, it's called again later. By then the conflict may no longer be theirs, or its
+// notes may be out.
 fn send(mailer: Mailer, site_url: Href, summons: Summons) {
   db = database.state()
   conflict = db.conflicts.get(summons.conflict_id) else return
@@ -58,6 +60,16 @@ fn send(mailer: Mailer, site_url: Href, summons: Summons) {
   scene = db.scenes.get(conflict.scene_id) else panic("no scene is ever removed")
   account = database.members().get(summons.decider_id) else return
   link: Href = "{site_url}/conflicts/{summons.conflict_id}"
-  text = "{link}\n\nTwo notes on scene {scene.number} ({scene.title}) are on hold until you pick one, write a replacement or rule that both stand.\n"
+  text = "{link}\n\n{what_to_do(db, conflict, "scene {scene.number} ({scene.title})")}\n"
   job_mail.send(mailer, account.name, "Two notes disagree, and you decide", text)
+}
+
+// Either note may have been overruled in another conflict.
+fn what_to_do(db: State, conflict: Conflict, scene: Str) -> Text {
+  match (db.is_live(conflict.first), db.is_live(conflict.second)) {
+    (true, true) => "Two notes on {scene} are on hold until you pick one, write a replacement or rule that both stand."
+    (false, false) =>
+      "Both notes in a conflict on {scene} have been overruled. Close it, or write a replacement."
+    else => "One note on {scene} is on hold until you pick it or write a replacement."
+  }
 }
