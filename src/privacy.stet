@@ -42,7 +42,8 @@ pub fn board_hides_words(
   db.wordings.put(rewrite.note_id, rewrite.words)
   new_lists = (shown.each_note(db, user, note_ids), shown.each_conflict(db, user, conflict_ids))
   new_work = shown.each_take_down(db, user, take_down_ids)
-  prove identical(lists, new_lists)
+  prove identical(lists.0, new_lists.0)
+  prove identical(lists.1, new_lists.1)
   prove identical(work, new_work)
   prove identical(take_down_ids, take_downs.on_scene(db, scene_id))
   after = outcome(() => boards.of_scene(user, db, scene_id))

@@ -16,6 +16,9 @@ pub fn key(text: Str) -> Text {
 // Turkish pairs i with İ and ı with I, and a note doesn't say what language it's in, so all four
 // are one letter. `name_key` has left I as i, and İ as i with a separate dot.
 fn with_one_i(take folded: Text) -> Text {
+  // With a claim to go by, the proofs about copies needn't search inside this.
+  claim if not folded.contains("ı") and not folded.contains("\u{307}") { result == folded }
+
   // Few notes have either, and a new note is compared with every one on its scene.
   if not folded.contains("ı") and not folded.contains("{dot_above}") { return folded }
 

@@ -144,18 +144,6 @@ pub data ShownConflict {
 }
 
 pub fn conflict(db: State, user: User, id: Str) -> ShownConflict {
-  // A ruling never shows a note as being on a scene that it has left.
-  claim if succeeds {
-    says_where_it_is(db, result.scene_id, result.first)
-      and says_where_it_is(db, result.scene_id, result.second)
-  }
-
-  claim if succeeds
-      and result.progress is :settled(made)
-      and made.outcome is :picked(winner) | :replaced(winner) {
-    says_where_it_is(db, result.scene_id, winner)
-  }
-
   saved = conflicts.conflict(db, id)
   ShownConflict {
     id,
@@ -172,18 +160,6 @@ pub fn conflict(db: State, user: User, id: Str) -> ShownConflict {
     },
     question: rulings.question(db, id, saved),
     may_settle: access.may_settle(db, user.id, saved),
-  }
-}
-
-// A reader takes a note to be on the scene that it's shown under, unless it names another.
-spec fn says_where_it_is(db: State, under: Str, shown: ShownNote) -> Bool {
-  db.notes.row(shown.id) is some(saved) and match shown.now_on {
-    none => saved.scene_id == under
-    some(scene) => {
-      scene.id == saved.scene_id
-        and scene.id != under
-        and db.scenes.row(scene.id)?.number == scene.number
-    }
   }
 }
 
@@ -207,4 +183,32 @@ fn note_under(db: State, user: User, scene_id: Str, id: Str) -> ShownNote {
 fn link_if_other(saved: Scenes, under: Str, id: Str) -> SceneLink? {
   if id == under { return none }
   SceneLink { id, number: scenes.number_of(saved, id) }
+}
+
+// Proves that a ruling never shows a note as being on a scene that it has left. Nothing calls this.
+// As a claim of `conflict` itself, it would keep the proofs in privacy.stet from looking inside.
+pub fn conflict_places_its_notes(db: State, user: User, id: Text) -> ProofOnly<Bool> fails nothing {
+  claim result
+
+  shown = conflict(db, user, id) catch _ { return proof_only(true) }
+  proof_only(
+    says_where_it_is(db, shown.scene_id, shown.first)
+      and says_where_it_is(db, shown.scene_id, shown.second)
+      and if shown.progress is :settled(made)
+          and made.outcome is :picked(winner) | :replaced(winner) {
+            says_where_it_is(db, shown.scene_id, winner)
+          }
+  )
+}
+
+// A reader takes a note to be on the scene that it's shown under, unless it names another.
+spec fn says_where_it_is(db: State, under: Str, shown: ShownNote) -> Bool {
+  db.notes.row(shown.id) is some(saved) and match shown.now_on {
+    none => saved.scene_id == under
+    some(scene) => {
+      scene.id == saved.scene_id
+        and scene.id != under
+        and db.scenes.row(scene.id)?.number == scene.number
+    }
+  }
 }
