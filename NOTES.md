@@ -38,10 +38,10 @@ Someone who hasn't been invited, or who has left, sees nothing and can do nothin
   goes for a replacement too, and for a note that's moved there. So no new copy stands while a note
   is held or overruled.
 - Words are the same whatever their capitals, and however an accent was typed. I, i, İ and ı are one
-  letter, however the dot was typed. U+00AD, U+200B to U+200F, U+2060 and U+FEFF are ignored. Any run
-  of white space counts as one space, and as nothing at the start. Full stops, exclamation marks and
-  white space at the end are ignored. Other accents and all other punctuation count. A note is shown
-  as it was typed.
+  letter, however the dot was typed. U+00AD, U+200B to U+200F, U+2060 and U+FEFF are ignored. Any
+  run of white space counts as one space, and as nothing at the start. Full stops, exclamation marks
+  and white space at the end are ignored. Other accents and all other punctuation count. A note is
+  shown as it was typed.
 - Nobody posts in another's name, and a note's words never change.
 - Only its author can withdraw a note, and not while it's on hold.
 - Only its author moves a note, only while it stands, and never while it's ticked.
@@ -68,8 +68,8 @@ Someone who hasn't been invited, or who has left, sees nothing and can do nothin
 - A tick may have a label of up to 100 characters, which everyone sees. Any artist can set, change
   or clear it while the note stands or is on hold, and that doesn't change who built it. Unticking
   removes it. A label of nothing but spaces is no label.
-- Ticking takes one press, and then invites a label. Unticking takes one too, unless the tick shows a
-  label. Then any artist is asked first, with the label and who built it, and cancelling changes
+- Ticking takes one press, and then invites a label. Unticking takes one too, unless the tick shows
+  a label. Then any artist is asked first, with the label and who built it, and cancelling changes
   nothing. An untick that would remove a label which its artist wasn't shown is refused.
 - A board has its open take-downs above what stands, oldest note first. Each shows its label, who
   built it, the note's author and time, and "Withdrawn" or a link to the ruling that overruled it.
@@ -99,19 +99,21 @@ Someone who hasn't been invited, or who has left, sees nothing and can do nothin
 - Everyone sees the scene that a note was last moved from, by that scene's number as it is now.
 - On a ruling's screen and in the list of conflicts, a note that's on another scene says "Now on
   scene 15", by that scene's number as it is now, whatever has become of the note. On the ruling's
-  screen, which also has any replacement, that links to the board and takes the place of "Moved from".
+  screen, which also has any replacement, that links to the board and takes the place of "Moved
+  from".
 - Moving a note to the scene that it's on changes nothing. A move that can't be made is refused with
   the reason, so a ticked note's author is offered "Move" and then told to have it unticked.
 - An author who is an artist can't move their note, since a refusal could tell them what an
   overruled one said.
 - A note that was picked, written or left standing by a ruling can be moved. The ruling stays on the
   scene that it was made for, and the note only has its badge, such as "Picked by Ilona", there.
-- Ticking or unticking a note from a board that it has since left is refused, and the artist is told.
+- Ticking or unticking a note from a board that it has since left is refused, and the artist is
+  told.
 - No two scenes have the same number, whatever its capitals, and a scene can't be deleted.
 - A scene moves to "Past days" once its shooting day has ended in Budapest. It still takes notes.
-- "Find a scene" searches a scene's number, its title and whom it's waiting for, and not its shooting
-  day. What's typed stays when the tab changes. If a search has matches under the other tab, the
-  screen says how many, and under which.
+- "Find a scene" searches a scene's number, its title and whom it's waiting for, and not its
+  shooting day. What's typed stays when the tab changes. If a search has matches under the other
+  tab, the screen says how many, and under which.
 - The list of conflicts has every open one, soonest shooting day first, and the last 50 rulings.
 - A decider is mailed a link when a conflict is raised, or passes to them. It says whether two
   notes are on hold, or one, or both have been overruled, as they are when it's sent, and offers

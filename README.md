@@ -56,7 +56,7 @@ Scenes and the crew:
 - Each note that's sent with a conflict, a replacement included, names the scene that it's on now exactly when that isn't the conflict's, and by that scene's present number (src/shown.stet). Drawing that as "Now on scene 15" is only tested.
 - A scene is Ready, on its board and in the list, exactly when a note stands, all that stand are built, none is on hold and no take-down is open (src/tallies.stet).
 - Looking up a scene's take-downs finds all of them and no others.
-- An untick that says which label its artist was shown removes no other (src/notes.stet). That the page says so, and asks them first, is only tested.
+- An untick that says which label its artist was shown removes no other (src/notes.stet). That the page says which, and asks them first, is only tested. A call that names no label isn't checked.
 - "Taken down" is accepted from any artist, for any take-down. Closing one that's already closed changes nothing, whether it's taken down or kept.
 - The check on a new boss refuses exactly those that would make a circle. Putting someone at the top changes nobody else's boss but the old top's.
 - Marking someone as left, or as back, tells the crew list and their account the same thing. No other code of ours disables or enables an account.

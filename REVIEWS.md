@@ -1,4 +1,6 @@
 # Reviews
+Since these were written, the first review's case 1 has been fixed, and so have the second's bug and
+its cases 3, 5 and 6. The others stay as they are.
 
 ## 2027-01-09, after "Move a note that was posted on the wrong scene"
 No bug was found.
