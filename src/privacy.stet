@@ -39,7 +39,12 @@ pub fn board_hides_words(
   take_down_ids = take_downs.on_scene(db, scene_id)
   work = shown.each_take_down(db, user, take_down_ids)
   before = outcome(() => boards.of_scene(user, db, scene_id))
+  spec earlier = db
   db.wordings.put(rewrite.note_id, rewrite.words)
+  prove every id: Text {
+    access.words_of(earlier, user.role, id) == access.words_of(db, user.role, id)
+  }
+
   new_lists = (shown.each_note(db, user, note_ids), shown.each_conflict(db, user, conflict_ids))
   new_work = shown.each_take_down(db, user, take_down_ids)
   prove identical(lists.0, new_lists.0)
@@ -74,7 +79,12 @@ pub fn inbox_hides_words(edit db: State, user: User, rewrite: Rewrite) -> ProofO
   settled = db.conflicts.all_by(it => it.settled_at).reversed().limit(inbox.recent_rulings).keys()
   lists = (shown.each_conflict(db, user, open), shown.each_conflict(db, user, settled))
   before = outcome(() => inbox.all(user, db))
+  spec earlier = db
   db.wordings.put(rewrite.note_id, rewrite.words)
+  prove every id: Text {
+    access.words_of(earlier, user.role, id) == access.words_of(db, user.role, id)
+  }
+
   new_lists = (shown.each_conflict(db, user, open), shown.each_conflict(db, user, settled))
   prove identical(lists.0, new_lists.0)
   prove identical(lists.1, new_lists.1)
@@ -132,7 +142,7 @@ pub fn ruling_hides_words(
   prove identical(before, after)
   prove identical(tx, other_tx)
   prove identical(db.conflicts, other_db.conflicts)
-  prove identical(db.notes, other_db.notes)
+  prove identical(db.notes, other_db.notes) by { cases choice }
   proof_only(
     identical((before, tx), (after, other_tx))
       and differ_only_in_words(db, other_db, rewrite.note_id)
