@@ -1,10 +1,10 @@
-import calls { Edit, Seen }
+import calls { Edit }
 import server/access_test { Customer }
 import server/request_search
 import server/scenarios { TestClient, anonymous, checkpoint }
 import server/two_worlds
 import ./account { mailed_code, signed_in }
-import ./film { Film, new_film }
+import ./film { Film, new_film, settle }
 import ./main { play }
 import ./conflicts
 import ./notes
@@ -12,7 +12,6 @@ import ./scenes { Slate }
 import ./people { Invitation, invitation, invited }
 import ./boards
 import ./reset
-import ./rulings { Choice }
 import ./take_downs
 
 // The whole crew works on the same board, so this is a test of the roles. It finds each export by
@@ -58,7 +57,7 @@ test "an artist can't tell what an overruled note said" with scenarios {
     secret = post_secretly(edit worlds, film)
     (dusk, noon) = (film.post(film.marton, "Dusk"), film.post(film.greta, "Noon"))
     (lost, _) = (film.pair(secret, dusk), film.pair(secret, noon))
-    settle(film.marton, lost, :pick(dusk), "")
+    settle(film.marton, lost, :pick(dusk))
     try_editing(film, secret)
   })
 }
@@ -70,7 +69,7 @@ test "an artist can't tell what a withdrawn note said" with scenarios {
     film = new_film()
     secret = post_secretly(edit worlds, film)
     film.anna.send(Server.notes.set_built(secret, true))
-    settle(film.marton, film.pair(secret, film.post(film.marton, "Dusk")), :pick(secret), "")
+    settle(film.marton, film.pair(secret, film.post(film.marton, "Dusk")), :pick(secret))
     film.bence.send(Server.notes.withdraw(secret))
     try_editing(film, secret)
   })
@@ -104,11 +103,6 @@ const only_for_artists =
   "/_calls/conflicts/pair /_calls/notes/set_built /_calls/notes/set_label /_calls/take_downs/*"
 
 const open_to_crew = "{open_to_visitors} /_calls/account/* /_calls/boards/* /_calls/conflicts/one /_calls/conflicts/route /_calls/crew/chart /_calls/handovers/* /_calls/inbox/* /_calls/schedule/all"
-
-fn settle(decider: TestClient, conflict_id: Str, choice: Choice, remark: Str) {
-  question = decider.send(Server.conflicts.one(conflict_id)).question
-  decider.send(Server.rulings.settle(Seen.of(question), choice, remark))
-}
 
 // Each role is refused everything but what's listed, so a route that's added later is refused too.
 fn set_up_roles(name: Str) -> Customer {

@@ -2,7 +2,6 @@ import tasks
 import server/scenarios
 import ./film { Film, on_set }
 import ./people
-import ./scenes { Slate }
 import ./crew
 
 with scenarios
@@ -58,8 +57,7 @@ test "only an artist pairs notes" {
 test "a pair has to be two different notes that are still on one scene" {
   on_set(film => {
     (dusk, fog) = (film.post(film.marton, "Dusk"), film.post(film.bence, "Fog"))
-    roof = film.greta.send(Server.scenes.add(Slate { number: "2", title: "Roof", shoots_on: none }))
-    elsewhere = film.greta.send(Server.notes.post(roof, "Noon"))
+    elsewhere = film.on_new_scene("2", "Roof").post(film.greta, "Noon")
     film.bence.send(Server.notes.withdraw(fog))
     expect film.pair(dusk, dusk) fails e and e.message == "Choose two different notes."
     expect film.pair(dusk, elsewhere) fails e and e.message.contains("on different scenes")

@@ -133,6 +133,19 @@ pub fn Film.question(self, conflict_id: Str) -> Question {
   @anna.send(Server.conflicts.one(conflict_id)).question
 }
 
+// Anna looks the conflict up, so that what's refused is the ruling itself, whoever sends it.
 pub fn Film.settle(self, decider: TestClient, conflict_id: Str, choice: Choice) {
-  decider.send(Server.rulings.settle(Seen.of(@question(conflict_id)), choice, ""))
+  settle(decider, conflict_id, choice, shown_to: @anna)
+}
+
+// Call this directly if there's no Film, or if Anna mustn't see the notes while they're on hold.
+pub fn settle(
+  decider: TestClient,
+  conflict_id: Str,
+  choice: Choice,
+  remark: Str = "",
+  shown_to: TestClient? = none,
+) {
+  question = (shown_to else decider).send(Server.conflicts.one(conflict_id)).question
+  decider.send(Server.rulings.settle(Seen.of(question), choice, remark))
 }

@@ -4,10 +4,8 @@ import server/scenarios { anonymous, becomes_true, checkpoint, wait }
 import ./account { mailed_code }
 import ./film { Film, on_set }
 import ./handovers
-import ./notes
 import ./people { invitation }
 import ./reset
-import ./scenes { Slate }
 
 with scenarios, test_tabs
 
@@ -15,10 +13,8 @@ fn listed(tab: BrowserTab) -> List<Text> { tab.texts(css(".conflict-card .words"
 
 // Adds a scene on which Marton and Greta disagree.
 fn add_disputed_scene(film: Film, number: Str, day: Str) {
-  slate = Slate { number, title: "Roof", shoots_on: time.Date.parse(day) }
-  scene_id = film.ilona.send(Server.scenes.add(slate))
-  dusk = film.marton.send(Server.notes.post(scene_id, "Dusk"))
-  _ = film.pair(dusk, film.greta.send(Server.notes.post(scene_id, "Noon")))
+  roof = film.on_new_scene(number, "Roof", shoots_on: time.Date.parse(day))
+  _ = roof.pair(roof.post(film.marton, "Dusk"), roof.post(film.greta, "Noon"))
 }
 
 test "each person's inbox has just the conflicts that are theirs to settle" {

@@ -3,9 +3,10 @@
 import calls { Edit }
 import test_tabs { BrowserTab, css, role }
 import time
-import server/scenarios { becomes_true, checkpoint, kill, last_as_reply, start, wait }
+import server/scenarios { becomes_true, checkpoint, kill, start, wait }
 import ./boards { standing }
 import ./film { Film, on_set }
+import ./job_mail { last_mail }
 import ./notes
 import ./people { invited }
 import ./scenes { Slate }
@@ -147,9 +148,7 @@ test "its conflicts, its take-down and the mail about that belong to its new sce
     since = checkpoint()
     stop.settle(stop.ilona, conflict, :pick(street))
     expect (market.counts(), stop.counts()) == ((1, 0, 0, 0), (1, 0, 0, 1))
-    wait(20s)
-    mail = last_as_reply(since.outgoing_calls("MAIL anna@example.com")).body
-    expect mail.lines()[0] == "https://app.example{stop.board_address()}"
+    expect last_mail("Anna", since).lines()[0] == "https://app.example{stop.board_address()}"
   })
 }
 

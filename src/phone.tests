@@ -8,7 +8,6 @@ import ./conflicts
 import ./film { Film, on_set }
 import ./notes
 import ./people
-import ./scenes { Slate }
 import ./take_downs { left_up }
 
 with scenarios, test_tabs
@@ -47,11 +46,10 @@ test "every screen fits, with each name and text as long as it may be" {
       rename(film, name, Card { name: longest(100, word), job: longest(60, word) })
     }
 
-    slate = Slate { number: longest(8, "W"), title: longest(120, word), shoots_on: none }
-    scene_id = film.ilona.send(Server.scenes.add(slate))
+    scene = film.on_new_scene(longest(8, "W"), longest(120, word))
     ids = ["1", "2", "3", "4"].map(start => {
       author = if start == "1" { film.greta } else { film.bence }
-      author.send(Server.notes.post(scene_id, start + longest(999, word)))
+      scene.post(author, start + longest(999, word))
     })
 
     for id in ids { film.anna.send(Server.notes.set_built(id, true)) }
@@ -64,7 +62,7 @@ test "every screen fits, with each name and text as long as it may be" {
     open = film.anna.send(Server.conflicts.pair(ids[2], ids[3], longest(500, word)))
 
     screens: List<Text> = [
-      "/", "/scenes/{scene_id}", "/conflicts?show=open", "/conflicts?show=settled",
+      "/", scene.board_address(), "/conflicts?show=open", "/conflicts?show=settled",
       "/conflicts/{open}", "/conflicts/{settled}", "/crew?person={film.id_of("Bence")}",
     ]
 
@@ -113,9 +111,8 @@ test "labels, take-downs, warnings and Ready fit, with each name and text as lon
     expect film.anna.send(Server.take_downs.keep(kept, heir))
     conflict = film.pair(film.build(film.anna, held, label), film.post(film.greta, "Noon"))
 
-    slate = Slate { number: longest(8, "W"), title: longest(120, word), shoots_on: none }
-    ready = film.ilona.send(Server.scenes.add(slate))
-    _ = film.build(film.anna, film.ilona.send(Server.notes.post(ready, "Pigeons")))
+    ready = film.on_new_scene(longest(8, "W"), longest(120, word))
+    _ = ready.build(film.anna, ready.post(film.ilona, "Pigeons"))
 
     boxes = css("html, .card, .note, .slate, dialog, .answers label")
     anna = on_phone(film.anna, film.board_address())
@@ -138,7 +135,7 @@ test "labels, take-downs, warnings and Ready fit, with each name and text as lon
 
     for (address, mark) in [
       ("/", ".ready"),
-      ("/scenes/{ready}", ".ready"),
+      (ready.board_address(), ".ready"),
       ("/conflicts/{conflict}", ".answers small"),
     ] {
       ilona = on_phone(film.ilona, address)

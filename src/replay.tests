@@ -17,7 +17,6 @@ import ./notes
 import ./people { invited }
 import ./rows { Label }
 import ./rulings { Choice, Question }
-import ./scenes { Slate }
 import ./schedule
 import ./shown { ShownNote }
 import ./take_downs
@@ -35,11 +34,11 @@ pub data Stage {
 
 fn new_stage(film: Film) -> Stage {
   zoli = invited("Zoli").0
-  roof = film.greta.send(Server.scenes.add(Slate { number: "15", title: "Roof", shoots_on: none }))
+  roof = film.on_new_scene("15", "Roof")
   Stage {
     clients: [film.producer, film.ilona, film.marton, film.bence, film.greta, film.anna, zoli],
     people: names.map(name => film.id_of(name)),
-    scenes: [film.scene_id, roof],
+    scenes: [film.scene_id, roof.scene_id],
   }
 }
 

@@ -4,7 +4,6 @@ import ./crew
 import ./film { Film, on_set }
 import ./boards
 import ./people
-import ./scenes { Slate }
 import ./schedule
 
 with scenarios
@@ -140,8 +139,7 @@ test "an overruled note's words can still be used on another scene" {
   on_set(film => {
     (dusk, noon) = (film.post(film.marton, "Dusk"), film.post(film.greta, "Noon"))
     film.settle(film.ilona, film.pair(dusk, noon), :pick(dusk))
-    roof = film.greta.send(Server.scenes.add(Slate { number: "2", title: "Roof", shoots_on: none }))
-    _ = film.greta.send(Server.notes.post(roof, "Noon"))
+    _ = film.on_new_scene("2", "Roof").post(film.greta, "Noon")
   })
 }
 

@@ -1,26 +1,18 @@
 import test_tabs { css }
-import server/scenarios { Checkpoint, checkpoint, last_as_reply, set_peer, wait }
-import ./account { address_of }
+import server/scenarios { checkpoint, set_peer, wait }
 import ./crew
 import ./film { Film, on_set }
+import ./job_mail { last_mail, mailed }
 import ./people
 
 with scenarios, test_tabs
-
-// Names someone once for each mail that they've been sent.
-fn mailed(since: Checkpoint) -> List<Text> {
-  wait(20s)
-  ["Producer", "Ilona", "Marton", "Bence", "Greta", "Anna"].flat_map(name => {
-    since.outgoing_calls("MAIL {address_of(name)}").map(_ => Text(name))
-  })
-}
 
 test "a conflict is mailed to its decider alone, with a link and without the notes' words" {
   on_set(film => {
     since = checkpoint()
     id = film.pair(film.post(film.bence, "Fog"), film.post(film.greta, "Noon"))
     expect mailed(since) == ["Ilona"]
-    body = last_as_reply(since.outgoing_calls("MAIL ilona@example.com")).body
+    body = last_mail("Ilona", since)
     expect body.lines()[0] == "https://app.example/conflicts/{id}"
     expect body.contains("scene 14 (Market)") and not body.contains("Fog")
   })
@@ -39,13 +31,8 @@ test "a change to the tree mails only someone whom a conflict has passed to" {
     film.producer.send(Server.crew.move(film.id_of("Bence"), film.id_of("Greta")))
     expect mailed(since) == ["Greta"]
     film.producer.send(Server.people.set_left(film.id_of("Greta"), true))
-    expect mailed(since) == ["Ilona", "Greta"]
+    expect mailed(since) == ["Greta", "Ilona"]
   })
-}
-
-fn last_mail(name: Str, since: Checkpoint) -> Text {
-  wait(20s)
-  last_as_reply(since.outgoing_calls("MAIL {address_of(name)}")).body
 }
 
 fn overrule(film: Film, id: Str, by: Str) { film.settle(film.ilona, film.pair(id, by), :pick(by)) }

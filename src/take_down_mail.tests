@@ -1,22 +1,14 @@
-import server/scenarios { Checkpoint, checkpoint, kill, last_as_reply, set_peer, start, wait }
-import ./account { address_of }
+import server/scenarios { Checkpoint, checkpoint, kill, set_peer, start, wait }
 import ./film { on_set }
+import ./job_mail { last_mail, mailed }
 import ./notes
 import ./people { invitation, invited }
 import ./take_downs { left_up }
 
 with scenarios
 
-// Names someone once for each mail about a take-down that they've been sent.
-pub fn told(since: Checkpoint) -> List<Text> {
-  wait(20s)
-  ["Producer", "Ilona", "Marton", "Bence", "Greta", "Anna", "Dora", "Zoli", "Zsofi"].flat_map(
-    name => {
-      mails = since.outgoing_calls("MAIL {address_of(name)}")
-      mails.filter(mail => mail.contains("/scenes/")).map(_ => Text(name))
-    }
-  )
-}
+// Only the mail about a take-down links to a scene.
+pub fn told(since: Checkpoint) -> List<Text> { mailed(since, containing: "/scenes/") }
 
 test "a take-down is mailed to its builder alone, with a link and without the words or the label" {
   on_set(film => {
@@ -24,7 +16,7 @@ test "a take-down is mailed to its builder alone, with a link and without the wo
     since = checkpoint()
     _ = left_up(film, "Dusk", "sky dome")
     expect told(since) == ["Anna"]
-    body = last_as_reply(since.outgoing_calls("MAIL anna@example.com")).body
+    body = last_mail("Anna", since)
     expect body.lines()[0] == "https://app.example/scenes/{film.scene_id}"
     expect body.contains("scene 14 (Market)")
     expect since.places_reached("Market") == [:mail("anna@example.com")]

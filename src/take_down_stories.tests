@@ -9,7 +9,6 @@ import ./boards
 import ./film { Film, on_set }
 import ./notes
 import ./people { invitation, invited }
-import ./scenes { Slate }
 import ./take_down_mail { told }
 import ./take_downs { left_up }
 
@@ -147,11 +146,10 @@ test "it can't be kept for a note that's held, out or elsewhere, or once it's be
     ) else panic("four were posted")
     _ = film.pair(held, rival)
     film.marton.send(Server.notes.withdraw(out))
-    roof =
-      film.greta.send(Server.scenes.add(Slate { number: "15", title: "Roof", shoots_on: none }))
-    elsewhere = film.greta.send(Server.notes.post(roof, "Pigeons"))
+    roof = film.on_new_scene("15", "Roof")
+    elsewhere = roof.post(film.greta, "Pigeons")
 
-    both_boards = [copy film.scene_id, roof].map(scene_id => Server.boards.of_scene(scene_id))
+    both_boards = [film, roof].map(it => Server.boards.of_scene(it.scene_id))
     earlier = both_boards.map(board => film.producer.send(board))
     for (note_id, refusal) in [
       (held, "That note has been put on hold."),

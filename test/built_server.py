@@ -42,6 +42,14 @@ def server(folder):
         process.wait()
 
 
+class Refused(Exception):
+    """The server didn't accept a call."""
+
+    def __init__(self, export, status, body):
+        super().__init__(f"{export} got {status}: {body}")
+        self.body = body
+
+
 class Client:
     cookie = ""
 
@@ -58,7 +66,8 @@ class Client:
         body = reply.read()
         SECONDS_TAKEN[export].append(time.monotonic() - started)
         connection.close()
-        assert reply.status < 300, (export, reply.status, body)
+        if reply.status >= 300:
+            raise Refused(export, reply.status, body.decode())
         self.cookie = reply.getheader("set-cookie", self.cookie).split(";")[0]
         return json.loads(body or "null")
 

@@ -8,7 +8,7 @@ import pathlib
 import subprocess
 import tempfile
 
-from built_server import server, signed_in
+from built_server import Refused, server, signed_in
 
 SAVED = pathlib.Path(__file__).resolve().parent / "fixtures" / "before_one_i.tar.gz"
 
@@ -21,9 +21,8 @@ def notes_seen(client, scene_id):
 def refusal_of_post(client, scene_id, text):
     try:
         client.call("notes/post", scene_id=scene_id, text=text)
-    except AssertionError as refused:
-        _export, _status, body = refused.args[0]
-        return body.decode()
+    except Refused as refused:
+        return refused.body
     raise AssertionError(f"{text} was saved")
 
 
