@@ -332,22 +332,6 @@ test "an artist whose tick arrives after a hold is told" {
   })
 }
 
-test "a tick that arrives after its note has moved isn't counted on the other scene" {
-  on_set(film => {
-    (fog, roof) = (film.post(film.bence, "Fog"), film.on_new_scene("15", "Roof"))
-    tab = film.anna.open_tab(film.board_address())
-    tab.set_network(:late_request(2s))
-    tab.click("Built: Fog")
-    roof.move_here(film.bence, fog)
-    refusal = "That note has been moved to another scene."
-    expect becomes_true(15s, () => tab.has_text(css("body"), refusal))
-    expect roof.counts() == (1, 0, 0, 0) and not roof.is_ready()
-
-    film.anna.open_tab(roof.board_address()).click("Built: Fog")
-    expect roof.is_ready()
-  })
-}
-
 // ## Links
 
 test "a visitor who follows a link signs in and is then at that board, and a bad link says so" {

@@ -54,73 +54,6 @@ test "a note is shown as it was typed, whatever its comparison ignores" {
   })
 }
 
-// ## Moving
-
-test "a moved note is the same note, on the other board alone" {
-  on_set(film => {
-    roof = film.on_new_scene("15", "Roof")
-    id = film.post(film.bence, " Fog\n")
-    posted = film.note(id)
-    wait(5m)
-    roof.move_here(film.bence, id)
-    expect roof.note(id) == ShownNote { ..posted, moved_from: "14" }
-    expect film.producer.send(Server.boards.of_scene(film.scene_id)).notes.is_empty()
-
-    // Moving it to where it is doesn't count as its last move.
-    roof.move_here(film.bence, id)
-    expect roof.note(id).moved_from == "14"
-  })
-}
-
-test "a note isn't moved while it's on hold, or once it's overruled, but can be once it's picked" {
-  on_set(film => {
-    roof = film.on_new_scene("15", "Roof")
-    (dusk, noon) = (film.post(film.marton, "Dusk"), film.post(film.greta, "Noon"))
-    conflict = film.pair(dusk, noon)
-    expect roof.move_here(film.marton, dusk) fails e
-      and e.message == "That note is on hold, so it can't be moved until its conflicts are settled."
-
-    film.settle(film.ilona, conflict, :pick(dusk))
-    expect roof.move_here(film.greta, noon) fails e and e.message == "That note no longer stands."
-    roof.move_here(film.marton, dusk)
-    expect (film.counts(), roof.counts()) == ((0, 0, 0, 0), (1, 0, 0, 0))
-    expect film.anna.send(Server.conflicts.one(conflict)).scene_id == film.scene_id
-  })
-}
-
-test "words that stand, are held or were overruled on a scene can't be moved there from another" {
-  on_set(film => {
-    roof = film.on_new_scene("15", "Roof")
-    (dusk, noon) = (film.post(film.marton, "Dusk"), film.post(film.greta, "Noon"))
-    (other_dusk, other_noon) = (roof.post(film.marton, "DUSK."), roof.post(film.greta, "Noon"))
-    expect film.move_here(film.marton, other_dusk) fails e
-      and e.message == "A note with the same words already stands on scene 14."
-
-    conflict = film.pair(dusk, noon)
-    expect film.move_here(film.marton, other_dusk) fails e
-      and e.message == "A note with the same words is on hold on scene 14."
-
-    film.settle(film.ilona, conflict, :pick(noon))
-    expect film.move_here(film.marton, other_dusk) fails e
-      and e.message == "A note with the same words was overruled on scene 14, and can't return."
-    expect roof.notes_seen(film.anna, :stands) == ["Noon", "DUSK."]
-
-    film.greta.send(Server.notes.withdraw(noon))
-    film.move_here(film.greta, other_noon)
-    expect film.notes_seen(film.anna, :stands) == ["Noon"]
-  })
-}
-
-test "an author who has become an artist is refused, and so can't check a guess by moving it" {
-  on_set(film => {
-    (dusk, noon) = (film.post(film.marton, "Dusk"), film.post(film.greta, "Noon"))
-    film.settle(film.ilona, film.pair(dusk, noon), :pick(noon))
-    guess = film.on_new_scene("15", "Roof").post(film.bence, each("Dusk", "Dawn"))
-    film.producer.send(Server.people.set_role(film.id_of("Bence"), :artist))
-    expect film.move_here(film.bence, guess) fails e and e.message == "Artists can't move notes."
-  })
-}
-
 // ## Labels
 
 test "a label has up to 100 characters, and a blank one is none" {

@@ -1,5 +1,4 @@
-// The owner's cases for moving a note. Counts are to build, built, on hold and to take down. The
-// case about the dialog for keeping a take-down is in take_downs.tests.
+// Moving a note to another scene.
 import calls { Edit }
 import test_tabs { BrowserTab, css, role }
 import time
@@ -10,6 +9,8 @@ import ./job_mail { last_mail }
 import ./notes
 import ./people { invited }
 import ./scenes { Slate }
+import ./shown { ShownNote }
+import ./conflicts
 
 with scenarios, test_tabs
 
@@ -23,6 +24,24 @@ fn choose(tab: BrowserTab, scene: Str) {
 }
 
 fn moves(tab: BrowserTab) -> List<Text> { tab.texts(css(".moved")) }
+
+// ## What a move does
+
+test "a moved note is the same note, on the other board alone" {
+  on_set(film => {
+    roof = film.on_new_scene("15", "Roof")
+    id = film.post(film.bence, " Fog\n")
+    posted = film.note(id)
+    wait(5m)
+    roof.move_here(film.bence, id)
+    expect roof.note(id) == ShownNote { ..posted, moved_from: "14" }
+    expect film.producer.send(Server.boards.of_scene(film.scene_id)).notes.is_empty()
+
+    // Moving it to where it is doesn't count as its last move.
+    roof.move_here(film.bence, id)
+    expect roof.note(id).moved_from == "14"
+  })
+}
 
 test "a note leaves one open board for another, and says where it came from" {
   on_two_scenes((market, stop) => {
@@ -95,6 +114,40 @@ test "counts and Ready follow it there and back, in a list that's open" {
   })
 }
 
+test "its conflicts, its take-down and the mail about that belong to its new scene" {
+  on_two_scenes((market, stop) => {
+    (fog, street) = (market.post(market.greta, "Fog"), stop.post(stop.greta, "Empty street"))
+    id = market.post(market.marton, "Red tram")
+    stop.move_here(stop.marton, id)
+    expect market.pair(id, fog) fails e and e.message == "Those notes are on different scenes."
+
+    conflict = stop.pair(stop.build(stop.anna, id), street)
+    expect stop.deciders() == ["Ilona"] and stop.counts() == (0, 0, 2, 0)
+    since = checkpoint()
+    stop.settle(stop.ilona, conflict, :pick(street))
+    expect (market.counts(), stop.counts()) == ((1, 0, 0, 0), (1, 0, 0, 1))
+    expect last_mail("Anna", since).lines()[0] == "https://app.example{stop.board_address()}"
+  })
+}
+
+test "a tick that arrives after its note has moved isn't counted on the other scene" {
+  on_set(film => {
+    (fog, roof) = (film.post(film.bence, "Fog"), film.on_new_scene("15", "Roof"))
+    tab = film.anna.open_tab(film.board_address())
+    tab.set_network(:late_request(2s))
+    tab.click("Built: Fog")
+    roof.move_here(film.bence, fog)
+    refusal = "That note has been moved to another scene."
+    expect becomes_true(15s, () => tab.has_text(css("body"), refusal))
+    expect roof.counts() == (1, 0, 0, 0) and not roof.is_ready()
+
+    film.anna.open_tab(roof.board_address()).click("Built: Fog")
+    expect roof.is_ready()
+  })
+}
+
+// ## Who may move which notes
+
 test "only its author moves it, to a scene that exists, and not once it's withdrawn" {
   on_two_scenes((market, stop) => {
     id = market.post(market.marton, "Red tram")
@@ -116,6 +169,32 @@ test "only its author moves it, to a scene that exists, and not once it's withdr
   })
 }
 
+test "an author who has become an artist is refused, and so can't check a guess by moving it" {
+  on_set(film => {
+    (dusk, noon) = (film.post(film.marton, "Dusk"), film.post(film.greta, "Noon"))
+    film.settle(film.ilona, film.pair(dusk, noon), :pick(noon))
+    guess = film.on_new_scene("15", "Roof").post(film.bence, each("Dusk", "Dawn"))
+    film.producer.send(Server.people.set_role(film.id_of("Bence"), :artist))
+    expect film.move_here(film.bence, guess) fails e and e.message == "Artists can't move notes."
+  })
+}
+
+test "a note isn't moved while it's on hold, or once it's overruled, but can be once it's picked" {
+  on_set(film => {
+    roof = film.on_new_scene("15", "Roof")
+    (dusk, noon) = (film.post(film.marton, "Dusk"), film.post(film.greta, "Noon"))
+    conflict = film.pair(dusk, noon)
+    expect roof.move_here(film.marton, dusk) fails e
+      and e.message == "That note is on hold, so it can't be moved until its conflicts are settled."
+
+    film.settle(film.ilona, conflict, :pick(dusk))
+    expect roof.move_here(film.greta, noon) fails e and e.message == "That note no longer stands."
+    roof.move_here(film.marton, dusk)
+    expect (film.counts(), roof.counts()) == ((0, 0, 0, 0), (1, 0, 0, 0))
+    expect film.anna.send(Server.conflicts.one(conflict)).scene_id == film.scene_id
+  })
+}
+
 test "a note that's ticked while its author chooses stays, until it's unticked" {
   on_two_scenes((market, stop) => {
     id = market.post(market.marton, "Red tram")
@@ -133,22 +212,6 @@ test "a note that's ticked while its author chooses stays, until it's unticked" 
     tab.click("Move it")
     expect (stop.note(id).built_by, stop.note(id).label) == (none, "")
     expect market.take_downs(market.anna).is_empty() and stop.take_downs(stop.anna).is_empty()
-  })
-}
-
-test "its conflicts, its take-down and the mail about that belong to its new scene" {
-  on_two_scenes((market, stop) => {
-    (fog, street) = (market.post(market.greta, "Fog"), stop.post(stop.greta, "Empty street"))
-    id = market.post(market.marton, "Red tram")
-    stop.move_here(stop.marton, id)
-    expect market.pair(id, fog) fails e and e.message == "Those notes are on different scenes."
-
-    conflict = stop.pair(stop.build(stop.anna, id), street)
-    expect stop.deciders() == ["Ilona"] and stop.counts() == (0, 0, 2, 0)
-    since = checkpoint()
-    stop.settle(stop.ilona, conflict, :pick(street))
-    expect (market.counts(), stop.counts()) == ((1, 0, 0, 0), (1, 0, 0, 1))
-    expect last_mail("Anna", since).lines()[0] == "https://app.example{stop.board_address()}"
   })
 }
 
