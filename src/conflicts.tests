@@ -1,10 +1,13 @@
+// Pairing two notes, and whom their conflict goes to.
 import tasks
-import server/scenarios
-import ./film { Film, on_set }
-import ./people
+import test_tabs { BrowserTab, css }
+import server/scenarios { becomes_true }
+import ./boards { standing }
 import ./crew
+import ./film { on_set }
+import ./people
 
-with scenarios
+with scenarios, test_tabs
 
 test "pairing two notes puts both on hold, and leaves the others standing" {
   on_set(film => {
@@ -98,5 +101,62 @@ test "if a note is paired as it's withdrawn, just one of those happens" (_order:
 
       expect film.deciders().size + film.notes_seen(film.greta, :withdrawn).size == 1
     })
+  })
+}
+
+// ## On the board
+
+fn held(tab: BrowserTab) -> List<Text> { tab.texts(css(".on-hold .words")) }
+
+test "an artist sees whom two notes would go to, and pairs them" {
+  on_set(film => {
+    _ = (film.post(film.bence, "Fog"), film.post(film.greta, "Noon"), film.post(film.marton, "Wet"))
+    tab = film.anna.open_tab(film.board_address())
+    tab.click("Pair Fog")
+    expect tab.is_visible("Now choose the note that conflicts with “Fog”")
+    tab.click("Pair Noon")
+    expect tab.texts(css(".decider strong")) == ["Ilona"]
+    tab.type("Why can't both be built?", "Fog hides the sun.")
+    tab.click("Put both on hold")
+    expect standing(tab) == ["Wet"] and not tab.is_visible("Fog")
+    expect tab.texts(css("main h2")) == ["What stands 1", "On hold 2"]
+
+    ilona = film.ilona.open_tab(film.board_address())
+    expect held(ilona) == ["Noon", "Fog"] and not ilona.is_visible("Pair Wet")
+    ilona.click(css(".conflict-link", showing: "Waiting for you"))
+    expect ilona.is_visible("Fog hides the sun.")
+  })
+}
+
+test "an artist pairs a held note with a third, but not twice with the same one" {
+  on_set(film => {
+    _ = film.pair(film.post(film.bence, "Fog"), film.post(film.greta, "Noon"))
+    _ = film.post(film.marton, "Clear")
+    tab = film.anna.open_tab(film.board_address())
+    tab.click("Don't build these yet")
+    for target in ["Pair Fog", "Pair Noon", "Put both on hold"] { tab.click(target) }
+    expect tab.is_visible("Those two notes have already been paired.")
+
+    for target in ["Cancel", "Pair Fog", "Pair Clear", "Put both on hold"] { tab.click(target) }
+    expect tab.texts(css("main h2")) == ["What stands 0", "On hold 3"]
+    expect tab.texts(css(".conflict-link strong")) == ["Waiting for Marton", "Waiting for Ilona"]
+    expect tab.texts(css(".conflict-link small"))
+      == ["Notes by Bence and Marton", "Notes by Bence and Greta"]
+  })
+}
+
+test "an artist is told if the note that they've chosen is withdrawn or moved" {
+  on_set(film => {
+    fog = film.post(film.bence, "Fog")
+    tab = film.anna.open_tab(film.board_address())
+    tab.click("Pair Fog")
+    if each(true, false) {
+      film.bence.send(Server.notes.withdraw(fog))
+    } else {
+      film.on_new_scene("15", "Roof").move_here(film.bence, fog)
+    }
+
+    notice = "The note that you chose no longer stands on this scene."
+    expect becomes_true(15s, () => tab.is_visible(notice))
   })
 }

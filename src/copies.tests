@@ -3,9 +3,9 @@
 import calls { Seen }
 import server/scenarios
 import ./film { on_set }
+import ./notes
 import ./people
 import ./rulings
-import ./notes
 
 with scenarios
 

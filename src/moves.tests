@@ -4,13 +4,13 @@ import test_tabs { BrowserTab, css, role }
 import time
 import server/scenarios { becomes_true, checkpoint, kill, start, wait }
 import ./boards { standing }
+import ./conflicts
 import ./film { Film, on_set }
 import ./job_mail { last_mail }
 import ./notes
 import ./people { invited }
 import ./scenes { Slate }
 import ./shown { ShownNote }
-import ./conflicts
 
 with scenarios, test_tabs
 

@@ -1,9 +1,9 @@
+// Settling a conflict. shown.tests has the screen on which that's done.
 import tasks
 import server/scenarios { anonymous }
-import ./crew
-import ./film { Film, on_set }
 import ./boards
-import ./people
+import ./crew
+import ./film { on_set }
 import ./schedule
 
 with scenarios

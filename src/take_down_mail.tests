@@ -3,7 +3,7 @@ import ./film { on_set }
 import ./job_mail { last_mail, mailed }
 import ./notes
 import ./people { invitation, invited }
-import ./take_downs { left_up }
+import ./take_downs { left_up, listed }
 
 with scenarios
 
@@ -31,6 +31,26 @@ test "a builder of both replaced notes gets a mail for each" {
     since = checkpoint()
     film.settle(film.ilona, id, :replace("Haze"))
     expect told(since) == ["Anna", "Anna"]
+  })
+}
+
+test "a builder who has left, or is now an assistant, is still named, and Dora is mailed instead" {
+  on_set(film => {
+    _ = invited("Dora")
+    (fog, has_left) = (film.build(film.anna, film.post(film.marton, "Fog")), each(true, false))
+    if has_left {
+      film.producer.send(Server.people.set_left(film.id_of("Anna"), true))
+    } else {
+      film.producer.send(Server.people.set_role(film.id_of("Anna"), :assistant))
+    }
+
+    film.producer.send(Server.people.invite(invitation(film.producer, "Zsofi")))
+    since = checkpoint()
+    film.marton.send(Server.notes.withdraw(fog))
+    expect told(since) == ["Dora"]
+    expect film.anna.send(Server.take_downs.mark_down(fog)) fails e
+      and e.kind == if has_left { :signed_out } else { :forbidden }
+    expect listed(film) == [("", "Anna", "")]
   })
 }
 
