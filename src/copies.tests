@@ -175,3 +175,13 @@ test "an overruled note doesn't return with another of I, i, İ and ı" {
     expect film.notes_seen(film.anna, :stands) == new_notes.reversed() + ["Empty river"]
   })
 }
+
+test "notes that have nothing but ignored characters are copies of each other" {
+  on_set(film => {
+    _ = film.post(film.marton, "...")
+    expect film.post(film.greta, "!") fails e
+      and e.message == "That note already stands on this scene."
+    _ = film.post(film.greta, "?")
+    expect film.notes_seen(film.anna, :stands) == ["?", "..."]
+  })
+}

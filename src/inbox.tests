@@ -64,6 +64,22 @@ test "the latest ruling comes first, whenever its conflict was raised" {
   })
 }
 
+test "the list has the last 50 rulings, newest first, and a board has all of its own" {
+  set_time_limit(2m)
+  on_set(film => {
+    var ids = List<Text>()
+    for number in 1..=51 {
+      id = film.pair(film.post(film.marton, "Wet {number}"), film.post(film.greta, "Dry {number}"))
+      film.settle(film.ilona, id, :both_stand)
+      ids.push(id)
+    }
+
+    expect film.anna.send(Server.inbox.all()).settled.map(it => it.id) == ids[1..].reversed()
+    expect film.anna.open_tab("/conflicts?show=settled").count(css(".conflict-card")) == 50
+    expect film.anna.open_tab(film.board_address()).count(css(".rulings strong")) == 51
+  })
+}
+
 fn notices(tab: BrowserTab) -> List<Text> { tab.texts(css(".alert")) }
 
 test "a conflict that waits for an invitee says so, here and on its screen, until they accept" {

@@ -195,6 +195,27 @@ test "a note isn't moved while it's on hold, or once it's overruled, but can be 
   })
 }
 
+test "withdrawing and moving are refused alike, for the author, then the role and then the hold" {
+  on_set(market => {
+    quay = market.on_new_scene("15", "Quay")
+    fog = market.build(market.anna, market.post(market.bence, "Fog"))
+    _ = market.pair(fog, market.post(market.greta, "Noon"))
+    (withdrawing, moving) = (Server.notes.withdraw(fog), Server.notes.move(fog, quay.scene_id))
+    expect market.greta.send(withdrawing) fails e
+      and e.message == "Only its author can withdraw a note."
+    expect market.greta.send(moving) fails e and e.message == "Only its author can move a note."
+    expect market.bence.send(withdrawing) fails e
+      and e.message
+        == "That note is on hold, so it can't be withdrawn until its conflicts are settled."
+    expect market.bence.send(moving) fails e
+      and e.message == "That note is on hold, so it can't be moved until its conflicts are settled."
+
+    market.producer.send(Server.people.set_role(market.id_of("Bence"), :artist))
+    expect market.bence.send(withdrawing) fails e and e.message == "Artists can't withdraw notes."
+    expect market.bence.send(moving) fails e and e.message == "Artists can't move notes."
+  })
+}
+
 test "a note that's ticked while its author chooses stays, until it's unticked" {
   on_two_scenes((market, stop) => {
     id = market.post(market.marton, "Red tram")
@@ -216,6 +237,26 @@ test "a note that's ticked while its author chooses stays, until it's unticked" 
 }
 
 // ## Rulings
+
+test "a ruling stays on its scene, and its note only has the ruling's badge there" {
+  on_set(market => {
+    quay = market.on_new_scene("15", "Quay")
+    tram = market.post(market.marton, "Red tram")
+    id = market.pair(tram, market.post(market.greta, "Empty street"))
+    market.settle(market.ilona, id, :pick(tram))
+    (badges, rulings) = (css(".note .badge"), css(".rulings strong"))
+
+    quay.move_here(market.marton, tram)
+    tab = market.anna.open_tab(quay.board_address())
+    expect moves(tab) == ["Moved from scene 14"] and tab.count(badges) + tab.count(rulings) == 0
+    tab.visit(market.board_address())
+    expect standing(tab).is_empty() and tab.texts(rulings) == ["Ilona picked Marton's note"]
+
+    market.move_here(market.marton, tram)
+    tab.reload()
+    expect moves(tab) == ["Moved from scene 15"] and tab.texts(badges) == ["Picked by Ilona"]
+  })
+}
 
 test "a ruling says which scene its note is on now, until the note comes back" {
   on_two_scenes((market, stop) => {

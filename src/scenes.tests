@@ -24,6 +24,14 @@ test "a head adds a scene, and can't add its number twice" with test_tabs {
   })
 }
 
+test "in a scene's number, i is I but ı isn't" {
+  on_set(film => {
+    for number in ["14ı", "14I"] { _ = film.on_new_scene(number, "Tram stop") }
+    expect film.on_new_scene("14i", "Tram stop") fails e
+      and e.message == "Scene 14I is already on the board."
+  })
+}
+
 test "an artist or an assistant can't add or edit a scene" with test_tabs {
   play(() => {
     (ann, _) = invited("ann", each(:artist, :assistant))
