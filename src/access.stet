@@ -71,26 +71,39 @@ pub fn note_saying(db: State, scene_id: Str, text: Str) -> (Text, Note)? {
   })
 }
 
-// Returns why someone may not withdraw a note, or none if they may.
-pub fn withdrawal_refusal(user_id: Str, rank: Int, note: Note, status: Status) -> Str? {
-  if note.author_id != user_id { return "Only its author can withdraw a note." }
-  if not may(rank, :post_notes) { return "Artists can't withdraw notes." }
+// An author can do either of these to their own note, on the same terms.
+pub table AuthorAction | verb: Str  | participle: Str {
+  withdraw             | "withdraw" | "withdrawn"
+  move                 | "move"     | "moved"
+}
+
+type Obstacle = not_theirs | role | on_hold | out
+
+fn obstacle_for(user_id: Str, rank: Int, note: Note, status: Status) -> Obstacle? {
+  if note.author_id != user_id { return :not_theirs }
+  if not may(rank, :post_notes) { return :role }
   match status {
     :stands => none
-    :on_hold => "That note is on hold, so it can't be withdrawn until its conflicts are settled."
-    else => "That note no longer stands."
+    :on_hold => :on_hold
+    :overruled | :withdrawn => :out
   }
 }
 
-// Returns why a note isn't someone's to move, or none if it is. It may still have to be unticked.
-pub fn move_refusal(user_id: Str, rank: Int, note: Note, status: Status) -> Str? {
-  if note.author_id != user_id { return "Only its author can move a note." }
-  if not may(rank, :post_notes) { return "Artists can't move notes." }
-  match status {
-    :stands => none
-    :on_hold => "That note is on hold, so it can't be moved until its conflicts are settled."
-    else => "That note no longer stands."
+// A note may still have to be unticked before it can move.
+pub fn may_withdraw_or_move(user_id: Str, rank: Int, note: Note, status: Status) -> Bool {
+  obstacle_for(user_id, rank, note, status) is none
+}
+
+pub fn permit_author(user_id: Str, rank: Int, action: AuthorAction, note: Note, status: Status) {
+  obstacle = obstacle_for(user_id, rank, note, status) else return
+  reason: Text = match obstacle {
+    :not_theirs => "Only its author can {action.verb} a note."
+    :role => "Artists can't {action.verb} notes."
+    :on_hold => "That note is on hold, so it can't be {action.participle} until its conflicts are settled."
+    :out => "That note no longer stands."
   }
+
+  fail calls.forbidden(reason)
 }
 
 // No role comes into this, so not even a producer can settle someone else's conflict.

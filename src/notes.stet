@@ -6,12 +6,13 @@ import server/backend { Tx }
 import server/private_rows { Private }
 import ../share/roles { Role }
 import ./access
+import ./copies
 import ./crew
 import ./rows { Label, Note, NoteText, Wording }
 import ./rules
 import ./same_words
 import ./scenes
-import ./state { State, Status }
+import ./state { State }
 
 export mutation post(edit db: State, edit tx: Tx, scene_id: Text, text: NoteText) -> Text {
   // An artist is refused before any words are read, so they can't use this to check a guess.
@@ -23,10 +24,7 @@ export mutation post(edit db: State, edit tx: Tx, scene_id: Text, text: NoteText
 
 export mutation withdraw(edit db: State, edit tx: Tx, id: Text) {
   saved = note(db, id)
-  if access.withdrawal_refusal(tx.user_id, tx.role, saved, db.status(id, saved)) is some(reason) {
-    fail calls.forbidden(reason)
-  }
-
+  access.permit_author(tx.user_id, tx.role, :withdraw, saved, db.status(id, saved))
   db.notes.put(id, Note { ..saved, fate: :withdrawn })
 }
 
@@ -61,10 +59,7 @@ export mutation move(edit db: State, edit tx: Tx, id: Text, scene_id: Text) {
   claim before access.note_saying(_, _, _) { (old tx).role > Role.artist.rank }
 
   saved = note(db, id)
-  if access.move_refusal(tx.user_id, tx.role, saved, db.status(id, saved)) is some(reason) {
-    fail calls.forbidden(reason)
-  }
-
+  access.permit_author(tx.user_id, tx.role, :move, saved, db.status(id, saved))
   if db.builders.has(id) {
     fail calls.invalid(
       "That note is ticked as built, so it can't be moved until an artist unticks it."
@@ -76,10 +71,7 @@ export mutation move(edit db: State, edit tx: Tx, id: Text, scene_id: Text) {
 
   // Otherwise a held or overruled note could be posted on another scene, and moved back.
   text = access.words_of(db, tx.role, id) else panic("every note has words")
-  if access.note_saying(db, scene_id, text) is some((other_id, other)) {
-    fail calls.invalid(why_not_there(db.status(other_id, other), scene.number))
-  }
-
+  copies.check_is_new(db, scene_id, text, :moved_to(scene.number))
   db.notes.put(id, Note { ..saved, scene_id, moved_from: saved.scene_id })
 }
 
@@ -93,14 +85,6 @@ spec fn can_move(db: State, tx: Tx, id: Str, scene_id: Str) -> Bool {
       or (db.scenes.row(scene_id) is not none
         and rules.words_key(db, id) is some(key)
         and not any other_id: Text { rules.says(db, other_id, scene_id, key) }))
-}
-
-fn why_not_there(status: Status, number: Str) -> Text {
-  match status {
-    :stands => "A note with the same words already stands on scene {number}."
-    :on_hold => "A note with the same words is on hold on scene {number}."
-    else => "A note with the same words was overruled on scene {number}, and can't return."
-  }
 }
 
 // The first artist to tick a note keeps the credit, and any artist can untick it. That reopens a
@@ -163,8 +147,7 @@ export mutation set_label(edit db: State, edit tx: Tx, id: Text, change: Edit<La
   db.label(id)
 }
 
-// Saves a note in the caller's name, and returns its id. A copy of another note is refused, since
-// it would stand while that one was on hold or overruled.
+// Saves a note in the caller's name, unless it's a copy, and returns its id.
 pub fn add(
   edit db: State,
   edit tx: Tx,
@@ -183,9 +166,7 @@ pub fn add(
   claim if rules.has_no_copies(old db) { rules.has_no_copies(db) }
 
   _ = (scenes.scene(db, scene_id), crew.member(db, tx.user_id))
-  if access.note_saying(db, scene_id, text) is some((other_id, other)) {
-    fail calls.invalid(why_not_again(db.status(other_id, other)), field: "text")
-  }
+  copies.check_is_new(db, scene_id, text, :written)
 
   // An exact copy has the same key, and so would have been found.
   prove every other_id: Text {
@@ -200,12 +181,6 @@ pub fn add(
   db.wordings.insert(id, Private(tx.user_id, Wording { text }))
   proof rules.new_words_make_no_copies(old db, db, id, scene_id, text)
   id
-}
-
-table why_not_again(status: Status) -> Str {
-  :stands  => "That note already stands on this scene."
-  :on_hold => "That note is on hold on this scene, and only a ruling can let it stand again."
-  else     => "That note was overruled on this scene, and can't return."
 }
 
 pub fn note(db: State, id: Str) -> Note {

@@ -41,6 +41,7 @@ pub data ShownNote {
 pub fn note(db: State, user: User, id: Str) -> ShownNote {
   saved = notes.note(db, id)
   status = db.status(id, saved)
+  is_theirs_to_change = access.may_withdraw_or_move(user.id, user.role, saved, status)
   ShownNote {
     id,
     text: access.words_of(db, user.role, id),
@@ -51,8 +52,8 @@ pub fn note(db: State, user: User, id: Str) -> ShownNote {
     open_conflicts: db.conflicts.count_by(it => it.holds, id),
     built_by: db.builders.get(id).map(artist_id => copy crew.member(db, artist_id).name),
     label: db.label(id),
-    may_withdraw: access.withdrawal_refusal(user.id, user.role, saved, status) is none,
-    may_move: access.move_refusal(user.id, user.role, saved, status) is none,
+    may_withdraw: is_theirs_to_change,
+    may_move: is_theirs_to_change,
   }
 }
 
