@@ -62,6 +62,11 @@ export mutation reopen(edit db: State, edit tx: Tx, id: Text) {
   db.closings.remove(id)
 }
 
+// Undoes `keep`, as the note that it ticked is unticked.
+pub fn reopen_if_kept_for(edit db: State, note_id: Str) {
+  if db.closings.find(it => it.kept_for, note_id) is some((id, _)) { db.closings.remove(id) }
+}
+
 // Returns none if the take-down is open.
 fn closing_of(db: State, id: Str) -> Closing? {
   if not db.has_take_down(id) { fail calls.not_found("There's no such take-down.") }
