@@ -4,8 +4,8 @@ import server/private_rows
 import ../share/roles
 import ../share/roles { Role }
 import ./crew
+import ./note_words
 import ./rows { Conflict, Note }
-import ./rules
 import ./same_words
 import ./state { State, Status }
 
@@ -51,14 +51,15 @@ pub fn words_of(db: State, rank: Int, note_id: Str) -> Text? {
 // Finds a note on a scene that has the same words, and wasn't withdrawn. This can confirm a guess
 // at an overruled note, so only ask it for someone who is about to post or move one.
 pub fn note_saying(db: State, scene_id: Str, text: Str) -> (Text, Note)? {
-  claim (result is not none) == any id: Text { rules.says(db, id, scene_id, same_words.key(text)) }
+  claim (result is not none)
+    == any id: Text { note_words.says(db, id, scene_id, same_words.key(text)) }
 
   // It's the oldest such note, so no other note's words have a bearing on which is found.
   claim if result is some((id, note)) {
     db.notes.row(id) == note
-      and rules.says(db, id, scene_id, same_words.key(text))
+      and note_words.says(db, id, scene_id, same_words.key(text))
       and every other_id: Text {
-        if rules.says(db, other_id, scene_id, same_words.key(text)) { id <= other_id }
+        if note_words.says(db, other_id, scene_id, same_words.key(text)) { id <= other_id }
       }
   }
 
@@ -99,7 +100,8 @@ pub fn permit_author(user_id: Str, rank: Int, action: AuthorAction, note: Note, 
   reason: Text = match obstacle {
     :not_theirs => "Only its author can {action.verb} a note."
     :role => "Artists can't {action.verb} notes."
-    :on_hold => "That note is on hold, so it can't be {action.participle} until its conflicts are settled."
+    :on_hold =>
+      "That note is on hold, so it can't be {action.participle} until its conflicts are settled."
     :out => "That note no longer stands."
   }
 

@@ -6,6 +6,7 @@ import ./reporting
 import ./reporting { Crew }
 import ./rows { Conflict, Handover, Named }
 import ./rules
+import ./specs
 import ./state { State }
 
 pub data ShownHandover { from: Text, to: Text, by: Text, at: Moment }
@@ -21,7 +22,7 @@ export query of_conflict(_user: User, db: State, id: Text) -> List<ShownHandover
 // Adds a handover for each open conflict that a change has passed to someone else.
 pub fn record(before: State, edit after: State, tx: Tx) {
   claim only_gains_true_handovers(before, old after, after, tx)
-  claim rules.has_every_handover(before, after)
+  claim specs.has_every_handover(before, after)
 
   // Everyone else waits while a change is saved, so only a change to the crew goes through them
   // all.
@@ -31,7 +32,7 @@ pub fn record(before: State, edit after: State, tx: Tx) {
   for done, (id, conflict) in open {
     invariant only_gains_true_handovers(before, old after, after, tx)
     invariant every (earlier_id, earlier) in open[..done] {
-      rules.has_handover_if_passed(before, after, earlier_id, earlier)
+      specs.has_handover_if_passed(before, after, earlier_id, earlier)
     }
 
     handover = handover_of(before, after, tx, conflict) else continue

@@ -56,6 +56,6 @@ spec fn can_move(db: State, tx: Tx, id: Str, scene_id: Str) -> Bool {
     and db.builders.row(id) is none
     and (scene_id == saved.scene_id
       or (db.scenes.row(scene_id) is not none
-        and rules.words_key(db, id) is some(key)
-        and not any other_id: Text { rules.says(db, other_id, scene_id, key) }))
+        and note_words.key(db, id) is some(key)
+        and not any other_id: Text { note_words.says(db, other_id, scene_id, key) }))
 }

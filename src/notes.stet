@@ -7,10 +7,11 @@ import ../share/roles { Role }
 import ./access
 import ./copies
 import ./crew
+import ./note_words
 import ./rows { Label, Note, NoteText, Wording }
-import ./rules
 import ./same_words
 import ./scenes
+import ./specs
 import ./state { State }
 import ./take_downs
 
@@ -40,30 +41,30 @@ pub fn add(
   settles: Str? = none,
 ) -> Text {
   // The proofs that no mutation saves a copy rest on these.
-  claim if succeeds { rules.words_key(db, result) == same_words.key(text) }
+  claim if succeeds { note_words.key(db, result) == same_words.key(text) }
   claim if succeeds {
     every other_id: Text {
-      not rules.says(old db, other_id, scene_id, same_words.key(text))
+      not note_words.says(old db, other_id, scene_id, same_words.key(text))
     }
   }
 
-  claim if rules.has_no_copies(old db) { rules.has_no_copies(db) }
+  claim if specs.has_no_copies(old db) { specs.has_no_copies(db) }
 
   _ = (scenes.scene(db, scene_id), crew.member(db, tx.user_id))
   copies.check_is_new(db, scene_id, text, :written)
 
   // An exact copy has the same key, and so would have been found.
   prove every other_id: Text {
-    if rules.has_exactly(db, other_id, scene_id, text) {
-      rules.says(db, other_id, scene_id, same_words.key(text))
+    if note_words.has_exactly(db, other_id, scene_id, text) {
+      note_words.says(db, other_id, scene_id, same_words.key(text))
     }
   }
 
-  prove every other_id: Text { not rules.has_exactly(db, other_id, scene_id, text) }
+  prove every other_id: Text { not note_words.has_exactly(db, other_id, scene_id, text) }
   id = tx.new_id()
   db.notes.insert(id, Note { scene_id, author_id: tx.user_id, posted_at: tx.now, settles })
   db.wordings.insert(id, Private(tx.user_id, Wording { text }))
-  proof rules.new_words_make_no_copies(old db, db, id, scene_id, text)
+  proof specs.new_words_make_no_copies(old db, db, id, scene_id, text)
   id
 }
 

@@ -10,9 +10,9 @@ import ./access
 import ./boards
 import ./conflicts
 import ./inbox
+import ./note_words
 import ./notes
 import ./rows { Label, Remark, Wording }
-import ./rules
 import ./rulings
 import ./rulings { Choice, Question }
 import ./same_words
@@ -120,13 +120,13 @@ pub fn ruling_hides_words(
       and access.may_settle(db, tx.user_id, conflict) {
     (scene_id, key) = (conflict.scene_id, same_words.key(text))
     prove every id: Text {
-      if id != rewrite.note_id { rules.words_key(db, id) == rules.words_key(other_db, id) }
+      if id != rewrite.note_id { note_words.key(db, id) == note_words.key(other_db, id) }
     }
 
-    prove not rules.says(db, rewrite.note_id, scene_id, key)
-    prove not rules.says(other_db, rewrite.note_id, scene_id, key)
+    prove not note_words.says(db, rewrite.note_id, scene_id, key)
+    prove not note_words.says(other_db, rewrite.note_id, scene_id, key)
     prove every id: Text {
-      rules.says(db, id, scene_id, key) == rules.says(other_db, id, scene_id, key)
+      note_words.says(db, id, scene_id, key) == note_words.says(other_db, id, scene_id, key)
     }
 
     found = access.note_saying(db, scene_id, text)
@@ -248,7 +248,7 @@ fn would_return(db: State, tx: Tx, conflict_id: Str, choice: Choice, note_id: St
     and db.notes.get(note_id) is some(note)
     and note.fate is :overruled(_)
     and note.scene_id == conflict.scene_id
-    and rules.words_key(db, note_id) == same_words.key(text)
+    and note_words.key(db, note_id) == same_words.key(text)
 }
 
 // This doesn't ask access.stet, or a mistake there would change the rule along with the code.

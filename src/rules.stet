@@ -1,20 +1,13 @@
-// What makes a change to one row fair. `State.rules` puts every changed row through these,
-// whichever mutation changed it. They don't ask access.stet, so a mistake there isn't repeated
-// here.
-import server/private_rows { Private }
+// What makes a change fair, in the order in which `State.rules` asks. That puts every change
+// through these, whichever mutation made it. They don't ask access.stet, so a mistake there isn't
+// repeated here.
 import server/saved_state { Tx }
 import ../share/roles { Role }
-import ./reporting
-import ./rows { Closing, Conflict, Handover, Label, Note, Outcome, Wording }
-import ./same_words
+import ./note_words
+import ./rows { Closing, Conflict, Handover, Label, Note, Outcome }
 import ./state { State }
 
-// Otherwise a conflict could wait for someone who can't sign in, or someone who has left could.
-pub fn accounts_match_crew(after: State, tx: Tx) -> Bool {
-  accounts = tx.members.list().items
-  accounts.size == after.crew.size()
-    and accounts.all(account => after.crew.get(account.id)?.has_left == account.disabled)
-}
+// ## Notes
 
 pub fn is_fair_new_note(before: State, after: State, tx: Tx, id: Str, note: Note) -> Bool {
   note.author_id == tx.user_id
@@ -33,81 +26,19 @@ pub fn is_fair_new_note(before: State, after: State, tx: Tx, id: Str, note: Note
 // No other note on its scene has the same words, unless that one was withdrawn.
 pub fn has_fresh_words(after: State, id: Str, note: Note) -> Bool {
   claim result
-    == not (words_key(after, id) is some(key)
-      and any other_id: Text { other_id != id and says(after, other_id, note.scene_id, key) })
+    == not (note_words.key(after, id) is some(key) and any other_id: Text {
+      other_id != id and note_words.says(after, other_id, note.scene_id, key)
+    })
 
-  key = words_key(after, id) else return true
+  key = note_words.key(after, id) else return true
   on_scene = after.notes.all_with_key(it => it.scene, note.scene_id).to_list()
   prove every (other_id, other) in on_scene {
     after.notes.row(other_id) == other and other.scene_id == note.scene_id
   }
 
   not on_scene.any(((other_id, other)) => {
-    other_id != id and other.fate is not :withdrawn and words_key(after, other_id) == key
+    other_id != id and other.fate is not :withdrawn and note_words.key(after, other_id) == key
   })
-}
-
-// A note has these words on this scene, and it stands, is on hold or was overruled.
-pub spec fn says(db: State, note_id: Str, scene_id: Str, key: Str) -> Bool {
-  db.notes.row(note_id) is some(note)
-    and note.scene_id == scene_id
-    and note.fate is not :withdrawn
-    and words_key(db, note_id) == key
-}
-
-// Words that are on hold or overruled in one note don't also stand in another. This compares them
-// exactly, so that it doesn't share a mistake in `words_key`.
-pub spec fn has_no_copies(db: State) -> Bool {
-  every id: Text {
-    every other_id: Text {
-      if db.notes.row(id) is some(note)
-          and db.notes.row(other_id) is some(other)
-          and note.scene_id == other.scene_id
-          and note.fate is not :withdrawn
-          and other.fate is not :withdrawn
-          and db.wordings.row(id) is some(words)
-          and db.wordings.row(other_id) is some(other_words)
-          and opened(words) == opened(other_words) {
-        other_id == id
-      }
-    }
-  }
-}
-
-pub spec fn has_exactly(db: State, note_id: Str, scene_id: Str, text: Str) -> Bool {
-  db.notes.row(note_id) is some(note)
-    and note.scene_id == scene_id
-    and note.fate is not :withdrawn
-    and db.wordings.row(note_id) is some(words)
-    and opened(words) == text
-}
-
-pub proof fn new_words_make_no_copies(
-  before: State,
-  after: State,
-  id: Text,
-  scene_id: Str,
-  text: Str,
-) {
-  require has_exactly(after, id, scene_id, text)
-  require every other_id: Text { not has_exactly(before, other_id, scene_id, text) }
-  require every other_id: Text {
-    other_id == id
-      or (after.notes.row(other_id) == before.notes.row(other_id)
-        and after.wordings.row(other_id) == before.wordings.row(other_id))
-  }
-
-  claim if has_no_copies(before) { has_no_copies(after) }
-}
-
-spec fn opened(stored: Private<Wording>) -> Text? {
-  stored.read(private_rows.read_as(stored.owner))?.text
-}
-
-// Returns a note's words in the form in which they're compared.
-pub fn words_key(db: State, note_id: Str) -> Text? {
-  stored = try db.wordings.get(note_id)
-  same_words.key(try stored.read(private_rows.read_as(stored.owner))?.text)
 }
 
 // All that can happen to a note is that it moves, or that it goes out, once.
@@ -132,6 +63,8 @@ pub fn is_fair_withdrawal(before: State, tx: Tx, id: Str, note: Note) -> Bool {
     and not before.is_in_open_conflict(id)
 }
 
+// ## Ticks and labels
+
 pub fn is_fair_tick(after: State, tx: Tx, note_id: Str, builder: Text?) -> Bool {
   tx.role < Role.assistant.rank
     and (builder is none or builder == tx.user_id)
@@ -145,12 +78,38 @@ pub fn is_fair_label(after: State, tx: Tx, note_id: Str, label: Label?) -> Bool 
     and (label is none or after.builders.has(note_id))
 }
 
-pub fn is_fair_closing(before: State, tx: Tx, id: Str, closing: Closing) -> Bool {
-  before.has_take_down(id) and closing.by == tx.user_id and closing.at == tx.now
+pub fn loses_label_if_unticked(after: State, note_id: Str, builder: Text?) -> Bool {
+  builder is not none or not after.labels.has(note_id)
 }
 
-// The rule about ticks sees to it that the note stands, and is ticked in the caller's name.
-pub fn is_fair_keeping(before: State, after: State, id: Str, note_id: Str) -> Bool {
+// ## Take-downs
+
+pub fn is_fair_closing(
+  before: State,
+  tx: Tx,
+  id: Str,
+  old_closing: Closing?,
+  new_closing: Closing?,
+) -> Bool {
+  tx.role < Role.assistant.rank and match (old_closing, new_closing) {
+    (none, some(closing)) =>
+      before.has_take_down(id) and closing.by == tx.user_id and closing.at == tx.now
+    (some(_), none) => true
+    else => false
+  }
+}
+
+// A keeping ends as its note is unticked, and begins as that's ticked. The rule about ticks sees to
+// it that the note stands, and is ticked in the caller's name.
+pub fn is_fair_keeping(
+  before: State,
+  after: State,
+  id: Str,
+  old_closing: Closing?,
+  new_closing: Closing?,
+) -> Bool {
+  if old_closing?.kept_for is some(note_id) { return not after.builders.has(note_id) }
+  note_id = new_closing?.kept_for else return true
   before.notes.get(id) is some(out)
     and is_live_on(after, out.scene_id, note_id)
     and not before.builders.has(note_id)
@@ -158,26 +117,11 @@ pub fn is_fair_keeping(before: State, after: State, id: Str, note_id: Str) -> Bo
     and after.labels.get(note_id) == before.labels.get(id)
 }
 
-// A take-down lasts for good, with its builder and its label. The only way to gain one is for a
-// ticked note to go out, and that always makes one.
-pub spec fn has_the_right_take_downs(before: State, after: State) -> Bool {
-  every id: Text {
-    if before.has_take_down(id)
-        or (before.is_live(id) and before.builders.row(id) is not none and not after.is_live(id)) {
-      after.has_take_down(id)
-        and after.builders.row(id) == before.builders.row(id)
-        and after.labels.row(id) == before.labels.row(id)
-    } else {
-      not after.has_take_down(id)
-    }
-  }
+pub fn reopens_if_unticked(after: State, note_id: Str, builder: Text?) -> Bool {
+  builder is not none or after.closings.find(it => it.kept_for, note_id) is none
 }
 
-// A change that closes or reopens a take-down changes no note and no conflict, and so no hold.
-pub spec fn take_downs_decide_nothing(before: State, after: State) -> Bool {
-  identical(before.closings, after.closings)
-    or (identical(before.notes, after.notes) and identical(before.conflicts, after.conflicts))
-}
+// ## Conflicts
 
 pub fn is_fair_pair(after: State, tx: Tx, conflict: Conflict) -> Bool {
   conflict.raised_by == tx.user_id
@@ -247,6 +191,12 @@ pub fn leaves_what_it_says(
   }
 }
 
+pub fn has_just_lost(before: State, after: State, note_id: Str, conflict_id: Str) -> Bool {
+  just_settled(before, after, conflict_id) is some(conflict) and conflict.is_about(note_id)
+}
+
+// ## Handovers
+
 pub fn is_true_handover(
   before: State,
   after: State,
@@ -269,32 +219,19 @@ pub fn is_true_handover(
     and after.crew.get(by.id)?.name == by.name
 }
 
-// A change to the crew passes no open conflict to someone else unrecorded.
-pub spec fn has_every_handover(before: State, after: State) -> Bool {
-  reporting.is_unchanged(before.crew, after.crew) or every id: Text {
-    if before.conflicts.row(id) is some(conflict) and conflict.ruling is none {
-      has_handover_if_passed(before, after, id, conflict)
-    }
-  }
+// ## Accounts
+
+// Otherwise a conflict could wait for someone who can't sign in, or someone who has left could.
+pub fn accounts_match_crew(after: State, tx: Tx) -> Bool {
+  accounts = tx.members.list().items
+  accounts.size == after.crew.size()
+    and accounts.all(account => after.crew.get(account.id)?.has_left == account.disabled)
 }
 
-pub spec fn has_handover_if_passed(
-  before: State,
-  after: State,
-  id: Text,
-  conflict: Conflict,
-) -> Bool {
-  if before.decider(conflict.first, conflict.second) is some(from)
-      and after.decider(conflict.first, conflict.second) is some(to)
-      and from != to {
-    after.handovers.row((id, before.handovers.count_under(id))) is some(handover)
-      and handover.from.id == from
-      and handover.to.id == to
-  }
-}
+// ## Helpers
 
 // Returns a conflict if it's this change that settles it.
-pub fn just_settled(before: State, after: State, id: Str) -> Conflict? {
+fn just_settled(before: State, after: State, id: Str) -> Conflict? {
   (old_conflict, conflict) = (try before.conflicts.get(id), try after.conflicts.get(id))
   if old_conflict.ruling is none and conflict.ruling is not none { conflict } else { none }
 }

@@ -6,6 +6,7 @@ import ./conflicts
 import ./notes
 import ./rules
 import ./rows { Conflict, Note, Outcome, Ruling }
+import ./specs
 import ./state { Notes, State }
 
 pub type NoteText = rows.NoteText
@@ -59,7 +60,7 @@ export mutation settle(
 fn carry_out(edit db: State, edit tx: Tx, id: Str, conflict: Conflict, choice: Choice) -> Outcome {
   proved require db.notes.has(conflict.first) and db.notes.has(conflict.second)
   claim if succeeds { rules.leaves_what_it_says(old db, db, id, conflict, result) }
-  claim if succeeds { rules.has_the_right_take_downs(old db, db) }
+  claim if succeeds { specs.has_the_right_take_downs(old db, db) }
 
   // A replacement still isn't a copy once the two notes have been overruled.
   claim if succeeds {

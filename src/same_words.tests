@@ -1,17 +1,17 @@
 // Which words count as the same.
 import server/private_rows { Private }
 import ./model { are_same_words }
+import ./note_words
 import ./rows { Wording }
-import ./rules
 import ./state { State }
 
 // ## Against the model
 
-// The proofs take `words_key` as it is, so these tests go through that.
+// The proofs take `note_words.key` as it is, so these tests go through that.
 fn key_of(text: Str) -> Text? {
   var db = State {}
   db.wordings.put("note", Private("author", Wording { text }))
-  rules.words_key(db, "note")
+  note_words.key(db, "note")
 }
 
 fn agrees_with_model(one: Str, other: Str) -> Bool {

@@ -13,6 +13,7 @@ import ./rows {
   SceneIndexes, Wording,
 }
 import ./rules
+import ./specs
 import ./summons
 import ./take_down_mail
 
@@ -154,7 +155,7 @@ pub State is saved_state.Stored {
 
     // This isn't among the rules, whose guard would have to route every open conflict again.
     claim if reporting.all_reach_top(before.crew, after.crew) {
-      rules.has_every_handover(before, after)
+      specs.has_every_handover(before, after)
     }
 
     // The invariants are about to refuse such a change, and its lines have no end to walk to.
@@ -168,202 +169,37 @@ pub State is saved_state.Stored {
   // This runs after every change, whichever mutation or job made it. If a rule is broken, nothing
   // is saved. `stet prove` also shows that no mutation breaks one that has a `proved require`.
   fn rules(before: State, after: State, edit tx: saved_state.Tx) {
+    // A new table won't compile until it's listed here, so that its rules aren't forgotten.
     State {
-      crew,
-      scenes,
-      notes,
-      wordings,
-      builders,
-      labels,
-      closings,
-      conflicts,
-      handovers: history,
+      crew: _,
+      scenes: _,
+      notes: _,
+      wordings: _,
+      builders: _,
+      labels: _,
+      closings: _,
+      conflicts: _,
+      handovers: _,
     } = after
 
-    crew_kept = tx.keeps_rule(
-      "only a producer changes the crew",
-      crew.all_changes(before.crew, (_, _, _) => tx.role >= Role.producer.rank),
-    )
-    proved require crew_kept
+    crew_and_scene_rules(before, after, edit tx)
+    note_rules(before, after, edit tx)
+    tick_rules(before, after, edit tx)
+    take_down_rules(before, after, edit tx)
+    conflict_rules(before, after, edit tx)
+    handover_rules(before, after, edit tx)
+    account_rules(after, edit tx)
 
-    scenes_kept = tx.keeps_rule(
-      "only a head or a producer adds or edits a scene, and none is removed",
-      scenes.all_changes(before.scenes, (_, _, scene) => {
-        scene is not none and tx.role >= Role.head.rank
-      }),
-    )
-    proved require scenes_kept
-
-    posts_kept = tx.keeps_rule(
-      "a note is posted in its author's own name, by someone who may post it",
-      notes.all_changes(before.notes, (id, old_note, new_note) => {
-        old_note is not none
-          or (new_note is some(note) and rules.is_fair_new_note(before, after, tx, id, note))
-      }),
-    )
-    proved require posts_kept
-
-    reposts_kept = tx.keeps_rule(
-      "a new or moved note isn't a copy of one on its scene, unless that was withdrawn",
-      notes.all_changes(before.notes, (id, old_note, new_note) => {
-        note = new_note else return true
-        old_note?.scene_id == note.scene_id or rules.has_fresh_words(after, id, note)
-      }),
-    )
-    proved require reposts_kept
-
-    notes_kept = tx.keeps_rule(
-      "a note only moves or goes out, and once it's out it never returns",
-      wordings.all_old_rows(before.wordings, _ => false)
-        and notes.all_changes(before.notes, (_, old_note, new_note) => {
-          rules.only_moves_or_goes_out(old_note else return true, new_note)
-        }),
-    )
-    proved require notes_kept
-
-    moves_kept = tx.keeps_rule(
-      "only its author moves a note, to a scene that exists, and not while it's ticked or on hold",
-      notes.all_changes(before.notes, (id, old_note, new_note) => {
-        (some(earlier), some(note)) = (old_note, new_note) else return true
-        note.scene_id == earlier.scene_id or rules.is_fair_move(before, after, tx, id, note)
-      }),
-    )
-    proved require moves_kept
-
-    withdrawals_kept = tx.keeps_rule(
-      "only its author withdraws a note, and not while it's on hold",
-      notes.all_changes(before.notes, (id, _, new_note) => {
-        note = new_note else return true
-        note.fate is not :withdrawn or rules.is_fair_withdrawal(before, tx, id, note)
-      }),
-    )
-    proved require withdrawals_kept
-
-    ticks_kept = tx.keeps_rule(
-      "only an artist ticks a note as built, in their own name, and only while it stands",
-      builders.all_changes(
-        before.builders,
-        (id, _, builder) => rules.is_fair_tick(after, tx, id, builder),
-      ),
-    )
-    proved require ticks_kept
-
-    credits_kept = tx.keeps_rule(
-      "the first artist to tick a note keeps the credit",
-      builders.all_changes(before.builders, (_, first, second) => first is none or second is none),
-    )
-    proved require credits_kept
-
-    labels_kept = tx.keeps_rule(
-      "only an artist changes a label, on a ticked note that isn't out, and it goes with its tick",
-      labels.all_changes(before.labels, (id, _, label) => rules.is_fair_label(after, tx, id, label))
-        and builders.all_changes(
-          before.builders,
-          (id, _, builder) => builder is not none or not labels.has(id),
-        ),
-    )
-    proved require labels_kept
-
-    closings_kept = tx.keeps_rule(
-      "only an artist closes an open take-down, in their own name, or reopens a closed one",
-      closings.all_changes(before.closings, (id, old_closing, new_closing) => {
-        tx.role < Role.assistant.rank and match (old_closing, new_closing) {
-          (none, some(closing)) => rules.is_fair_closing(before, tx, id, closing)
-          (some(_), none) => true
-          else => false
-        }
-      }),
-    )
-    proved require closings_kept
-
-    keepings_kept = tx.keeps_rule(
-      "a take-down is kept for a note on its scene as that's ticked, and reopens as it's unticked",
-      closings.all_changes(before.closings, (id, old_closing, new_closing) => {
-        if old_closing?.kept_for is some(note_id) { return not builders.has(note_id) }
-        rules.is_fair_keeping(before, after, id, new_closing?.kept_for else return true)
-      })
-        and builders.all_changes(before.builders, (id, _, builder) => {
-          builder is not none or closings.find(it => it.kept_for, id) is none
-        }),
-    )
-    proved require keepings_kept
-
-    pairs_kept = tx.keeps_rule(
-      "a conflict is raised by an artist, between two live notes on one scene",
-      conflicts.all_changes(before.conflicts, (_, old_conflict, new_conflict) => {
-        old_conflict is not none or rules.is_fair_pair(after, tx, new_conflict else return true)
-      }),
-    )
-    proved require pairs_kept
-
-    repeats_kept = tx.keeps_rule(
-      "two notes aren't paired again while their conflict is open",
-      conflicts.all_changes(
-        before.conflicts,
-        (id, _, conflict) => rules.is_only_open_pair(after, id, conflict else return true),
-      ),
-    )
-    proved require repeats_kept
-
-    deciders_kept = tx.keeps_rule(
-      "all that can happen to a conflict is that its decider settles it, once",
-      conflicts.all_changes(before.conflicts, (_, old_conflict, new_conflict) => {
-        rules.is_settled_by_decider(before, tx, old_conflict else return true, new_conflict)
-      }),
-    )
-    proved require deciders_kept
-
-    rulings_kept = tx.keeps_rule(
-      "a ruling leaves just the notes that it says stand",
-      conflicts.all_changes(before.conflicts, (id, _, new_conflict) => {
-        rules.is_carried_out(before, after, id, new_conflict else return true)
-      }),
-    )
-    proved require rulings_kept
-
-    losers_kept = tx.keeps_rule(
-      "a note is only overruled by the ruling on one of its own conflicts",
-      notes.all_changes(before.notes, (id, _, new_note) => {
-        some(:overruled(conflict_id)) = new_note?.fate else return true
-        rules.just_settled(before, after, conflict_id) is some(conflict) and conflict.is_about(id)
-      }),
-    )
-    proved require losers_kept
-
-    history_kept =
-      tx.keeps_rule("a handover never changes", history.all_old_rows(before.handovers, _ => false))
-    proved require history_kept
-
-    handovers_kept = tx.keeps_rule(
-      "a new handover says truly from whom, to whom, when and by whom a conflict has passed",
-      history.all_changes(before.handovers, (key, old_handover, new_handover) => {
-        old_handover is not none
-          or rules.is_true_handover(before, after, tx, key, new_handover else return true)
-      }),
-    )
-    proved require handovers_kept
-
-    // The two rules about the accounts are only checked, since a proof can't see into those.
-    tx.guard_rule(
-      "only a producer gives roles",
-      tx.members.new_roles().is_empty() or tx.role >= Role.producer.rank,
-    )
-
-    // This reads every account, since one can change with no change to its row in the crew.
-    tx.guard_rule(
-      "the crew and the accounts have the same people, and the same ones have left",
-      rules.accounts_match_crew(after, tx),
-    )
-
+    // These are about all the rows at once. They're proved, and never run.
     if not tx.skips_proof {
       // `invariants` would refuse a change that broke this. No mutation gets that far.
       proved require if before.is_valid() { after.is_valid() }
 
       // This isn't part of `is_valid`, so that a copy in older rows doesn't stop a start.
-      proved require if rules.has_no_copies(before) { rules.has_no_copies(after) }
+      proved require if specs.has_no_copies(before) { specs.has_no_copies(after) }
 
-      proved require rules.has_the_right_take_downs(before, after)
-      proved require rules.take_downs_decide_nothing(before, after)
+      proved require specs.has_the_right_take_downs(before, after)
+      proved require specs.take_downs_decide_nothing(before, after)
     }
   }
 
@@ -401,4 +237,203 @@ pub State is saved_state.Stored {
       after.is_valid()
     }
   }
+}
+
+// ## The rules for a change
+
+// Each rule has a name, and picks out the changed rows that it's about. Unless a line says it all,
+// rules.stet says what makes such a row fair. The prover needs each verdict to have a name, which
+// the next line requires.
+
+fn crew_and_scene_rules(before: State, after: State, edit tx: saved_state.Tx) {
+  crew_kept = tx.keeps_rule(
+    "only a producer changes the crew",
+    after.crew.all_changes(before.crew, (_, _, _) => tx.role >= Role.producer.rank),
+  )
+  proved require crew_kept
+
+  scenes_kept = tx.keeps_rule(
+    "only a head or a producer adds or edits a scene, and none is removed",
+    after.scenes.all_changes(before.scenes, (_, _, scene) => {
+      scene is not none and tx.role >= Role.head.rank
+    }),
+  )
+  proved require scenes_kept
+}
+
+fn note_rules(before: State, after: State, edit tx: saved_state.Tx) {
+  posts_kept = tx.keeps_rule(
+    "a note is posted in its author's own name, by someone who may post it",
+    after.notes.all_changes(before.notes, (id, old_note, new_note) => {
+      old_note is not none
+        or (new_note is some(note) and rules.is_fair_new_note(before, after, tx, id, note))
+    }),
+  )
+  proved require posts_kept
+
+  reposts_kept = tx.keeps_rule(
+    "a new or moved note isn't a copy of one on its scene, unless that was withdrawn",
+    after.notes.all_changes(before.notes, (id, old_note, new_note) => {
+      note = new_note else return true
+      old_note?.scene_id == note.scene_id or rules.has_fresh_words(after, id, note)
+    }),
+  )
+  proved require reposts_kept
+
+  notes_kept = tx.keeps_rule(
+    "a note only moves or goes out, and once it's out it never returns",
+    after.wordings.all_old_rows(before.wordings, _ => false)
+      and after.notes.all_changes(before.notes, (_, old_note, new_note) => {
+        rules.only_moves_or_goes_out(old_note else return true, new_note)
+      }),
+  )
+  proved require notes_kept
+
+  moves_kept = tx.keeps_rule(
+    "only its author moves a note, to a scene that exists, and not while it's ticked or on hold",
+    after.notes.all_changes(before.notes, (id, old_note, new_note) => {
+      (some(earlier), some(note)) = (old_note, new_note) else return true
+      note.scene_id == earlier.scene_id or rules.is_fair_move(before, after, tx, id, note)
+    }),
+  )
+  proved require moves_kept
+
+  withdrawals_kept = tx.keeps_rule(
+    "only its author withdraws a note, and not while it's on hold",
+    after.notes.all_changes(before.notes, (id, _, new_note) => {
+      note = new_note else return true
+      note.fate is not :withdrawn or rules.is_fair_withdrawal(before, tx, id, note)
+    }),
+  )
+  proved require withdrawals_kept
+}
+
+fn tick_rules(before: State, after: State, edit tx: saved_state.Tx) {
+  ticks_kept = tx.keeps_rule(
+    "only an artist ticks a note as built, in their own name, and only while it stands",
+    after.builders.all_changes(
+      before.builders,
+      (id, _, builder) => rules.is_fair_tick(after, tx, id, builder),
+    ),
+  )
+  proved require ticks_kept
+
+  credits_kept = tx.keeps_rule(
+    "the first artist to tick a note keeps the credit",
+    after.builders.all_changes(
+      before.builders,
+      (_, first, second) => first is none or second is none,
+    ),
+  )
+  proved require credits_kept
+
+  labels_kept = tx.keeps_rule(
+    "only an artist changes a label, on a ticked note that isn't out, and it goes with its tick",
+    after.labels.all_changes(
+      before.labels,
+      (id, _, label) => rules.is_fair_label(after, tx, id, label),
+    )
+      and after.builders.all_changes(
+        before.builders,
+        (id, _, builder) => rules.loses_label_if_unticked(after, id, builder),
+      ),
+  )
+  proved require labels_kept
+}
+
+fn take_down_rules(before: State, after: State, edit tx: saved_state.Tx) {
+  closings_kept = tx.keeps_rule(
+    "only an artist closes an open take-down, in their own name, or reopens a closed one",
+    after.closings.all_changes(before.closings, (id, old_closing, new_closing) => {
+      rules.is_fair_closing(before, tx, id, old_closing, new_closing)
+    }),
+  )
+  proved require closings_kept
+
+  keepings_kept = tx.keeps_rule(
+    "a take-down is kept for a note on its scene as that's ticked, and reopens as it's unticked",
+    after.closings.all_changes(before.closings, (id, old_closing, new_closing) => {
+      rules.is_fair_keeping(before, after, id, old_closing, new_closing)
+    })
+      and after.builders.all_changes(
+        before.builders,
+        (id, _, builder) => rules.reopens_if_unticked(after, id, builder),
+      ),
+  )
+  proved require keepings_kept
+}
+
+fn conflict_rules(before: State, after: State, edit tx: saved_state.Tx) {
+  pairs_kept = tx.keeps_rule(
+    "a conflict is raised by an artist, between two live notes on one scene",
+    after.conflicts.all_changes(before.conflicts, (_, old_conflict, new_conflict) => {
+      old_conflict is not none or rules.is_fair_pair(after, tx, new_conflict else return true)
+    }),
+  )
+  proved require pairs_kept
+
+  repeats_kept = tx.keeps_rule(
+    "two notes aren't paired again while their conflict is open",
+    after.conflicts.all_changes(
+      before.conflicts,
+      (id, _, conflict) => rules.is_only_open_pair(after, id, conflict else return true),
+    ),
+  )
+  proved require repeats_kept
+
+  deciders_kept = tx.keeps_rule(
+    "all that can happen to a conflict is that its decider settles it, once",
+    after.conflicts.all_changes(before.conflicts, (_, old_conflict, new_conflict) => {
+      rules.is_settled_by_decider(before, tx, old_conflict else return true, new_conflict)
+    }),
+  )
+  proved require deciders_kept
+
+  rulings_kept = tx.keeps_rule(
+    "a ruling leaves just the notes that it says stand",
+    after.conflicts.all_changes(before.conflicts, (id, _, new_conflict) => {
+      rules.is_carried_out(before, after, id, new_conflict else return true)
+    }),
+  )
+  proved require rulings_kept
+
+  losers_kept = tx.keeps_rule(
+    "a note is only overruled by the ruling on one of its own conflicts",
+    after.notes.all_changes(before.notes, (id, _, new_note) => {
+      some(:overruled(conflict_id)) = new_note?.fate else return true
+      rules.has_just_lost(before, after, id, conflict_id)
+    }),
+  )
+  proved require losers_kept
+}
+
+fn handover_rules(before: State, after: State, edit tx: saved_state.Tx) {
+  history_kept = tx.keeps_rule(
+    "a handover never changes",
+    after.handovers.all_old_rows(before.handovers, _ => false),
+  )
+  proved require history_kept
+
+  handovers_kept = tx.keeps_rule(
+    "a new handover says truly from whom, to whom, when and by whom a conflict has passed",
+    after.handovers.all_changes(before.handovers, (key, old_handover, new_handover) => {
+      old_handover is not none
+        or rules.is_true_handover(before, after, tx, key, new_handover else return true)
+    }),
+  )
+  proved require handovers_kept
+}
+
+// These two are only checked, since a proof can't see into the accounts.
+fn account_rules(after: State, edit tx: saved_state.Tx) {
+  tx.guard_rule(
+    "only a producer gives roles",
+    tx.members.new_roles().is_empty() or tx.role >= Role.producer.rank,
+  )
+
+  // This reads every account, since one can change with no change to its row in the crew.
+  tx.guard_rule(
+    "the crew and the accounts have the same people, and the same ones have left",
+    rules.accounts_match_crew(after, tx),
+  )
 }
