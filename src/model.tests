@@ -7,7 +7,20 @@ import ./state { Status }
 // This is film.tests's crew, and Zoli, who is a second artist.
 pub const names: [Str] = ["Producer", "Ilona", "Marton", "Bence", "Greta", "Anna", "Zoli"]
 
+pub const producer = place_of("Producer", names)
+pub const ilona = place_of("Ilona", names)
+pub const marton = place_of("Marton", names)
+pub const bence = place_of("Bence", names)
+pub const greta = place_of("Greta", names)
+pub const anna = place_of("Anna", names)
+pub const zoli = place_of("Zoli", names)
+
 const scene_numbers: [Str] = ["14", "15"]
+
+pub const market = place_of("14", scene_numbers)
+pub const roof = place_of("15", scene_numbers)
+
+pub fn place_of(item: Str, list: [Str]) -> Int { list.find(item) else panic("it isn't listed") }
 
 pub type Verdict = first | second | replace(Text) | both_stand | close
 
@@ -27,6 +40,10 @@ pub type Act =
   | put_at_top(person: Int)
   | set_role(person: Int, role: Role)
   | set_left(person: Int, has_left: Bool)
+
+pub const both_live = (true, true)
+pub const only_second_live = (false, true)
+pub const neither_live = (false, false)
 
 pub type Answer = done | signed_out | forbidden | invalid | not_found
 
@@ -59,12 +76,12 @@ pub type Line = (Text, Text, Text)
 pub data Model {
   people: List<Person> = [
     Person { role: :producer, boss: none },
-    Person { role: :head, boss: 0 },
-    Person { role: :head, boss: 1 },
-    Person { role: :assistant, boss: 2 },
-    Person { role: :head, boss: 1 },
-    Person { role: :artist, boss: 0 },
-    Person { role: :artist, boss: 0 },
+    Person { role: :head, boss: producer },
+    Person { role: :head, boss: ilona },
+    Person { role: :assistant, boss: marton },
+    Person { role: :head, boss: ilona },
+    Person { role: :artist, boss: producer },
+    Person { role: :artist, boss: producer },
   ],
   notes: List<Note> = [],
   conflicts: List<Conflict> = [],
@@ -326,7 +343,7 @@ pub data View {
 }
 
 pub fn Model.view(self, viewer: Int) -> View {
-  boards = [0, 1].map(scene => @board(viewer, scene))
+  boards = [market, roof].map(scene => @board(viewer, scene))
   counts = boards.map(board => {
     standing = board.notes.filter(it => it.status == :stands)
     built: Int = standing.count(it => it.builder is not none)

@@ -303,12 +303,12 @@ test "a ruling says where its replacement went, even once that's withdrawn" {
   })
 }
 
+const stops: [Str] = ["14", "14A", "15"]
+
 type Answer = first | second | both_stand | replace
 type Afterward = stands | built | held | overruled | withdrawn
-type Stop = Int where 0 <= it < 3
+type Stop = Int where 0 <= it < stops.size
 type Journey = List<Stop> where it.size <= 3
-
-const stops: [Str] = ["14", "14A", "15"]
 
 // Ilona writes and decides everything here, so she can move whatever her ruling leaves standing.
 test "a ruling places each note on the scene that has it, whatever has become of it" (

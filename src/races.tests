@@ -4,7 +4,11 @@ import concurrency_check
 import sim
 import tasks
 import server/scenarios { wait }
-import ./model { Act, Answer, Model, View }
+import ./model {
+  Act, Answer, Model, View, anna, bence, both_live, greta, ilona, market, marton, producer, roof,
+  zoli,
+}
+import ./morning { cart, dusk_or_fog, fog, fog_or_noon, noon, noon_or_dusk, rain, snow, tram }
 import ./replay { Stage, Step, after_morning }
 
 with scenarios
@@ -65,7 +69,7 @@ fn race(stage: Stage, model: Model, tabs: List<List<Request>>) {
   })
 
   wait(1s)
-  calls.push([0, 2, 5].map(viewer => call(stage, model, :look(viewer))))
+  calls.push([producer, marton, anna].map(viewer => call(stage, model, :look(viewer))))
   history = concurrency_check.merge(calls)
   expect history.all(made => made.result is not none)
   whole_calls = history.filter(made => not was_cut_short(model, history, made))
@@ -94,68 +98,88 @@ test "four tabs at once get what they would have one at a time" (
 const clashes: List<List<Request>> = [
   // Rulings on three conflicts that share their notes
   [
-    :send(2, :settle(0, :first, (true, true))),
-    :send(1, :settle(1, :first, (true, true))),
-    :send(1, :settle(2, :first, (true, true))),
+    :send(marton, :settle(dusk_or_fog, :first, both_live)),
+    :send(ilona, :settle(fog_or_noon, :first, both_live)),
+    :send(ilona, :settle(noon_or_dusk, :first, both_live)),
   ],
   // Three rulings on one conflict
   [
-    :send(1, :settle(1, :first, (true, true))),
-    :send(1, :settle(1, :second, (true, true))),
-    :send(1, :settle(1, :replace("Haze"), (true, true))),
+    :send(ilona, :settle(fog_or_noon, :first, both_live)),
+    :send(ilona, :settle(fog_or_noon, :second, both_live)),
+    :send(ilona, :settle(fog_or_noon, :replace("Haze"), both_live)),
   ],
   // "Both stand", as one of the notes is overruled in another conflict and the two are paired again
   [
-    :send(1, :settle(1, :both_stand, (true, true))),
-    :send(2, :settle(0, :first, (true, true))),
-    :send(5, :pair(1, 2)),
+    :send(ilona, :settle(fog_or_noon, :both_stand, both_live)),
+    :send(marton, :settle(dusk_or_fog, :first, both_live)),
+    :send(anna, :pair(fog, noon)),
   ],
   // A ruling, as its decider leaves and the next one rules
   [
-    :send(2, :settle(0, :first, (true, true))),
-    :send(0, :set_left(2, true)),
-    :send(1, :settle(0, :second, (true, true))),
+    :send(marton, :settle(dusk_or_fog, :first, both_live)),
+    :send(producer, :set_left(marton, true)),
+    :send(ilona, :settle(dusk_or_fog, :second, both_live)),
   ],
   // A ruling, as an author is moved and the next decider rules
   [
-    :send(2, :settle(0, :first, (true, true))),
-    :send(0, :move(3, 4)),
-    :send(1, :settle(0, :second, (true, true))),
+    :send(marton, :settle(dusk_or_fog, :first, both_live)),
+    :send(producer, :move(bence, greta)),
+    :send(ilona, :settle(dusk_or_fog, :second, both_live)),
   ],
   // A ruling, as its decider is demoted and its loser is posted again
   [
-    :send(2, :settle(0, :first, (true, true))),
-    :send(0, :set_role(2, :artist)),
-    :send(3, :post(0, "FOG")),
+    :send(marton, :settle(dusk_or_fog, :first, both_live)),
+    :send(producer, :set_role(marton, :artist)),
+    :send(bence, :post(market, "FOG")),
   ],
   // The same words, in a replacement and in two posts
   [
-    :send(2, :settle(0, :replace("Haze"), (true, true))),
-    :send(3, :post(0, "Haze.")),
-    :send(4, :post(0, "HAZE")),
+    :send(marton, :settle(dusk_or_fog, :replace("Haze"), both_live)),
+    :send(bence, :post(market, "Haze.")),
+    :send(greta, :post(market, "HAZE")),
   ],
   // The same pair twice, as one of its notes is withdrawn
-  [:send(5, :pair(3, 4)), :send(6, :pair(4, 3)), :send(3, :withdraw(3))],
+  [:send(anna, :pair(rain, snow)), :send(zoli, :pair(snow, rain)), :send(bence, :withdraw(rain))],
   // Two ticks, as the note is paired
-  [:send(5, :tick(3, true)), :send(6, :tick(3, true)), :send(6, :pair(3, 4))],
+  [:send(anna, :tick(rain, true)), :send(zoli, :tick(rain, true)), :send(zoli, :pair(rain, snow))],
   // A tick, as its note is withdrawn and what that may leave is taken down
-  [:send(6, :tick(3, true)), :send(3, :withdraw(3)), :send(5, :mark_down(3))],
+  [:send(zoli, :tick(rain, true)), :send(bence, :withdraw(rain)), :send(anna, :mark_down(rain))],
   // One take-down, closed in three ways
-  [:send(5, :mark_down(7)), :send(6, :keep(7, 3)), :send(5, :keep(7, 4))],
+  [:send(anna, :mark_down(tram)), :send(zoli, :keep(tram, rain)), :send(anna, :keep(tram, snow))],
   // Two take-downs kept for one note, as it's ticked
-  [:send(5, :keep(7, 3)), :send(6, :keep(8, 3)), :send(6, :tick(3, true))],
+  [:send(anna, :keep(tram, rain)), :send(zoli, :keep(cart, rain)), :send(zoli, :tick(rain, true))],
   // A take-down is kept for a note, as that's unticked and withdrawn
-  [:send(5, :keep(7, 3)), :send(6, :tick(3, false)), :send(3, :withdraw(3))],
+  [:send(anna, :keep(tram, rain)), :send(zoli, :tick(rain, false)), :send(bence, :withdraw(rain))],
   // A note is moved, as it's ticked and paired
-  [:send(3, :move_note(3, 1)), :send(5, :tick(3, true)), :send(6, :pair(3, 4))],
+  [
+    :send(bence, :move_note(rain, roof)),
+    :send(anna, :tick(rain, true)),
+    :send(zoli, :pair(rain, snow)),
+  ],
   // A note is moved, as its words are posted there and a take-down is kept for it
-  [:send(3, :move_note(3, 1)), :send(4, :post(1, "RAIN")), :send(5, :keep(7, 3))],
+  [
+    :send(bence, :move_note(rain, roof)),
+    :send(greta, :post(roof, "RAIN")),
+    :send(anna, :keep(tram, rain)),
+  ],
   // A note is moved there and back, as it's withdrawn
-  [:send(3, :move_note(3, 1)), :send(3, :move_note(3, 0)), :send(3, :withdraw(3))],
+  [
+    :send(bence, :move_note(rain, roof)),
+    :send(bence, :move_note(rain, market)),
+    :send(bence, :withdraw(rain)),
+  ],
   // Moves that would make a circle between them
-  [:send(0, :move(2, 4)), :send(0, :move(4, 5)), :send(0, :move(5, 3))],
+  [
+    :send(producer, :move(marton, greta)),
+    :send(producer, :move(greta, anna)),
+    :send(producer, :move(anna, bence)),
+  ],
   // Someone leaves as they're put at the top, and so is another
-  [:send(0, :set_left(1, true)), :send(0, :put_at_top(1)), :send(0, :put_at_top(4))],
+  [
+    :send(producer, :set_left(ilona, true)),
+    :send(producer, :put_at_top(ilona)),
+    :send(producer, :put_at_top(greta)),
+  ],
 ]
 
 // The parameter makes each run draw its own pauses and order of tasks.

@@ -11,7 +11,13 @@ import ./film { Film, on_set }
 import ./handovers
 import ./inbox
 import ./model {
-  Act, Answer, BoardView, ConflictView, Model, NoteView, TakeDownView, Verdict, View, names, places,
+  Act, Answer, BoardView, ConflictView, Model, NoteView, TakeDownView, Verdict, View, anna, bence,
+  both_live, greta, ilona, market, marton, names, neither_live, only_second_live, places, producer,
+  roof, zoli,
+}
+import ./morning {
+  dawn, dusk_or_fog, first_new_conflict, first_new_note, fog_or_noon, morning, noon_or_dusk, rain,
+  snow, tram,
 }
 import ./notes
 import ./people { invited }
@@ -33,12 +39,19 @@ pub data Stage {
 }
 
 fn new_stage(film: Film) -> Stage {
-  zoli = invited("Zoli").0
-  roof = film.on_new_scene("15", "Roof")
+  second_artist = invited("Zoli").0
   Stage {
-    clients: [film.producer, film.ilona, film.marton, film.bence, film.greta, film.anna, zoli],
+    clients: [
+      film.producer,
+      film.ilona,
+      film.marton,
+      film.bence,
+      film.greta,
+      film.anna,
+      second_artist,
+    ],
     people: names.map(name => film.id_of(name)),
-    scenes: [film.scene_id, roof.scene_id],
+    scenes: [film.scene_id, film.on_new_scene("15", "Roof").scene_id],
   }
 }
 
@@ -175,25 +188,10 @@ fn Stage.sign_in_again(edit self, edit model: Model, person: Int) {
   }
 }
 
-// Every day starts with three notes that all conflict, two more on their scene, and two on another.
-// Two further notes on the first scene were built and withdrawn, and one of those has a label.
 pub fn after_morning(scene: fn(edit Stage, edit Model)) {
   on_set(film => {
     var stage = new_stage(film), model = Model {}
-    for i, author in [2, 3, 4, 3, 1, 2, 4] {
-      expect stage.play(edit model, author, :post(i / 5, all_words[i])) == :done
-    }
-
-    for first in 0..3 {
-      expect stage.play(edit model, 5, :pair(first, (first + 1) % 3)) == :done
-    }
-
-    built_in_vain: List<(Int, Act)> = [
-      (2, :post(0, "Tram")), (5, :tick(7, true)), (5, :label(7, "", "tram rig")), (2, :withdraw(7)),
-      (4, :post(0, "Cart")), (6, :tick(8, true)), (4, :withdraw(8)),
-    ]
-
-    for (caller, act) in built_in_vain { expect stage.play(edit model, caller, act) == :done }
+    for (caller, act) in morning { expect stage.play(edit model, caller, act) == :done }
     scene(edit stage, edit model)
   })
 }
@@ -207,8 +205,8 @@ const all_words: [Str] = [
   "wınd",
 ]
 
-type Word = Int where 0 <= it < 22
-type Someone = Int where 0 <= it < 7
+type Word = Int where 0 <= it < all_words.size
+type Someone = Int where 0 <= it < names.size
 
 // A note, a take-down, a conflict or a caller is counted round those that there are by then.
 pub type Wish =
@@ -247,9 +245,10 @@ pub fn request(model: Model, step: Step) -> (Int, Act) {
 fn act_for(model: Model, wish: Wish) -> Act {
   count = model.notes.size
   match wish {
-    :post(is_on_roof, words) => :post(if is_on_roof { 1 } else { 0 }, all_words[words])
+    :post(is_on_roof, words) => :post(if is_on_roof { roof } else { market }, all_words[words])
     :withdraw(note) => :withdraw(Int(note) % count)
-    :move_note(note, is_to_roof) => :move_note(Int(note) % count, if is_to_roof { 1 } else { 0 })
+    :move_note(note, is_to_roof) =>
+      :move_note(Int(note) % count, if is_to_roof { roof } else { market })
     :tick(note, is_built) => :tick(Int(note) % count, is_built)
     :label(note, version) => {
       place = Int(note) % count
@@ -302,64 +301,65 @@ test "the server agrees with a plain model of the brief" (day: Day) with scenari
 // Random days seldom line these up. The answers were worked out by hand, so they check the model
 // too.
 test "a day on which people change roles, leave, come back and take over" with scenarios {
-  day: List<(Int, Act, Answer)> = [
+  play_day([
     // Bence becomes an artist. He can tick his own note, and can no longer withdraw it.
-    (0, :set_role(3, :artist), :done),
-    (3, :withdraw(3), :forbidden),
-    (3, :tick(3, true), :done),
-    (5, :tick(3, true), :done),
+    (producer, :set_role(bence, :artist), :done),
+    (bence, :withdraw(rain), :forbidden),
+    (bence, :tick(rain, true), :done),
+    (anna, :tick(rain, true), :done),
 
     // His conflict with Marton passes to Ilona while Marton is away, and then back.
-    (0, :set_left(2, true), :done),
-    (2, :settle(0, :first, (true, true)), :signed_out),
-    (0, :put_at_top(2), :invalid),
-    (0, :set_left(2, false), :done),
-    (1, :settle(0, :first, (true, true)), :forbidden),
-    (2, :settle(0, :first, (true, true)), :done),
-    (4, :post(0, "FOG"), :invalid),
-    (4, :post(1, "FOG"), :done),
+    (producer, :set_left(marton, true), :done),
+    (marton, :settle(dusk_or_fog, :first, both_live), :signed_out),
+    (producer, :put_at_top(marton), :invalid),
+    (producer, :set_left(marton, false), :done),
+    (ilona, :settle(dusk_or_fog, :first, both_live), :forbidden),
+    (marton, :settle(dusk_or_fog, :first, both_live), :done),
+    (greta, :post(market, "FOG"), :invalid),
+    (greta, :post(roof, "FOG"), :done),
 
     // With everyone between gone, the rest is for Anna, an artist who has been put at the top.
-    (0, :put_at_top(5), :done),
-    (0, :set_left(5, true), :invalid),
-    (0, :set_role(4, :producer), :done),
-    (4, :set_left(0, true), :done),
-    (4, :set_left(1, true), :done),
-    (5, :settle(2, :replace("Fog"), (true, true)), :invalid),
-    (5, :settle(2, :replace("Haze"), (true, true)), :done),
-    (5, :settle(1, :close, (false, true)), :invalid),
-    (5, :settle(1, :close, (false, false)), :done),
-  ]
-
-  play_day(day)
+    (producer, :put_at_top(anna), :done),
+    (producer, :set_left(anna, true), :invalid),
+    (producer, :set_role(greta, :producer), :done),
+    (greta, :set_left(producer, true), :done),
+    (greta, :set_left(ilona, true), :done),
+    (anna, :settle(noon_or_dusk, :replace("Fog"), both_live), :invalid),
+    (anna, :settle(noon_or_dusk, :replace("Haze"), both_live), :done),
+    (anna, :settle(fog_or_noon, :close, only_second_live), :invalid),
+    (anna, :settle(fog_or_noon, :close, neither_live), :done),
+  ])
 }
 
 test "a day on which notes move between scenes" with scenarios {
+  // The day adds these, in this order.
+  (gretas_rain, haze, second_dawn) = (first_new_note, first_new_note + 1, first_new_note + 2)
+  (rain_or_dawn, rain_or_snow) = (first_new_conflict, first_new_conflict + 1)
   play_day([
     // Scenery is kept for Bence's rain, which can't move until that's undone.
-    (5, :keep(7, 3), :done),
-    (3, :move_note(3, 1), :invalid),
-    (6, :tick(3, false), :done),
-    (3, :move_note(3, 1), :done),
-    (5, :keep(7, 3), :invalid),
+    (anna, :keep(tram, rain), :done),
+    (bence, :move_note(rain, roof), :invalid),
+    (zoli, :tick(rain, false), :done),
+    (bence, :move_note(rain, roof), :done),
+    (anna, :keep(tram, rain), :invalid),
 
-    // Its words are free on the first scene, and it can't go back while another note has them.
-    (4, :post(0, "RAIN!"), :done),
-    (3, :move_note(3, 0), :invalid),
+    // Its words are free on the market, and it can't go back while another note has them.
+    (greta, :post(market, "RAIN!"), :done),
+    (bence, :move_note(rain, market), :invalid),
 
     // It wins a conflict on the roof, whose ruling stays there when it goes back.
-    (5, :pair(3, 5), :done),
-    (3, :move_note(3, 0), :forbidden),
-    (2, :settle(3, :first, (true, true)), :done),
-    (4, :withdraw(9), :done),
-    (3, :move_note(3, 0), :done),
+    (anna, :pair(rain, dawn), :done),
+    (bence, :move_note(rain, market), :forbidden),
+    (marton, :settle(rain_or_dawn, :first, both_live), :done),
+    (greta, :withdraw(gretas_rain), :done),
+    (bence, :move_note(rain, market), :done),
 
     // A replacement moves too. The words that lost on the roof can't be moved there.
-    (5, :pair(3, 4), :done),
-    (1, :settle(4, :replace("Haze"), (true, true)), :done),
-    (1, :move_note(10, 1), :done),
-    (2, :post(0, "Dawn"), :done),
-    (2, :move_note(11, 1), :invalid),
+    (anna, :pair(rain, snow), :done),
+    (ilona, :settle(rain_or_snow, :replace("Haze"), both_live), :done),
+    (ilona, :move_note(haze, roof), :done),
+    (marton, :post(market, "Dawn"), :done),
+    (marton, :move_note(second_dawn, roof), :invalid),
   ])
 }
 

@@ -43,7 +43,7 @@ const pieces: [Str] = [
   "\u{323}",
 ]
 
-type Piece = Int where 0 <= it < 21
+type Piece = Int where 0 <= it < pieces.size
 type Typing = List<Piece> where it.size <= 4
 
 fn typed(typing: Typing) -> Text { typing.map(piece => Text(pieces[piece])).join("") }
@@ -134,7 +134,7 @@ const letters: [Str] = [
   "\u{328}",
 ]
 
-type Letter = Int where 0 <= it < 16
+type Letter = Int where 0 <= it < letters.size
 
 test "words are the same in other capitals, whatever accents they have" (typing: List<Letter>) {
   expect_one_key(typing.map(letter => Text(letters[letter])).join(""))
