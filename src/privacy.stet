@@ -1,8 +1,21 @@
 // Proves that nothing an artist is sent depends on the words of a note that's out. Nothing calls
 // this code. main.stet lists the only exports that read any words, and each that an artist can use
 // needs a proof here.
-import calls { CallError, Edit, Seen }
-import error
+//
+// Each proof makes one request in two versions of the same moment, which differ only in one note's
+// words. It then compares the `real` reply with the `rewritten` one.
+//
+// The prover has to search through all the code that a request runs, and only just finishes. So an
+// unrelated edit, even one that leaks nothing, can lose a proof here. If that happens:
+// 1. Look for a real leak first, since that's reported in the same way. access.tests has scenes
+//    that may find it.
+// 2. Run `stet prove --thorough`, which searches for longer, and commit what it saves in proofs/.
+// 3. If the edit gave a claim to a function in shown.stet, move that to a function of its own, as
+//    `shown.conflict_places_its_notes` does. Pass a new helper just the tables that it needs.
+// 4. Add a `prove` step which says that some part of the two replies is the same, as those below
+//    do.
+// Don't weaken a proof, or make it a `tested claim`, whose drawn inputs seldom find a leak.
+import calls { Edit, Seen }
 import server/backend { Tx, User }
 import server/private_rows { Private }
 import ../share/roles { Role }
@@ -20,10 +33,13 @@ import ./shown
 import ./state { State }
 import ./take_downs
 
+// Other words for a note.
 pub data Rewrite { note_id: Text, words: Private<Wording> }
 
-// Each of these rewrites such a note, and finds no difference in the reply or the refusal. If a
-// query filters or sorts its lists, the prover is first shown that those agree.
+// ## Reading
+
+// The prover loses track of a list that a query filters or sorts. So this proof and the inbox's
+// build those lists again, and first show that they agree.
 pub fn board_hides_words(
   edit db: State,
   user: User,
@@ -38,21 +54,17 @@ pub fn board_hides_words(
   lists = (shown.each_note(db, user, note_ids), shown.each_conflict(db, user, conflict_ids))
   take_down_ids = take_downs.on_scene(db, scene_id)
   work = shown.each_take_down(db, user, take_down_ids)
-  before = outcome(() => boards.of_scene(user, db, scene_id))
-  spec earlier = db
-  db.wordings.put(rewrite.note_id, rewrite.words)
-  prove every id: Text {
-    access.words_of(earlier, user.role, id) == access.words_of(db, user.role, id)
-  }
-
-  new_lists = (shown.each_note(db, user, note_ids), shown.each_conflict(db, user, conflict_ids))
-  new_work = shown.each_take_down(db, user, take_down_ids)
-  prove identical(lists.0, new_lists.0)
-  prove identical(lists.1, new_lists.1)
-  prove identical(work, new_work)
+  real = reply_to(() => boards.of_scene(user, db, scene_id))
+  rewrite_unseen(edit db, user, rewrite)
+  rewritten_lists =
+    (shown.each_note(db, user, note_ids), shown.each_conflict(db, user, conflict_ids))
+  rewritten_work = shown.each_take_down(db, user, take_down_ids)
+  prove identical(lists.0, rewritten_lists.0)
+  prove identical(lists.1, rewritten_lists.1)
+  prove identical(work, rewritten_work)
   prove identical(take_down_ids, take_downs.on_scene(db, scene_id))
-  after = outcome(() => boards.of_scene(user, db, scene_id))
-  proof_only(identical(before, after))
+  rewritten = reply_to(() => boards.of_scene(user, db, scene_id))
+  proof_only(identical(real, rewritten))
 }
 
 pub fn conflict_hides_words(
@@ -64,10 +76,10 @@ pub fn conflict_hides_words(
   claim result
 
   if not is_hidden_from(db, user.role, rewrite.note_id) { return proof_only(true) }
-  before = outcome(() => conflicts.one(user, db, id))
+  real = reply_to(() => conflicts.one(user, db, id))
   db.wordings.put(rewrite.note_id, rewrite.words)
-  after = outcome(() => conflicts.one(user, db, id))
-  proof_only(identical(before, after))
+  rewritten = reply_to(() => conflicts.one(user, db, id))
+  proof_only(identical(real, rewritten))
 }
 
 pub fn inbox_hides_words(edit db: State, user: User, rewrite: Rewrite) -> ProofOnly<Bool>
@@ -78,19 +90,26 @@ pub fn inbox_hides_words(edit db: State, user: User, rewrite: Rewrite) -> ProofO
   open = db.conflicts.all_by(it => it.open_since).keys()
   settled = db.conflicts.all_by(it => it.settled_at).reversed().limit(inbox.recent_rulings).keys()
   lists = (shown.each_conflict(db, user, open), shown.each_conflict(db, user, settled))
-  before = outcome(() => inbox.all(user, db))
-  spec earlier = db
-  db.wordings.put(rewrite.note_id, rewrite.words)
-  prove every id: Text {
-    access.words_of(earlier, user.role, id) == access.words_of(db, user.role, id)
+  real = reply_to(() => inbox.all(user, db))
+  rewrite_unseen(edit db, user, rewrite)
+  rewritten_lists = (shown.each_conflict(db, user, open), shown.each_conflict(db, user, settled))
+  prove identical(lists.0, rewritten_lists.0)
+  prove identical(lists.1, rewritten_lists.1)
+  rewritten = reply_to(() => inbox.all(user, db))
+  proof_only(identical(real, rewritten))
+}
+
+// The claim spares the prover from working this out again for each note in each list.
+fn rewrite_unseen(edit db: State, user: User, rewrite: Rewrite) {
+  proved require is_hidden_from(db, user.role, rewrite.note_id)
+  claim every id: Text {
+    access.words_of(old db, user.role, id) == access.words_of(db, user.role, id)
   }
 
-  new_lists = (shown.each_conflict(db, user, open), shown.each_conflict(db, user, settled))
-  prove identical(lists.0, new_lists.0)
-  prove identical(lists.1, new_lists.1)
-  after = outcome(() => inbox.all(user, db))
-  proof_only(identical(before, after))
+  db.wordings.put(rewrite.note_id, rewrite.words)
 }
+
+// ## Writing
 
 // A decider may be an artist. Their ruling gets the same reply, and saves the same rows, whatever a
 // note that's out said. That covers its remark, and every kind of answer.
@@ -105,12 +124,12 @@ pub fn ruling_hides_words(
   claim result
 
   if not is_hidden_from(db, tx.role, rewrite.note_id) { return proof_only(true) }
-  var other_db = copy db, other_tx = copy tx
+  var rewritten_db = copy db, rewritten_tx = copy tx
 
   // allow(lost-edit): The copies are only compared.
-  other_db.wordings.put(rewrite.note_id, rewrite.words)
+  rewritten_db.wordings.put(rewrite.note_id, rewrite.words)
   if would_return(db, tx, seen.value.id, choice, rewrite.note_id)
-      or would_return(other_db, tx, seen.value.id, choice, rewrite.note_id) {
+      or would_return(rewritten_db, tx, seen.value.id, choice, rewrite.note_id) {
     return proof_only(true)
   }
 
@@ -120,33 +139,47 @@ pub fn ruling_hides_words(
       and access.may_settle(db, tx.user_id, conflict) {
     (scene_id, key) = (conflict.scene_id, same_words.key(text))
     prove every id: Text {
-      if id != rewrite.note_id { note_words.key(db, id) == note_words.key(other_db, id) }
+      if id != rewrite.note_id { note_words.key(db, id) == note_words.key(rewritten_db, id) }
     }
 
     prove not note_words.says(db, rewrite.note_id, scene_id, key)
-    prove not note_words.says(other_db, rewrite.note_id, scene_id, key)
+    prove not note_words.says(rewritten_db, rewrite.note_id, scene_id, key)
     prove every id: Text {
-      note_words.says(db, id, scene_id, key) == note_words.says(other_db, id, scene_id, key)
+      note_words.says(db, id, scene_id, key) == note_words.says(rewritten_db, id, scene_id, key)
     }
 
     found = access.note_saying(db, scene_id, text)
-    other_found = access.note_saying(other_db, scene_id, text)
-    prove (found is none) == (other_found is none)
-    prove found == other_found
+    rewritten_found = access.note_saying(rewritten_db, scene_id, text)
+    prove (found is none) == (rewritten_found is none)
+    prove found == rewritten_found
   }
 
-  before = try_ruling(edit db, edit tx, seen, choice, remark)
+  real = reply_to(() => rulings.settle(edit db, edit tx, seen, choice, remark))
 
   // allow(lost-edit): The copies are only compared.
-  after = try_ruling(edit other_db, edit other_tx, seen, choice, remark)
-  prove identical(before, after)
-  prove identical(tx, other_tx)
-  prove identical(db.conflicts, other_db.conflicts)
-  prove identical(db.notes, other_db.notes) by { cases choice }
+  rewritten =
+    reply_to(() => rulings.settle(edit rewritten_db, edit rewritten_tx, seen, choice, remark))
+  prove identical(real, rewritten)
+  prove identical(tx, rewritten_tx)
+  prove identical(db.conflicts, rewritten_db.conflicts)
+  prove identical(db.notes, rewritten_db.notes) by { cases choice }
   proof_only(
-    identical((before, tx), (after, other_tx))
-      and differ_only_in_words(db, other_db, rewrite.note_id)
+    identical((real, tx), (rewritten, rewritten_tx))
+      and differ_only_in_words(db, rewritten_db, rewrite.note_id)
   )
+}
+
+// The one exception. The decider of an open conflict offers an overruled note's words as their
+// replacement, on that note's own scene. Accepting it would bring the note back.
+fn would_return(db: State, tx: Tx, conflict_id: Str, choice: Choice, note_id: Str) -> Bool {
+  choice is :replace(text)
+    and db.conflicts.get(conflict_id) is some(conflict)
+    and conflict.ruling is none
+    and db.decider(conflict.first, conflict.second) == tx.user_id
+    and db.notes.get(note_id) is some(note)
+    and note.fate is :overruled(_)
+    and note.scene_id == conflict.scene_id
+    and note_words.key(db, note_id) == same_words.key(text)
 }
 
 // An artist may be a note's author. Moving it would compare its words with another scene's, so
@@ -161,10 +194,10 @@ pub fn move_hides_words(
   claim result
 
   if tx.role > Role.artist.rank { return proof_only(true) }
-  before = outcome(() => notes.move(edit db, edit tx, id, scene_id))
+  real = reply_to(() => notes.move(edit db, edit tx, id, scene_id))
   db.wordings.put(rewrite.note_id, rewrite.words)
-  after = outcome(() => notes.move(edit db, edit tx, id, scene_id))
-  proof_only(before is :refused(_) and identical(before, after))
+  rewritten = reply_to(() => notes.move(edit db, edit tx, id, scene_id))
+  proof_only(real is :refused(_) and identical(real, rewritten))
 }
 
 // All that an artist can do to a tick or a take-down.
@@ -184,17 +217,17 @@ pub fn work_hides_words(
 ) -> ProofOnly<Bool> fails nothing {
   claim result
 
-  var other_db = copy db, other_tx = copy tx
+  var rewritten_db = copy db, rewritten_tx = copy tx
 
   // allow(lost-edit): The copies are only compared.
-  other_db.wordings.put(rewrite.note_id, rewrite.words)
-  before = outcome(() => do_work(edit db, edit tx, work))
+  rewritten_db.wordings.put(rewrite.note_id, rewrite.words)
+  real = reply_to(() => do_work(edit db, edit tx, work))
 
   // allow(lost-edit): The copies are only compared.
-  after = outcome(() => do_work(edit other_db, edit other_tx, work))
+  rewritten = reply_to(() => do_work(edit rewritten_db, edit rewritten_tx, work))
   proof_only(
-    identical((before, tx), (after, other_tx))
-      and differ_only_in_words(db, other_db, rewrite.note_id)
+    identical((real, tx), (rewritten, rewritten_tx))
+      and differ_only_in_words(db, rewritten_db, rewrite.note_id)
   )
 }
 
@@ -213,51 +246,22 @@ fn do_work(edit db: State, edit tx: Tx, work: Work) -> WorkReply {
   :done
 }
 
-spec fn differ_only_in_words(one: State, other: State, note_id: Str) -> Bool {
-  identical(one, State { ..other, wordings: one.wordings }) and every id: Text {
-    id == note_id or one.wordings.row(id) == other.wordings.row(id)
-  }
-}
-
-fn try_ruling(
-  edit db: State,
-  edit tx: Tx,
-  seen: Seen<Question>,
-  choice: Choice,
-  remark: Remark,
-) -> Reply {
-  rulings.settle(edit db, edit tx, seen, choice, remark) catch refusal {
-    return match refusal {
-      CallError(e) => :refused(e)
-      error.Error(e) => :failed(e)
-    }
-  }
-
-  :saved
-}
-
-type Reply = saved | refused(CallError) | failed(error.Error)
-
-// The one exception. The decider of an open conflict offers an overruled note's words as their
-// replacement, on that note's own scene. Accepting it would bring the note back.
-fn would_return(db: State, tx: Tx, conflict_id: Str, choice: Choice, note_id: Str) -> Bool {
-  choice is :replace(text)
-    and db.conflicts.get(conflict_id) is some(conflict)
-    and conflict.ruling is none
-    and db.decider(conflict.first, conflict.second) == tx.user_id
-    and db.notes.get(note_id) is some(note)
-    and note.fate is :overruled(_)
-    and note.scene_id == conflict.scene_id
-    and note_words.key(db, note_id) == same_words.key(text)
-}
+// ## Helpers
 
 // This doesn't ask access.stet, or a mistake there would change the rule along with the code.
 fn is_hidden_from(db: State, rank: Int, note_id: Str) -> Bool {
   rank <= Role.artist.rank and db.notes.get(note_id)?.fate is some(:overruled(_) | :withdrawn)
 }
 
-type Outcome<T, E> = replied(T) | refused(E)
+spec fn differ_only_in_words(one: State, other: State, note_id: Str) -> Bool {
+  identical(one, State { ..other, wordings: one.wordings }) and every id: Text {
+    id == note_id or one.wordings.row(id) == other.wordings.row(id)
+  }
+}
 
-fn outcome<T, E>(call: fn() -> T fails E) -> Outcome<T, E> {
-  :replied(call() catch refusal { return :refused(refusal) })
+// A refusal could give the words away too, so it counts as a reply.
+type Reply<T, E> = answered(T) | refused(E)
+
+fn reply_to<T, E>(request: fn() -> T fails E) -> Reply<T, E> {
+  :answered(request() catch refusal { return :refused(refusal) })
 }
