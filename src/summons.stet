@@ -5,7 +5,6 @@ import server/jobs
 import server/saved_state { Tx }
 import ./access
 import ./job_mail
-import ./mail_settings
 import ./mail_settings { Mailer }
 import ./rows { Conflict }
 import ./state { database, State }
@@ -23,30 +22,30 @@ Outbox is jobs.Queue {
 // Queues a mail for each open conflict that a change has raised, or has passed to someone else.
 pub fn queue_for_change(before: State, after: State, edit tx: Tx) {
   var summonses = List<Summons>()
-  _ = after.conflicts.all_changes(before.conflicts, (conflict_id, old_conflict, new_conflict) => {
-    if old_conflict is none
-        and new_conflict is some(conflict)
-        and after.decider(conflict.first, conflict.second) is some(decider_id) {
-      summonses.push(Summons { conflict_id, decider_id })
-    }
+  job_mail.each_change(
+    before.conflicts,
+    after.conflicts,
+    (conflict_id, old_conflict, new_conflict) => {
+      if old_conflict is none
+          and new_conflict is some(conflict)
+          and after.decider(conflict.first, conflict.second) is some(decider_id) {
+        summonses.push(Summons { conflict_id, decider_id })
+      }
+    },
+  )
 
-    true
-  })
-
-  _ = after.handovers.all_changes(before.handovers, ((conflict_id, _), _, new_handover) => {
+  job_mail.each_change(before.handovers, after.handovers, ((conflict_id, _), _, new_handover) => {
     if new_handover is some(handover) {
       summonses.push(Summons { conflict_id, decider_id: handover.to.id })
     }
-
-    true
   })
 
   for summons in summonses { Outbox {}.add(edit tx, summons.decider_id, summons) }
 }
 
-// Sends the queued mail until the server stops. account_mail logs what's wrong with the settings.
+// Sends the queued mail until the server stops.
 pub fn send_queued() {
-  (mailer, site_url) = (mail_settings.mailer(), mail_settings.site_url()) catch _ { return }
+  (mailer, site_url) = job_mail.settings() else return
   Outbox {}.run_calls(database, :one_peer, job => send(mailer, site_url, job.value))
 }
 
@@ -57,15 +56,15 @@ fn send(mailer: Mailer, site_url: Href, summons: Summons) {
   conflict = db.conflicts.get(summons.conflict_id) else return
   if not access.may_settle(db, summons.decider_id, conflict) { return }
 
-  scene = db.scenes.get(conflict.scene_id) else panic("no scene is ever removed")
   account = database.members().get(summons.decider_id) else return
   link: Href = "{site_url}/conflicts/{summons.conflict_id}"
-  text = "{link}\n\n{what_to_do(db, conflict, "scene {scene.number} ({scene.title})")}\n"
+  text = "{link}\n\n{what_to_do(db, conflict)}\n"
   job_mail.send(mailer, account.name, "Two notes disagree, and you decide", text)
 }
 
 // Either note may have been overruled in another conflict.
-fn what_to_do(db: State, conflict: Conflict, scene: Str) -> Text {
+fn what_to_do(db: State, conflict: Conflict) -> Text {
+  scene = job_mail.scene_name(db, conflict.scene_id)
   match (db.is_live(conflict.first), db.is_live(conflict.second)) {
     (true, true) => "Two notes on {scene} are on hold until you pick one, write a replacement or rule that both stand."
     (false, false) =>

@@ -6,7 +6,6 @@ import server/members { Member }
 import server/saved_state { Tx }
 import ./access
 import ./job_mail
-import ./mail_settings
 import ./mail_settings { Mailer }
 import ./state { database, State }
 
@@ -23,23 +22,21 @@ Outbox is jobs.Queue {
 // Queues a mail to the builder of each take-down that a change has made.
 pub fn queue_for_change(before: State, after: State, edit tx: Tx) {
   var notices = List<Notice>()
-  _ = after.notes.all_changes(before.notes, (id, _, new_note) => {
+  job_mail.each_change(before.notes, after.notes, (id, _, new_note) => {
     // A note that's out never changes again, so this take-down is new.
     if after.has_take_down(id)
         and new_note is some(note)
         and after.builders.get(id) is some(artist_id) {
       notices.push(Notice { scene_id: note.scene_id, artist_id, is_builder: true })
     }
-
-    true
   })
 
   for notice in notices { Outbox {}.add(edit tx, notice.artist_id, notice) }
 }
 
-// Sends the queued mail until the server stops. account_mail logs what's wrong with the settings.
+// Sends the queued mail until the server stops.
 pub fn send_queued() {
-  (mailer, site_url) = (mail_settings.mailer(), mail_settings.site_url()) catch _ { return }
+  (mailer, site_url) = job_mail.settings() else return
   Outbox {}.run(database, :one_peer, job => send(mailer, site_url, job.value), pass_on)
 }
 
@@ -48,9 +45,9 @@ pub fn send_queued() {
 fn send(mailer: Mailer, site_url: Href, notice: Notice) -> List<Text> {
   accounts = database.members()
   if accounts.get(notice.artist_id) is some(account) and can_take_down(account) {
-    scene = database.state().scenes.get(notice.scene_id) else panic("no scene is ever removed")
+    scene = job_mail.scene_name(database.state(), notice.scene_id)
     link: Href = "{site_url}/scenes/{notice.scene_id}"
-    text = "{link}\n\nA note that was built for scene {scene.number} ({scene.title}) no longer stands. Take its scenery down, or keep it for another note.\n"
+    text = "{link}\n\nA note that was built for {scene} no longer stands. Take its scenery down, or keep it for another note.\n"
     job_mail.send(mailer, account.name, "There's scenery to take down", text)
     return []
   }
