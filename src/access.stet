@@ -1,4 +1,5 @@
 // Who may see and do what. Queries and mutations ask here, and don't test the caller themselves.
+// One that takes `Staff` is only ever called by a producer, since the server sees to that.
 import calls
 import server/private_rows
 import ../share/roles
@@ -126,4 +127,15 @@ pub fn permit_ruling(db: State, user_id: Str, conflict: Conflict) {
   decider_id =
     db.decider(conflict.first, conflict.second) else panic("every conflict has a decider")
   fail calls.forbidden("Only {crew.member(db, decider_id).name} can settle this conflict.")
+}
+
+pub type AccountChange = role | has_left
+
+// Nobody changes their own account, so a producer is always left.
+pub fn permit_account_change(user_id: Str, account_id: Str, change: AccountChange) {
+  if account_id != user_id { return }
+  match change {
+    :role => fail calls.forbidden("Only another producer can change your role.")
+    :has_left => fail calls.forbidden("Only another producer can say that you've left.")
+  }
 }

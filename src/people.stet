@@ -1,5 +1,4 @@
-// What producers do to other people's accounts. They can demote or remove each other, but nobody
-// can change their own account, so a producer is always left.
+// What producers do to other people's accounts. They can demote or remove each other.
 //
 // Nothing here sets a password or an address, since whoever can do that can sign in as anyone, and
 // settle their conflicts. People choose their own passwords, by a link that's mailed to them.
@@ -8,6 +7,7 @@ import server/backend { After, Staff, Tx }
 import server/members
 import server/password_reset
 import ../share/roles { Role }
+import ./access
 import ./account_mail
 import ./crew
 import ./reporting
@@ -93,10 +93,7 @@ export mutation withdraw(staff: Staff, edit db: State, edit tx: Tx, id: Text) {
 }
 
 export mutation set_role(staff: Staff, edit _db: State, edit tx: Tx, id: Text, role: Role) {
-  if id == staff.id {
-    fail calls.forbidden("Only another producer can change your role.")
-  }
-
+  access.permit_account_change(staff.id, id, :role)
   members.set_role(edit tx, id, role.rank, members.as_staff(staff), database)
 }
 
@@ -111,10 +108,7 @@ export mutation set_left(staff: Staff, edit db: State, edit tx: Tx, id: Text, ha
   claim before members.enable(_, account_id, _, _) { account_id == id and not has_left }
 
   member = crew.member(db, id)
-  if id == staff.id {
-    fail calls.forbidden("Only another producer can say that you've left.")
-  }
-
+  access.permit_account_change(staff.id, id, :has_left)
   if has_left and member.boss is none {
     fail calls.invalid("{member.name} is at the top. First put someone else there.")
   }

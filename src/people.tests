@@ -66,8 +66,12 @@ test "a producer can remove another once they aren't at the top, but not themsel
     ann.send(Server.crew.put_at_top(ann_id))
     ann.send(removing_first)
     expect first.send(Server.people.list()) fails e and e.kind is :signed_out
-    expect ann.send(Server.people.set_left(ann_id, true)) fails e and e.kind is :forbidden
-    expect ann.send(Server.people.set_role(ann_id, :artist)) fails e and e.kind is :forbidden
+    expect ann.send(Server.people.set_left(ann_id, true)) fails e
+      and e.kind is :forbidden
+      and e.message == "Only another producer can say that you've left."
+    expect ann.send(Server.people.set_role(ann_id, :artist)) fails e
+      and e.kind is :forbidden
+      and e.message == "Only another producer can change your role."
   })
 }
 
