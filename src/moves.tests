@@ -179,6 +179,21 @@ test "an author who has become an artist is refused, and so can't check a guess 
   })
 }
 
+test "nobody moves or withdraws a note whose author has left" {
+  on_two_scenes((market, stop) => {
+    fog = market.post(market.bence, "Fog")
+    market.producer.send(Server.people.set_left(market.id_of("Bence"), true))
+    for call in [Server.notes.withdraw(fog), Server.notes.move(fog, stop.scene_id)] {
+      expect market.bence.send(call) fails e and e.kind is :signed_out
+      for other in [market.marton, market.producer] {
+        expect other.send(call) fails e and e.kind is :forbidden
+      }
+    }
+
+    expect market.notes_seen(market.anna, :stands) == ["Fog"]
+  })
+}
+
 test "a note isn't moved while it's on hold, or once it's overruled, but can be once it's picked" {
   on_set(film => {
     roof = film.on_new_scene("15", "Roof")

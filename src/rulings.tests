@@ -32,6 +32,16 @@ test "a replacement overrules both notes, and is routed by its decider's place f
   })
 }
 
+test "a replacement doesn't take on the other open conflicts of the notes that it replaces" {
+  on_set(film => {
+    red = film.post(film.marton, "Red tram")
+    _ = film.pair(red, film.post(film.ilona, "No tram"))
+    film.settle(film.marton, film.pair(red, film.post(film.bence, "Blue tram")), :replace("A tram"))
+    expect film.notes_seen(film.anna, :stands) == ["A tram"]
+    expect film.notes_seen(film.anna, :on_hold) == ["No tram"] and film.deciders() == ["Ilona"]
+  })
+}
+
 test "nobody but the decider can settle a conflict, not even someone above them" {
   on_set(film => {
     fog = film.post(film.bence, "Fog")
